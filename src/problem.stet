@@ -1,0 +1,21 @@
+// Why a site can't be graded.
+
+pub type Problem =
+  | duplicate_name(Text)
+  | listed_twice(user: Text, name: Text)
+  | not_power(user: Text, name: Text)
+  | not_cooler(user: Text, name: Text)
+  | circular(List<Text>)
+
+pub Problem is Shown {
+  fn text(self) -> Text {
+    match self {
+      :duplicate_name(name) => "the name '{name}' is used twice"
+      :listed_twice(user, name) => "'{user}' lists '{name}' twice"
+      :not_power(user, name) =>
+        "'{user}' draws from '{name}', which isn't a feed, a switch, a generator or a battery"
+      :not_cooler(user, name) => "'{user}' is cooled by '{name}', which isn't a cooler"
+      :circular(names) => "these depend on each other in a circle: {names.join(", ")}"
+    }
+  }
+}
