@@ -1,0 +1,188 @@
+// Finds routes for loads through the live components, and books them in a ledger.
+import ./ledger { Ledger, Promise, Route, User, given_to }
+import ./plant { Load, Plant }
+import ./site { Watts }
+import ./supply { Condition }
+
+pub type Paths {
+  pub readonly is_live: List<Bool>,
+  pub readonly in_use: List<List<Size>>,  // the inputs that each component draws from
+}
+  claim @in_use.size == @is_live.size
+  claim every id, inputs in @in_use {
+    every input in inputs { input < id and @is_live[input] }
+  }
+
+pub fn Paths.new(plant: Plant, conditions: [Condition]) -> Paths {
+  require conditions.size == plant.components.size
+  claim describes(result, plant, conditions)
+
+  is_live = supply.trace_live(plant, conditions)
+  var in_use = List<List<Size>>()
+  for component in plant.components { in_use.push(supply.inputs_in_use(component, is_live)) }
+  Paths { is_live, in_use }
+}
+
+pub spec fn describes(paths: Paths, plant: Plant, conditions: [Condition]) -> Bool {
+  supply.is_traced(plant, conditions, paths.is_live) and every id, component in plant.components {
+    (every input in paths.in_use[id] { component.inputs.has(input) })
+      and (if paths.in_use[id].is_empty() and paths.is_live[id] { conditions[id] is :source })
+      and (if component.role is :transfer { paths.in_use[id].size <= 1 })
+  }
+}
+
+pub spec fn has_live(paths: Paths, ids: [Size]) -> Bool {
+  any id in ids { id < paths.is_live.size and paths.is_live[id] }
+}
+
+// Whether the components are all live, and each draws from the next.
+pub spec fn is_chain(paths: Paths, route: [Size]) -> Bool {
+  (every id in route { id < paths.is_live.size and paths.is_live[id] })
+    and every i in 1..route.size { paths.in_use[route[i - 1]].has(route[i]) }
+}
+
+// Whether the route leads from one of `starts` all the way to a source.
+pub spec fn is_complete(paths: Paths, starts: [Size], route: [Size]) -> Bool {
+  route.size > 0
+    and starts.has(route[0])
+    and is_chain(paths, route)
+    and paths.in_use[route[route.size - 1]].is_empty()
+}
+
+// Whether `after` only adds promises to `before`, all for this user and over complete routes.
+pub spec fn adds_routes(
+  before: [Promise],
+  after: [Promise],
+  paths: Paths,
+  user: User,
+  starts: [Size],
+) -> Bool {
+  before.size <= after.size
+    and after[..before.size] == before
+    and every i in before.size..after.size {
+      after[i].user == user and is_complete(paths, starts, after[i].route)
+    }
+}
+
+// A load didn't get all that it needs. If nothing is full, nothing that it's connected to is live.
+pub data Shortfall { full: List<Size> }
+
+type Search = found(Route) | blocked(Shortfall)
+
+// Finds the first route that has capacity to spare, trying inputs in the order they're listed.
+fn Paths.find_route(self, spare: [Watts], starts: [Size]) -> Search {
+  claim if result is :found(route) { is_complete(self, starts, route) }
+
+  var route = List<Size>(), dead_ends = Set<Size>(), full = List<Size>()
+  loop {
+    invariant is_chain(self, route) and (route.is_empty() or starts.has(route[0]))
+
+    choices = if route.last() is some(last) { @in_use[last][..] } else { starts }
+    if choices.is_empty() and not route.is_empty() { return :found(route) }
+
+    if choices.first_where(id => @is_live[id] and not dead_ends.has(id)) is some(next) {
+      if spare[next] > 0 {
+        route.push(next)
+      } else {
+        full.push(next)
+        dead_ends.add(next)
+      }
+    } else {
+      dead_ends.add(route.pop() else return :blocked(Shortfall { full }))
+    }
+  }
+}
+
+// Promises `watts` from `starts`, filling each before the next. If they don't have that much, the
+// user keeps what there was.
+pub fn Paths.draw(
+  self,
+  edit ledger: Ledger,
+  user: User,
+  starts: [Size],
+  watts: Watts,
+) -> Shortfall? {
+  claim ledger.capacity == old ledger.capacity
+  claim adds_routes(old ledger.promises, ledger.promises, self, user, starts)
+  claim if result is none {
+    given_to(ledger.promises, user) == given_to(old ledger.promises, user) + watts
+      and has_live(self, starts)
+  }
+
+  // Even a load of no watts needs a live connection.
+  if not starts.any(start => @is_live[start]) { return Shortfall { full: [] } }
+
+  var missing = watts
+  while missing > 0 {
+    invariant ledger.capacity == old ledger.capacity
+    invariant adds_routes(old ledger.promises, ledger.promises, self, user, starts)
+    invariant given_to(ledger.promises, user) + missing
+      == given_to(old ledger.promises, user) + watts
+
+    match take @find_route(ledger.spare, starts) {
+      :found(route) => missing -= ledger.promise(user, missing, route)
+      :blocked(shortfall) => return shortfall
+    }
+  }
+
+  none
+}
+
+// Powers a load in full or not at all. As redundant power supplies do, it draws equally on its live
+// cords. A cord that can't carry its share is dropped, and the others take over.
+pub fn Paths.power(self, edit ledger: Ledger, user: User, load: Load) -> Shortfall? {
+  claim ledger.capacity == old ledger.capacity
+  claim adds_routes(old ledger.promises, ledger.promises, self, user, load.cords)
+  claim if result is none {
+    given_to(ledger.promises, user) == given_to(old ledger.promises, user) + load.watts
+      and has_live(self, load.cords)
+  } else {
+    ledger.promises == old ledger.promises
+  }
+
+  count_before = ledger.promises.size
+  var cords = load.cords.filter(cord => @is_live[cord]), full = List<Size>()
+  while not cords.is_empty() {
+    invariant ledger.capacity == old ledger.capacity and ledger.promises == old ledger.promises
+    invariant every cord in cords { load.cords.has(cord) and @is_live[cord] }
+
+    (at, shortfall) = @share_equally(edit ledger, user, cords, load.watts) else return none
+    ledger.withdraw_after(count_before)
+    _ = cords.remove(at)
+    full.extend(shortfall.full)
+  }
+
+  Shortfall { full }
+}
+
+// Stops at the first cord that falls short, and returns its position. Odd watts go to the first
+// cords.
+fn Paths.share_equally(
+  self,
+  edit ledger: Ledger,
+  user: User,
+  cords: [Size],
+  watts: Watts,
+) -> (Size, Shortfall)? {
+  require not cords.is_empty()
+  claim ledger.capacity == old ledger.capacity
+  claim adds_routes(old ledger.promises, ledger.promises, self, user, cords)
+  claim if result is none {
+    given_to(ledger.promises, user) == given_to(old ledger.promises, user) + watts
+  }
+
+  var missing = watts
+  for at, cord in cords {
+    invariant ledger.capacity == old ledger.capacity
+    invariant adds_routes(old ledger.promises, ledger.promises, self, user, cords)
+    invariant given_to(ledger.promises, user) + missing
+      == given_to(old ledger.promises, user) + watts
+    invariant at < cords.size or missing == 0
+
+    share = missing.ceil_div(cords.size - at)
+    if @draw(edit ledger, user, [cord], share) is some(shortfall) { return (at, shortfall) }
+    missing -= share
+  }
+
+  none
+}
