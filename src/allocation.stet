@@ -1,0 +1,163 @@
+// Shares out a site's power and cooling at one instant.
+import ./ledger { Ledger, Promise, User, given_to }
+import ./plant { Load, Plant }
+import ./routing { Paths, Shortfall, describes, has_live, is_complete }
+import ./supply { Condition }
+
+pub type Need = power | cooling
+pub data Lack { need: Need, shortfall: Shortfall }
+
+// The live paths of power or of cooling, and what has been promised along them.
+pub data Service { paths: Paths, ledger: Ledger }
+
+pub data Allocation {
+  conditions: List<Condition>,  // with the coolers that got power now working
+  power: Service,
+  cooling: Service,
+  cooler_shortfalls: Map<Size, Shortfall>,
+  lacks: List<Lack?>,  // none for each rack that's protected
+}
+
+pub spec fn is_served(service: Service, user: User, starts: [Size], watts: Int) -> Bool {
+  given_to(service.ledger.promises, user) >= watts and has_live(service.paths, starts)
+}
+
+// Whether the service is limited by the ratings, and follows the conditions.
+pub spec fn is_faithful(service: Service, plant: Plant, conditions: [Condition]) -> Bool {
+  service.ledger.capacity == plant.components.map(component => component.rating)
+    and describes(service.paths, plant, conditions)
+}
+
+// Whether each promise follows live components, from what its user is connected to, to a source.
+pub spec fn is_wired(service: Service, plant: Plant, need: Need) -> Bool {
+  every promise in service.ledger.promises {
+    is_complete(service.paths, connections(plant, promise.user, need), promise.route)
+  }
+}
+
+pub spec fn connections(plant: Plant, user: User, need: Need) -> [Size] {
+  match user {
+    :rack(at) if at < plant.racks.size => if need is :power {
+      plant.racks[at].load.cords
+    } else {
+      plant.racks[at].coolers
+    }
+    :cooler(id) if id < plant.components.size => if plant.components[id].role is :cooler(load) {
+      load.cords
+    } else {
+      []
+    }
+    else => []
+  }
+}
+
+// Whether every working cooler has all of its watts.
+pub spec fn coolers_have_power(plant: Plant, conditions: [Condition], power: Service) -> Bool {
+  conditions.size == plant.components.size and every id, component in plant.components {
+    if component.role is :cooler(load) and conditions[id].is_working() {
+      is_served(power, :cooler(id), load.cords, load.watts)
+    }
+  }
+}
+
+// Serves the coolers, and then the racks in `order`. Each cooler starts as failed or unpowered.
+pub fn allocate(plant: Plant, conditions: [Condition], order: [Size]) -> Allocation {
+  require conditions.size == plant.components.size
+  require every id, component in plant.components {
+    if component.role is :cooler(_) { not conditions[id].is_working() }
+  }
+
+  // A rack is protected only while it has all of its watts, and as much cooling.
+  claim result.lacks.size == plant.racks.size
+  claim every at, rack in plant.racks {
+    if result.lacks[at] is none {
+      is_served(result.power, :rack(at), rack.load.cords, rack.load.watts)
+        and is_served(result.cooling, :rack(at), rack.coolers, rack.load.watts)
+    }
+  }
+
+  // Cooling counts only while it has power.
+  claim coolers_have_power(plant, result.conditions, result.power)
+  claim is_faithful(result.power, plant, conditions) and is_wired(result.power, plant, :power)
+  claim is_faithful(result.cooling, plant, result.conditions)
+    and is_wired(result.cooling, plant, :cooling)
+  claim every id, had in conditions { had is :unpowered or result.conditions[id] == had }
+
+  var power = Service.new(plant, conditions), running = copy conditions
+  var cooler_shortfalls = Map<Size, Shortfall>()
+  for id in plant.coolers {
+    invariant is_faithful(power, plant, conditions) and is_wired(power, plant, :power)
+    invariant coolers_have_power(plant, running, power)
+    invariant every other, had in conditions { had is :unpowered or running[other] == had }
+
+    if conditions[id] is not :unpowered { continue }
+    cooler = plant.components[id]
+    :cooler(load) = cooler.role else panic("only coolers are listed as coolers")
+    if power.give_power(plant, :cooler(id), load) is some(shortfall) {
+      cooler_shortfalls[id] = shortfall
+    } else {
+      running[id] = if cooler.inputs.is_empty() { :source } else { :relay }
+    }
+  }
+
+  var cooling = Service.new(plant, running)
+  unserved: Lack? = Lack { need: :power, shortfall: Shortfall { full: [] } }
+  var lacks = List.filled(plant.racks.size, unserved)
+  for at in order {
+    invariant is_faithful(power, plant, conditions) and is_wired(power, plant, :power)
+    invariant is_faithful(cooling, plant, running) and is_wired(cooling, plant, :cooling)
+    invariant coolers_have_power(plant, running, power)
+    invariant lacks.size == plant.racks.size
+    invariant every other, rack in plant.racks {
+      if lacks[other] is none {
+        is_served(power, :rack(other), rack.load.cords, rack.load.watts)
+          and is_served(cooling, :rack(other), rack.coolers, rack.load.watts)
+      }
+    }
+
+    // A rack that lacks cooling keeps its power, since it still drains the batteries.
+    lacks[at] = if power.give_power(plant, :rack(at), plant.racks[at].load) is some(shortfall) {
+      Lack { need: :power, shortfall }
+    } else if cooling.give_cooling(plant, at) is some(shortfall) {
+      Lack { need: :cooling, shortfall }
+    } else {
+      none
+    }
+  }
+
+  Allocation { conditions: running, power, cooling, cooler_shortfalls, lacks }
+}
+
+fn Service.new(plant: Plant, conditions: [Condition]) -> Service {
+  ratings = plant.components.map(component => component.rating)
+  Service { paths: Paths.new(plant, conditions), ledger: Ledger.new(ratings) }
+}
+
+// Whether `after` differs only in having promised more.
+spec fn extends(before: Service, after: Service) -> Bool {
+  after.paths == before.paths
+    and after.ledger.capacity == before.ledger.capacity
+    and every user: User {
+      given_to(after.ledger.promises, user) >= given_to(before.ledger.promises, user)
+    }
+}
+
+fn Service.give_power(edit self, plant: Plant, user: User, load: Load) -> Shortfall? {
+  proved require load.cords == connections(plant, user, :power), is_wired(self, plant, :power)
+  claim extends(old self, self) and is_wired(self, plant, :power)
+  claim if result is none { is_served(self, user, load.cords, load.watts) }
+
+  @paths.power(edit @ledger, user, load)
+}
+
+fn Service.give_cooling(edit self, plant: Plant, at: Size) -> Shortfall? {
+  require at < plant.racks.size
+  proved require is_wired(self, plant, :cooling)
+  claim extends(old self, self) and is_wired(self, plant, :cooling)
+  claim if result is none {
+    is_served(self, :rack(at), plant.racks[at].coolers, plant.racks[at].load.watts)
+  }
+
+  rack = plant.racks[at]
+  @paths.draw(edit @ledger, :rack(at), rack.coolers, rack.load.watts)
+}

@@ -1,0 +1,61 @@
+import ./samples { id, rack, two_sided }
+import ./site { Cooler, Site }
+
+// What each rack lacks, on grid power with empty batteries and the named components failed.
+fn needs(site: Site, order: [Size], failed: [Str] = []) -> List<Need?> {
+  plant = Plant.new(site)
+  conditions = plant.components.map(component => match component.role {
+    _ if failed.has(component.name) => Condition.failed
+    :grid => Condition.source
+    :generator(_, _) => Condition.stopped
+    :cooler(_) => Condition.unpowered
+    else => Condition.relay
+  })
+
+  allocate(plant, conditions, order).lacks.map(lack => lack?.need)
+}
+
+test "the capacity that survives a failure goes to one rack, and not to both" {
+  var site = two_sided()
+  site.racks = [rack("r1", 2000, ["ups-a", "ups-b"]), rack("r2", 2000, ["ups-a", "ups-b"])]
+  expect needs(site, [0, 1]) == [none, none]
+  expect needs(site, [0, 1], failed: ["ups-a"]) == [none, :power]
+  expect needs(site, [1, 0], failed: ["ups-a"]) == [:power, none]
+}
+
+test "a rack that doesn't fit leaves room for a smaller one" {
+  var site = two_sided()
+  site.racks = [rack("r1", 2901, ["ups-a"]), rack("r2", 2900, ["ups-a"])]
+  expect needs(site, [0, 1]) == [:power, none]
+}
+
+test "a rack with power isn't protected when its cooler has none" {
+  var site = two_sided()
+  site.coolers[0].from = ["ups-a"]
+  expect needs(site, [0], failed: ["ups-b"]) == [none]
+  expect needs(site, [0], failed: ["ups-a"]) == [:cooling]
+}
+
+test "cooling capacity isn't promised twice either" {
+  var site = two_sided()
+  site.coolers[0].removes_watts = 1999
+  site.racks.push(rack("r2", 1000, ["ups-a"]))
+  expect needs(site, [0, 1]) == [none, :cooling]
+}
+
+test "a cooler needs one of the coolers that it sends its heat to" {
+  var site = two_sided()
+  site.coolers[0].cooled_by = ["chiller-a", "chiller-b"]
+  site.coolers.push(Cooler { name: "chiller-a", watts: 1, from: ["ups-a"], removes_watts: 1000 })
+  site.coolers.push(Cooler { name: "chiller-b", watts: 1, from: ["ups-b"], removes_watts: 1000 })
+  expect needs(site, [0], failed: ["chiller-a"]) == [none]
+  expect needs(site, [0], failed: ["chiller-a", "ups-b"]) == [:cooling]
+}
+
+test "a rack that lacks cooling still takes its power" {
+  var site = two_sided()
+  site.coolers.push(Cooler { name: "fan", watts: 0, from: ["grid"], removes_watts: 5000 })
+  site.racks = [rack("r1", 2000, ["ups-a"]), rack("r2", 2000, ["ups-a"])]
+  site.racks[0].cooled_by = ["fan"]
+  expect needs(site, [0, 1], failed: ["fan"]) == [:cooling, :power]
+}
