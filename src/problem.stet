@@ -6,6 +6,8 @@ pub type Problem =
   | not_power(user: Text, name: Text)
   | not_cooler(user: Text, name: Text)
   | circular(List<Text>)
+  | not_feed(Text)
+  | blackout_past_end(start_minute: Int)
 
 pub Problem is Shown {
   fn text(self) -> Text {
@@ -16,6 +18,8 @@ pub Problem is Shown {
         "'{user}' draws from '{name}', which isn't a feed, a switch, a generator or a battery"
       :not_cooler(user, name) => "'{user}' is cooled by '{name}', which isn't a cooler"
       :circular(names) => "these depend on each other in a circle: {names.join(", ")}"
+      :not_feed(name) => "a blackout names '{name}', which isn't a feed"
+      :blackout_past_end(start) => "the blackout at minute {start} runs past the schedule's end"
     }
   }
 }

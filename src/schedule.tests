@@ -1,0 +1,36 @@
+import ./samples { two_sided }
+import ./site { Feed }
+
+// Each period's last minute and dark feeds, in an hour at a site with two grid feeds and a cable.
+fn outline(blackouts: [Blackout]) -> List<Text> {
+  var site = two_sided()
+  site.feeds.push(Feed { name: "metro", watts: 1 })
+  site.feeds.push(Feed { name: "cable", watts: 1, from: "grid" })
+  plant = Plant.new(site)
+  periods(plant, Schedule { minutes: 60, blackouts }).map(period => {
+    "{period.end / 60}:{period.dark.map(id => plant.components[id].name).join(",")}"
+  })
+}
+
+expect outline([]) == ["60:"]
+
+test "a blackout that names no feed takes every grid connection" {
+  expect outline([Blackout { start_minute: 0, minutes: 60 }]) == ["60:grid,metro"]
+}
+
+test "blackouts may overlap, and come in any order" {
+  blackouts = [
+    Blackout { start_minute: 20, minutes: 20, feeds: ["grid"] },
+    Blackout { start_minute: 10, minutes: 20 },
+  ]
+  expect outline(blackouts) == ["10:", "20:grid,metro", "30:grid,metro", "40:grid", "60:"]
+}
+
+test "a blackout has to be on a feed, and within the schedule" {
+  expect outline([Blackout { start_minute: 59, minutes: 2 }]) fails :blackout_past_end(59)
+
+  name: site.Name = each("gen", "nothing")
+  expect outline([Blackout { start_minute: 0, minutes: 1, feeds: [name] }]) fails Problem.not_feed(
+    name
+  )
+}
