@@ -7,7 +7,8 @@ pub type Condition =
   | relay   // can only pass on what its inputs give
   | failed
   | blacked_out
-  | stopped
+  | stopped  // a generator that nothing has called for
+  | starting
   | out_of_fuel
   | unpowered
 
