@@ -1,0 +1,81 @@
+// In the sample site, the rack and its cooler draw 1,200 W, which one battery carries for an hour.
+// A battery recharges at half that rate.
+import ./samples { battery, id, two_sided }
+import ./site { Blackout, Minutes, PositiveMinutes, Site }
+
+// The first interruption of the first rack, given each blackout's start and length.
+fn first_interruption(
+  site: Site,
+  blackouts: [(Minutes, PositiveMinutes)],
+  failed: Str? = none,
+) -> Interruption? {
+  plant = Plant.new(site)
+  var times = site.schedule
+  times.blackouts = blackouts.map(((start_minute, minutes)) => Blackout { start_minute, minutes })
+  follow(plant, [0], schedule.periods(plant, times), failed.map(name => id(plant, name)))[0]
+}
+
+// The sample site with everything on ups-a.
+fn one_sided() -> Site {
+  var site = two_sided()
+  site.racks[0].from = ["ups-a"]
+  site.coolers[0].from = ["ups-a"]
+  site
+}
+
+test "a battery carries a blackout of exactly its length, and no longer" {
+  expect first_interruption(one_sided(), [(10, 60)], failed: "gen") is none
+  expect first_interruption(one_sided(), [(10, 61)], failed: "gen")?.second == 70 * 60
+}
+
+test "a short gap between blackouts only partly recharges a battery" {
+  expect first_interruption(one_sided(), [(0, 60), (180, 60)], failed: "gen") is none
+  expect first_interruption(one_sided(), [(0, 60), (100, 60)], failed: "gen")?.second == 120 * 60
+}
+
+test "a battery recharges only from what its supply has to spare" {
+  var site = one_sided()
+  site.feeds[0].watts = 1300
+  expect first_interruption(site, [(0, 60), (180, 60)], failed: "gen")?.second == 190 * 60
+}
+
+test "when one battery runs out, the other takes the whole load with no gap" {
+  var site = two_sided()
+  site.batteries[0].watt_hours = 7
+  site.racks[0].watts = 1007
+  expect first_interruption(site, [(0, 120)], failed: "gen")?.second == 3599
+}
+
+test "a battery has to bridge every start of its generator" {
+  var site = one_sided()
+  site.batteries[0].watt_hours = 15  // 45 seconds
+  site.batteries[0].charge_watts = 0
+  expect first_interruption(site, [(0, 100), (100, 100)]) is none
+  expect first_interruption(site, [(0, 100), (101, 100)])?.second == 101 * 60 + 15
+}
+
+test "a generator's fuel also pays for recharging" {
+  var site = one_sided()
+  site.generators[0].fuel_watt_hours = 1200
+  expect first_interruption(site, [(0, 300)])?.second == 2 * 3600
+}
+
+test "a cooler with no battery stops while the generator starts" {
+  var site = one_sided()
+  site.coolers[0].from = ["ats-a"]
+  expect first_interruption(site, [(10, 60)])?.need == :cooling
+  expect first_interruption(site, [(10, 60)])?.second == 600
+}
+
+test "a generator that's the main supply is running from the start" {
+  var site = one_sided()
+  site.racks[0].from = ["gen"]
+  expect first_interruption(site, []) is none
+}
+
+test "batteries in series add their energy" {
+  var site = one_sided()
+  site.batteries.push(battery("ups-c", "ats-a"))
+  site.batteries[0].from = "ups-c"
+  expect first_interruption(site, [(0, 300)], failed: "gen")?.second == 2 * 3600
+}
