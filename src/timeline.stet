@@ -3,6 +3,7 @@
 // Nothing changes between two events, so time jumps from each to the next: a period ends, a
 // generator is ready, or a store runs out or fills up.
 import ./allocation { Allocation, Need, allocate }
+import ./faults { Fault, explain }
 import ./ledger { Ledger }
 import ./plant { Plant }
 import ./schedule { Period }
@@ -11,7 +12,7 @@ import ./standby
 import ./storage { NetWatts, Store }
 import ./supply { Condition }
 
-pub data Interruption { second: Seconds, need: Need }
+pub data Interruption { second: Seconds, need: Need, faults: List<Fault> }
 
 // Returns the first interruption of each rack. Racks are served in `order`.
 pub fn follow(
@@ -33,7 +34,8 @@ pub fn follow(
 
       for at, lack in allocation.lacks {
         if interruptions[at] is none and lack is some(found) {
-          interruptions[at] = Interruption { second: state.now, need: found.need }
+          faults = explain(plant, allocation, plant.racks[at], found)
+          interruptions[at] = Interruption { second: state.now, need: found.need, faults }
         }
       }
 

@@ -79,3 +79,40 @@ test "batteries in series add their energy" {
   site.batteries[0].from = "ups-c"
   expect first_interruption(site, [(0, 300)], failed: "gen")?.second == 2 * 3600
 }
+
+fn story(interruption: Interruption?) -> Text {
+  found = interruption else return "none"
+  faults = found.faults.map(fault => "{fault.component} {fault.trouble.name}")
+  "{found.need.name}: {faults.join(", ")}"
+}
+
+test "an interruption names each fault upstream, once" {
+  expect story(first_interruption(two_sided(), [(0, 300)], failed: "gen"))
+    == "power: ups-a empty, grid blacked_out, gen failed, ups-b empty"
+}
+
+test "it doesn't look past a failed component" {
+  expect story(first_interruption(one_sided(), [(0, 300)], failed: "ats-a"))
+    == "power: ups-a empty, ats-a failed"
+}
+
+test "it tells a generator that's starting from one that's out of fuel" {
+  var site = one_sided()
+  site.coolers[0].from = ["ats-a"]
+  expect story(first_interruption(site, [(0, 1)]))
+    == "cooling: crah unpowered, grid blacked_out, gen starting"
+
+  site.generators[0].fuel_watt_hours = 0
+  expect story(first_interruption(site, [(0, 1)]))
+    == "cooling: crah unpowered, grid blacked_out, gen out_of_fuel"
+}
+
+test "it names what's overloaded, for a rack or for its cooler" {
+  var site = one_sided()
+  site.switches[0].watts = 1199
+  expect story(first_interruption(site, [])) == "power: ats-a overloaded"
+
+  site.switches[0].watts = 199
+  site.racks[0].from = ["ups-b"]
+  expect story(first_interruption(site, [])) == "cooling: crah unpowered, ats-a overloaded"
+}
