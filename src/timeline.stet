@@ -21,6 +21,8 @@ pub fn follow(
   periods: [Period],
   failed: Size?,
 ) -> List<Interruption?> {
+  claim result.size == plant.racks.size
+
   var interruptions = List<Interruption?>.filled(plant.racks.size, none)
   var state = State.new(plant)
   for period in periods {

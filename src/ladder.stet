@@ -1,0 +1,181 @@
+// Works out which trials each grade asks for, and how far up the grades each rack gets.
+import ./plant { Plant }
+import ./schedule { Period }
+import ./site { Grade, Kind }
+import ./timeline { Interruption }
+
+// One run through the schedule.
+pub data Trial { failed: Size?, blackouts: Bool }
+
+// All that a trial needs. Racks are served in `order`.
+pub data Study { plant: Plant, order: List<Size>, calm: List<Period>, dark: List<Period> }
+
+pub fn Study.run(self, trial: Trial) -> List<Interruption?> {
+  claim result.size == @plant.racks.size
+
+  timeline.follow(@plant, @order, if trial.blackouts { @dark } else { @calm }, trial.failed)
+}
+
+// What a grade's definition means.
+pub spec fn asks_for(plant: Plant, grade: Grade, trial: Trial) -> Bool {
+  (grade.blackouts or not trial.blackouts)
+    and (trial.failed is none or fails_one_of(plant.components, grade.failures, trial))
+}
+
+pub spec fn fails_one_of(components: [plant.Component], kinds: [Kind], trial: Trial) -> Bool {
+  trial.failed is some(id) and id < components.size and kinds.has(components[id].kind)
+}
+
+// The milder trials come first, so that a weakness blames no more than it has to.
+pub fn trials_for(plant: Plant, grade: Grade) -> List<Trial> {
+  claim every trial: Trial { result.has(trial) == asks_for(plant, grade, trial) }
+
+  var trials: List<Trial> = [Trial { failed: none, blackouts: false }]
+  if grade.blackouts { trials.push(Trial { failed: none, blackouts: true }) }
+  trials.append(single_failures(plant, grade.failures, false))
+  if grade.blackouts { trials.append(single_failures(plant, grade.failures, true)) }
+  trials
+}
+
+fn single_failures(plant: Plant, kinds: [Kind], blackouts: Bool) -> List<Trial> {
+  claim every trial: Trial {
+    result.has(trial)
+      == (trial.blackouts == blackouts and fails_one_of(plant.components, kinds, trial))
+  }
+
+  var trials = List<Trial>()
+  for id, component in plant.components {
+    invariant every trial: Trial {
+      trials.has(trial)
+        == (trial.blackouts == blackouts and fails_one_of(plant.components[..id], kinds, trial))
+    }
+
+    if kinds.has(component.kind) { trials.push(Trial { failed: id, blackouts }) }
+  }
+
+  trials
+}
+
+// Where a rack stopped. It has earned every grade below `level`.
+pub data Stop { level: Size, trial: Trial, interruption: Interruption }
+
+// Runs the trials of each grade in turn, and returns the first that interrupts each rack.
+pub fn climb(study: Study, grades: [Grade]) -> List<Stop?> {
+  claim result.size == study.plant.racks.size
+
+  // No rack earns a grade if a trial of that grade, or of a lower one, interrupts it.
+  claim every level, grade in grades {
+    every trial: Trial {
+      if asks_for(study.plant, grade, trial) { are_stopped(study.run(trial), result, level) }
+    }
+  }
+
+  // A rack stops only where a trial of that grade really interrupts it.
+  claim every rack, stop in result {
+    if stop is some(found) {
+      found.level < grades.size
+        and asks_for(study.plant, grades[found.level], found.trial)
+        and study.run(found.trial)[rack] == found.interruption
+    }
+  }
+
+  var stops = List<Stop?>.filled(study.plant.racks.size, none), done = Set<Trial>()
+  for level, grade in grades {
+    invariant stops.size == study.plant.racks.size
+    invariant every lower in 0..level {
+      every trial: Trial {
+        if asks_for(study.plant, grades[lower], trial) {
+          are_stopped(study.run(trial), stops, lower)
+        }
+      }
+    }
+
+    invariant every trial: Trial {
+      if done.has(trial) { are_stopped(study.run(trial), stops, level) }
+    }
+
+    invariant every rack, stop in stops {
+      if stop is some(found) {
+        found.level < level
+          and asks_for(study.plant, grades[found.level], found.trial)
+          and study.run(found.trial)[rack] == found.interruption
+      }
+    }
+
+    try_grade(study, trials_for(study.plant, grade), level, edit done, edit stops)
+  }
+
+  stops
+}
+
+// Whether each rack that was interrupted has stopped at `level` or below.
+pub spec fn are_stopped(interruptions: [Interruption?], stops: [Stop?], level: Int) -> Bool {
+  interruptions.size == stops.size and every rack, stop in stops {
+    interruptions[rack] is none or (stop is some(found) and found.level <= level)
+  }
+}
+
+// Runs the trials that aren't `done` yet, and stops each rack that one of them interrupts.
+fn try_grade(
+  study: Study,
+  trials: [Trial],
+  level: Size,
+  edit done: Set<Trial>,
+  edit stops: List<Stop?>,
+) {
+  proved require stops.size == study.plant.racks.size
+  proved require every stop in stops {
+    if stop is some(found) { found.level <= level }
+  }
+
+  proved require every trial: Trial {
+    if done.has(trial) { are_stopped(study.run(trial), stops, level) }
+  }
+
+  claim stops.size == (old stops).size
+  claim every trial in trials { done.has(trial) }
+  claim every trial: Trial {
+    if done.has(trial) { are_stopped(study.run(trial), stops, level) }
+  }
+
+  claim every rack, stop in stops {
+    stop == (old stops)[rack]
+      or ((old stops)[rack] is none
+        and stop is some(found)
+        and found.level == level
+        and trials.has(found.trial)
+        and study.run(found.trial)[rack] == found.interruption)
+  }
+
+  for at, trial in trials {
+    invariant stops.size == (old stops).size
+    invariant every earlier in trials[..at] { done.has(earlier) }
+    invariant every other: Trial {
+      if done.has(other) { are_stopped(study.run(other), stops, level) }
+    }
+
+    if done.has(trial) { continue }
+    done.add(trial)
+    stop_interrupted(edit stops, level, trial, study.run(trial))
+  }
+}
+
+fn stop_interrupted(edit stops: List<Stop?>, level: Size, trial: Trial, outcomes: [Interruption?]) {
+  claim stops.size == (old stops).size
+  claim every rack, had in old stops {
+    stops[rack]
+      == if had is none and outcomes[rack] is some(interruption) {
+        some(Stop { level, trial, interruption })
+      } else {
+        had
+      }
+  }
+
+  require outcomes.size == stops.size
+
+  for rack, edit stop in stops {
+    if stop is none and outcomes[rack] is some(interruption) {
+      stop = Stop { level, trial, interruption }
+    }
+  }
+}
