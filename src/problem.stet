@@ -8,6 +8,7 @@ pub type Problem =
   | circular(List<Text>)
   | not_feed(Text)
   | blackout_past_end(start_minute: Int)
+  | not_grade(rack: Text, name: Text)
 
 pub Problem is Shown {
   fn text(self) -> Text {
@@ -20,6 +21,7 @@ pub Problem is Shown {
       :circular(names) => "these depend on each other in a circle: {names.join(", ")}"
       :not_feed(name) => "a blackout names '{name}', which isn't a feed"
       :blackout_past_end(start) => "the blackout at minute {start} runs past the schedule's end"
+      :not_grade(rack, name) => "'{rack}' is promised '{name}', which isn't a grade"
     }
   }
 }
