@@ -1,3 +1,5 @@
+import ./model { Outage, first_outages }
+import ./random_sites { random_site }
 import ./samples { rack, two_sided }
 import ./site { Blackout, Feed, Kind }
 
@@ -88,4 +90,65 @@ test "a promise has to name exactly one grade" {
 
 test "a site with no racks has no verdicts" {
   expect grade_racks(Site { ..graded_site(), racks: [] }).is_empty()
+}
+
+// The components that a grade removes, and none for the trial that removes nothing.
+fn removals(site: Site, grade: Grade) -> List<Text?> {
+  var names: List<Text?> = [none]
+  for kind in grade.failures {
+    match kind {
+      :feed => for it in site.feeds { names.push(it.name) }
+      :switch => for it in site.switches { names.push(it.name) }
+      :generator => for it in site.generators { names.push(it.name) }
+      :battery => for it in site.batteries { names.push(it.name) }
+      :cooler => for it in site.coolers { names.push(it.name) }
+    }
+  }
+
+  names
+}
+
+fn check_against_model(site: Site) {
+  var outages = Map<(Text?, Bool), Map<Text, Outage>>()
+  for verdict in grade_racks(site) {
+    var earned: Text? = none, missed: Grade? = none
+    for grade in site.grades {
+      for failed in removals(site, grade) {
+        for blackouts in [false, grade.blackouts] {
+          trial = (failed, blackouts)
+          if not outages.has(trial) { outages[trial] = first_outages(site, failed, blackouts) }
+          if outages[trial].has(verdict.rack) { missed = grade }
+        }
+      }
+
+      if missed is not none { break }
+      earned = grade.name
+    }
+
+    expect verdict.grade == earned and verdict.weakness?.prevents == missed?.name
+    if verdict.weakness is some(weakness) {
+      expect outages[(weakness.failed, weakness.blackouts)][verdict.rack]
+        == Outage { second: weakness.second, is_cooling: weakness.loses is :cooling }
+      expect not weakness.faults.is_empty()
+    }
+  }
+}
+
+test "verdicts match a second-by-second model" {
+  set_time_limit(120s)
+  check_against_model(random_site(each(0..150)))
+}
+
+test "the random sites reach every grade and every kind of fault" {
+  var grades = Set<Text?>(), troubles = Set<faults.Trouble>()
+  for seed in 0..150 {
+    for verdict in grade_racks(random_site(seed)) {
+      grades.add(verdict.grade)
+      if verdict.weakness is some(weakness) {
+        troubles.extend(weakness.faults.map(fault => fault.trouble))
+      }
+    }
+  }
+
+  expect grades.size == 4 and troubles == Set.of(faults.Trouble.all)
 }

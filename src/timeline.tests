@@ -1,5 +1,7 @@
 // In the sample site, the rack and its cooler draw 1,200 W, which one battery carries for an hour.
 // A battery recharges at half that rate.
+import ./model { Outage, first_outages }
+import ./random_sites { random_site }
 import ./samples { battery, id, two_sided }
 import ./site { Blackout, Minutes, PositiveMinutes, Site }
 
@@ -115,4 +117,21 @@ test "it names what's overloaded, for a rack or for its cooler" {
   site.switches[0].watts = 199
   site.racks[0].from = ["ups-b"]
   expect story(first_interruption(site, [])) == "cooling: crah unpowered, ats-a overloaded"
+}
+
+// A verdict shows only the first trial that a rack fails, so this compares the others too.
+test "every single failure during blackouts matches a second-by-second model" {
+  set_time_limit(120s)
+  var site = random_site(each(1000..1150))
+  for edit rack in site.racks { rack.promised = "g0" }
+  plant = Plant.new(site)
+  order = List.filled_by(site.racks.size, rack => Size(rack))
+  for failed, component in plant.components {
+    expected = first_outages(site, component.name, true)
+    for at, found in follow(plant, order, schedule.periods(plant, site.schedule), failed) {
+      outage = found.map(it => Outage { second: it.second, is_cooling: it.need is :cooling })
+      expect outage == expected.get(site.racks[at].name)
+      expect found?.faults != []
+    }
+  }
 }

@@ -1,0 +1,201 @@
+// A slow, plain model of a trial. It works by name, one second at a time, and shares no code with
+// the library.
+import ./site { Name, Site }
+
+pub data Outage { second: Int, is_cooling: Bool }
+
+type Model {
+  site: read Site,
+  failed: Text?,
+  inputs: Map<Text, List<Name>> = Map(),
+  ratings: Map<Text, Int> = Map(),
+  energy: Map<Text, Int> = Map(),
+  delays: Map<Text, Int> = Map(),  // the seconds that each generator still needs to start
+  dark: Set<Text> = Set(),
+  called: Set<Text> = Set(),
+  powered: Set<Text> = Set(),  // coolers
+  carrying: Map<Text, Int> = Map(),
+}
+
+// Each rack's first outage, by name.
+pub fn first_outages(site: Site, failed: Text?, blackouts: Bool) -> Map<Text, Outage> {
+  var model = Model.new(site), outages = Map<Text, Outage>()
+  model.call_generators()
+  for generator in site.generators {
+    if model.called.has(generator.name) { model.delays[generator.name] = 0 }
+  }
+
+  model.failed = failed
+  for second in 0..site.schedule.minutes * 60 {
+    model.dark = if blackouts { dark_at(site, second / 60) } else { Set() }
+    model.call_generators()
+    for rack, is_cooling in model.pass_one_second() {
+      if not outages.has(rack) { outages[rack] = Outage { second, is_cooling } }
+    }
+  }
+
+  outages
+}
+
+fn dark_at(site: Site, minute: Int) -> Set<Text> {
+  var dark = Set<Text>()
+  for blackout in site.schedule.blackouts {
+    if not blackout.start_minute <= minute < blackout.start_minute + blackout.minutes { continue }
+    for feed in site.feeds {
+      is_hit = if blackout.feeds is some(names) { names.has(feed.name) } else { feed.from is none }
+      if is_hit { dark.add(feed.name) }
+    }
+  }
+
+  dark
+}
+
+fn Model.new(site: Site) -> Model {
+  var model = Model { site, failed: none }
+  for it in site.feeds {
+    model.add(it.name, it.watts, if it.from is some(from) { [from] } else { [] })
+  }
+
+  for it in site.switches { model.add(it.name, it.watts, it.from) }
+  for it in site.coolers { model.add(it.name, it.removes_watts, it.cooled_by) }
+  for it in site.batteries {
+    model.add(it.name, it.watts, [it.from])
+    model.energy[it.name] = it.watt_hours * 3600
+  }
+
+  for it in site.generators {
+    model.add(it.name, it.watts, [])
+    model.delays[it.name] = it.start_seconds
+    if it.fuel_watt_hours is some(fuel) { model.energy[it.name] = fuel * 3600 }
+  }
+
+  model
+}
+
+fn Model.add(edit self, name: Str, watts: Int, inputs: [Name]) {
+  @ratings[name] = watts
+  @inputs[name] = inputs
+}
+
+fn Model.is_out(self, name: Str) -> Bool { @failed == name or @dark.has(name) }
+
+fn Model.has_grid(self, name: Str) -> Bool {
+  if @is_out(name) or @delays.has(name) { return false }
+  @inputs[name].is_empty() or @inputs[name].any(input => @has_grid(input))
+}
+
+fn Model.call_generators(edit self) {
+  @called = Set()
+  var pending = @site.racks.flat_map(rack => rack.from)
+  for cooler in @site.coolers {
+    if not @is_out(cooler.name) { pending.extend(cooler.from) }
+  }
+
+  while pending.pop() is some(name) {
+    if @is_out(name) { continue }
+    @called.add(name)
+    for input in @inputs[name] {
+      pending.push(input)
+      if @has_grid(input) { break }
+    }
+  }
+
+  for it in @site.generators {
+    if not @called.has(it.name) { @delays[it.name] = it.start_seconds }
+  }
+}
+
+fn Model.is_live(self, name: Str) -> Bool {
+  if @is_out(name) { return false }
+  if @site.coolers.any(it => it.name == name) and not @powered.has(name) { return false }
+  if @delays.has(name) {
+    return @called.has(name) and @delays[name] == 0 and @energy.get(name) != 0
+  }
+
+  if @energy.has(name) and @energy[name] > 0 { return true }
+  @inputs[name].is_empty() or @inputs[name].any(input => @is_live(input))
+}
+
+// Takes up to `watts` through a component, and returns what it gave.
+fn Model.pull(edit self, name: Str, watts: Int) -> Int {
+  var given = min(watts, @ratings[name] - @carrying[name])
+  var live = @inputs[name].filter(input => @is_live(input))
+  if @site.switches.any(it => it.name == name and not it.parallel) { live.truncate(1) }
+  if not live.is_empty() { given = @pull_in_turn(live, given) }
+  @carrying[name] += given
+  given
+}
+
+fn Model.pull_in_turn(edit self, names: [Name], watts: Int) -> Int {
+  var given = 0
+  for name in names { given += @pull(name, watts - given) }
+  given
+}
+
+fn Model.plug_in(edit self, cords: [Name], watts: Int) -> Bool {
+  live = cords.filter(cord => @is_live(cord))
+  before = copy @carrying
+  for at, cord in live {
+    share = watts / live.size + if at < watts % live.size { 1 } else { 0 }
+    if @pull(cord, share) < share {
+      @carrying = before
+      return @plug_in(live.filter(other => other != cord), watts)
+    }
+  }
+
+  not live.is_empty()
+}
+
+// Returns the racks that go without, and whether it's cooling that each lacks.
+fn Model.serve_loads(edit self) -> Map<Text, Bool> {
+  site = @site
+  for name, _ in @ratings { @carrying[name] = 0 }
+  @powered = Set()
+  for it in site.coolers {
+    if not @is_out(it.name) and @plug_in(it.from, it.watts) { @powered.add(it.name) }
+  }
+
+  var lacking = Map<Text, Bool>()
+  for grade in reverse site.grades {
+    for rack in site.racks.filter(it => it.promised == grade.name) {
+      coolers = rack.cooled_by.filter(name => @is_live(name))
+      if not @plug_in(rack.from, rack.watts) {
+        lacking[rack.name] = false
+      } else if coolers.is_empty() or @pull_in_turn(coolers, rack.watts) < rack.watts {
+        lacking[rack.name] = true
+      }
+    }
+  }
+
+  lacking
+}
+
+fn Model.pass_one_second(edit self) -> Map<Text, Bool> {
+  site = @site
+  lacking = @serve_loads()
+  var next = copy @energy
+  for it in site.batteries {
+    if not @is_out(it.name) and @is_live(it.from) and next[it.name] < it.watt_hours * 3600 {
+      next[it.name] = min(next[it.name] + @pull(it.from, it.charge_watts), it.watt_hours * 3600)
+    }
+  }
+
+  for name, _ in @energy {
+    if not @inputs[name].any(input => @is_live(input)) { next[name] -= @carrying[name] }
+  }
+
+  if next.any((_, joules) => joules < 0) {
+    for name, joules in next {
+      if joules < 0 { @energy[name] = 0 }
+    }
+
+    return @pass_one_second()
+  }
+
+  @energy = next
+  for it in site.generators {
+    if @called.has(it.name) and @delays[it.name] > 0 { @delays[it.name] -= 1 }
+  }
+
+  lacking
+}

@@ -1,0 +1,103 @@
+// Makes small, tangled sites whose capacity and energy are often only just enough.
+import random { Rng }
+import ./site {
+  Battery, Blackout, Cooler, Feed, Generator, Grade, Kind, Name, Rack, Schedule, Site, Switch,
+}
+
+pub fn random_site(seed: Int) -> Site {
+  var rng = random.new(seed)
+  var site = Site {
+    feeds: [Feed { name: "grid", watts: rating(edit rng) }],
+    racks: [],
+    grades: [],
+    schedule: Schedule { minutes: 4 },
+  }
+
+  var power: List<Name> = ["grid"], coolers = List<Name>()
+  for number in 0..rng.between(2, 8) {
+    name: Name = "p{number}"
+    add_power(edit rng, edit site, name, power)
+
+    // A generator is usually a standby, behind a switch.
+    if site.generators.last()?.name == name and rng.chance(0.7) {
+      from: List<Name> = [some_of(edit rng, power)[0], name]
+      site.switches.push(Switch { name: "ats{number}", watts: rating(edit rng), from })
+      power.push("ats{number}")
+    } else {
+      power.push(name)
+    }
+  }
+
+  for number in 0..rng.between(1, 3) {
+    name: Name = "c{number}"
+    site.coolers.push(Cooler {
+      name,
+      watts: rng.below(3) * 50,
+      from: some_of(edit rng, power),
+      removes_watts: rating(edit rng),
+      cooled_by: if number > 0 and rng.chance(0.3) { some_of(edit rng, coolers) } else { [] },
+    })
+
+    coolers.push(name)
+  }
+
+  for level in 0..3 {
+    site.grades.push(Grade {
+      name: "g{level}",
+      blackouts: rng.below(3) < level,
+      failures: rng.sample(Kind.all, level * 2),
+    })
+  }
+
+  for number in 0..rng.between(1, 4) {
+    site.racks.push(Rack {
+      name: "r{number}",
+      watts: if rng.chance(0.05) { 0 } else { rng.below(400) },
+      from: some_of(edit rng, power.last_items(4)),
+      cooled_by: some_of(edit rng, coolers),
+      promised: "g{rng.below(3)}",
+    })
+  }
+
+  feeds = site.feeds.map(feed => feed.name)
+  for _ in 0..rng.between(1, 3) {
+    start_minute = rng.below(4)
+    site.schedule.blackouts.push(Blackout {
+      start_minute,
+      minutes: if start_minute < 3 and rng.chance(0.2) { 2 } else { 1 },
+      feeds: if rng.chance(0.3) { some_of(edit rng, feeds) } else { none },
+    })
+  }
+
+  rng.shuffle(edit site.batteries)
+  rng.shuffle(edit site.coolers)
+  site
+}
+
+fn add_power(edit rng: Rng, edit site: Site, name: Name, earlier: [Name]) {
+  watts = rating(edit rng)
+  inputs = some_of(edit rng, earlier)
+  match rng.below(8) {
+    0 => site.feeds.push(Feed { name, watts, from: if rng.chance(0.5) { inputs[0] } else { none } })
+    1 | 2 => site.switches.push(Switch { name, watts, from: inputs, parallel: rng.chance(0.4) })
+    3 | 4 => site.generators.push(Generator {
+      name,
+      watts,
+      start_seconds: rng.below(4) * 25,
+      fuel_watt_hours: if rng.chance(0.6) { rng.below(20) } else { none },
+    })
+    else => site.batteries.push(Battery {
+      name,
+      watts,
+      from: inputs[0],
+      watt_hours: rng.below(15),
+      charge_watts: rng.below(500),
+    })
+  }
+}
+
+fn rating(edit rng: Rng) -> site.Watts {
+  if rng.chance(0.6) { 2000 } else { rng.below(800) }
+}
+
+fn some_of(edit rng: Rng, names: [Name]) -> List<Name> { rng.sample(names, rng.between(1, 3)) }
