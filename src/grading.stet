@@ -1,4 +1,5 @@
 // The library's entry: grades every rack of a site.
+import json { Json }
 import ./allocation { Need }
 import ./faults { Fault }
 import ./ladder { Stop, Study }
@@ -24,6 +25,9 @@ pub data Weakness {
   loses: Need,
   faults: List<Fault>,
 }
+
+pub Verdict is Json { writes_null = true }
+pub Weakness is Json { writes_null = true }
 
 // Returns a verdict for each rack, in the order that the site lists them.
 pub fn grade_racks(site: Site) -> List<Verdict> {
