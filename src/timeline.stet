@@ -6,8 +6,9 @@ import ./allocation { Allocation, Need, allocate }
 import ./faults { Fault, explain }
 import ./ledger { Ledger }
 import ./plant { Plant }
+import ./routing { Paths }
 import ./schedule { Period }
-import ./site { Seconds }
+import ./site { Seconds, Watts }
 import ./standby
 import ./storage { NetWatts, Store }
 import ./supply { Condition }
@@ -25,28 +26,52 @@ pub fn follow(
 
   var interruptions = List<Interruption?>.filled(plant.racks.size, none)
   var state = State.new(plant)
+
+  // Blackouts repeat, so most conditions come up many times. They're allocated only the first time,
+  // and the interruptions that they cause are already recorded after that.
+  var loadings = Map<List<Condition>, Loading>()
   for period in periods {
     grid_conditions = standby.on_grid_alone(plant, period.dark, failed)
     state.call_generators(plant, grid_conditions)
 
     while state.now < period.end {
-      allocation = allocate(plant, state.conditions(plant, grid_conditions), order)
-      rates = state.rates(plant, allocation)
-      if state.exhaust_low_stores(rates) { continue }
+      conditions = state.conditions(plant, grid_conditions)
+      if not loadings.has(conditions) {
+        allocation = allocate(plant, conditions, order)
+        loading = Loading { paths: allocation.power.paths, spare: allocation.power.ledger.spare }
 
-      for at, lack in allocation.lacks {
-        if interruptions[at] is none and lack is some(found) {
-          faults = explain(plant, allocation, plant.racks[at], found)
-          interruptions[at] = Interruption { second: state.now, need: found.need, faults }
-        }
+        // Conditions that don't last for a second interrupt nothing.
+        if state.exhaust_low_stores(state.rates(plant, loading)) { continue }
+        record(edit interruptions, plant, allocation, state.now)
+        loadings[conditions] = loading
       }
 
-      state.advance(rates, period.end)
+      rates = state.rates(plant, loadings[conditions])
+      if not state.exhaust_low_stores(rates) { state.advance(rates, period.end) }
     }
   }
 
   interruptions
 }
+
+fn record(
+  edit interruptions: List<Interruption?>,
+  plant: Plant,
+  allocation: Allocation,
+  second: Seconds,
+) {
+  claim interruptions.size == (old interruptions).size
+
+  for at, lack in allocation.lacks {
+    if interruptions[at] is none and lack is some(found) {
+      faults = explain(plant, allocation, plant.racks[at], found)
+      interruptions[at] = Interruption { second, need: found.need, faults }
+    }
+  }
+}
+
+// Where power flows, and what the racks and coolers leave to spare.
+type Loading { paths: Paths, spare: List<Watts> }
 
 type State {
   now: Seconds,
@@ -104,9 +129,9 @@ fn State.generator_condition(self, id: Size) -> Condition {
 fn State.is_empty(self, id: Size) -> Bool { @stores.get(id) is some(store) and store.is_empty() }
 
 // The rate of each store. Batteries recharge from what the loads have left, in the order listed.
-fn State.rates(self, plant: Plant, allocation: Allocation) -> Map<Size, NetWatts> {
-  paths = allocation.power.paths
-  var rates = Map<Size, NetWatts>(), leftover = Ledger.new(allocation.power.ledger.spare)
+fn State.rates(self, plant: Plant, loading: Loading) -> Map<Size, NetWatts> {
+  paths = loading.paths
+  var rates = Map<Size, NetWatts>(), leftover = Ledger.new(loading.spare)
   for id in plant.batteries {
     :battery(_, charge_watts) = plant.components[id].role else panic("only batteries are listed")
     if not paths.is_live[id] or @stores[id].is_full() { continue }

@@ -1,0 +1,86 @@
+#!/usr/bin/env python3
+"""Grades a large campus with the built program, $PROGRAM, through days of three blackouts each.
+
+usage: campus.py [HALLS [DAYS]]
+"""
+import json
+import os
+import subprocess
+import sys
+
+ROWS_PER_HALL = 10
+RACKS_PER_ROW = 20
+KINDS = ["feed", "switch", "generator", "battery", "cooler"]
+
+
+def campus(halls, days):
+    site = {
+        "feeds": [{"name": "substation", "watts": halls * 3_000_000}],
+        "switches": [], "generators": [], "batteries": [], "coolers": [], "racks": [],
+        "grades": [
+            {"name": "bronze"},
+            {"name": "silver", "blackouts": True},
+            {"name": "gold", "failures": KINDS},
+            {"name": "platinum", "blackouts": True, "failures": KINDS},
+        ],
+        "schedule": {
+            "minutes": days * 1440,
+            "blackouts": [{"start_minute": 60 + n * 480, "minutes": 240} for n in range(days * 3)],
+        },
+    }
+    for hall in range(halls):
+        add_hall(site, f"h{hall}", days, size=100 + hall)
+    return site
+
+
+def add_hall(site, hall, days, size):
+    """Each hall is fully redundant but for one rack. Their stores differ, so events seldom coincide."""
+    for side in "ab":
+        site["generators"].append({
+            "name": f"{hall}-gen-{side}", "watts": 2_000_000, "start_seconds": size // 4,
+            "fuel_watt_hours": days * 24 * 2_000_000,
+        })
+        site["switches"].append({
+            "name": f"{hall}-ats-{side}", "watts": 2_000_000,
+            "from": ["substation", f"{hall}-gen-{side}"],
+        })
+        site["batteries"].append({
+            "name": f"{hall}-ups-{side}", "watts": 1_500_000, "from": f"{hall}-ats-{side}",
+            "watt_hours": size * 2000, "charge_watts": size * 1000,
+        })
+
+    coolers = [f"{hall}-crac-{n}" for n in range(6)]
+    for name in coolers:
+        site["coolers"].append({
+            "name": name, "watts": 40_000, "from": [f"{hall}-ups-a", f"{hall}-ups-b"],
+            "removes_watts": 200_000,
+        })
+
+    for row in range(ROWS_PER_HALL):
+        cords = [f"{hall}-pdu-{row}{side}" for side in "ab"]
+        for cord in cords:
+            site["feeds"].append({"name": cord, "watts": 100_000, "from": f"{hall}-ups-{cord[-1]}"})
+        for place in range(RACKS_PER_ROW):
+            site["racks"].append({
+                "name": f"{hall}-r{row}-{place}", "watts": 4000 + place,
+                "from": cords[:1] if row == place == 0 else cords,
+                "cooled_by": coolers, "promised": "platinum",
+            })
+
+
+def main():
+    halls = int(sys.argv[1]) if len(sys.argv) > 1 else 10
+    days = int(sys.argv[2]) if len(sys.argv) > 2 else 7
+    site = campus(halls, days)
+    run = subprocess.run(
+        [os.environ["PROGRAM"], "--json"], input=json.dumps(site), capture_output=True, text=True
+    )
+    assert run.returncode == 1, run.stderr
+
+    verdicts = json.loads(run.stdout)
+    assert [verdict["rack"] for verdict in verdicts] == [rack["name"] for rack in site["racks"]]
+    for verdict, rack in zip(verdicts, site["racks"]):
+        assert verdict["grade"] == ("platinum" if len(rack["from"]) == 2 else "silver"), verdict
+
+
+main()
