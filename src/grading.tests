@@ -1,7 +1,7 @@
 import ./model { Outage, first_outages }
 import ./random_sites { random_site }
 import ./samples { rack, two_sided }
-import ./site { Blackout, Feed, Kind }
+import ./site { Battery, Blackout, Feed, Kind }
 
 // The sample site with four grades, and a blackout that its two batteries just cover.
 fn graded_site() -> Site {
@@ -151,4 +151,32 @@ test "the random sites reach every grade and every kind of fault" {
   }
 
   expect grades.size == 4 and troubles == Set.of(faults.Trouble.all)
+}
+
+test "the largest numbers and the longest schedule don't overflow" {
+  most = 1_000_000_000_000
+  var site = graded_site()
+  site.feeds[0].watts = most
+  site.switches[0].watts = most
+  site.generators[0].start_seconds = 60_000_000_000
+  site.generators[0].fuel_watt_hours = most
+  site.batteries[0] = Battery {
+    name: "ups-a",
+    watts: most,
+    from: "ats-a",
+    watt_hours: most,
+    charge_watts: most,
+  }
+
+  site.coolers[0].watts = 0
+  site.coolers[0].removes_watts = most
+  site.racks = [rack("r1", most - 1, ["ups-a"])]
+
+  // The first blackout leaves a minute of energy, and one spare watt adds less than a second more.
+  site.schedule.minutes = 1_000_000_000
+  site.schedule.blackouts = [
+    Blackout { start_minute: 0, minutes: 59 },
+    Blackout { start_minute: 999_999_000, minutes: 1000 },
+  ]
+  expect grade_racks(site)[0].weakness?.second == 999_999_001 * 60
 }
