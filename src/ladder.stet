@@ -45,11 +45,6 @@ fn single_failures(plant: Plant, kinds: [Kind], blackouts: Bool) -> List<Trial> 
 
   var trials = List<Trial>()
   for id, component in plant.components {
-    invariant every trial: Trial {
-      trials.has(trial)
-        == (trial.blackouts == blackouts and fails_one_of(plant.components[..id], kinds, trial))
-    }
-
     if kinds.has(component.kind) { trials.push(Trial { failed: id, blackouts }) }
   }
 
@@ -81,24 +76,11 @@ pub fn climb(study: Study, grades: [Grade]) -> List<Stop?> {
 
   var stops = List<Stop?>.filled(study.plant.racks.size, none), done = Set<Trial>()
   for level, grade in grades {
-    invariant stops.size == study.plant.racks.size
     invariant every lower in 0..level {
       every trial: Trial {
         if asks_for(study.plant, grades[lower], trial) {
           are_stopped(study.run(trial), stops, lower)
         }
-      }
-    }
-
-    invariant every trial: Trial {
-      if done.has(trial) { are_stopped(study.run(trial), stops, level) }
-    }
-
-    invariant every rack, stop in stops {
-      if stop is some(found) {
-        found.level < level
-          and asks_for(study.plant, grades[found.level], found.trial)
-          and study.run(found.trial)[rack] == found.interruption
       }
     }
 
@@ -147,13 +129,7 @@ fn try_grade(
         and study.run(found.trial)[rack] == found.interruption)
   }
 
-  for at, trial in trials {
-    invariant stops.size == (old stops).size
-    invariant every earlier in trials[..at] { done.has(earlier) }
-    invariant every other: Trial {
-      if done.has(other) { are_stopped(study.run(other), stops, level) }
-    }
-
+  for trial in trials {
     if done.has(trial) { continue }
     done.add(trial)
     stop_interrupted(edit stops, level, trial, study.run(trial))

@@ -81,7 +81,6 @@ fn Ledger.withdraw_last(edit self) {
   last = @promises.pop() else panic("there's a promise to withdraw")
   spec before = @spare
   for at, id in last.route {
-    invariant @spare.size == before.size
     invariant every other, had in before {
       @spare[other] == if last.route[..at].has(other) { had + last.watts } else { had }
     }

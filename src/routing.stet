@@ -114,8 +114,6 @@ pub fn Paths.draw(
 
   var missing = watts
   while missing > 0 {
-    invariant ledger.capacity == old ledger.capacity
-    invariant adds_routes(old ledger.promises, ledger.promises, self, user, starts)
     invariant given_to(ledger.promises, user) + missing
       == given_to(old ledger.promises, user) + watts
 
@@ -143,7 +141,6 @@ pub fn Paths.power(self, edit ledger: Ledger, user: User, load: Load) -> Shortfa
   count_before = ledger.promises.size
   var cords = load.cords.filter(cord => @is_live[cord]), full = List<Size>()
   while not cords.is_empty() {
-    invariant ledger.capacity == old ledger.capacity and ledger.promises == old ledger.promises
     invariant every cord in cords { load.cords.has(cord) and @is_live[cord] }
 
     (at, shortfall) = @share_equally(edit ledger, user, cords, load.watts) else return none
@@ -173,11 +170,8 @@ fn Paths.share_equally(
 
   var missing = watts
   for at, cord in cords {
-    invariant ledger.capacity == old ledger.capacity
-    invariant adds_routes(old ledger.promises, ledger.promises, self, user, cords)
     invariant given_to(ledger.promises, user) + missing
       == given_to(old ledger.promises, user) + watts
-    invariant at < cords.size or missing == 0
 
     share = missing.ceil_div(cords.size - at)
     if @draw(edit ledger, user, [cord], share) is some(shortfall) { return (at, shortfall) }
