@@ -24,3 +24,28 @@ a better grade than a stricter reading would.
 5. A rack gets a grade only if it survives every case that this grade and those below it ask for,
    and it gets the highest such grade.
 6. A rack below the top grade is told a real weakness: a case of the next grade that it fails.
+
+## Other rules
+- Coolers get power first, in the order listed. Racks follow, from the highest promise down, and
+  in the order listed between equals. Batteries recharge from what's left, in the order listed.
+- A load gets all of its power or none. It draws equally on its live cords, with odd watts on the
+  first. A cord that can't carry its share is dropped, and the others take over.
+- A parallel switch and a `cooled_by` list fill each input before the next. Earlier loads aren't
+  moved to make room, so list a spare that others share last.
+- A transfer switch changes over with no gap, and only when its input goes dark, not when it's full.
+- A rack that lacks cooling still draws its power and whatever cooling there is. A rack that was
+  interrupted draws again as soon as it can.
+- A cooler draws its full watts whenever it can, and its own draw isn't counted as heat.
+- A battery doesn't top up an input that's live but too small. It has no losses, so give net figures.
+- A generator is called when no input listed ahead of it, on some way from a load, has grid power.
+  It stops when that ends, and then needs its whole start time again. One that's called on a normal
+  day is already running when the schedule starts.
+- A generator burns fuel only for the watts that it supplies, and a tank isn't refilled.
+- Time passes in whole seconds. Stored energy that wouldn't last one more second is lost.
+- A rack or a cooler of 0 watts still needs a live cord, and such a rack still needs a live cooler.
+- The weakness is the first trial of the next grade that the rack fails: nothing wrong, then
+  blackouts, then each failure, then each failure during blackouts. Others may lie behind it.
+- Blackouts may overlap and come in any order, but have to end within the schedule.
+- A site is refused for an unknown field or name, a name that's used twice, a connection that's
+  listed twice, a circle of supply, or a rack with no cooler.
+- Watts and watt-hours go up to 10^12, and a schedule up to 10^9 minutes, so that sums can't overflow.
