@@ -26,8 +26,8 @@ promises kept: 2 of 5
 
 With no file it reads standard input, and `--json` prints the verdicts as JSON. It exits with 0 if
 every promise is kept, 1 if one isn't, 2 if the site can't be read or graded, and 3 if the output
-can't be written. A week at a 2,000-rack site takes 2 to 10 seconds, and a month at a 5,000-rack one
-takes 1 to 4 minutes.
+can't be written. On generated sites, a week with 2,000 racks took 2 to 10 seconds, and a month with
+5,000 took from 40 seconds to under 4 minutes.
 
 **A grade assumes that the site can shed load.** Read the open questions in [NOTES.md](NOTES.md)
 before you rely on one.
