@@ -1,9 +1,11 @@
+import ./faults
+import ./model { cooling_given }
+import ./random_sites { random_hall }
 import ./samples { id, rack, two_sided }
 import ./site { Cooler, Site }
 
-// What each rack lacks, on grid power with empty batteries and the named components failed.
-fn needs(site: Site, order: [Size], failed: [Str] = []) -> List<Need?> {
-  plant = Plant.new(site)
+// Allocates on grid power, with empty batteries and the named components failed.
+fn allocate_without(plant: Plant, order: [Size], failed: [Str]) -> Allocation {
   conditions = plant.components.map(component => match component.role {
     _ if failed.has(component.name) => Condition.failed
     :grid => Condition.source
@@ -12,7 +14,12 @@ fn needs(site: Site, order: [Size], failed: [Str] = []) -> List<Need?> {
     else => Condition.relay
   })
 
-  allocate(plant, conditions, order).lacks.map(lack => lack?.need)
+  allocate(plant, conditions, order)
+}
+
+// What each rack lacks.
+fn needs(site: Site, order: [Size], failed: [Str] = []) -> List<Need?> {
+  allocate_without(Plant.new(site), order, failed).lacks.map(lack => lack?.need)
 }
 
 test "the capacity that survives a failure goes to one rack, and not to both" {
@@ -58,4 +65,29 @@ test "a rack that lacks cooling still takes its power" {
   site.racks = [rack("r1", 2000, ["ups-a"]), rack("r2", 2000, ["ups-a"])]
   site.racks[0].cooled_by = ["fan"]
   expect needs(site, [0, 1], failed: ["fan"]) == [:cooling, :power]
+}
+
+test "each rack gets all the cooling that it can have without taking any from an earlier one" {
+  set_time_limit(120s)
+  var site = random_hall(each(0..1500))
+  for edit it in site.racks { it.promised = "g0" }
+  plant = Plant.new(site)
+  failed = each("aux", "c0", "nothing")
+  allocation = allocate_without(plant, List.filled_by(site.racks.size, at => Size(at)), [failed])
+  promises = allocation.cooling.ledger.promises
+  expected = cooling_given(site, failed)
+  for at, it in site.racks {
+    given = promises.filter(promise => promise.user == :rack(at)).sum(promise => promise.watts)
+    expect given == (expected.get(it.name) else 0)
+
+    lack = allocation.lacks[at] else continue
+    if lack.need is :cooling and it.watts > 0 { expect given < it.watts }
+    for fault in faults.explain(plant, allocation, plant.racks[at], lack) {
+      named = id(plant, fault.component)
+      if fault.trouble is :overloaded and plant.components[named].kind is :cooler {
+        carried = promises.filter(promise => promise.route.has(named)).sum(promise => promise.watts)
+        expect carried == plant.components[named].rating
+      }
+    }
+  }
 }

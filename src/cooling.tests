@@ -1,9 +1,11 @@
-// How racks share their coolers. In these halls there's plenty of power, and coolers draw none.
+// How racks share their coolers.
 import random
 import ./faults { Fault }
 import ./grading { Weakness, grade_racks }
+import ./random_sites { random_hall, random_site }
 import ./site { Blackout, Cooler, Feed, Grade, Name, Names, Rack, Schedule, Site, Watts }
 
+// It has plenty of power.
 fn hall(coolers: [Cooler], racks: [Rack]) -> Site {
   Site {
     feeds: [Feed { name: "grid", watts: 1_000_000 }],
@@ -126,5 +128,17 @@ test "heat can't move to a cooler that has no power, so the higher promise keeps
       Fault { component: "c2", trouble: :unpowered },
       Fault { component: "second", trouble: :blacked_out },
     ],
+  }
+}
+
+test "the order of a cooled_by list never changes a grade" {
+  set_time_limit(120s)
+  seed = each(0..500)
+  var rng = random.new(seed)
+  for site in [random_hall(seed), random_site(seed)] {
+    var shuffled = copy site
+    for edit it in shuffled.racks { rng.shuffle(edit it.cooled_by) }
+    for edit it in shuffled.coolers { rng.shuffle(edit it.cooled_by) }
+    expect grades(shuffled) == grades(site)
   }
 }

@@ -15,6 +15,7 @@ type Model {
   called: Set<Text> = Set(),
   powered: Set<Text> = Set(),  // coolers
   carrying: Map<Text, Int> = Map(),
+  cooled: Map<Text, Int> = Map(),  // the watts of cooling that each powered rack has
 }
 
 // Each rack's first outage, by name.
@@ -35,6 +36,14 @@ pub fn first_outages(site: Site, failed: Text?, blackouts: Bool) -> Map<Text, Ou
   }
 
   outages
+}
+
+// The watts of cooling that each powered rack has, at a site that runs on the grid alone.
+pub fn cooling_given(site: Site, failed: Text?) -> Map<Text, Int> {
+  var model = Model.new(site)
+  model.failed = failed
+  _ = model.serve_loads()
+  model.cooled
 }
 
 fn dark_at(site: Site, minute: Int) -> Set<Text> {
@@ -146,11 +155,42 @@ fn Model.plug_in(edit self, cords: [Name], watts: Int) -> Bool {
   not live.is_empty()
 }
 
+// Whether heat can get outside through this cooler, without passing any of `closed`.
+fn Model.leads_outside(self, name: Str, closed: [Name]) -> Bool {
+  if closed.any(it => it == name) or not @powered.has(name) { return false }
+  @inputs[name].is_empty() or @inputs[name].any(input => @leads_outside(input, closed))
+}
+
+// The most of the racks' `heat` that any way of sharing removes. No sharing is tried. Any set of
+// coolers gives a limit: their ratings, plus the heat of the racks that can avoid them all. By the
+// max-flow min-cut theorem, some sharing reaches the lowest of those limits.
+fn Model.most_removed(self, heat: Map<Text, Int>) -> Int {
+  var sets: List<List<Name>> = [[]]
+  for it in @site.coolers { sets.append(sets.map(set => set + [it.name])) }
+
+  limits = sets.map(closed => {
+    avoiding = @site.racks.filter(it => it.cooled_by.any(name => @leads_outside(name, closed)))
+    closed.sum(name => @ratings[name]) + avoiding.sum(it => heat.get(it.name) else 0)
+  })
+
+  limits.min() else panic("there's always the empty set")
+}
+
+// Gives a rack all the cooling that it can have while the earlier ones keep theirs, and returns
+// whether that's enough.
+fn Model.cool(edit self, rack: site.Rack) -> Bool {
+  kept = @cooled.values().sum()
+  @cooled[rack.name] = rack.watts
+  @cooled[rack.name] = @most_removed(@cooled) - kept
+  @cooled[rack.name] == rack.watts and rack.cooled_by.any(name => @is_live(name))
+}
+
 // Returns the racks that go without, and whether it's cooling that each lacks.
 fn Model.serve_loads(edit self) -> Map<Text, Bool> {
   site = @site
   for name, _ in @ratings { @carrying[name] = 0 }
   @powered = Set()
+  @cooled = Map()
   for it in site.coolers {
     if not @is_out(it.name) and @plug_in(it.from, it.watts) { @powered.add(it.name) }
   }
@@ -158,10 +198,9 @@ fn Model.serve_loads(edit self) -> Map<Text, Bool> {
   var lacking = Map<Text, Bool>()
   for grade in reverse site.grades {
     for rack in site.racks.filter(it => it.promised == grade.name) {
-      coolers = rack.cooled_by.filter(name => @is_live(name))
       if not @plug_in(rack.from, rack.watts) {
         lacking[rack.name] = false
-      } else if coolers.is_empty() or @pull_in_turn(coolers, rack.watts) < rack.watts {
+      } else if not @cool(rack) {
         lacking[rack.name] = true
       }
     }

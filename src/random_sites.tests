@@ -74,6 +74,45 @@ pub fn random_site(seed: Int) -> Site {
   site
 }
 
+// A site on the grid alone, whose racks compete for a few watts of cooling, through several layers
+// of coolers. Now and then there's too little power too.
+pub fn random_hall(seed: Int) -> Site {
+  var rng = random.new(seed)
+  var site = Site {
+    feeds: [Feed { name: "grid", watts: rng.between(15, 60) }, Feed { name: "aux", watts: 3 }],
+    racks: [],
+    grades: [Grade { name: "g0" }, Grade { name: "g1", failures: [:feed, :cooler] }],
+    schedule: Schedule { minutes: 1 },
+  }
+
+  var coolers = List<Name>()
+  for number in 0..rng.between(2, 7) {
+    name: Name = "c{number}"
+    site.coolers.push(Cooler {
+      name,
+      watts: rng.below(3),
+      from: if rng.chance(0.2) { ["aux"] } else { ["grid"] },
+      removes_watts: rng.below(13),
+      cooled_by: if number > 1 and rng.chance(0.6) { some_of(edit rng, coolers) } else { [] },
+    })
+
+    coolers.push(name)
+  }
+
+  for number in 0..rng.between(2, 8) {
+    site.racks.push(Rack {
+      name: "r{number}",
+      watts: rng.below(8),
+      from: ["grid"],
+      cooled_by: some_of(edit rng, coolers.last_items(5)),
+      promised: "g{rng.below(2)}",
+    })
+  }
+
+  rng.shuffle(edit site.coolers)
+  site
+}
+
 fn add_power(edit rng: Rng, edit site: Site, name: Name, earlier: [Name]) {
   watts = rating(edit rng)
   inputs = some_of(edit rng, earlier)
