@@ -24,17 +24,25 @@ a better grade than a stricter reading would.
 5. A rack gets a grade only if it survives every case that this grade and those below it ask for,
    and it gets the highest such grade.
 6. A rack below the top grade is told a real weakness: a case of the next grade that it fails.
+7. No cooler takes more heat than its rating, or any while it has no power, and no rack is cooled by
+   a cooler that it isn't connected to.
+8. A rack is never failed for cooling that it could have had without taking any from an earlier rack.
+9. The order of a `cooled_by` list never changes a grade.
 
 ## Other rules
 - Coolers get power first, in the order listed. Racks follow, from the highest promise down, and
   in the order listed between equals. Batteries recharge from what's left, in the order listed.
 - A load gets all of its power or none. It draws equally on its live cords, with odd watts on the
   first. A cord that can't carry its share is dropped, and the others take over.
-- A parallel switch and a `cooled_by` list fill each input before the next. Earlier loads aren't
-  moved to make room, so list a spare that others share last.
+- A parallel switch fills each input before the next. Earlier loads' power isn't moved to make room,
+  so list a spare that others share last.
+- Racks get cooling in the same order as power. A rack has its cooling if there's any way to share
+  the heat among the working coolers that gives it all its watts, while every earlier rack keeps as
+  many as it had. An earlier rack's heat may move, wholly or partly, to other coolers that it lists,
+  and so may the heat that a cooler sends on to its chillers.
 - A transfer switch changes over with no gap, and only when its input goes dark, not when it's full.
-- A rack that lacks cooling still draws its power and whatever cooling there is. A rack that was
-  interrupted draws again as soon as it can.
+- A rack that can't be fully cooled still draws its power. It takes as much cooling as it can in that
+  way, and keeps it against later racks. A rack that was interrupted draws again as soon as it can.
 - A cooler draws its full watts whenever it can, and its own draw isn't counted as heat.
 - A battery doesn't top up an input that's live but too small. It has no losses, so give net figures.
 - A generator is called when no input listed ahead of it, on some way from a load, has grid power.
@@ -45,6 +53,8 @@ a better grade than a stricter reading would.
 - A rack or a cooler of 0 watts still needs a live cord, and such a rack still needs a live cooler.
 - The weakness is the first trial of the next grade that the rack fails: nothing wrong, then
   blackouts, then each failure, then each failure during blackouts. Others may lie behind it.
+- A weakness calls a cooler overloaded only if it's full. It names the first full cooler on each of
+  the rack's own ways out, and not the coolers that an earlier rack's heat couldn't move to.
 - Blackouts may overlap and come in any order, but have to end within the schedule.
 - A site is refused for an unknown field or name, a name that's used twice, a connection that's
   listed twice, a circle of supply, or a rack with no cooler.

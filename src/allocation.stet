@@ -1,4 +1,5 @@
 // Shares out a site's power and cooling at one instant.
+import ./heat { Plan }
 import ./ledger { Ledger, Promise, User, given_to }
 import ./plant { Load, Plant }
 import ./routing { Paths, Shortfall, describes, has_live, is_complete }
@@ -100,13 +101,30 @@ pub fn allocate(plant: Plant, conditions: [Condition], order: [Size]) -> Allocat
     }
   }
 
-  var cooling = Service.new(plant, running)
+  // A rack that lacks cooling keeps its power, since it still drains the batteries.
   unserved: Lack? = Lack { need: :power, shortfall: Shortfall { full: [] } }
-  var lacks = List.filled(plant.racks.size, unserved)
+  var lacks = List.filled(plant.racks.size, unserved), powered = List<Size>()
   for at in order {
     invariant is_faithful(power, plant, conditions) and is_wired(power, plant, :power)
-    invariant is_faithful(cooling, plant, running) and is_wired(cooling, plant, :cooling)
     invariant coolers_have_power(plant, running, power)
+    invariant lacks.size == plant.racks.size
+    invariant every lack in lacks { lack is some(found) and found.need is :power }
+    invariant every other, rack in plant.racks {
+      if powered.has(other) {
+        is_served(power, :rack(other), rack.load.cords, rack.load.watts)
+      }
+    }
+
+    if power.give_power(plant, :rack(at), plant.racks[at].load) is some(shortfall) {
+      lacks[at] = Lack { need: :power, shortfall }
+    } else {
+      powered.push(at)
+    }
+  }
+
+  var cooling = Service.new(plant, running), plan = Plan.new(plant, cooling.paths, powered)
+  for at in powered {
+    invariant is_faithful(cooling, plant, running) and is_wired(cooling, plant, :cooling)
     invariant lacks.size == plant.racks.size
     invariant every other, rack in plant.racks {
       if lacks[other] is none {
@@ -115,10 +133,7 @@ pub fn allocate(plant: Plant, conditions: [Condition], order: [Size]) -> Allocat
       }
     }
 
-    // A rack that lacks cooling keeps its power, since it still drains the batteries.
-    lacks[at] = if power.give_power(plant, :rack(at), plant.racks[at].load) is some(shortfall) {
-      Lack { need: :power, shortfall }
-    } else if cooling.give_cooling(plant, at) is some(shortfall) {
+    lacks[at] = if cooling.give_cooling(plant, edit plan, at) is some(shortfall) {
       Lack { need: :cooling, shortfall }
     } else {
       none
@@ -150,7 +165,7 @@ fn Service.give_power(edit self, plant: Plant, user: User, load: Load) -> Shortf
   @paths.power(edit @ledger, user, load)
 }
 
-fn Service.give_cooling(edit self, plant: Plant, at: Size) -> Shortfall? {
+fn Service.give_cooling(edit self, plant: Plant, edit plan: Plan, at: Size) -> Shortfall? {
   require at < plant.racks.size
   proved require is_wired(self, plant, :cooling)
   claim extends(old self, self) and is_wired(self, plant, :cooling)
@@ -159,5 +174,8 @@ fn Service.give_cooling(edit self, plant: Plant, at: Size) -> Shortfall? {
   }
 
   rack = plant.racks[at]
-  @paths.draw(edit @ledger, :rack(at), rack.coolers, rack.load.watts)
+  booked = plan.book(@paths, edit @ledger, at, rack.coolers)
+
+  // The plan leaves no way for any more, so asking for the rest only finds what's full.
+  @paths.draw(edit @ledger, :rack(at), rack.coolers, rack.load.watts - booked)
 }

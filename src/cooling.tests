@@ -131,6 +131,18 @@ test "heat can't move to a cooler that has no power, so the higher promise keeps
   }
 }
 
+test "the largest racks move as small ones do" {
+  most = 1_000_000_000_000
+  var site = hall(List.filled_by(3, number => cooler("c{number}", most)), [])
+  lists: List<Names> = [["c0", "c1", "c2"], ["c0", "c1", "c2"], ["c0"], ["c2"]]
+  for number, cooled_by in lists {
+    site.feeds.push(Feed { name: "f{number}", watts: most })
+    site.racks.push(Rack { ..rack("r{number}", most, cooled_by), from: ["f{number}"] })
+  }
+
+  expect grades(site) == ["basic", "basic", "basic", none]
+}
+
 test "the order of a cooled_by list never changes a grade" {
   set_time_limit(120s)
   seed = each(0..500)

@@ -36,9 +36,7 @@ pub fn Network.add_link(edit self, from: Size, to: Size, limit: Watts) {
 
 // Sends as much of `wanted` as any arrangement allows, and returns how much that is. What was sent
 // before may change its way, but all of it still arrives.
-pub fn Network.send(edit self, from: Size, wanted: Watts) -> Watts {
-  claim result <= wanted
-
+pub fn Network.send(edit self, from: Size, wanted: Int) -> Int {
   var missing = wanted
   while missing > 0 and @find_way(from) is some(steps) {
     var watts = missing

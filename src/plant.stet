@@ -22,11 +22,19 @@ pub type Role =
 pub data Component { name: Text, kind: Kind, rating: Watts, role: Role, inputs: List<Size> }
 pub data Rack { name: Text, load: Load, coolers: List<Size> }
 
+// The racks that list the same coolers, in any order, are one zone. It makes no difference which of
+// them sends heat where, so a search for cooling can go zone by zone instead of rack by rack.
+pub data Zones {
+  coolers: List<List<Size>>,  // for each zone, as its first rack lists them
+  of_rack: List<Size>,
+}
+
 pub data Plant {
   components: List<Component>,  // each comes after its inputs
   racks: List<Rack>,            // these three are in the order that the site lists them
   coolers: List<Size>,
   batteries: List<Size>,
+  zones: Zones,
 }
   where every id, component in components {
     every input in component.inputs { input < id }
@@ -35,17 +43,30 @@ pub data Plant {
 pub fn Plant.new(site: Site) -> Plant {
   listed = Directory.new(site, listed_names(site))
   directory = Directory.new(site, upstream_first(link_components(site, listed)))
+  racks = site.racks.map(rack => Rack {
+    name: rack.name,
+    load: Load { watts: rack.watts, cords: directory.power(rack.name, rack.from) },
+    coolers: directory.cooling(rack.name, rack.cooled_by),
+  })
 
   Plant {
     components: link_components(site, directory).sorted_by(each => directory.id(each.name)),
-    racks: site.racks.map(rack => Rack {
-      name: rack.name,
-      load: Load { watts: rack.watts, cords: directory.power(rack.name, rack.from) },
-      coolers: directory.cooling(rack.name, rack.cooled_by),
-    }),
+    racks,
     coolers: site.coolers.map(cooler => directory.id(cooler.name)),
     batteries: site.batteries.map(battery => directory.id(battery.name)),
+    zones: Zones.new(racks),
   }
+}
+
+fn Zones.new(racks: [Rack]) -> Zones {
+  var zones = Zones { coolers: [], of_rack: [] }, numbers = Map<List<Size>, Size>()
+  for rack in racks {
+    zone = numbers.get_or_insert(rack.coolers.sorted(), zones.coolers.size)
+    if zone == zones.coolers.size { zones.coolers.push(rack.coolers) }
+    zones.of_rack.push(zone)
+  }
+
+  zones
 }
 
 pub fn Plant.find(self, name: Str) -> Size? { @components.find_where(each => each.name == name) }
