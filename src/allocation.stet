@@ -2,7 +2,7 @@
 import ./heat { Plan }
 import ./ledger { Ledger, Promise, User, given_to }
 import ./plant { Load, Plant }
-import ./routing { Paths, Shortfall, describes, has_live, is_complete }
+import ./routing { Paths, Shortfall, blames_only_full, describes, has_live, is_complete }
 import ./supply { Condition }
 
 pub type Need = power | cooling
@@ -61,6 +61,14 @@ pub spec fn coolers_have_power(plant: Plant, conditions: [Condition], power: Ser
   }
 }
 
+pub spec fn blames_only_full_coolers(lacks: [Lack?], cooling: Service) -> Bool {
+  every lack in lacks {
+    if lack is some(found) and found.need is :cooling {
+      blames_only_full(found.shortfall, cooling.ledger.spare)
+    }
+  }
+}
+
 // Serves the coolers, and then the racks in `order`. Each cooler starts as failed or unpowered.
 pub fn allocate(plant: Plant, conditions: [Condition], order: [Size]) -> Allocation {
   require conditions.size == plant.components.size
@@ -76,6 +84,9 @@ pub fn allocate(plant: Plant, conditions: [Condition], order: [Size]) -> Allocat
         and is_served(result.cooling, :rack(at), rack.coolers, rack.load.watts)
     }
   }
+
+  // A cooler is blamed for a shortfall only if it's full, even after the later racks are served.
+  claim blames_only_full_coolers(result.lacks, result.cooling)
 
   // Cooling counts only while it has power.
   claim coolers_have_power(plant, result.conditions, result.power)
@@ -125,6 +136,7 @@ pub fn allocate(plant: Plant, conditions: [Condition], order: [Size]) -> Allocat
   var cooling = Service.new(plant, running), plan = Plan.new(plant, cooling.paths, powered)
   for at in powered {
     invariant is_faithful(cooling, plant, running) and is_wired(cooling, plant, :cooling)
+    invariant blames_only_full_coolers(lacks, cooling)
     invariant lacks.size == plant.racks.size
     invariant every other, rack in plant.racks {
       if lacks[other] is none {
@@ -172,6 +184,9 @@ fn Service.give_cooling(edit self, plant: Plant, edit plan: Plan, at: Size) -> S
   claim if result is none {
     is_served(self, :rack(at), plant.racks[at].coolers, plant.racks[at].load.watts)
   }
+
+  claim if result is some(shortfall) { blames_only_full(shortfall, @ledger.spare) }
+  claim every id, had in old @ledger.spare { @ledger.spare[id] <= had }
 
   rack = plant.racks[at]
   booked = plan.book(@paths, edit @ledger, at, rack.coolers)

@@ -67,15 +67,22 @@ pub spec fn adds_routes(
 // A load didn't get all that it needs. If nothing is full, nothing that it's connected to is live.
 pub data Shortfall { full: List<Size> }
 
+// Whether all that the shortfall blames has nothing to spare.
+pub spec fn blames_only_full(shortfall: Shortfall, spare: [Watts]) -> Bool {
+  every id in shortfall.full { id < spare.size and spare[id] == 0 }
+}
+
 type Search = found(Route) | blocked(Shortfall)
 
 // Finds the first route that has capacity to spare, trying inputs in the order they're listed.
 fn Paths.find_route(self, spare: [Watts], starts: [Size]) -> Search {
   claim if result is :found(route) { is_complete(self, starts, route) }
+  claim if result is :blocked(shortfall) { blames_only_full(shortfall, spare) }
 
   var route = List<Size>(), dead_ends = Set<Size>(), full = List<Size>()
   loop {
     invariant is_chain(self, route) and (route.is_empty() or starts.has(route[0]))
+    invariant every id in full { id < spare.size and spare[id] == 0 }
 
     choices = if route.last() is some(last) { @in_use[last][..] } else { starts }
     if choices.is_empty() and not route.is_empty() { return :found(route) }
@@ -108,6 +115,8 @@ pub fn Paths.draw(
     given_to(ledger.promises, user) == given_to(old ledger.promises, user) + watts
       and has_live(self, starts)
   }
+
+  claim if result is some(shortfall) { blames_only_full(shortfall, ledger.spare) }
 
   // Even a load of no watts needs a live connection.
   if not starts.any(start => @is_live[start]) { return Shortfall { full: [] } }
