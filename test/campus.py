@@ -5,6 +5,7 @@ usage: campus.py [HALLS [DAYS]]
 """
 import json
 import os
+import random
 import subprocess
 import sys
 
@@ -68,10 +69,28 @@ def add_hall(site, hall, days, size):
             })
 
 
-def main():
-    halls = int(sys.argv[1]) if len(sys.argv) > 1 else 10
-    days = int(sys.argv[2]) if len(sys.argv) > 2 else 7
-    site = campus(halls, days)
+def share_coolers_between_rows(site):
+    """Puts each row between two coolers that can each take just one row, and shuffles the racks.
+
+    Only one cooler on the whole campus is spare, so a failure moves the heat of many rows.
+    """
+    halls = [battery["name"].split("-")[0] for battery in site["batteries"][::2]]
+    rows = len(site["racks"]) // RACKS_PER_ROW
+    row_watts = sum(rack["watts"] for rack in site["racks"][:RACKS_PER_ROW])
+    site["coolers"] = [
+        {
+            "name": f"crac-{n}", "watts": 20_000, "removes_watts": row_watts,
+            "from": [f"{halls[n % len(halls)]}-ups-{side}" for side in "ab"],
+        }
+        for n in range(rows + 1)
+    ]
+    for at, rack in enumerate(site["racks"]):
+        row = at // RACKS_PER_ROW
+        rack["cooled_by"] = [f"crac-{row}", f"crac-{row + 1}"]
+    random.Random(1).shuffle(site["racks"])
+
+
+def check_grades(site):
     run = subprocess.run(
         [os.environ["PROGRAM"], "--json"], input=json.dumps(site), capture_output=True, text=True
     )
@@ -81,6 +100,15 @@ def main():
     assert [verdict["rack"] for verdict in verdicts] == [rack["name"] for rack in site["racks"]]
     for verdict, rack in zip(verdicts, site["racks"]):
         assert verdict["grade"] == ("platinum" if len(rack["from"]) == 2 else "silver"), verdict
+
+
+def main():
+    halls = int(sys.argv[1]) if len(sys.argv) > 1 else 10
+    days = int(sys.argv[2]) if len(sys.argv) > 2 else 7
+    site = campus(halls, days)
+    check_grades(site)
+    share_coolers_between_rows(site)
+    check_grades(site)
 
 
 main()
