@@ -1,19 +1,7 @@
 # Notes
 
 ## Open questions
-The spec is a brief, so these are decisions for the owner to confirm. The first two can give a rack
-a better grade than a stricter reading would.
-
-1. **Can the site shed load?** We assume so. When capacity runs short, coolers come first, then the
-   racks that were promised the most, and a load that doesn't fit is dropped. At a site that can't
-   shed, a breaker would trip and take the other racks too. There, read any `overloaded` weakness as
-   a threat to every rack behind that component.
-2. **When does a component fail?** At the start of the schedule, and it isn't repaired. That gives
-   the longest strain, but a failure timed for the moment when a battery is lowest isn't tried.
-3. **What follows the schedule?** Nothing. Batteries and tanks start full, and the schedule doesn't
-   repeat, so it has to be as long as the run of blackouts that the grade should cover.
-4. **May cooling pause while a generator starts?** No. One second without cooling breaks a rack's
-   protection, so its coolers need a battery too.
+None.
 
 ## Rules that must always hold
 1. Spare capacity is never promised twice: no component carries more than its rating.
@@ -30,6 +18,12 @@ a better grade than a stricter reading would.
 9. The order of a `cooled_by` list never changes a grade.
 
 ## Other rules
+- The site can shed load. When capacity runs short, a load that doesn't fit is dropped, and no
+  breaker trips.
+- A component fails at the start of the schedule, and isn't repaired.
+- The schedule doesn't repeat, and batteries and tanks start full.
+- Cooling has no grace period. One second without it breaks a rack's protection, even while a
+  generator starts.
 - Coolers get power first, in the order listed. Racks follow, from the highest promise down, and
   in the order listed between equals. Batteries recharge from what's left, in the order listed.
 - A load gets all of its power or none. It draws equally on its live cords, with odd watts on the

@@ -29,8 +29,18 @@ every promise is kept, 1 if one isn't, 2 if the site can't be read or graded, an
 can't be written. On generated sites, a week with 2,000 racks took 2 to 10 seconds, and a month with
 5,000 took from 40 seconds to under 4 minutes.
 
-**A grade assumes that the site can shed load.** Read the open questions in [NOTES.md](NOTES.md)
-before you rely on one.
+**Three rules can flatter a grade,** so a rack may be less safe than its grade says:
+- **The site can shed load.** When capacity runs short, coolers come first, then the racks that were
+  promised the most, and a load that doesn't fit is dropped. At a site that can't shed, a breaker
+  would trip and take the other racks too. There, read any `overloaded` weakness as a threat to every
+  rack behind that component.
+- **A component fails from the schedule's start.** A failure that comes when a battery is at its
+  lowest isn't tried, and could be worse.
+- **The schedule doesn't repeat.** Batteries and tanks start full, and may end nearly empty. Make it
+  as long as the run of blackouts that the grade should cover.
+
+Cooling has no grace period, so coolers need a battery to bridge a generator's start.
+[NOTES.md](NOTES.md) has the other rules.
 
 ## Describing a site
 A site is a JSON object, as in [examples/midrand.json](examples/midrand.json). Numbers are whole.
