@@ -27,7 +27,8 @@ promises kept: 2 of 5
 With no file it reads standard input, and `--json` prints the verdicts as JSON. It exits with 0 if
 every promise is kept, 1 if one isn't, 2 if the site can't be read or graded, and 3 if the output
 can't be written. On generated sites, a week with 2,000 racks took 2 to 10 seconds, and a month with
-5,000 took from 40 seconds to under 4 minutes.
+5,000 took from 20 seconds to under 4 minutes. Long chains of moved heat are slower: a week in which
+1,000 racks each moved heat along 250 coolers took 20 seconds.
 
 **Three rules can flatter a grade,** so a rack may be less safe than its grade says:
 - **The site can shed load.** When capacity runs short, coolers come first, then the racks that were
@@ -57,6 +58,10 @@ Each item of a list has a `name`, and a field with `?` may be left out.
 | `grades` | `blackouts`?, `failures`? (list) | From lowest to highest. Each asks for all that those below it do |
 
 For a feed, a switch, a generator or a battery, `watts` is the most that it can carry.
+
+Racks get cooling from the highest promise down, and then as listed. An earlier rack's heat moves to
+its other coolers if that makes room, but it never loses a watt to a later rack. The order of a
+`cooled_by` list never changes a grade.
 
 Every grade asks a rack to run for the schedule's length with nothing wrong. `"blackouts": true` adds
 the blackouts. `failures` adds the loss of any one component of the listed kinds: `feed`, `switch`,
@@ -91,7 +96,9 @@ fn main() {
 ## What's proved, and what's tested
 Proved, for the calls that return:
 - When power and cooling are shared out among racks and coolers, no component is promised more than
-  its rating. Each promised watt follows live components all the way back to a source.
+  its rating. Each promised watt starts at something that its user is connected to, and follows live
+  components all the way back to a source. So a cooler that has no power takes no heat.
+- When a rack is refused cooling, each cooler that's blamed is full.
 - A failed component darkens every feed whose only ways to a source pass through it. A battery that
   has charge counts as a source.
 - At any instant, a rack counts as protected only if it was given all of its watts and as much
@@ -103,9 +110,13 @@ Proved, for the calls that return:
 
 Only tested, by examples and by comparing random sites with a separate second-by-second model:
 - that a load which fits is served, and in what order
+- that each rack gets all the cooling that it can have without taking any from an earlier rack. The
+  model works that out by trying every set of coolers as the bottleneck
+- that shuffling a `cooled_by` list changes no grade
 - what a trial reports: the blackouts' times, generator starts, the rates at which stores drain and
   recharge, and recording the first interruption
 - turning names into a network, and matching each verdict to its rack
 
 Reading JSON, the faults that a weakness names and the printed report are tested by examples. That
-a store is never run past empty is checked on every step.
+a weakness calls only full coolers overloaded is also tested on random halls. That a store is never
+run past empty is checked on every step.
