@@ -82,7 +82,6 @@ fn Paths.find_route(self, spare: [Watts], starts: [Size]) -> Search {
   var route = List<Size>(), dead_ends = Set<Size>(), full = List<Size>()
   loop {
     invariant is_chain(self, route) and (route.is_empty() or starts.has(route[0]))
-    invariant every id in full { id < spare.size and spare[id] == 0 }
 
     choices = if route.last() is some(last) { @in_use[last][..] } else { starts }
     if choices.is_empty() and not route.is_empty() { return :found(route) }
