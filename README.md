@@ -27,7 +27,7 @@ promises kept: 2 of 5
 With no file it reads standard input, and `--json` prints the verdicts as JSON. It exits with 0 if
 every promise is kept, 1 if one isn't, 2 if the site can't be read or graded, and 3 if the output
 can't be written. On generated sites, a week with 2,000 racks took 2 to 10 seconds, and a month with
-5,000 took from 20 seconds to under 4 minutes. Long chains of moved heat are slower: a week in which
+5,000 took from 24 seconds to about 2 minutes. Long chains of moved heat are slower: a week in which
 1,000 racks each moved heat along 250 coolers took 20 seconds.
 
 **Three rules can flatter a grade,** so a rack may be less safe than its grade says:
@@ -98,7 +98,8 @@ Proved, for the calls that return:
 - When power and cooling are shared out among racks and coolers, no component is promised more than
   its rating. Each promised watt starts at something that its user is connected to, and follows live
   components all the way back to a source. So a cooler that has no power takes no heat.
-- When a rack is refused cooling, each cooler that's blamed is full.
+- When a rack is refused cooling, each cooler that's recorded as the cause is full. Turning that
+  record into a weakness is only tested.
 - A failed component darkens every feed whose only ways to a source pass through it. A battery that
   has charge counts as a source.
 - At any instant, a rack counts as protected only if it was given all of its watts and as much
