@@ -1,5 +1,5 @@
 import ./faults
-import ./model { cooling_given }
+import ./model { cooling_given, first_on_each_way }
 import ./random_sites { random_hall }
 import ./samples { id, rack, two_sided }
 import ./site { Cooler, Site }
@@ -88,6 +88,29 @@ test "each rack gets all the cooling that it can have without taking any from an
         carried = promises.filter(promise => promise.route.has(named)).sum(promise => promise.watts)
         expect carried == plant.components[named].rating
       }
+    }
+  }
+}
+
+test "a rack that lacks cooling is told the first full cooler on each of its ways out" {
+  set_time_limit(120s)
+  site = random_hall(each(0..1500))
+  plant = Plant.new(site)
+  order = List.filled_by(site.racks.size, at => Size(at))
+  allocation = allocate_without(plant, order, [each("aux", "c0", "nothing")])
+  var working = Set<Text>(), full = Set<Text>()
+  for cooler in plant.coolers {
+    name = plant.components[cooler].name
+    if allocation.conditions[cooler].is_working() { working.add(name) }
+    if allocation.cooling.ledger.spare[cooler] == 0 { full.add(name) }
+  }
+
+  for at, it in site.racks {
+    if allocation.lacks[at] is some(lack) and lack.need is :cooling {
+      named = faults.explain(plant, allocation, plant.racks[at], lack)
+        .filter(fault => fault.trouble is :overloaded and working.has(fault.component))
+        .map(fault => fault.component)
+      expect first_on_each_way(site, working, it.cooled_by, full) == Set.of(named)
     }
   }
 }

@@ -1,7 +1,8 @@
-import ./model { Outage, first_outages }
-import ./random_sites { random_site }
+import ./model { Outage, expect_outage, first_outages }
+import ./random_sites { random_hall, random_site }
 import ./samples { rack, two_sided }
 import ./site { Battery, Blackout, Feed, Kind }
+import ./timeline { Interruption }
 
 // The sample site with four grades, and a blackout that its two batteries just cover.
 fn graded_site() -> Site {
@@ -110,7 +111,7 @@ fn removals(site: Site, grade: Grade) -> List<Text?> {
 
 fn check_against_model(site: Site) {
   var outages = Map<(Text?, Bool), Map<Text, Outage>>()
-  for verdict in grade_racks(site) {
+  for at, verdict in grade_racks(site) {
     var earned: Text? = none, missed: Grade? = none
     for grade in site.grades {
       for failed in removals(site, grade) {
@@ -127,9 +128,14 @@ fn check_against_model(site: Site) {
 
     expect verdict.grade == earned and verdict.weakness?.prevents == missed?.name
     if verdict.weakness is some(weakness) {
-      expect outages[(weakness.failed, weakness.blackouts)][verdict.rack]
-        == Outage { second: weakness.second, is_cooling: weakness.loses is :cooling }
-      expect not weakness.faults.is_empty()
+      found = Interruption {
+        second: weakness.second,
+        need: weakness.loses,
+        faults: weakness.faults,
+      }
+
+      outage = outages[(weakness.failed, weakness.blackouts)][verdict.rack]
+      expect_outage(site, site.racks[at], found, outage)
     }
   }
 }
@@ -137,6 +143,11 @@ fn check_against_model(site: Site) {
 test "verdicts match a second-by-second model" {
   set_time_limit(120s)
   check_against_model(random_site(each(0..150)))
+}
+
+test "verdicts on crowded halls match the model" {
+  set_time_limit(120s)
+  check_against_model(random_hall(each(0..15)))
 }
 
 test "the random sites reach every grade and every kind of fault" {

@@ -1,8 +1,14 @@
 // A slow, plain model of a trial. It works by name, one second at a time, and shares no code with
 // the library.
+import ./faults { Fault, Trouble }
 import ./site { Name, Site }
+import ./timeline { Interruption }
 
-pub data Outage { second: Int, is_cooling: Bool }
+// Which coolers are full depends on how the heat is shared, and the model doesn't choose a way. So
+// `faults` leaves out overloaded coolers, and `working_coolers` is there to judge those by.
+pub data Outage { second: Int, is_cooling: Bool, faults: List<Fault>, working_coolers: Set<Text> }
+
+data Lack { is_cooling: Bool, faults: List<Fault> }
 
 type Model {
   site: read Site,
@@ -15,7 +21,8 @@ type Model {
   called: Set<Text> = Set(),
   powered: Set<Text> = Set(),  // coolers
   carrying: Map<Text, Int> = Map(),
-  cooled: Map<Text, Int> = Map(),  // the watts of cooling that each powered rack has
+  cooled: Map<Text, Int> = Map(),            // the watts of cooling that each powered rack has
+  stopped_by: Map<Text, Set<Text>> = Map(),  // what was full when each load was refused a share
 }
 
 // Each rack's first outage, by name.
@@ -30,12 +37,39 @@ pub fn first_outages(site: Site, failed: Text?, blackouts: Bool) -> Map<Text, Ou
   for second in 0..site.schedule.minutes * 60 {
     model.dark = if blackouts { dark_at(site, second / 60) } else { Set() }
     model.call_generators()
-    for rack, is_cooling in model.pass_one_second() {
-      if not outages.has(rack) { outages[rack] = Outage { second, is_cooling } }
+    for rack, lack in model.pass_one_second(outages) {
+      outages[rack] = Outage {
+        second,
+        is_cooling: lack.is_cooling,
+        faults: lack.faults,
+        working_coolers: model.powered,
+      }
     }
   }
 
   outages
+}
+
+// The first of `full` on each way that heat can take from `coolers`, or none if a way has none.
+pub fn first_on_each_way(
+  site: Site,
+  working_coolers: Set<Text>,
+  coolers: [Name],
+  full: Set<Text>,
+) -> Set<Text>? {
+  var model = Model.new(site), found = Set<Text>(), pending = copy coolers
+  model.powered = working_coolers
+  while pending.pop() is some(name) {
+    if not model.leads_outside(name, []) { continue }
+    if full.has(name) {
+      found.add(name)
+    } else {
+      if model.inputs[name].is_empty() { return none }
+      pending.extend(model.inputs[name])
+    }
+  }
+
+  found
 }
 
 // The watts of cooling that each powered rack has, at a site that runs on the grid alone.
@@ -125,11 +159,16 @@ fn Model.is_live(self, name: Str) -> Bool {
   @inputs[name].is_empty() or @inputs[name].any(input => @is_live(input))
 }
 
+fn Model.drawn_from(self, name: Str) -> List<Name> {
+  var live = @inputs[name].filter(input => @is_live(input))
+  if @site.switches.any(it => it.name == name and not it.parallel) { live.truncate(1) }
+  live
+}
+
 // Takes up to `watts` through a component, and returns what it gave.
 fn Model.pull(edit self, name: Str, watts: Int) -> Int {
   var given = min(watts, @ratings[name] - @carrying[name])
-  var live = @inputs[name].filter(input => @is_live(input))
-  if @site.switches.any(it => it.name == name and not it.parallel) { live.truncate(1) }
+  live = @drawn_from(name)
   if not live.is_empty() { given = @pull_in_turn(live, given) }
   @carrying[name] += given
   given
@@ -141,14 +180,22 @@ fn Model.pull_in_turn(edit self, names: [Name], watts: Int) -> Int {
   given
 }
 
-fn Model.plug_in(edit self, cords: [Name], watts: Int) -> Bool {
+// The first full component on each way that power comes to this one.
+fn Model.first_full(self, name: Name) -> List<Text> {
+  if @carrying[name] == @ratings[name] { return [name] }
+  @drawn_from(name).flat_map(input => @first_full(input))
+}
+
+fn Model.plug_in(edit self, load: Str, cords: [Name], watts: Int) -> Bool {
   live = cords.filter(cord => @is_live(cord))
   before = copy @carrying
   for at, cord in live {
     share = watts / live.size + if at < watts % live.size { 1 } else { 0 }
     if @pull(cord, share) < share {
+      full = @first_full(cord)
+      @stopped_by.get_or_insert(load, Set()).extend(full)
       @carrying = before
-      return @plug_in(live.filter(other => other != cord), watts)
+      return @plug_in(load, live.filter(other => other != cord), watts)
     }
   }
 
@@ -185,20 +232,71 @@ fn Model.cool(edit self, rack: site.Rack) -> Bool {
   @cooled[rack.name] == rack.watts and rack.cooled_by.any(name => @is_live(name))
 }
 
+// What's wrong with a component itself, other than its size.
+fn Model.trouble(self, name: Str) -> Trouble? {
+  if @failed == name { return :failed }
+  if @dark.has(name) { return :blacked_out }
+  if @site.coolers.any(it => it.name == name) and not @powered.has(name) { return :unpowered }
+  if @delays.has(name) {
+    if @energy.get(name) == 0 { return :out_of_fuel }
+    return if @called.has(name) and @delays[name] > 0 { :starting } else { none }
+  }
+
+  if @energy.has(name) and not @is_live(name) { :empty } else { none }
+}
+
+// Adds all that's upstream of `names`. Nothing behind a component that's out could have helped, and
+// behind a cooler that has no power, only its cords could.
+fn Model.trace(self, names: [Name], edit upstream: List<Text>) {
+  for name in names {
+    if upstream.has(name) { continue }
+    upstream.push(name)
+    if @is_out(name) { continue }
+
+    if @site.coolers.first_where(it => it.name == name) is some(it) and not @powered.has(name) {
+      @trace(it.from, edit upstream)
+    } else {
+      @trace(@inputs[name], edit upstream)
+    }
+  }
+}
+
+fn Model.lack(self, rack: site.Rack, is_cooling: Bool) -> Lack {
+  var upstream = List<Text>(), full = Set<Text>()
+  @trace(if is_cooling { rack.cooled_by } else { rack.from }, edit upstream)
+  refused: List<Text> = if is_cooling {
+    upstream.filter(name => @trouble(name) == :unpowered)
+  } else {
+    [rack.name]
+  }
+
+  for load, stops in @stopped_by {
+    if refused.has(load) { full.add_all(stops) }
+  }
+
+  faults = upstream.filter_map(name => {
+    overloaded: Trouble? = if full.has(name) { :overloaded } else { none }
+    Fault { component: name, trouble: try (@trouble(name) else overloaded) }
+  })
+
+  Lack { is_cooling, faults }
+}
+
 // Returns the racks that go without, and whether it's cooling that each lacks.
 fn Model.serve_loads(edit self) -> Map<Text, Bool> {
   site = @site
   for name, _ in @ratings { @carrying[name] = 0 }
   @powered = Set()
   @cooled = Map()
+  @stopped_by = Map()
   for it in site.coolers {
-    if not @is_out(it.name) and @plug_in(it.from, it.watts) { @powered.add(it.name) }
+    if not @is_out(it.name) and @plug_in(it.name, it.from, it.watts) { @powered.add(it.name) }
   }
 
   var lacking = Map<Text, Bool>()
   for grade in reverse site.grades {
     for rack in site.racks.filter(it => it.promised == grade.name) {
-      if not @plug_in(rack.from, rack.watts) {
+      if not @plug_in(rack.name, rack.from, rack.watts) {
         lacking[rack.name] = false
       } else if not @cool(rack) {
         lacking[rack.name] = true
@@ -209,9 +307,17 @@ fn Model.serve_loads(edit self) -> Map<Text, Bool> {
   lacking
 }
 
-fn Model.pass_one_second(edit self) -> Map<Text, Bool> {
+// Returns what's lacking for each rack that goes without, unless it's one of the `known` outages.
+fn Model.pass_one_second(edit self, known: Map<Text, Outage>) -> Map<Text, Lack> {
   site = @site
-  lacking = @serve_loads()
+  unserved = @serve_loads()
+  var lacking = Map<Text, Lack>()
+  for rack in site.racks {
+    if unserved.get(rack.name) is some(is_cooling) and not known.has(rack.name) {
+      lacking[rack.name] = @lack(rack, is_cooling)
+    }
+  }
+
   var next = copy @energy
   for it in site.batteries {
     if not @is_out(it.name) and @is_live(it.from) and next[it.name] < it.watt_hours * 3600 {
@@ -228,7 +334,7 @@ fn Model.pass_one_second(edit self) -> Map<Text, Bool> {
       if joules < 0 { @energy[name] = 0 }
     }
 
-    return @pass_one_second()
+    return @pass_one_second(known)
   }
 
   @energy = next
@@ -237,4 +343,24 @@ fn Model.pass_one_second(edit self) -> Map<Text, Bool> {
   }
 
   lacking
+}
+
+// Expects an interruption of the rack to be the model's outage, fault for fault.
+pub fn expect_outage(site: Site, rack: site.Rack, found: Interruption, outage: Outage) {
+  expect found.second == outage.second and (found.need is :cooling) == outage.is_cooling
+  expect not found.faults.is_empty()
+
+  blamed = found.faults.filter(fault => {
+    fault.trouble is :overloaded and site.coolers.any(it => it.name == fault.component)
+  })
+
+  expect found.faults.filter(fault => not blamed.has(fault)) == outage.faults
+
+  // The overloaded coolers close all of the rack's ways out, and none is hidden behind another.
+  full = Set.of(blamed.map(fault => fault.component))
+  if outage.is_cooling {
+    expect first_on_each_way(site, outage.working_coolers, rack.cooled_by, full) == full
+  } else {
+    expect full.is_empty()
+  }
 }

@@ -1,6 +1,6 @@
 // In the sample site, the rack and its cooler draw 1,200 W, which one battery carries for an hour.
 // A battery recharges at half that rate.
-import ./model { Outage, first_outages }
+import ./model { expect_outage, first_outages }
 import ./random_sites { random_site }
 import ./samples { battery, id, two_sided }
 import ./site { Blackout, Minutes, PositiveMinutes, Site }
@@ -129,9 +129,9 @@ test "every single failure during blackouts matches a second-by-second model" {
   for failed, component in plant.components {
     expected = first_outages(site, component.name, true)
     for at, found in follow(plant, order, schedule.periods(plant, site.schedule), failed) {
-      outage = found.map(it => Outage { second: it.second, is_cooling: it.need is :cooling })
-      expect outage == expected.get(site.racks[at].name)
-      expect found?.faults != []
+      rack = site.racks[at]
+      expect (found is not none) == expected.has(rack.name)
+      if found is some(it) { expect_outage(site, rack, it, expected[rack.name]) }
     }
   }
 }
