@@ -25,8 +25,14 @@ type Model {
   stopped_by: Map<Text, Set<Text>> = Map(),  // what was full when each load was refused a share
 }
 
-// Each rack's first outage, by name.
-pub fn first_outages(site: Site, failed: Text?, blackouts: Bool) -> Map<Text, Outage> {
+// Each rack's first outage, by name. With `strides`, a minute in which nothing is about to happen
+// is worked out from its first second, which makes a week quick enough to test.
+pub fn first_outages(
+  site: Site,
+  failed: Text?,
+  blackouts: Bool,
+  strides: Bool = false,
+) -> Map<Text, Outage> {
   var model = Model.new(site), outages = Map<Text, Outage>()
   model.call_generators()
   for generator in site.generators {
@@ -34,16 +40,22 @@ pub fn first_outages(site: Site, failed: Text?, blackouts: Bool) -> Map<Text, Ou
   }
 
   model.failed = failed
-  for second in 0..site.schedule.minutes * 60 {
-    model.dark = if blackouts { dark_at(site, second / 60) } else { Set() }
-    model.call_generators()
-    for rack, lack in model.pass_one_second(outages) {
-      outages[rack] = Outage {
-        second,
-        is_cooling: lack.is_cooling,
-        faults: lack.faults,
-        working_coolers: model.powered,
+  for minute in 0..site.schedule.minutes {
+    model.dark = if blackouts { dark_at(site, minute) } else { Set() }
+    for second in minute * 60..(minute + 1) * 60 {
+      model.call_generators()
+      energy = copy model.energy
+      delays = copy model.delays
+      for rack, lack in model.pass_one_second(outages) {
+        outages[rack] = Outage {
+          second,
+          is_cooling: lack.is_cooling,
+          faults: lack.faults,
+          working_coolers: model.powered,
+        }
       }
+
+      if strides and model.delays == delays and model.repeat(energy, 59 - second % 60) { break }
     }
   }
 
@@ -343,6 +355,20 @@ fn Model.pass_one_second(edit self, known: Map<Text, Outage>) -> Map<Text, Lack>
   }
 
   lacking
+}
+
+// Repeats the change from `before` some more times, unless a store would be empty or full by then.
+fn Model.repeat(edit self, before: Map<Text, Int>, times: Int) -> Bool {
+  var after = copy @energy
+  for name, joules in @energy {
+    if joules == before[name] { continue }
+    after[name] += (joules - before[name]) * times
+    is_full = @site.batteries.any(it => it.name == name and after[name] >= it.watt_hours * 3600)
+    if after[name] <= 0 or is_full { return false }
+  }
+
+  @energy = after
+  true
 }
 
 // Expects an interruption of the rack to be the model's outage, fault for fault.

@@ -74,6 +74,35 @@ pub fn random_site(seed: Int) -> Site {
   site
 }
 
+// A site that runs for up to a week of blackouts, with stores that last for hours and recharge so
+// slowly that they often run down over several days.
+pub fn random_week(seed: Int) -> Site {
+  var site = random_site(seed), rng = random.new(-seed)
+  for edit it in site.generators {
+    it.start_seconds = rng.below(4) * 100
+    if it.fuel_watt_hours is not none { it.fuel_watt_hours = rng.below(8000) }
+  }
+
+  for edit it in site.batteries {
+    it.watt_hours = rng.below(4000)
+    it.charge_watts = rng.below(150)
+  }
+
+  feeds = site.feeds.map(feed => feed.name)
+  days = rng.between(1, 7)
+  site.schedule = Schedule { minutes: days * 1440 }
+  for _ in 0..days * 3 {
+    minutes = rng.between(1, 270)
+    site.schedule.blackouts.push(Blackout {
+      start_minute: rng.between(0, days * 1440 - minutes),
+      minutes,
+      feeds: if rng.chance(0.2) { some_of(edit rng, feeds) } else { none },
+    })
+  }
+
+  site
+}
+
 // A site on the grid alone, whose racks compete for a few watts of cooling, through several layers
 // of coolers. Now and then there's too little power too.
 pub fn random_hall(seed: Int) -> Site {

@@ -1,7 +1,7 @@
 // In the sample site, the rack and its cooler draw 1,200 W, which one battery carries for an hour.
 // A battery recharges at half that rate.
 import ./model { expect_outage, first_outages }
-import ./random_sites { random_site }
+import ./random_sites { random_site, random_week }
 import ./samples { battery, id, two_sided }
 import ./site { Blackout, Minutes, PositiveMinutes, Site }
 
@@ -119,19 +119,54 @@ test "it names what's overloaded, for a rack or for its cooler" {
   expect story(first_interruption(site, [])) == "cooling: crah unpowered, ats-a overloaded"
 }
 
+// Compares a trial during the blackouts with the model's.
+fn check_trial(site: Site, failed: Text?, strides: Bool = false) {
+  var equals = copy site
+  for edit rack in equals.racks { rack.promised = "g0" }
+  expected = first_outages(equals, failed, true, strides)
+
+  plant = Plant.new(site)
+  order = List.filled_by(site.racks.size, rack => Size(rack))
+  periods = schedule.periods(plant, site.schedule)
+  interruptions = follow(plant, order, periods, failed.map(name => id(plant, name)))
+  for at, rack in site.racks {
+    expect (interruptions[at] is not none) == expected.has(rack.name)
+    if interruptions[at] is some(found) { expect_outage(site, rack, found, expected[rack.name]) }
+  }
+}
+
 // A verdict shows only the first trial that a rack fails, so this compares the others too.
 test "every single failure during blackouts matches a second-by-second model" {
   set_time_limit(120s)
-  var site = random_site(each(1000..1150))
-  for edit rack in site.racks { rack.promised = "g0" }
-  plant = Plant.new(site)
-  order = List.filled_by(site.racks.size, rack => Size(rack))
-  for failed, component in plant.components {
-    expected = first_outages(site, component.name, true)
-    for at, found in follow(plant, order, schedule.periods(plant, site.schedule), failed) {
-      rack = site.racks[at]
-      expect (found is not none) == expected.has(rack.name)
-      if found is some(it) { expect_outage(site, rack, it, expected[rack.name]) }
-    }
+  site = random_site(each(1000..1150))
+  for component in Plant.new(site).components { check_trial(site, component.name) }
+}
+
+test "the model's strides change none of its answers" {
+  set_time_limit(120s)
+  site = random_site(each(0..300))
+  expect first_outages(site, none, true, strides: true) == first_outages(site, none, true)
+}
+
+test "days of blackouts match the model, with nothing failed and with one failure" {
+  set_time_limit(120s)
+  seed = each(0..60)
+  site = random_week(seed)
+  components = Plant.new(site).components
+  check_trial(site, none, strides: true)
+  check_trial(site, components[seed % components.size].name, strides: true)
+}
+
+test "the drawn weeks have racks that last for days and then fail, and racks that never do" {
+  var late = 0, unbroken = 0
+  for seed in 0..60 {
+    site = random_week(seed)
+    plant = Plant.new(site)
+    order = List.filled_by(site.racks.size, rack => Size(rack))
+    interruptions = follow(plant, order, schedule.periods(plant, site.schedule), none)
+    late += interruptions.count(it => it is some(found) and found.second > 86_400)
+    unbroken += interruptions.count(it => it is none)
   }
+
+  expect late >= 20 and unbroken >= 20
 }
