@@ -52,6 +52,8 @@ pub fn Plan.new(plant: Plant, paths: Paths, powered: [Size]) -> Plan {
 }
 
 fn link_to_coolers(edit network: Network, plant: Plant, paths: Paths, from: Size, coolers: [Size]) {
+  proved require not network.is_reached.has(true)
+
   for id in coolers {
     if paths.is_live[id] {
       network.add_link(from, inlet(id), plant.components[id].rating)
