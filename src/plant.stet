@@ -29,28 +29,69 @@ pub data Zones {
   of_rack: List<Size>,
 }
 
-pub data Plant {
-  components: List<Component>,  // each comes after its inputs
-  racks: List<Rack>,            // these three are in the order that the site lists them
-  coolers: List<Size>,
-  batteries: List<Size>,
-  zones: Zones,
+pub type Plant {
+  pub readonly components: List<Component>,  // each comes after its inputs
+  pub readonly racks: List<Rack>,  // these three are in the order that the site lists them
+  pub readonly coolers: List<Size>,
+  pub readonly batteries: List<Size>,
+  pub readonly zones: Zones,
 }
   where every id, component in components {
     every input in component.inputs { input < id }
   }
+  claim is_cooled_by_coolers(@components, @racks, @coolers)
+  claim is_zoned(@racks, @zones)
+  claim @batteries.all_distinct(id => id)
+
+// Whether heat only ever goes to one of the `coolers`, and each of those is listed once.
+pub spec fn is_cooled_by_coolers(components: [Component], racks: [Rack], coolers: [Size]) -> Bool {
+  opaque
+
+  coolers.all_distinct(id => id)
+    and (every rack in racks {
+      every id in rack.coolers { coolers.has(id) }
+    })
+    and every id in coolers {
+      id < components.size and every input in components[id].inputs { coolers.has(input) }
+    }
+}
+
+// Whether each rack's zone has just that rack's coolers.
+pub spec fn is_zoned(racks: [Rack], zones: Zones) -> Bool {
+  opaque
+
+  zones.of_rack.size == racks.size and every at, zone in zones.of_rack {
+    zone < zones.coolers.size
+      and every id: Size { zones.coolers[zone].has(id) == racks[at].coolers.has(id) }
+  }
+}
+
+// Whether these are the components that have these names, in the same order.
+pub spec fn are_named(components: [Component], ids: [Size], names: [Text]) -> Bool {
+  ids.size == names.size
+    and every at, id in ids { id < components.size and components[id].name == names[at] }
+}
+
+// Whether the plant has the site's racks, in the same order, each connected as the site says.
+pub spec fn has_racks_of(plant: Plant, site: Site) -> Bool {
+  plant.racks.size == site.racks.size and every at, rack in plant.racks {
+    rack.name == site.racks[at].name
+      and rack.load.watts == site.racks[at].watts
+      and are_named(plant.components, rack.load.cords, site.racks[at].from)
+      and are_named(plant.components, rack.coolers, site.racks[at].cooled_by)
+  }
+}
 
 pub fn Plant.new(site: Site) -> Plant {
-  listed = Directory.new(site, listed_names(site))
-  directory = Directory.new(site, upstream_first(link_components(site, listed)))
-  racks = site.racks.map(rack => Rack {
-    name: rack.name,
-    load: Load { watts: rack.watts, cords: directory.power(rack.name, rack.from) },
-    coolers: directory.cooling(rack.name, rack.cooled_by),
-  })
+  claim if succeeds { has_racks_of(result, site) }
 
+  names = listed_names(site)
+  order = upstream_first(link_components(site, Directory.new(site, names)))
+  directory = Directory.new(site, order.map(at => names[at]))
+  racks = link_racks(site, directory)
+  linked = link_components(site, directory)
   Plant {
-    components: link_components(site, directory).sorted_by(each => directory.id(each.name)),
+    components: order.map(at => linked[at]),
     racks,
     coolers: site.coolers.map(cooler => directory.id(cooler.name)),
     batteries: site.batteries.map(battery => directory.id(battery.name)),
@@ -59,8 +100,16 @@ pub fn Plant.new(site: Site) -> Plant {
 }
 
 fn Zones.new(racks: [Rack]) -> Zones {
+  claim is_zoned(racks, result)
+
   var zones = Zones { coolers: [], of_rack: [] }, numbers = Map<List<Size>, Size>()
-  for rack in racks {
+  for at, rack in racks {
+    invariant is_zoned(racks[..at], zones)
+    invariant every coolers, zone in numbers {
+      zone < zones.coolers.size
+        and every id: Size { zones.coolers[zone].has(id) == coolers.has(id) }
+    }
+
     zone = numbers.get_or_insert(rack.coolers.sorted(), zones.coolers.size)
     if zone == zones.coolers.size { zones.coolers.push(rack.coolers) }
     zones.of_rack.push(zone)
@@ -72,16 +121,31 @@ fn Zones.new(racks: [Rack]) -> Zones {
 pub fn Plant.find(self, name: Str) -> Size? { @components.find_where(each => each.name == name) }
 
 // The components' names, in the order that `link_components` returns them.
+spec fn names_of(site: Site) -> [Text] {
+  site.feeds.map(it => Text(it.name))
+    + site.switches.map(it => Text(it.name))
+    + site.generators.map(it => Text(it.name))
+    + site.batteries.map(it => Text(it.name))
+    + site.coolers.map(it => Text(it.name))
+}
+
 fn listed_names(site: Site) -> List<Text> {
-  var names = List<Text>()
-  for feed in site.feeds { names.push(feed.name) }
-  for switch in site.switches { names.push(switch.name) }
-  for generator in site.generators { names.push(generator.name) }
-  for battery in site.batteries { names.push(battery.name) }
-  for cooler in site.coolers { names.push(cooler.name) }
+  claim if succeeds {
+    result == names_of(site) and result.all_distinct(name => name)
+  }
+
+  names = site.feeds.map(it => Text(it.name))
+    + site.switches.map(it => Text(it.name))
+    + site.generators.map(it => Text(it.name))
+    + site.batteries.map(it => Text(it.name))
+    + site.coolers.map(it => Text(it.name))
 
   var seen = Set.of(List<Text>())
-  for name in names + site.racks.map(rack => Text(rack.name)) {
+  all_names = names + site.racks.map(rack => Text(rack.name))
+  for at, name in all_names {
+    invariant all_names[..at].all_distinct(each => each)
+    invariant every earlier in all_names[..at] { seen.has(earlier) }
+
     if seen.has(name) { fail Problem.duplicate_name(name) }
     seen.add(name)
   }
@@ -89,7 +153,37 @@ fn listed_names(site: Site) -> List<Text> {
   names
 }
 
+fn link_racks(site: Site, directory: Directory) -> List<Rack> {
+  claim if succeeds {
+    result.size == site.racks.size and every at, rack in result {
+      rack.name == site.racks[at].name
+        and rack.load.watts == site.racks[at].watts
+        and directory.numbers(site.racks[at].from, rack.load.cords)
+        and directory.numbers(site.racks[at].cooled_by, rack.coolers)
+        and every id in rack.coolers { directory.is_cooler(id) }
+    }
+  }
+
+  var racks = List<Rack>()
+  for rack in site.racks {
+    racks.push(Rack {
+      name: rack.name,
+      load: Load { watts: rack.watts, cords: directory.power(rack.name, rack.from) },
+      coolers: directory.cooling(rack.name, rack.cooled_by),
+    })
+  }
+
+  racks
+}
+
 fn link_components(site: Site, directory: Directory) -> List<Component> {
+  claim if succeeds { result.map(component => component.name) == names_of(site) }
+  claim if succeeds {
+    every component in result[result.size - site.coolers.size..] {
+      every input in component.inputs { directory.is_cooler(input) }
+    }
+  }
+
   feeds = site.feeds.map(feed => Component {
     name: feed.name,
     kind: :feed,
@@ -135,8 +229,8 @@ fn link_components(site: Site, directory: Directory) -> List<Component> {
 
 fn joules(watt_hours: site.WattHours) -> Joules { watt_hours * 3600 }
 
-// The components' names, each after those of its inputs.
-fn upstream_first(components: [Component]) -> List<Text> {
+// The components' positions, each after those of its inputs.
+fn upstream_first(components: [Component]) -> List<Size> {
   needs = graph.Graph.of(components, (edges, component) => {
     for input in component.inputs { edges.add(input) }
   })
@@ -145,13 +239,26 @@ fn upstream_first(components: [Component]) -> List<Text> {
     fail Problem.circular(cycle.nodes.map(id => components[id].name))
   }
 
-  order.map(id => components[id].name)
+  order.map(at => Size(at))
 }
 
 // Turns names into numbers.
 type Directory { ids: Map<Text, Size>, coolers: Set<Text> }
 
+spec fn Directory.is_cooler(self, id: Size) -> Bool {
+  any name in @coolers { @ids.get(name) == id }
+}
+
+spec fn Directory.numbers(self, names: [Text], ids: [Size]) -> Bool {
+  ids.size == names.size and every at, name in names { @ids.get(name) == ids[at] }
+}
+
 fn Directory.new(site: Site, names: [Text]) -> Directory {
+  claim every name, id in result.ids { id < names.size and names[id] == name }
+  claim every name in result.coolers {
+    any cooler in site.coolers { cooler.name == name }
+  }
+
   var directory = Directory { ids: Map(), coolers: Set() }
   for id, name in names { directory.ids[name] = id }
   for cooler in site.coolers { directory.coolers.add(cooler.name) }
@@ -161,6 +268,8 @@ fn Directory.new(site: Site, names: [Text]) -> Directory {
 fn Directory.id(self, name: Str) -> Size { @ids.get(name) else panic("every component is listed") }
 
 fn Directory.power(self, user: Str, names: [site.Name]) -> List<Size> {
+  claim if succeeds { @numbers(names, result) }
+
   for name in names {
     if not @ids.has(name) or @coolers.has(name) { fail Problem.not_power(user, name) }
   }
@@ -169,6 +278,10 @@ fn Directory.power(self, user: Str, names: [site.Name]) -> List<Size> {
 }
 
 fn Directory.cooling(self, user: Str, names: [site.Name]) -> List<Size> {
+  claim if succeeds {
+    @numbers(names, result) and every id in result { @is_cooler(id) }
+  }
+
   for name in names {
     if not @coolers.has(name) { fail Problem.not_cooler(user, name) }
   }
@@ -178,6 +291,8 @@ fn Directory.cooling(self, user: Str, names: [site.Name]) -> List<Size> {
 
 // A name that's listed twice is most likely a slip for a second, redundant component.
 fn Directory.distinct_ids(self, user: Str, names: [site.Name]) -> List<Size> {
+  claim if succeeds { @numbers(names, result) }
+
   var ids = List<Size>()
   for name in names {
     if ids.has(@id(name)) { fail Problem.listed_twice(user, name) }
