@@ -2,11 +2,11 @@
 import json { Json }
 import ./allocation { Need }
 import ./faults { Fault }
-import ./ladder { Stop, Study }
-import ./plant { Plant }
+import ./ladder { Stop, Study, Trial, asks_for }
+import ./plant { Plant, has_racks_of }
 import ./problem { Problem }
-import ./schedule
 import ./site { Grade, Seconds, Site }
+import ./timeline { Interruption }
 
 pub data Verdict {
   rack: Text,
@@ -29,27 +29,153 @@ pub data Weakness {
 pub Verdict is Json { writes_null = true }
 pub Weakness is Json { writes_null = true }
 
+// The position of the grade that has this name.
+pub spec fn level_of(grades: [Grade], name: Text) -> Int {
+  grades.find_where(grade => grade.name == name) else grades.size
+}
+
+// How many grades the verdict gives, counting from the lowest.
+pub spec fn grades_given(grades: [Grade], verdict: Verdict) -> Int {
+  if verdict.grade is some(name) { level_of(grades, name) + 1 } else { 0 }
+}
+
+// Whether the weakness is this interruption, in this trial.
+pub spec fn tells_of(weakness: Weakness, plant: Plant, trial: Trial, found: Interruption?) -> Bool {
+  weakness.blackouts == trial.blackouts
+    and match trial.failed {
+      none => weakness.failed is none
+      some(id) => id < plant.components.size and weakness.failed == plant.components[id].name
+    }
+    and found is some(it)
+    and weakness.second == it.second
+    and weakness.loses == it.need
+    and weakness.faults == it.faults
+}
+
 // Returns a verdict for each rack, in the order that the site lists them.
 pub fn grade_racks(site: Site) -> List<Verdict> {
-  plant = Plant.new(site)
-  promised = promised_levels(site)
-  study = Study {
-    plant,
-    order: List.filled_by(site.racks.size, rack => Size(rack)).sorted_by(rack => -promised[rack]),
-    calm: schedule.without_blackouts(site.schedule),
-    dark: schedule.periods(plant, site.schedule),
+  claim if succeeds {
+    result.size == site.racks.size and every at, verdict in result {
+      given = grades_given(site.grades, verdict)
+      verdict.rack == site.racks[at].name
+        and verdict.promised == site.racks[at].promised
+        and verdict.promise_kept == (level_of(site.grades, verdict.promised) < given)
+        and given <= site.grades.size
+        and (verdict.weakness is none) == (given == site.grades.size)
+    }
   }
 
+  // A rack comes through every trial of its grade, and of those below it.
+  claim if succeeds and study_of(site) returns study {
+    every at, verdict in result {
+      every level in 0..grades_given(site.grades, verdict) {
+        every trial: Trial {
+          if asks_for(study.plant, site.grades[level], trial) { study.run(trial)[at] is none }
+        }
+      }
+    }
+  }
+
+  // Its weakness is how it fails a trial of the very next grade.
+  claim if succeeds and study_of(site) returns study {
+    every at, verdict in result {
+      if verdict.weakness is some(weakness) {
+        next = site.grades[grades_given(site.grades, verdict)]
+        weakness.prevents == next.name and any trial: Trial {
+          asks_for(study.plant, next, trial)
+            and tells_of(weakness, study.plant, trial, study.run(trial)[at])
+        }
+      }
+    }
+  }
+
+  study = study_of(site)
+  promised = promised_levels(site)
   stops = ladder.climb(study, site.grades)
-  List.filled_by(stops.size, rack => {
-    verdict(study.plant, site.grades, site.racks[rack].name, promised[rack], stops[rack])
-  })
+  var verdicts = List<Verdict>()
+  for at, stop in stops {
+    invariant verdicts.size == at and every rack, done in verdicts {
+      done.rack == site.racks[rack].name
+        and is_verdict(done, study.plant, site.grades, promised[rack], stops[rack])
+    }
+
+    verdicts.push(verdict(study.plant, site.grades, site.racks[at].name, promised[at], stop))
+  }
+
+  verdicts
+}
+
+// Whether the verdict says where the rack stopped, and why.
+spec fn is_verdict(
+  verdict: Verdict,
+  plant: Plant,
+  grades: [Grade],
+  promised: Size,
+  stop: Stop?,
+) -> Bool {
+  promised < grades.size
+    and verdict.promised == grades[promised].name
+    and verdict.promise_kept == (promised < grades_given(grades, verdict))
+    and match stop {
+      none => grades_given(grades, verdict) == grades.size and verdict.weakness is none
+      some(found) => grades_given(grades, verdict) == found.level < grades.size
+        and verdict.weakness is some(weakness)
+        and weakness.prevents == grades[found.level].name
+        and tells_of(weakness, plant, found.trial, found.interruption)
+    }
+}
+
+// Whether the first rack was promised more than the second, or as much and is listed before it.
+pub spec fn comes_before(site: Site, first: Size, second: Size) -> Bool {
+  if max(first, second) >= site.racks.size { return false }
+  lead = level_of(site.grades, site.racks[first].promised)
+    - level_of(site.grades, site.racks[second].promised)
+  lead > 0 or (lead == 0 and first < second)
+}
+
+pub fn study_of(site: Site) -> Study {
+  claim if succeeds { has_racks_of(result.plant, site) }
+
+  // Every rack is served once, from the highest promise down.
+  claim if succeeds {
+    result.order.size == site.racks.size
+      and (every rack in 0..site.racks.size { result.order.has(rack) })
+      and every later, rack in result.order {
+        every earlier in 0..later { comes_before(site, result.order[earlier], rack) }
+      }
+  }
+
+  plant = Plant.new(site)
+  Study.new(plant, highest_first(promised_levels(site)), site.schedule)
+}
+
+fn highest_first(levels: [Size]) -> List<Size> {
+  claim result.size == levels.size and every rack in 0..levels.size { result.has(rack) }
+  claim every later, rack in result {
+    rack < levels.size and every earlier in 0..later {
+      levels[result[earlier]] > levels[rack]
+        or (levels[result[earlier]] == levels[rack] and result[earlier] < rack)
+    }
+  }
+
+  List.filled_by(levels.size, rack => Size(rack)).sorted_by(rack => -levels[rack])
 }
 
 // The position of each rack's promised grade.
 fn promised_levels(site: Site) -> List<Size> {
+  claim if succeeds {
+    (every level, grade in site.grades { level_of(site.grades, grade.name) == level })
+      and result.size == site.racks.size
+      and every at, level in result {
+        level < site.grades.size and site.grades[level].name == site.racks[at].promised
+      }
+  }
+
   var levels = Map<Text, Size>()
   for level, grade in site.grades {
+    invariant every name, lower in levels { lower < level and site.grades[lower].name == name }
+    invariant every lower in 0..level { levels.get(site.grades[lower].name) == lower }
+
     if levels.has(grade.name) { fail Problem.duplicate_name(grade.name) }
     levels[grade.name] = level
   }
@@ -74,6 +200,11 @@ fn verdict(plant: Plant, grades: [Grade], rack: Str, promised: Size, stop: Stop?
       } else {
         result.grade == grades[found.level - 1].name
       }
+  }
+
+  claim result.rack == rack
+  claim if every level, grade in grades { level_of(grades, grade.name) == level } {
+    is_verdict(result, plant, grades, promised, stop)
   }
 
   earned = stop?.level else grades.size

@@ -1,14 +1,28 @@
 // Works out which trials each grade asks for, and how far up the grades each rack gets.
 import ./plant { Plant }
 import ./schedule { Period }
-import ./site { Grade, Kind }
+import ./site { Grade, Kind, Schedule }
 import ./timeline { Interruption }
 
 // One run through the schedule.
 pub data Trial { failed: Size?, blackouts: Bool }
 
 // All that a trial needs. Racks are served in `order`.
-pub data Study { plant: Plant, order: List<Size>, calm: List<Period>, dark: List<Period> }
+pub type Study {
+  pub readonly plant: Plant,
+  pub readonly order: List<Size>,
+  pub readonly calm: List<Period>,
+  pub readonly dark: List<Period>,
+}
+  claim @order.all_distinct(rack => rack)
+
+pub fn Study.new(take plant: Plant, take order: List<Size>, times: Schedule) -> Study {
+  proved require order.all_distinct(rack => rack)
+  claim if succeeds { result.plant == old plant and result.order == old order }
+
+  dark = schedule.periods(plant, times)
+  Study { plant, order, calm: schedule.without_blackouts(times), dark }
+}
 
 pub fn Study.run(self, trial: Trial) -> List<Interruption?> {
   claim result.size == @plant.racks.size

@@ -15,10 +15,9 @@ test "a rack stops at the first grade that it fails, even if it would pass a hig
   var site = two_sided()
   site.racks.push(rack("r2", 100, ["ups-b"]))
   plant = Plant.new(site)
-  periods = schedule.without_blackouts(site.schedule)
   grades = [Grade { name: "a" }, Grade { name: "b", failures: [:battery] }, Grade { name: "c" }]
 
-  [none, some(stop)] = climb(Study { plant, order: [0, 1], calm: periods, dark: periods }, grades)
-    else panic("only r2 has a single cord")
+  [none, some(stop)] =
+    climb(Study.new(plant, [0, 1], site.schedule), grades) else panic("only r2 has a single cord")
   expect stop.level == 1 and stop.trial == Trial { failed: id(plant, "ups-b"), blackouts: false }
 }
