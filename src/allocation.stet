@@ -1,5 +1,5 @@
 // Shares out a site's power and cooling at one instant.
-import ./heat { Plan }
+import ./heat { Plan, is_fair, is_most_possible, is_sharing, watts_of }
 import ./ledger { Ledger, Promise, User, given_to }
 import ./plant { Load, Plant }
 import ./routing { Paths, Shortfall, blames_only_full, describes, has_live, is_complete }
@@ -69,6 +69,22 @@ pub spec fn blames_only_full_coolers(lacks: [Lack?], cooling: Service) -> Bool {
   }
 }
 
+// Whether some other sharing of the working coolers would cool the rack, and leave each of the
+// `earlier` racks all that it has.
+pub spec fn could_be_cooled(plant: Plant, cooling: Service, earlier: [Size], at: Size) -> Bool {
+  opaque
+
+  at < plant.racks.size
+    and has_live(cooling.paths, plant.racks[at].coolers)
+    and any other: List<Promise> {
+      is_sharing(plant, cooling.paths, other)
+        and given_to(other, :rack(at)) >= plant.racks[at].load.watts
+        and every rack in earlier {
+          given_to(other, :rack(rack)) >= given_to(cooling.ledger.promises, :rack(rack))
+        }
+    }
+}
+
 // Serves the coolers, and then the racks in `order`. Each cooler starts as failed or unpowered.
 pub fn allocate(plant: Plant, conditions: [Condition], order: [Size]) -> Allocation {
   require conditions.size == plant.components.size
@@ -76,12 +92,21 @@ pub fn allocate(plant: Plant, conditions: [Condition], order: [Size]) -> Allocat
     if component.role is :cooler(_) { not conditions[id].is_working() }
   }
 
+  proved require order.all_distinct(at => at)
+
   // A rack is protected only while it has all of its watts, and as much cooling.
   claim result.lacks.size == plant.racks.size
   claim every at, rack in plant.racks {
     if result.lacks[at] is none {
       is_served(result.power, :rack(at), rack.load.cords, rack.load.watts)
         and is_served(result.cooling, :rack(at), rack.coolers, rack.load.watts)
+    }
+  }
+
+  // No rack is failed for cooling that it could have had without taking any from an earlier rack.
+  claim every place, at in order {
+    if result.lacks[at]?.need == :cooling {
+      not could_be_cooled(plant, result.cooling, order[..place], at)
     }
   }
 
@@ -115,7 +140,9 @@ pub fn allocate(plant: Plant, conditions: [Condition], order: [Size]) -> Allocat
   // A rack that lacks cooling keeps its power, since it still drains the batteries.
   unserved: Lack? = Lack { need: :power, shortfall: Shortfall { full: [] } }
   var lacks = List.filled(plant.racks.size, unserved), powered = List<Size>()
-  for at in order {
+  for place, at in order {
+    invariant is_part_of(powered, order[..place])
+    invariant every other in order[..place] { other < plant.racks.size }
     invariant is_faithful(power, plant, conditions) and is_wired(power, plant, :power)
     invariant coolers_have_power(plant, running, power)
     invariant lacks.size == plant.racks.size
@@ -134,7 +161,21 @@ pub fn allocate(plant: Plant, conditions: [Condition], order: [Size]) -> Allocat
   }
 
   var cooling = Service.new(plant, running), plan = Plan.new(plant, cooling.paths, powered)
-  for at in powered {
+  spec shares = plan.shares
+  spec cooling_paths = cooling.paths
+  for place, at in powered {
+    invariant plan.shares == shares
+    invariant every other in powered[..place] {
+      given_to(cooling.ledger.promises, :rack(other)) >= watts_of(shares, other)
+    }
+
+    invariant every other, lack in lacks {
+      if lack?.need == :cooling {
+        powered.has(other) and is_short(plant, cooling.paths, shares, other)
+      }
+    }
+
+    invariant cooling.paths == cooling_paths
     invariant is_faithful(cooling, plant, running) and is_wired(cooling, plant, :cooling)
     invariant blames_only_full_coolers(lacks, cooling)
     invariant lacks.size == plant.racks.size
@@ -152,7 +193,55 @@ pub fn allocate(plant: Plant, conditions: [Condition], order: [Size]) -> Allocat
     }
   }
 
+  prove every place, at in order {
+    if lacks[at]?.need == :cooling { not could_be_cooled(plant, cooling, order[..place], at) }
+  } by {
+    short_share_is_all_there_is(plant, cooling, shares, powered, order, place)
+  }
+
   Allocation { conditions: running, power, cooling, cooler_shortfalls, lacks }
+}
+
+// Whether `part` has some of the racks of `order`, each once and in the same order.
+spec fn is_part_of(part: [Size], order: [Size]) -> Bool {
+  part.all_distinct(at => at) and (every at in part { order.has(at) }) and every turn, at in part {
+    every place, same in order {
+      if same == at {
+        every earlier in 0..turn { order[..place].has(part[earlier]) }
+      }
+    }
+  }
+}
+
+spec fn is_short(plant: Plant, paths: Paths, shares: [heat.Share?], at: Size) -> Bool {
+  at < plant.racks.size
+    and (watts_of(shares, at) < plant.racks[at].load.watts
+      or not has_live(paths, plant.racks[at].coolers))
+}
+
+proof fn short_share_is_all_there_is(
+  plant: Plant,
+  cooling: Service,
+  shares: [heat.Share?],
+  powered: [Size],
+  order: [Size],
+  place: Size,
+) {
+  require is_fair(plant, cooling.paths, shares, powered), is_part_of(powered, order)
+  require every at in powered {
+    given_to(cooling.ledger.promises, :rack(at)) >= watts_of(shares, at)
+  }
+
+  require place < order.size,
+    powered.has(order[place]),
+    is_short(plant, cooling.paths, shares, order[place])
+  claim not could_be_cooled(plant, cooling, order[..place], order[place])
+
+  if powered.find_where(at => at == order[place]) is some(turn) {
+    prove every at in powered[..turn] { order[..place].has(at) }
+    prove is_most_possible(plant, cooling.paths, shares, powered[..turn], order[place])
+      or not has_live(cooling.paths, plant.racks[order[place]].coolers)
+  }
 }
 
 fn Service.new(plant: Plant, conditions: [Condition]) -> Service {
@@ -186,6 +275,9 @@ fn Service.give_cooling(edit self, plant: Plant, edit plan: Plan, at: Size) -> S
   }
 
   claim if result is some(shortfall) { blames_only_full(shortfall, @ledger.spare) }
+  claim plan.shares == old plan.shares
+  claim given_to(@ledger.promises, :rack(at)) >= watts_of(plan.shares, at)
+  claim result is none or is_short(plant, @paths, plan.shares, at)
   claim every id, had in old @ledger.spare { @ledger.spare[id] <= had }
 
   rack = plant.racks[at]

@@ -1,17 +1,19 @@
 // Shares out the racks' heat among the working coolers.
 //
 // A later rack may move an earlier one's heat, so all of it is planned before any is promised.
-import ./flow { Network, sink }
-import ./ledger { Ledger, Route, given_to }
+part proofs/heat
+
+import ./flow { Link, Network, has_same_links, is_bottleneck, sent_by, sink }
+import ./ledger { Ledger, Promise, Route, carried_by, given_to }
 import ./plant { Plant }
 import ./routing { Paths, adds_routes, is_chain, is_complete }
 import ./site { Watts }
 
 // The watts that a rack gets, and the node of the network where they start.
-data Share { node: Size, watts: Watts }
+pub data Share { node: Size, watts: Watts }
 
 pub type Plan {
-  shares: List<Share?>,                // none for a rack that has no power
+  pub readonly shares: List<Share?>,   // none for a rack that has no power
   unbooked: Map<(Size, Size), Watts>,  // the heat on each link that isn't in the ledger yet
 }
 
@@ -20,15 +22,190 @@ fn inlet(cooler: Size) -> Size { 2 * cooler + 1 }
 fn outlet(cooler: Size) -> Size { 2 * cooler + 2 }
 fn zone_node(plant: Plant, zone: Size) -> Size { inlet(plant.components.size) + zone }
 
+// Whether the paths join only the plant's components, and only as they're connected.
+pub spec fn is_laid_on(paths: Paths, plant: Plant) -> Bool {
+  paths.is_live.size == plant.components.size and every id, component in plant.components {
+    every input in paths.in_use[id] { component.inputs.has(input) }
+  }
+}
+
+pub spec fn watts_of(shares: [Share?], at: Int) -> Int {
+  if shares.get(at) is some(some(share)) { share.watts } else { 0 }
+}
+
+// Whether the promises are a way to share out the cooling. Each takes a rack's heat outside through
+// live coolers, and no cooler is over its rating.
+pub spec fn is_sharing(plant: Plant, paths: Paths, promises: [Promise]) -> Bool {
+  (every promise in promises {
+    promise.user is :rack(at)
+      and at < plant.racks.size
+      and is_complete(paths, plant.racks[at].coolers, promise.route)
+  }) and every id, component in plant.components { carried_by(promises, id) <= component.rating }
+}
+
+// Whether no way of sharing gives a rack more than its share, while the `earlier` racks keep
+// theirs.
+pub spec fn is_most_possible(
+  plant: Plant,
+  paths: Paths,
+  shares: [Share?],
+  earlier: [Size],
+  at: Size,
+) -> Bool {
+  opaque
+
+  every other: List<Promise> {
+    if is_sharing(plant, paths, other)
+        and every rack in earlier { given_to(other, :rack(rack)) >= watts_of(shares, rack) } {
+      given_to(other, :rack(at)) <= watts_of(shares, at)
+    }
+  }
+}
+
+// Whether each rack in turn has all of its watts, or else the most that it could have.
+pub spec fn is_fair(plant: Plant, paths: Paths, shares: [Share?], order: [Size]) -> Bool {
+  every place, at in order {
+    at < plant.racks.size
+      and (watts_of(shares, at) == plant.racks[at].load.watts
+        or is_most_possible(plant, paths, shares, order[..place], at))
+  }
+}
+
 // Gives each of the `powered` racks in turn as much cooling as it can have, while those before it
 // keep as many watts as they had.
 pub fn Plan.new(plant: Plant, paths: Paths, powered: [Size]) -> Plan {
+  proved require is_laid_on(paths, plant)
+  proved require powered.all_distinct(at => at) and every at in powered { at < plant.racks.size }
+  claim is_fair(plant, paths, result.shares, powered)
+
+  var network = cooling_network(plant, paths)
+  var shares = List<Share?>.filled(plant.racks.size, none), done = 0
+
+  // Racks of one zone that come one after another need only one search between them.
+  while done < powered.size {
+    invariant 0 <= done <= powered.size
+    invariant is_network_of(plant, paths, network.links)
+      and network.is_reached.size == node_count(plant)
+    invariant are_shares_of(plant, shares, powered[..done])
+      and is_sent(plant, network.links, shares)
+    invariant is_fair(plant, paths, shares, powered[..done])
+
+    zone = plant.zones.of_rack[powered[done]]
+    rest = powered[done..]
+    run = rest[..rest.find_where(at => plant.zones.of_rack[at] != zone) else rest.size]
+    spec links_before = network.links
+    spec shares_before = shares
+    sent = network.send(zone_node(plant, zone), run.sum(at => plant.racks[at].load.watts))
+    divide(edit shares, plant, run, zone_node(plant, zone), sent)
+
+    proof same_links_same_network(plant, paths, links_before, network.links)
+    prove is_sent(plant, network.links, shares)
+    prove are_shares_of(plant, shares, powered[..done + run.size])
+    proof stays_fair(plant, paths, shares_before, shares, powered[..done])
+    prove every place, at in run {
+      watts_of(shares, at) == plant.racks[at].load.watts
+        or is_most_possible(plant, paths, shares, powered[..done + place], at)
+    } by {
+      if watts_of(shares, at) != plant.racks[at].load.watts {
+        prove every rack in 0..shares.size {
+          rack == at or powered[..done + place].has(rack) or watts_of(shares, rack) == 0
+        }
+
+        bottleneck_gives_most(
+          plant,
+          paths,
+          network.links,
+          network.is_reached,
+          shares,
+          powered[..done + place],
+          at,
+        )
+      }
+    }
+
+    done += run.size
+  }
+
+  Plan { shares, unbooked: network.carried() }
+}
+
+// Fills the share of each rack of a `run` before the next.
+fn divide(edit shares: List<Share?>, plant: Plant, run: [Size], node: Size, watts: Int) {
+  proved require shares.size == plant.racks.size and run.all_distinct(at => at)
+  proved require every at in run { at < shares.size and shares[at] is none }
+  proved require 0 <= watts <= run.sum(at => needs(plant, at))
+  claim shares.size == (old shares).size
+  claim every at, share in shares {
+    if run.has(at) {
+      share is some(it) and it.node == node and it.watts <= needs(plant, at)
+    } else {
+      share == (old shares)[at]
+    }
+  }
+
+  claim every other: Int {
+    shared_at(shares, other) == shared_at(old shares, other) + if other == node { watts } else { 0 }
+  }
+
+  claim every place, at in run {
+    watts_of(shares, at) == needs(plant, at)
+      or (watts < run.sum(each => needs(plant, each))
+        and every later in place + 1..run.size { watts_of(shares, run[later]) == 0 })
+  }
+
+  var left = watts
+  for place, at in run {
+    invariant shares.size == (old shares).size
+    invariant left == max(watts - run[..place].sum(each => needs(plant, each)), 0)
+    invariant every rack, share in shares {
+      if run[..place].has(rack) {
+        share is some(it) and it.node == node and it.watts <= needs(plant, rack)
+      } else {
+        share == (old shares)[rack]
+      }
+    }
+
+    invariant every other: Int {
+      shared_at(shares, other)
+        == shared_at(old shares, other) + if other == node { watts - left } else { 0 }
+    }
+
+    invariant every short in 0..place {
+      watts_of(shares, run[short]) == needs(plant, run[short])
+        or (watts < run[..place].sum(each => needs(plant, each))
+          and every later in short + 1..place { watts_of(shares, run[later]) == 0 })
+    }
+
+    share = min(left, plant.racks[at].load.watts)
+    shares[at] = Share { node, watts: share }
+    left -= share
+  }
+}
+
+// A link for each step that heat can take, with nothing on it yet.
+fn cooling_network(plant: Plant, paths: Paths) -> Network {
+  proved require is_laid_on(paths, plant)
+  claim is_network_of(plant, paths, result.links) and result.is_reached.size == node_count(plant)
+  claim every link in result.links { link.carried == 0 }
+
   var network = Network.new(zone_node(plant, plant.zones.coolers.size))
   for zone, coolers in plant.zones.coolers {
+    invariant is_unused(plant, network)
+    invariant every done in 0..zone {
+      links_to(network.links, paths, zone_of(plant, done), plant.zones.coolers[done])
+    }
+
     link_to_coolers(edit network, plant, paths, zone_node(plant, zone), coolers)
   }
 
-  for id in plant.coolers {
+  for at, id in plant.coolers {
+    invariant is_unused(plant, network)
+    invariant every zone, coolers in plant.zones.coolers {
+      links_to(network.links, paths, zone_of(plant, zone), coolers)
+    }
+
+    invariant every done in plant.coolers[..at] { links_cooler(network.links, paths, done) }
+
     if not paths.is_live[id] { continue }
     rating = plant.components[id].rating
     network.add_link(inlet(id), outlet(id), rating)
@@ -36,23 +213,13 @@ pub fn Plan.new(plant: Plant, paths: Paths, powered: [Size]) -> Plan {
     link_to_coolers(edit network, plant, paths, outlet(id), paths.in_use[id])
   }
 
-  // Racks of one zone that come one after another need only one search between them.
-  var shares = List<Share?>.filled(plant.racks.size, none)
-  for run in powered.chunks_by(at => plant.zones.of_rack[at]) {
-    node = zone_node(plant, plant.zones.of_rack[run[0]])
-    var left = network.send(node, run.sum(at => plant.racks[at].load.watts))
-    for at in run {
-      watts = min(left, plant.racks[at].load.watts)
-      shares[at] = Share { node, watts }
-      left -= watts
-    }
-  }
-
-  Plan { shares, unbooked: network.carried() }
+  network
 }
 
 fn link_to_coolers(edit network: Network, plant: Plant, paths: Paths, from: Size, coolers: [Size]) {
-  proved require not network.is_reached.has(true)
+  proved require is_unused(plant, network)
+  claim is_unused(plant, network) and links_to(network.links, paths, from, coolers)
+  claim every link in old network.links { network.links.has(link) }
 
   for id in coolers {
     if paths.is_live[id] {
@@ -63,6 +230,7 @@ fn link_to_coolers(edit network: Network, plant: Plant, paths: Paths, from: Size
 
 // Promises a rack its share, from its `coolers`, and returns how many watts that is.
 pub fn Plan.book(edit self, paths: Paths, edit ledger: Ledger, at: Size, coolers: [Size]) -> Watts {
+  claim @shares == old @shares and result == watts_of(@shares, at)
   claim ledger.capacity == old ledger.capacity
   claim adds_routes(old ledger.promises, ledger.promises, paths, :rack(at), coolers)
   claim given_to(ledger.promises, :rack(at)) == given_to(old ledger.promises, :rack(at)) + result

@@ -28,6 +28,7 @@ pub spec fn describes(paths: Paths, plant: Plant, conditions: [Condition]) -> Bo
     (every input in paths.in_use[id] { component.inputs.has(input) })
       and (if paths.in_use[id].is_empty() and paths.is_live[id] { conditions[id] is :source })
       and (if component.role is :transfer { paths.in_use[id].size <= 1 })
+      and supply.uses_live_inputs(component, paths.is_live, paths.in_use[id])
   }
 }
 
@@ -116,6 +117,7 @@ pub fn Paths.draw(
   }
 
   claim if result is some(shortfall) { blames_only_full(shortfall, ledger.spare) }
+  claim if watts == 0 and has_live(self, starts) { result is none }
 
   // Even a load of no watts needs a live connection.
   if not starts.any(start => @is_live[start]) { return Shortfall { full: [] } }

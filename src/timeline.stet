@@ -22,6 +22,7 @@ pub fn follow(
   periods: [Period],
   failed: Size?,
 ) -> List<Interruption?> {
+  proved require order.all_distinct(at => at)
   claim result.size == plant.racks.size
 
   var interruptions = List<Interruption?>.filled(plant.racks.size, none)
