@@ -1,5 +1,7 @@
 // Shares out a site's power and cooling at one instant.
-import ./heat { Plan, is_fair, is_most_possible, is_sharing, watts_of }
+part proofs/allocation
+
+import ./heat { Plan, is_fair, is_laid_on, is_most_possible, is_sharing, watts_of }
 import ./ledger { Ledger, Promise, User, given_to }
 import ./plant { Load, Plant }
 import ./routing { Paths, Shortfall, blames_only_full, describes, has_live, is_complete }
@@ -160,30 +162,52 @@ pub fn allocate(plant: Plant, conditions: [Condition], order: [Size]) -> Allocat
     }
   }
 
+  cooling = cool(plant, running, powered, edit lacks)
+  prove every place, at in order {
+    if lacks[at]?.need == :cooling { not could_be_cooled(plant, cooling, order[..place], at) }
+  } by {
+    earlier_racks_only_hinder(plant, cooling, lacks, powered, order, place)
+  }
+
+  Allocation { conditions: running, power, cooling, cooler_shortfalls, lacks }
+}
+
+// Shares out the cooling among the `powered` racks, and sets what each of those lacks.
+fn cool(plant: Plant, running: [Condition], powered: [Size], edit lacks: List<Lack?>) -> Service {
+  proved require lacks.size == plant.racks.size and running.size == plant.components.size
+  proved require powered.all_distinct(at => at) and every at in powered { at < plant.racks.size }
+  proved require every lack in lacks { lack?.need == :power }
+  claim is_faithful(result, plant, running) and is_wired(result, plant, :cooling)
+  claim lacks.size == plant.racks.size and blames_only_full_coolers(lacks, result)
+  claim every at, rack in plant.racks {
+    (powered.has(at) or lacks[at] == (old lacks)[at])
+      and if lacks[at] is none { is_served(result, :rack(at), rack.coolers, rack.load.watts) }
+  }
+
+  claim is_cooled_if_possible(plant, result, lacks, powered)
+
   var cooling = Service.new(plant, running), plan = Plan.new(plant, cooling.paths, powered)
   spec shares = plan.shares
-  spec cooling_paths = cooling.paths
+  spec paths = cooling.paths
   for place, at in powered {
-    invariant plan.shares == shares
+    invariant is_faithful(cooling, plant, running) and is_wired(cooling, plant, :cooling)
+    invariant cooling.paths == paths and is_for_racks(cooling)
+    invariant lacks.size == plant.racks.size and blames_only_full_coolers(lacks, cooling)
+    invariant every other, rack in plant.racks {
+      (powered.has(other) or lacks[other] == (old lacks)[other])
+        and if lacks[other] is none {
+          is_served(cooling, :rack(other), rack.coolers, rack.load.watts)
+        }
+    }
+
+    invariant plan.fits(plant, paths, cooling.ledger.spare) and plan.shares.size == shares.size
+    invariant every later in place..powered.size {
+      plan.shares[powered[later]] == shares[powered[later]]
+    }
+
     invariant every other in powered[..place] {
       given_to(cooling.ledger.promises, :rack(other)) >= watts_of(shares, other)
-    }
-
-    invariant every other, lack in lacks {
-      if lack?.need == :cooling {
-        powered.has(other) and is_short(plant, cooling.paths, shares, other)
-      }
-    }
-
-    invariant cooling.paths == cooling_paths
-    invariant is_faithful(cooling, plant, running) and is_wired(cooling, plant, :cooling)
-    invariant blames_only_full_coolers(lacks, cooling)
-    invariant lacks.size == plant.racks.size
-    invariant every other, rack in plant.racks {
-      if lacks[other] is none {
-        is_served(power, :rack(other), rack.load.cords, rack.load.watts)
-          and is_served(cooling, :rack(other), rack.coolers, rack.load.watts)
-      }
+        and (lacks[other] is none or is_short(plant, paths, shares, other))
     }
 
     lacks[at] = if cooling.give_cooling(plant, edit plan, at) is some(shortfall) {
@@ -191,57 +215,17 @@ pub fn allocate(plant: Plant, conditions: [Condition], order: [Size]) -> Allocat
     } else {
       none
     }
+
+    proof no_rack_exceeds_its_share(plant, running, cooling, shares, powered, place)
   }
 
-  prove every place, at in order {
-    if lacks[at]?.need == :cooling { not could_be_cooled(plant, cooling, order[..place], at) }
+  prove every place, at in powered {
+    if lacks[at] is not none { not could_be_cooled(plant, cooling, powered[..place], at) }
   } by {
-    short_share_is_all_there_is(plant, cooling, shares, powered, order, place)
+    short_share_is_all_there_is(plant, cooling, shares, powered, place)
   }
 
-  Allocation { conditions: running, power, cooling, cooler_shortfalls, lacks }
-}
-
-// Whether `part` has some of the racks of `order`, each once and in the same order.
-spec fn is_part_of(part: [Size], order: [Size]) -> Bool {
-  part.all_distinct(at => at) and (every at in part { order.has(at) }) and every turn, at in part {
-    every place, same in order {
-      if same == at {
-        every earlier in 0..turn { order[..place].has(part[earlier]) }
-      }
-    }
-  }
-}
-
-spec fn is_short(plant: Plant, paths: Paths, shares: [heat.Share?], at: Size) -> Bool {
-  at < plant.racks.size
-    and (watts_of(shares, at) < plant.racks[at].load.watts
-      or not has_live(paths, plant.racks[at].coolers))
-}
-
-proof fn short_share_is_all_there_is(
-  plant: Plant,
-  cooling: Service,
-  shares: [heat.Share?],
-  powered: [Size],
-  order: [Size],
-  place: Size,
-) {
-  require is_fair(plant, cooling.paths, shares, powered), is_part_of(powered, order)
-  require every at in powered {
-    given_to(cooling.ledger.promises, :rack(at)) >= watts_of(shares, at)
-  }
-
-  require place < order.size,
-    powered.has(order[place]),
-    is_short(plant, cooling.paths, shares, order[place])
-  claim not could_be_cooled(plant, cooling, order[..place], order[place])
-
-  if powered.find_where(at => at == order[place]) is some(turn) {
-    prove every at in powered[..turn] { order[..place].has(at) }
-    prove is_most_possible(plant, cooling.paths, shares, powered[..turn], order[place])
-      or not has_live(cooling.paths, plant.racks[order[place]].coolers)
-  }
+  cooling
 }
 
 fn Service.new(plant: Plant, conditions: [Condition]) -> Service {
@@ -269,19 +253,29 @@ fn Service.give_power(edit self, plant: Plant, user: User, load: Load) -> Shortf
 fn Service.give_cooling(edit self, plant: Plant, edit plan: Plan, at: Size) -> Shortfall? {
   require at < plant.racks.size
   proved require is_wired(self, plant, :cooling)
+    and is_for_racks(self)
+    and is_laid_on(@paths, plant)
+  proved require plan.fits(plant, @paths, @ledger.spare)
+    and at < plan.shares.size
+    and plan.shares[at] is not none
   claim extends(old self, self) and is_wired(self, plant, :cooling)
   claim if result is none {
     is_served(self, :rack(at), plant.racks[at].coolers, plant.racks[at].load.watts)
   }
 
   claim if result is some(shortfall) { blames_only_full(shortfall, @ledger.spare) }
-  claim plan.shares == old plan.shares
-  claim given_to(@ledger.promises, :rack(at)) >= watts_of(plan.shares, at)
-  claim result is none or is_short(plant, @paths, plan.shares, at)
+  claim is_for_racks(self) and plan.shares == (old plan.shares).with_item_at(at, none)
+  claim result is none or is_short(plant, @paths, old plan.shares, at)
+
+  // The rest of the plan still fits, unless the rack found more than its share.
+  spec share = watts_of(old plan.shares, at)
+  claim given_to(@ledger.promises, :rack(at)) >= share
+  claim plan.fits(plant, @paths, @ledger.spare)
+    or (share < plant.racks[at].load.watts and given_to(@ledger.promises, :rack(at)) > share)
   claim every id, had in old @ledger.spare { @ledger.spare[id] <= had }
 
   rack = plant.racks[at]
-  booked = plan.book(@paths, edit @ledger, at, rack.coolers)
+  booked = plan.book(plant, @paths, edit @ledger, at)
 
   // The plan leaves no way for any more, so asking for the rest only finds what's full.
   @paths.draw(edit @ledger, :rack(at), rack.coolers, rack.load.watts - booked)

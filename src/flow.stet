@@ -108,8 +108,40 @@ pub fn Network.send(edit self, from: Size, wanted: Int) -> Int {
 }
 
 // The watts that go from each node to each other that it's linked to.
-pub fn Network.carried(self) -> Map<(Size, Size), Watts> {
-  Map.of(@links, link => ((link.from, link.to), link.carried))
+pub type Traffic = Map<(Size, Size), Watts>
+
+pub spec fn out_of(traffic: Traffic, node: Int) -> Int {
+  traffic.entry_list().sum(entry => if entry.key.0 == node { entry.value } else { 0 })
+}
+
+pub spec fn into(traffic: Traffic, node: Int) -> Int {
+  traffic.entry_list().sum(entry => if entry.key.1 == node { entry.value } else { 0 })
+}
+
+pub spec fn has_link(links: [Link], from: Int, to: Int) -> Bool {
+  any link in links { link.from == from and link.to == to }
+}
+
+pub spec fn is_traffic_on(traffic: Traffic, links: [Link]) -> Bool {
+  (every link in links { traffic.has((link.from, link.to)) })
+    and (every key, _ in traffic { has_link(links, key.0, key.1) })
+    and every node: Int {
+      out_of(traffic, node) == links.sum(link => if link.from == node { link.carried } else { 0 })
+        and into(traffic, node) == links.sum(link => if link.to == node { link.carried } else { 0 })
+    }
+}
+
+pub fn Network.carried(self) -> Traffic {
+  claim is_traffic_on(result, @links)
+
+  var traffic = Traffic()
+  for at, link in @links {
+    invariant is_traffic_on(traffic, @links[..at])
+
+    traffic.get_or_insert((link.from, link.to), 0) += link.carried
+  }
+
+  traffic
 }
 
 // Finds the way to the sink that goes against the fewest links. Since it's always the fewest, the

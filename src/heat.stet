@@ -1,9 +1,12 @@
 // Shares out the racks' heat among the working coolers.
 //
 // A later rack may move an earlier one's heat, so all of it is planned before any is promised.
-part proofs/heat
+part proofs/heat, proofs/booking
 
-import ./flow { Link, Network, has_same_links, is_bottleneck, sent_by, sink }
+import ./flow {
+  Link, Network, Traffic, has_link, has_same_links, into, is_bottleneck, is_traffic_on, out_of,
+  sent_by, sink,
+}
 import ./ledger { Ledger, Promise, Route, carried_by, given_to }
 import ./plant { Plant }
 import ./routing { Paths, adds_routes, is_chain, is_complete }
@@ -13,8 +16,8 @@ import ./site { Watts }
 pub data Share { node: Size, watts: Watts }
 
 pub type Plan {
-  pub readonly shares: List<Share?>,   // none for a rack that has no power
-  unbooked: Map<(Size, Size), Watts>,  // the heat on each link that isn't in the ledger yet
+  pub readonly shares: List<Share?>,  // none for a rack that has no power, or has been booked
+  unbooked: Traffic,                  // the heat on each link that isn't in the ledger yet
 }
 
 // A cooler is two nodes, and the link between them is limited to its rating. The zones come last.
@@ -77,6 +80,9 @@ pub fn Plan.new(plant: Plant, paths: Paths, powered: [Size]) -> Plan {
   proved require is_laid_on(paths, plant)
   proved require powered.all_distinct(at => at) and every at in powered { at < plant.racks.size }
   claim is_fair(plant, paths, result.shares, powered)
+  claim result.shares.size == plant.racks.size
+    and every at in powered { result.shares[at] is not none }
+  claim result.fits(plant, paths, plant.components.map(component => component.rating))
 
   var network = cooling_network(plant, paths)
   var shares = List<Share?>.filled(plant.racks.size, none), done = 0
@@ -126,7 +132,9 @@ pub fn Plan.new(plant: Plant, paths: Paths, powered: [Size]) -> Plan {
     done += run.size
   }
 
-  Plan { shares, unbooked: network.carried() }
+  unbooked = network.carried()
+  proof sent_heat_gets_outside(plant, paths, network.links, shares, unbooked)
+  Plan { shares, unbooked }
 }
 
 // Fills the share of each rack of a `run` before the next.
@@ -190,7 +198,8 @@ fn cooling_network(plant: Plant, paths: Paths) -> Network {
 
   var network = Network.new(zone_node(plant, plant.zones.coolers.size))
   for zone, coolers in plant.zones.coolers {
-    invariant is_unused(plant, network)
+    invariant is_unused(plant, paths, network)
+    invariant every id in 0..plant.components.size { limit_from(network.links, inlet_of(id)) == 0 }
     invariant every done in 0..zone {
       links_to(network.links, paths, zone_of(plant, done), plant.zones.coolers[done])
     }
@@ -199,9 +208,14 @@ fn cooling_network(plant: Plant, paths: Paths) -> Network {
   }
 
   for at, id in plant.coolers {
-    invariant is_unused(plant, network)
+    invariant is_unused(plant, paths, network)
     invariant every zone, coolers in plant.zones.coolers {
       links_to(network.links, paths, zone_of(plant, zone), coolers)
+    }
+
+    invariant every other, component in plant.components {
+      limit_from(network.links, inlet_of(other))
+        <= if plant.coolers[..at].has(other) { component.rating } else { 0 }
     }
 
     invariant every done in plant.coolers[..at] { links_cooler(network.links, paths, done) }
@@ -217,8 +231,16 @@ fn cooling_network(plant: Plant, paths: Paths) -> Network {
 }
 
 fn link_to_coolers(edit network: Network, plant: Plant, paths: Paths, from: Size, coolers: [Size]) {
-  proved require is_unused(plant, network)
-  claim is_unused(plant, network) and links_to(network.links, paths, from, coolers)
+  proved require is_unused(plant, paths, network)
+  proved require every id in coolers {
+    if paths.is_live.get(id) == true { is_step(plant, paths, from, inlet_of(id)) }
+  }
+
+  claim every node: Int {
+    node == from or limit_from(network.links, node) == limit_from(old network.links, node)
+  }
+
+  claim is_unused(plant, paths, network) and links_to(network.links, paths, from, coolers)
   claim every link in old network.links { network.links.has(link) }
 
   for id in coolers {
@@ -228,55 +250,131 @@ fn link_to_coolers(edit network: Network, plant: Plant, paths: Paths, from: Size
   }
 }
 
-// Promises a rack its share, from its `coolers`, and returns how many watts that is.
-pub fn Plan.book(edit self, paths: Paths, edit ledger: Ledger, at: Size, coolers: [Size]) -> Watts {
-  claim @shares == old @shares and result == watts_of(@shares, at)
+// Whether each share that's still to be booked has a way outside, which `spare` has room for.
+pub spec fn Plan.fits(self, plant: Plant, paths: Paths, spare: [Watts]) -> Bool {
+  opaque
+
+  has_ways_out(plant, paths, @unbooked)
+    and has_room(plant, @unbooked, spare)
+    and starts_at_zones(plant, @shares)
+    and every zone in 0..plant.zones.coolers.size {
+      shared_at(@shares, zone_of(plant, zone)) <= out_of(@unbooked, zone_of(plant, zone))
+    }
+}
+
+// Promises a rack its share, and returns how many watts that is.
+pub fn Plan.book(edit self, plant: Plant, paths: Paths, edit ledger: Ledger, at: Size) -> Watts {
+  proved require is_laid_on(paths, plant) and @fits(plant, paths, ledger.spare)
+  proved require at < @shares.size and @shares[at] is not none
+  claim never panics
+  claim terminates
+  claim @fits(plant, paths, ledger.spare)
+  claim @shares == (old @shares).with_item_at(at, none) and result == watts_of(old @shares, at)
   claim ledger.capacity == old ledger.capacity
-  claim adds_routes(old ledger.promises, ledger.promises, paths, :rack(at), coolers)
+  claim adds_routes(old ledger.promises, ledger.promises, paths, :rack(at), plant.racks[at].coolers)
   claim given_to(ledger.promises, :rack(at)) == given_to(old ledger.promises, :rack(at)) + result
 
-  share = @shares[at] else panic("only a powered rack is cooled")
+  share = @shares[at].take() else panic("only a powered rack is cooled")
+  coolers = plant.racks[at].coolers
   var missing = share.watts
   while missing > 0 {
     invariant given_to(ledger.promises, :rack(at)) + missing
       == given_to(old ledger.promises, :rack(at)) + share.watts
+    invariant ledger.capacity == old ledger.capacity
+    invariant adds_routes(old ledger.promises, ledger.promises, paths, :rack(at), coolers)
+    invariant @shares == (old @shares).with_item_at(at, none)
+    invariant has_ways_out(plant, paths, @unbooked) and has_room(plant, @unbooked, ledger.spare)
+    invariant every zone in 0..plant.zones.coolers.size {
+      node = zone_of(plant, zone)
+      shared_at(@shares, node) + (if node == share.node { missing } else { 0 })
+        <= out_of(@unbooked, node)
+    }
 
-    route = @planned_route(paths, share.node, coolers)
-    watts = @take_from_links(share.node, route, missing)
-    missing -= ledger.promise(:rack(at), watts, route)
+    decreases missing
+
+    spec before = @unbooked
+    spec spare = ledger.spare
+    proof zone_is_linked(plant, paths, before, at)
+    route = planned_route(@unbooked, proof_only(plant), paths, share.node, coolers)
+    watts = take_from_links(edit @unbooked, share.node, route, missing)
+    proof taking_keeps_ways_out(plant, paths, before, @unbooked, share.node, route, watts)
+    prove every id in route {
+      watts <= spare[id] and is_taken(before, @unbooked, share.node, route, watts)
+    }
+
+    booked = ledger.promise(:rack(at), watts, route)
+    prove booked == watts
+    missing -= booked
   }
 
   share.watts
 }
 
 // Follows the heat that isn't booked yet, from `node` until it's outside.
-fn Plan.planned_route(self, paths: Paths, node: Size, coolers: [Size]) -> Route {
-  claim is_complete(paths, coolers, result)
+fn planned_route(
+  unbooked: Traffic,
+  plant: ProofOnly<Plant>,
+  paths: Paths,
+  node: Size,
+  coolers: [Size],
+) -> Route {
+  proved require is_laid_on(paths, plant) and has_ways_out(plant, paths, unbooked)
+  proved require leads_to(unbooked, paths, node, coolers) and out_of(unbooked, node) > 0
+  proved require every id in coolers { plant.coolers.has(id) }
+  claim never panics
+  claim terminates
+  claim is_complete(paths, coolers, result) and is_planned(unbooked, node, result)
 
   var route = List<Size>(), from = node
   loop {
     invariant is_chain(paths, route) and (route.is_empty() or coolers.has(route[0]))
+    invariant every i in 0..route.size {
+      every j in 0..i { route[i] < route[j] }
+    }
+
+    invariant is_planned(unbooked, node, route) and every id in route { plant.coolers.has(id) }
+    invariant from == if route.last() is some(last) { outlet_of(last) } else { node }
+    invariant if route.last() is some(last) { into(unbooked, inlet_of(last)) > 0 }
+    decreases route.last() else plant.components.size
 
     choices = if route.last() is some(last) { paths.in_use[last][..] } else { coolers }
     if choices.is_empty() and not route.is_empty() { return route }
 
-    next = choices.first_where(id => paths.is_live[id] and @unbooked[(from, inlet(id))] > 0)
+    prove leads_to(unbooked, paths, from, choices) and out_of(unbooked, from) > 0
+    prove every id in choices { id < plant.components.size and plant.coolers.has(id) }
+    proof some_link_has_heat(unbooked, paths, from, choices)
+    next = choices.first_where(id => paths.is_live[id] and unbooked[(from, inlet(id))] > 0)
       else panic("all the heat that's planned gets outside")
+    proof link_is_part_of_inflow(unbooked, from, inlet(next))
     route.push(next)
     from = outlet(next)
   }
 }
 
 // Takes as much of `wanted` as every link of the route has unbooked, and returns how much that is.
-fn Plan.take_from_links(edit self, node: Size, route: Route, wanted: Watts) -> Watts {
-  claim result <= wanted
-
-  links = List.filled_by(route.size, hop => {
-    (if hop == 0 { node } else { outlet(route[hop - 1]) }, inlet(route[hop]))
-  })
+fn take_from_links(edit unbooked: Traffic, node: Size, route: Route, wanted: Watts) -> Watts {
+  proved require wanted > 0 and is_planned(unbooked, node, route)
+  claim never panics
+  claim 0 < result <= wanted and is_taken(old unbooked, unbooked, node, route, result)
 
   var watts = wanted
-  for link in links { watts = min(watts, @unbooked[link]) }
-  for link in links { @unbooked[link] -= watts }
+  for hop in 0..route.size {
+    invariant 0 < watts <= wanted
+      and every done in 0..hop { watts <= heat_at(unbooked, node, route, done) }
+
+    watts = min(watts, unbooked[link_at(node, route, hop)])
+  }
+
+  for hop in 0..route.size {
+    invariant is_taken(old unbooked, unbooked, node, route[..hop], watts)
+    invariant every later in hop..route.size { watts <= heat_at(unbooked, node, route, later) }
+
+    unbooked[link_at(node, route, hop)] -= watts
+  }
+
   watts
+}
+
+fn link_at(node: Size, route: [Size], hop: Size) -> (Size, Size) {
+  (if hop == 0 { node } else { outlet(route[hop - 1]) }, inlet(route[hop]))
 }

@@ -39,14 +39,20 @@ pub fn Ledger.new(capacity: [Watts]) -> Ledger {
 
 // Promises as much of `wanted` as the whole route has to spare, and returns how much that is.
 pub fn Ledger.promise(edit self, user: User, wanted: Watts, take route: Route) -> Watts {
+  require every id in route { id < @spare.size }
+  claim never panics
   claim @capacity == old @capacity
   claim @promises == old @promises + [Promise { user, watts: result, route: old route }]
   claim result <= wanted
   claim result == wanted or any id in old route { @spare[id] == 0 }
+  claim every id, had in old @spare {
+    @spare[id] == if (old route).has(id) { had - result } else { had }
+  }
 
   var watts = wanted
   for at, id in route {
     invariant watts == wanted or any narrowest in route[..at] { @spare[narrowest] == watts }
+    invariant every done in route[..at] { watts <= @spare[done] }
 
     watts = min(watts, @spare[id])
   }

@@ -118,6 +118,10 @@ pub fn Paths.draw(
 
   claim if result is some(shortfall) { blames_only_full(shortfall, ledger.spare) }
   claim if watts == 0 and has_live(self, starts) { result is none }
+  claim given_to(ledger.promises, user) <= given_to(old ledger.promises, user) + watts
+  claim every id, had in old ledger.spare {
+    had - ledger.spare[id] <= given_to(ledger.promises, user) - given_to(old ledger.promises, user)
+  }
 
   // Even a load of no watts needs a live connection.
   if not starts.any(start => @is_live[start]) { return Shortfall { full: [] } }
@@ -126,6 +130,7 @@ pub fn Paths.draw(
   while missing > 0 {
     invariant given_to(ledger.promises, user) + missing
       == given_to(old ledger.promises, user) + watts
+    invariant every id, had in old ledger.spare { had - ledger.spare[id] <= watts - missing }
 
     match take @find_route(ledger.spare, starts) {
       :found(route) => missing -= ledger.promise(user, missing, route)

@@ -22,10 +22,6 @@ spec fn is_rated(plant: Plant, link: Link) -> Bool {
     and link.limit == plant.components[cooler_of(link)].rating
 }
 
-spec fn has_link(links: [Link], from: Int, to: Int) -> Bool {
-  any link in links { link.from == from and link.to == to }
-}
-
 spec fn links_to(links: [Link], paths: Paths, from: Int, coolers: [Size]) -> Bool {
   every id in coolers {
     if paths.is_live.get(id) == true { has_link(links, from, inlet_of(id)) }
@@ -39,17 +35,49 @@ spec fn links_cooler(links: [Link], paths: Paths, id: Size) -> Bool {
     and links_to(links, paths, outlet_of(id), paths.in_use[id])
 }
 
-spec fn is_unused(plant: Plant, network: Network) -> Bool {
-  network.is_reached.size == node_count(plant)
-    and not network.is_reached.has(true)
-    and every link in network.links { link.carried == 0 and is_rated(plant, link) }
+// Whether `to` is the inlet of one of the `coolers` that's live.
+spec fn enters(paths: Paths, coolers: [Size], to: Int) -> Bool {
+  any id in coolers { to == inlet_of(id) and paths.is_live.get(id) == true }
 }
 
-// Whether there's a link for every step that heat can take.
+// Whether heat can go straight from one node to the other.
+spec fn is_step(plant: Plant, paths: Paths, from: Int, to: Int) -> Bool {
+  if plant.zones.coolers.get(from - zone_of(plant, 0)) is some(coolers) {
+    return enters(paths, coolers, to)
+  }
+
+  onward = paths.in_use.get((from - 1) / 2) else return false
+  if from % 2 == 1 {
+    to == from + 1
+  } else if onward.is_empty() {
+    to == sink
+  } else {
+    enters(paths, onward, to)
+  }
+}
+
+spec fn limit_from(links: [Link], node: Int) -> Int {
+  links.sum(link => if link.from == node { link.limit } else { 0 })
+}
+
+spec fn is_unused(plant: Plant, paths: Paths, network: Network) -> Bool {
+  network.is_reached.size == node_count(plant)
+    and not network.is_reached.has(true)
+    and every link in network.links {
+      link.carried == 0 and is_rated(plant, link) and is_step(plant, paths, link.from, link.to)
+    }
+}
+
+// Whether there's a link for every step that heat can take, and for no other.
 spec fn is_network_of(plant: Plant, paths: Paths, links: [Link]) -> Bool {
   opaque
 
-  (every link in links { is_rated(plant, link) })
+  (every link in links {
+    is_rated(plant, link) and is_step(plant, paths, link.from, link.to)
+  })
+    and (every id, component in plant.components {
+      limit_from(links, inlet_of(id)) <= component.rating
+    })
     and (every zone, coolers in plant.zones.coolers {
       links_to(links, paths, zone_of(plant, zone), coolers)
     })
@@ -78,6 +106,22 @@ spec fn is_sent(plant: Plant, links: [Link], shares: [Share?]) -> Bool {
 proof fn same_links_same_network(plant: Plant, paths: Paths, before: [Link], after: [Link]) {
   require is_network_of(plant, paths, before), has_same_links(before, after)
   claim is_network_of(plant, paths, after)
+
+  prove every id in 0..plant.components.size {
+    limit_from(after, inlet_of(id)) == limit_from(before, inlet_of(id))
+  } by {
+    same_links_same_limit(before, after, inlet_of(id))
+  }
+}
+
+proof fn same_links_same_limit(before: [Link], after: [Link], node: Int) {
+  require has_same_links(before, after)
+  decreases before.size
+  claim limit_from(after, node) == limit_from(before, node)
+
+  if before.size > 0 {
+    same_links_same_limit(before[..before.size - 1], after[..after.size - 1], node)
+  }
 }
 
 proof fn stays_fair(plant: Plant, paths: Paths, before: [Share?], after: [Share?], order: [Size]) {
