@@ -27,8 +27,14 @@ pub fn Store.seconds_at(self, rate: NetWatts) -> Int? {
   if rate < 0 { @stored / -rate } else { (@holds - @stored).ceil_div(rate) }
 }
 
+// Whether the store can run this long without going past empty, or being full for a whole second.
+pub spec fn Store.lasts(self, rate: NetWatts, seconds: Int) -> Bool {
+  if rate <= 0 { -rate * seconds <= @stored } else { rate * (seconds - 1) < @holds - @stored }
+}
+
 pub fn Store.run(edit self, rate: NetWatts, seconds: Size) {
   require if @seconds_at(rate) is some(limit) { seconds <= limit }
+  proved require @lasts(rate, seconds)
   claim @holds == old @holds
 
   // Every joule that's supplied leaves the store, and no more arrive than the charger gave.

@@ -3,14 +3,13 @@
 // Nothing changes between two events, so time jumps from each to the next: a period ends, a
 // generator is ready, or a store runs out or fills up.
 import ./allocation { Allocation, Need, allocate }
+import ./energy { Loading, Stores, is_rated }
 import ./faults { Fault, explain }
-import ./ledger { Ledger }
 import ./plant { Plant }
-import ./routing { Paths }
 import ./schedule { Period }
-import ./site { Seconds, Watts }
+import ./site { Seconds }
 import ./standby
-import ./storage { NetWatts, Store }
+import ./storage { Store }
 import ./supply { Condition }
 
 pub data Interruption { second: Seconds, need: Need, faults: List<Fault> }
@@ -32,23 +31,30 @@ pub fn follow(
   // and the interruptions that they cause are already recorded after that.
   var loadings = Map<List<Condition>, Loading>()
   for period in periods {
+    invariant every _, known in loadings { is_rated(known.power, plant) }
+
     grid_conditions = standby.on_grid_alone(plant, period.dark, failed)
     state.call_generators(plant, grid_conditions)
 
     while state.now < period.end {
-      conditions = state.conditions(plant, grid_conditions)
-      if not loadings.has(conditions) {
-        allocation = allocate(plant, conditions, order)
-        loading = Loading { paths: allocation.power.paths, spare: allocation.power.ledger.spare }
+      invariant every _, known in loadings { is_rated(known.power, plant) }
 
-        // Conditions that don't last for a second interrupt nothing.
-        if state.exhaust_low_stores(state.rates(plant, loading)) { continue }
-        record(edit interruptions, plant, allocation, state.now)
-        loadings[conditions] = loading
+      conditions = state.conditions(plant, grid_conditions)
+      if loadings.get(conditions) is some(loading) {
+        state.advance(plant, loading, period.end)
+        continue
       }
 
-      rates = state.rates(plant, loadings[conditions])
-      if not state.exhaust_low_stores(rates) { state.advance(rates, period.end) }
+      allocation = allocate(plant, conditions, order)
+      loading = Loading.new(allocation.power)
+      start = state.now
+      state.advance(plant, loading, period.end)
+
+      // Conditions that don't last for a second interrupt nothing.
+      if state.now > start {
+        record(edit interruptions, plant, allocation, start)
+        loadings[conditions] = loading
+      }
     }
   }
 
@@ -71,12 +77,9 @@ fn record(
   }
 }
 
-// Where power flows, and what the racks and coolers leave to spare.
-type Loading { paths: Paths, spare: List<Watts> }
-
 type State {
   now: Seconds,
-  stores: Map<Size, Store>,  // for each battery, and each generator whose fuel is limited
+  stores: Stores,
   ready_at: Map<Size, Int>,  // for each generator that has been called
 }
 
@@ -129,52 +132,14 @@ fn State.generator_condition(self, id: Size) -> Condition {
 
 fn State.is_empty(self, id: Size) -> Bool { @stores.get(id) is some(store) and store.is_empty() }
 
-// The rate of each store. Batteries recharge from what the loads have left, in the order listed.
-fn State.rates(self, plant: Plant, loading: Loading) -> Map<Size, NetWatts> {
-  paths = loading.paths
-  var rates = Map<Size, NetWatts>(), leftover = Ledger.new(loading.spare)
-  for id in plant.batteries {
-    :battery(_, charge_watts) = plant.components[id].role else panic("only batteries are listed")
-    if not paths.is_live[id] or @stores[id].is_full() { continue }
-    [input] = paths.in_use[id] else continue
+// Moves on to the next event, or to `end` if that's sooner. That may take no time.
+fn State.advance(edit self, plant: Plant, loading: Loading, end: Seconds) {
+  proved require is_rated(loading.power, plant) and @now < end
 
-    spare_before = leftover.spare[input]
-    _ = paths.draw(edit leftover, :battery(id), [input], charge_watts)
-    rates[id] = spare_before - leftover.spare[input]
-  }
-
-  for id, _ in @stores {
-    if paths.in_use[id].is_empty() { rates[id] = leftover.spare[id] - plant.components[id].rating }
-  }
-
-  rates
-}
-
-// Empties each store that can't last one more second, so that its loads can move to another source
-// with no gap. Returns whether there was one.
-fn State.exhaust_low_stores(edit self, rates: Map<Size, NetWatts>) -> Bool {
-  var has_exhausted = false
-  for id, rate in rates {
-    if rate < 0 and @stores[id].seconds_at(rate) == 0 {
-      @stores[id].exhaust()
-      has_exhausted = true
-    }
-  }
-
-  has_exhausted
-}
-
-// Moves on to the next event, or to `end` if that's sooner.
-fn State.advance(edit self, rates: Map<Size, NetWatts>, end: Seconds) {
-  var seconds: Int = end - @now
+  var seconds: Seconds = end - @now
   for _, ready_at in @ready_at {
     if ready_at > @now { seconds = min(seconds, ready_at - @now) }
   }
 
-  for id, rate in rates {
-    if @stores[id].seconds_at(rate) is some(limit) { seconds = min(seconds, limit) }
-  }
-
-  for id, rate in rates { @stores[id].run(rate, seconds) }
-  @now += seconds
+  @now += loading.run(plant, edit @stores, seconds).seconds
 }
