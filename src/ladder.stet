@@ -1,4 +1,5 @@
 // Works out which trials each grade asks for, and how far up the grades each rack gets.
+import ./history { is_outcome }
 import ./plant { Plant }
 import ./schedule { Period }
 import ./site { Grade, Kind, Schedule }
@@ -26,6 +27,13 @@ pub fn Study.new(take plant: Plant, take order: List<Size>, times: Schedule) -> 
 
 pub fn Study.run(self, trial: Trial) -> List<Interruption?> {
   claim result.size == @plant.racks.size
+  claim is_outcome(
+    @plant,
+    @order,
+    if trial.blackouts { @dark } else { @calm },
+    trial.failed,
+    result,
+  )
 
   timeline.follow(@plant, @order, if trial.blackouts { @dark } else { @calm }, trial.failed)
 }

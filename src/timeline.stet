@@ -2,9 +2,16 @@
 //
 // Nothing changes between two events, so time jumps from each to the next: a period ends, a
 // generator is ready, or a store runs out or fills up.
+part proofs/timeline
+
 import ./allocation { Allocation, Need, allocate }
-import ./energy { Loading, Stores, is_rated }
+import ./energy { Loading, Run, Stores, have_run, is_carried_over, is_rated, is_recharging }
 import ./faults { Fault, explain }
+import ./history {
+  History, Span, are_conditions_of, are_left_by, are_stores_of, capacity_of, end_of, is_allocated,
+  is_first_lack, is_history, is_outcome, is_span,
+}
+import ./ledger { Promise }
 import ./plant { Plant }
 import ./schedule { Period }
 import ./site { Seconds }
@@ -23,42 +30,127 @@ pub fn follow(
 ) -> List<Interruption?> {
   proved require order.all_distinct(at => at)
   claim result.size == plant.racks.size
+  claim is_outcome(plant, order, periods, failed, result)
 
   var interruptions = List<Interruption?>.filled(plant.racks.size, none)
   var state = State.new(plant)
+  spec var spans = List<Span>()
 
   // Blackouts repeat, so most conditions come up many times. They're allocated only the first time,
   // and the interruptions that they cause are already recorded after that.
-  var loadings = Map<List<Condition>, Loading>()
-  for period in periods {
-    invariant every _, known in loadings { is_rated(known.power, plant) }
+  var known = Map<List<Condition>, Known>()
+  for at, period in periods {
+    invariant interruptions.size == plant.racks.size
+      and is_cache(plant, order, interruptions, known)
+    invariant is_history(plant, order, periods, failed, spans)
+      and are_recorded(spans, interruptions)
+    invariant state.now == end_of(spans)
+      and are_left_by(plant, spans, state.stores)
+      and are_stores_of(plant, state.stores)
+    invariant every done in 0..at { periods[done].end <= state.now }
 
     grid_conditions = standby.on_grid_alone(plant, period.dark, failed)
     state.call_generators(plant, grid_conditions)
 
     while state.now < period.end {
-      invariant every _, known in loadings { is_rated(known.power, plant) }
+      invariant interruptions.size == plant.racks.size
+        and is_cache(plant, order, interruptions, known)
+      invariant is_history(plant, order, periods, failed, spans)
+        and are_recorded(spans, interruptions)
+      invariant state.now == end_of(spans)
+        and are_left_by(plant, spans, state.stores)
+        and are_stores_of(plant, state.stores)
+      invariant every done in 0..at { periods[done].end <= state.now }
 
       conditions = state.conditions(plant, grid_conditions)
-      if loadings.get(conditions) is some(loading) {
-        state.advance(plant, loading, period.end)
-        continue
+      prove are_conditions_of(plant, failed, period.dark, state.stores, conditions)
+      spec before = state
+      spec recorded = interruptions
+      step = state.step(plant, order, conditions, period.end, edit known, edit interruptions)
+
+      spec span = Span {
+        start: before.now,
+        end: state.now,
+        period: at,
+        conditions,
+        allocation: step.allocation,
+        charging: step.charging,
+        stores: before.stores,
+        left: state.stores,
       }
 
-      allocation = allocate(plant, conditions, order)
-      loading = Loading.new(allocation.power)
-      start = state.now
-      state.advance(plant, loading, period.end)
-
-      // Conditions that don't last for a second interrupt nothing.
-      if state.now > start {
-        record(edit interruptions, plant, allocation, start)
-        loadings[conditions] = loading
+      prove if state.now == before.now {
+        are_left_by(plant, spans, state.stores) and are_stores_of(plant, state.stores)
+      } by {
+        remainders_carry_over(plant, spans, before.stores, state.stores)
       }
+
+      prove if state.now > before.now {
+        is_history(plant, order, periods, failed, spans + [span])
+          and are_recorded(spans + [span], interruptions)
+          and are_left_by(plant, spans + [span], state.stores)
+          and are_stores_of(plant, state.stores)
+      } by {
+        span_extends_history(plant, order, periods, failed, spans, span)
+        span_is_recorded(spans, span, recorded, interruptions)
+      }
+
+      spec spans = if state.now > before.now { spans + [span] } else { spans }
     }
   }
 
+  proof history_is_outcome(plant, order, periods, failed, History { spans }, interruptions)
   interruptions
+}
+
+// What's kept of an allocation.
+data Known { loading: Loading, allocation: ProofOnly<Allocation> }
+
+// How power was shared out during a step.
+data Step { allocation: ProofOnly<Allocation>, charging: ProofOnly<List<Promise>> }
+
+// Runs in these conditions until the next event, and records what they interrupt.
+fn State.step(
+  edit self,
+  plant: Plant,
+  order: [Size],
+  conditions: List<Condition>,
+  end: Seconds,
+  edit known: Map<List<Condition>, Known>,
+  edit interruptions: List<Interruption?>,
+) -> Step {
+  proved require @now < end
+    and order.all_distinct(at => at)
+    and interruptions.size == plant.racks.size
+  proved require is_cache(plant, order, interruptions, known)
+  claim old @now <= @now <= end and is_cache(plant, order, interruptions, known)
+  claim if @now == old @now {
+    is_carried_over(plant, old @stores, @stores) and interruptions == old interruptions
+  } else {
+    is_allocated(plant, conditions, order, result.allocation)
+      and adds_lacks(old interruptions, interruptions, result.allocation, old @now)
+      and is_recharging(plant, result.allocation.power, result.charging)
+      and have_run(result.allocation.power, result.charging, @now - old @now, old @stores, @stores)
+  }
+
+  if known.get(conditions) is some(it) {
+    run = @advance(plant, it.loading, end)
+    return Step { allocation: it.allocation, charging: run.charging }
+  }
+
+  allocation = allocate(plant, conditions, order)
+  prove is_allocated(plant, conditions, order, allocation)
+  loading = Loading.new(allocation.power)
+  start = @now
+  run = @advance(plant, loading, end)
+
+  // Conditions that don't last for a second interrupt nothing.
+  if run.seconds > 0 {
+    record(edit interruptions, plant, allocation, start)
+    known[conditions] = Known { loading, allocation: proof_only(allocation) }
+  }
+
+  Step { allocation: proof_only(allocation), charging: run.charging }
 }
 
 fn record(
@@ -67,7 +159,9 @@ fn record(
   allocation: Allocation,
   second: Seconds,
 ) {
+  proved require allocation.lacks.size == interruptions.size
   claim interruptions.size == (old interruptions).size
+  claim adds_lacks(old interruptions, interruptions, allocation, second)
 
   for at, lack in allocation.lacks {
     if interruptions[at] is none and lack is some(found) {
@@ -86,6 +180,9 @@ type State {
 // The schedule begins on a normal day: the stores are full, and any generator that runs on such a
 // day is running.
 fn State.new(plant: Plant) -> State {
+  claim result.now == 0 and are_stores_of(plant, result.stores)
+  claim every _, store in result.stores { store.is_full() }
+
   is_called = standby.called_on(plant, standby.on_grid_alone(plant, [], none))
   var state = State { now: 0, stores: Map(), ready_at: Map() }
   for id, component in plant.components {
@@ -101,6 +198,8 @@ fn State.new(plant: Plant) -> State {
 
 // A generator that's no longer called stops, and needs its whole start time again.
 fn State.call_generators(edit self, plant: Plant, grid_conditions: [Condition]) {
+  claim @now == old @now and identical(@stores, old @stores)
+
   is_called = standby.called_on(plant, grid_conditions)
   @ready_at.retain((id, _) => is_called[id])
   for id, component in plant.components {
@@ -133,13 +232,22 @@ fn State.generator_condition(self, id: Size) -> Condition {
 fn State.is_empty(self, id: Size) -> Bool { @stores.get(id) is some(store) and store.is_empty() }
 
 // Moves on to the next event, or to `end` if that's sooner. That may take no time.
-fn State.advance(edit self, plant: Plant, loading: Loading, end: Seconds) {
+fn State.advance(edit self, plant: Plant, loading: Loading, end: Seconds) -> Run {
   proved require is_rated(loading.power, plant) and @now < end
+  claim @now == old @now + result.seconds <= end
+    and is_recharging(plant, loading.power, result.charging)
+  claim if result.seconds == 0 {
+    is_carried_over(plant, old @stores, @stores)
+  } else {
+    have_run(loading.power, result.charging, result.seconds, old @stores, @stores)
+  }
 
   var seconds: Seconds = end - @now
   for _, ready_at in @ready_at {
     if ready_at > @now { seconds = min(seconds, ready_at - @now) }
   }
 
-  @now += loading.run(plant, edit @stores, seconds).seconds
+  run = loading.run(plant, edit @stores, seconds)
+  @now += run.seconds
+  run
 }

@@ -1,0 +1,98 @@
+// How each step of `follow` adds to the trial's history.
+part of timeline
+
+// Whether each interruption is its rack's first lack so far.
+spec fn are_recorded(spans: [Span], interruptions: [Interruption?]) -> Bool {
+  opaque
+
+  every rack, interruption in interruptions {
+    is_first_lack(spans, rack, interruption)
+      and if interruption is some(found) { found.second <= end_of(spans) }
+  }
+}
+
+// Whether each rack that lacks something has an interruption.
+spec fn covers(interruptions: [Interruption?], allocation: Allocation) -> Bool {
+  allocation.lacks.size == interruptions.size
+    and every rack, lack in allocation.lacks { lack is none or interruptions[rack] is not none }
+}
+
+// Whether `after` adds just the lacks of racks that had no interruption yet.
+spec fn adds_lacks(
+  before: [Interruption?],
+  after: [Interruption?],
+  allocation: Allocation,
+  second: Int,
+) -> Bool {
+  allocation.lacks.size == before.size == after.size and every rack, lack in allocation.lacks {
+    if before[rack] is none and lack is some(found) {
+      after[rack] is some(added) and added.second == second and added.need == found.need
+    } else {
+      after[rack] == before[rack]
+    }
+  }
+}
+
+// Whether a saved loading is never stale, and skipping its lacks loses no interruption.
+spec fn is_cache(
+  plant: Plant,
+  order: [Size],
+  interruptions: [Interruption?],
+  known: Map<List<Condition>, Known>,
+) -> Bool {
+  opaque
+
+  every conditions, it in known {
+    is_allocated(plant, conditions, order, it.allocation)
+      and it.loading.power == it.allocation.power
+      and is_rated(it.loading.power, plant)
+      and covers(interruptions, it.allocation)
+  }
+}
+
+proof fn span_extends_history(
+  plant: Plant,
+  order: [Size],
+  periods: [Period],
+  failed: Size?,
+  spans: [Span],
+  span: Span,
+) {
+  require is_history(plant, order, periods, failed, spans),
+    is_span(plant, order, periods, failed, span)
+  require span.start == end_of(spans), are_left_by(plant, spans, span.stores)
+  claim is_history(plant, order, periods, failed, spans + [span])
+  claim are_left_by(plant, spans + [span], span.left) and are_stores_of(plant, span.left)
+}
+
+proof fn span_is_recorded(
+  spans: [Span],
+  span: Span,
+  before: [Interruption?],
+  after: [Interruption?],
+) {
+  require are_recorded(spans, before), adds_lacks(before, after, span.allocation, span.start)
+  require end_of(spans) == span.start <= span.end
+  claim are_recorded(spans + [span], after)
+}
+
+proof fn remainders_carry_over(plant: Plant, spans: [Span], before: Stores, after: Stores) {
+  require are_left_by(plant, spans, before),
+    are_stores_of(plant, before),
+    is_carried_over(plant, before, after)
+  claim are_left_by(plant, spans, after) and are_stores_of(plant, after)
+}
+
+proof fn history_is_outcome(
+  plant: Plant,
+  order: [Size],
+  periods: [Period],
+  failed: Size?,
+  history: History,
+  interruptions: [Interruption?],
+) {
+  require is_history(plant, order, periods, failed, history.spans),
+    are_recorded(history.spans, interruptions)
+  require every period in periods { period.end <= end_of(history.spans) }
+  claim is_outcome(plant, order, periods, failed, interruptions)
+}
