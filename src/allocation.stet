@@ -63,6 +63,14 @@ pub spec fn coolers_have_power(plant: Plant, conditions: [Condition], power: Ser
   }
 }
 
+pub spec fn needs_its_chillers(plant: Plant, conditions: [Condition]) -> Bool {
+  every id, component in plant.components {
+    if component.role is :cooler(_) and conditions.get(id) == :source {
+      component.inputs.is_empty()
+    }
+  }
+}
+
 pub spec fn blames_only_full_coolers(lacks: [Lack?], cooling: Service) -> Bool {
   every lack in lacks {
     if lack is some(found) and found.need is :cooling {
@@ -122,12 +130,16 @@ pub fn allocate(plant: Plant, conditions: [Condition], order: [Size]) -> Allocat
     and is_wired(result.cooling, plant, :cooling)
   claim every id, had in conditions { had is :unpowered or result.conditions[id] == had }
 
+  // A cooler that lists chillers can't get its heat outside without them.
+  claim needs_its_chillers(plant, result.conditions)
+
   var power = Service.new(plant, conditions), running = copy conditions
   var cooler_shortfalls = Map<Size, Shortfall>()
   for id in plant.coolers {
     invariant is_faithful(power, plant, conditions) and is_wired(power, plant, :power)
     invariant coolers_have_power(plant, running, power)
     invariant every other, had in conditions { had is :unpowered or running[other] == had }
+    invariant needs_its_chillers(plant, running)
 
     if conditions[id] is not :unpowered { continue }
     cooler = plant.components[id]

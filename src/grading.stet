@@ -1,6 +1,7 @@
 // The library's entry: grades every rack of a site.
 import json { Json }
 import ./allocation { Need }
+import ./exposure { relies_on }
 import ./faults { Fault }
 import ./ladder { Stop, Study, Trial, asks_for }
 import ./plant { Plant, has_racks_of }
@@ -84,6 +85,20 @@ pub fn grade_racks(site: Site) -> List<Verdict> {
         weakness.prevents == next.name and any trial: Trial {
           asks_for(study.plant, next, trial)
             and tells_of(weakness, study.plant, trial, study.run(trial)[at])
+        }
+      }
+    }
+  }
+
+  // No rack has a grade that removes a component on which all its power or cooling depends.
+  claim if succeeds and study_of(site) returns study {
+    every at, verdict in result {
+      every level in 0..grades_given(site.grades, verdict) {
+        every id, component in study.plant.components {
+          if site.grades[level].failures.has(component.kind) {
+            study.run(Trial { failed: id, blackouts: false })[at] is none
+              and not relies_on(study.plant, study.plant.racks[at], id)
+          }
         }
       }
     }

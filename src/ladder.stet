@@ -1,4 +1,5 @@
 // Works out which trials each grade asks for, and how far up the grades each rack gets.
+import ./exposure { relies_on }
 import ./history { is_outcome }
 import ./plant { Plant }
 import ./schedule { Period }
@@ -16,6 +17,7 @@ pub type Study {
   pub readonly dark: List<Period>,
 }
   claim @order.all_distinct(rack => rack)
+  claim any period in @calm { period.end > 0 }
 
 pub fn Study.new(take plant: Plant, take order: List<Size>, times: Schedule) -> Study {
   proved require order.all_distinct(rack => rack)
@@ -34,6 +36,19 @@ pub fn Study.run(self, trial: Trial) -> List<Interruption?> {
     trial.failed,
     result,
   )
+  claim if trial.failed is some(id) and id < @plant.components.size and not trial.blackouts {
+    every at, rack in @plant.racks {
+      if relies_on(@plant, rack, id) { result[at] is not none }
+    }
+  } by {
+    if trial.failed is some(id) {
+      prove every at, rack in @plant.racks {
+        if relies_on(@plant, rack, id) { result[at] is not none }
+      } by {
+        exposure.shared_failure_interrupts(@plant, @order, @calm, id, result, at)
+      }
+    }
+  }
 
   timeline.follow(@plant, @order, if trial.blackouts { @dark } else { @calm }, trial.failed)
 }
