@@ -6,6 +6,7 @@ import ./faults { Fault }
 import ./ladder { Stop, Study, Trial, asks_for }
 import ./plant { Plant, has_racks_of }
 import ./problem { Problem }
+import ./schedule { are_periods_of }
 import ./site { Grade, Seconds, Site }
 import ./timeline { Interruption }
 
@@ -150,6 +151,12 @@ pub spec fn comes_before(site: Site, first: Size, second: Size) -> Bool {
 
 pub fn study_of(site: Site) -> Study {
   claim if succeeds { has_racks_of(result.plant, site) }
+
+  // Each trial runs for the whole schedule, with just its blackouts or with none.
+  claim if succeeds {
+    are_periods_of(result.plant, site.schedule.minutes, [], result.calm)
+      and are_periods_of(result.plant, site.schedule.minutes, site.schedule.blackouts, result.dark)
+  }
 
   // Every rack is served once, from the highest promise down.
   claim if succeeds {

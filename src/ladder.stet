@@ -2,7 +2,7 @@
 import ./exposure { relies_on }
 import ./history { is_outcome }
 import ./plant { Plant }
-import ./schedule { Period }
+import ./schedule { Period, are_periods_of }
 import ./site { Grade, Kind, Schedule }
 import ./timeline { Interruption }
 
@@ -22,6 +22,10 @@ pub type Study {
 pub fn Study.new(take plant: Plant, take order: List<Size>, times: Schedule) -> Study {
   proved require order.all_distinct(rack => rack)
   claim if succeeds { result.plant == old plant and result.order == old order }
+  claim if succeeds {
+    are_periods_of(result.plant, times.minutes, [], result.calm)
+      and are_periods_of(result.plant, times.minutes, times.blackouts, result.dark)
+  }
 
   dark = schedule.periods(plant, times)
   Study { plant, order, calm: schedule.without_blackouts(times), dark }

@@ -26,6 +26,11 @@ test "blackouts may overlap, and come in any order" {
   expect outline(blackouts) == ["10:", "20:grid,metro", "30:grid,metro", "40:grid", "60:"]
 }
 
+test "a feed that a blackout names twice is dark for just that blackout" {
+  expect outline([Blackout { start_minute: 10, minutes: 20, feeds: ["grid", "grid"] }])
+    == ["10:", "30:grid", "60:"]
+}
+
 test "a blackout has to be on a feed, and within the schedule" {
   expect outline([Blackout { start_minute: 59, minutes: 2 }]) fails :blackout_past_end(59)
 
