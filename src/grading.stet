@@ -4,7 +4,7 @@ import ./allocation { Need }
 import ./exposure { relies_on }
 import ./faults { Fault }
 import ./ladder { Stop, Study, Trial, asks_for }
-import ./plant { Plant, has_racks_of }
+import ./plant { Plant, has_components_of, has_racks_of }
 import ./problem { Problem }
 import ./schedule { are_periods_of }
 import ./site { Grade, Seconds, Site }
@@ -150,7 +150,9 @@ pub spec fn comes_before(site: Site, first: Size, second: Size) -> Bool {
 }
 
 pub fn study_of(site: Site) -> Study {
-  claim if succeeds { has_racks_of(result.plant, site) }
+  claim if succeeds {
+    has_racks_of(result.plant, site) and has_components_of(result.plant, site)
+  }
 
   // Each trial runs for the whole schedule, with just its blackouts or with none.
   claim if succeeds {

@@ -42,6 +42,7 @@ pub type Plant {
   claim is_cooled_by_coolers(@components, @racks, @coolers)
   claim is_zoned(@racks, @zones)
   claim @batteries.all_distinct(id => id)
+  claim @components.all_distinct(component => component.name)
 
 // Whether heat only ever goes to one of the `coolers`, and each of those is listed once.
 pub spec fn is_cooled_by_coolers(components: [Component], racks: [Rack], coolers: [Size]) -> Bool {
@@ -82,16 +83,84 @@ pub spec fn has_racks_of(plant: Plant, site: Site) -> Bool {
   }
 }
 
+// Whether `ids` are the numbers of the `listed` names, if each component has its name in `names`.
+pub spec fn stand_for(names: [Text], ids: [Size], listed: [Text]) -> Bool {
+  ids.size == listed.size and every at, id in ids { names.get(id) == listed[at] }
+}
+
+// Whether the site lists this component, with the same figures and connections.
+pub spec fn is_listed(site: Site, names: [Text], part: Component) -> Bool {
+  opaque
+
+  match part.kind {
+    :feed => any it in site.feeds {
+      part.name == it.name and part.rating == it.watts and match it.from {
+        none => part.role is :grid and part.inputs.is_empty()
+        some(from) => part.role is :junction and stand_for(names, part.inputs, [from])
+      }
+    }
+    :switch => any it in site.switches {
+      part.name == it.name
+        and part.rating == it.watts
+        and stand_for(names, part.inputs, it.from)
+        and if it.parallel { part.role is :junction } else { part.role is :transfer }
+    }
+    :generator => any it in site.generators {
+      part.name == it.name
+        and part.rating == it.watts
+        and part.inputs.is_empty()
+        and part.role is :generator(start_seconds, fuel)
+        and start_seconds == it.start_seconds
+        and match it.fuel_watt_hours {
+          none => fuel is none
+          some(watt_hours) => fuel is some(holds) and holds == watt_hours * 3600
+        }
+    }
+    :battery => any it in site.batteries {
+      part.name == it.name
+        and part.rating == it.watts
+        and stand_for(names, part.inputs, [it.from])
+        and part.role is :battery(holds, charge_watts)
+        and holds == it.watt_hours * 3600
+        and charge_watts == it.charge_watts
+    }
+    :cooler => any it in site.coolers {
+      part.name == it.name
+        and part.rating == it.removes_watts
+        and stand_for(names, part.inputs, it.cooled_by)
+        and part.role is :cooler(load)
+        and load.watts == it.watts
+        and stand_for(names, load.cords, it.from)
+    }
+  }
+}
+
+// Whether the plant has each of the site's components, and no others.
+pub spec fn has_components_of(plant: Plant, site: Site) -> Bool {
+  opaque
+
+  names = plant.components.map(component => component.name)
+  (every name in names_of(site) { names.has(name) })
+    and every component in plant.components { is_listed(site, names, component) }
+}
+
 pub fn Plant.new(site: Site) -> Plant {
-  claim if succeeds { has_racks_of(result, site) }
+  claim if succeeds {
+    has_racks_of(result, site) and has_components_of(result, site)
+  }
 
   names = listed_names(site)
   order = upstream_first(link_components(site, Directory.new(site, names)))
   directory = Directory.new(site, order.map(at => names[at]))
   racks = link_racks(site, directory)
   linked = link_components(site, directory)
+  components = order.map(at => linked[at])
+  prove components.map(component => component.name) == directory.names
+  prove components.all_distinct(component => component.name)
+  prove every name in names { directory.names.has(name) }
+  prove every component in components { is_listed(site, directory.names, component) }
   Plant {
-    components: order.map(at => linked[at]),
+    components,
     racks,
     coolers: site.coolers.map(cooler => directory.id(cooler.name)),
     batteries: site.batteries.map(battery => directory.id(battery.name)),
@@ -121,7 +190,7 @@ fn Zones.new(racks: [Rack]) -> Zones {
 pub fn Plant.find(self, name: Str) -> Size? { @components.find_where(each => each.name == name) }
 
 // The components' names, in the order that `link_components` returns them.
-spec fn names_of(site: Site) -> [Text] {
+pub spec fn names_of(site: Site) -> [Text] {
   site.feeds.map(it => Text(it.name))
     + site.switches.map(it => Text(it.name))
     + site.generators.map(it => Text(it.name))
@@ -179,6 +248,10 @@ fn link_racks(site: Site, directory: Directory) -> List<Rack> {
 fn link_components(site: Site, directory: Directory) -> List<Component> {
   claim if succeeds { result.map(component => component.name) == names_of(site) }
   claim if succeeds {
+    every component in result { is_listed(site, directory.names, component) }
+  }
+
+  claim if succeeds {
     every component in result[result.size - site.coolers.size..] {
       every input in component.inputs { directory.is_cooler(input) }
     }
@@ -224,6 +297,11 @@ fn link_components(site: Site, directory: Directory) -> List<Component> {
     inputs: directory.cooling(cooler.name, cooler.cooled_by),
   })
 
+  prove every it in feeds { is_listed(site, directory.names, it) }
+  prove every it in switches { is_listed(site, directory.names, it) }
+  prove every it in generators { is_listed(site, directory.names, it) }
+  prove every it in batteries { is_listed(site, directory.names, it) }
+  prove every it in coolers { is_listed(site, directory.names, it) }
   feeds + switches + generators + batteries + coolers
 }
 
@@ -231,6 +309,12 @@ fn joules(watt_hours: site.WattHours) -> Joules { watt_hours * 3600 }
 
 // The components' positions, each after those of its inputs.
 fn upstream_first(components: [Component]) -> List<Size> {
+  claim if succeeds {
+    is_ordering(result, components.size) and result.all_distinct(at => at)
+  } by {
+    pigeonhole(List.filled_by(components.size, at => Size(at)), at => at, result)
+  }
+
   needs = graph.Graph.of(components, (edges, component) => {
     for input in component.inputs { edges.add(input) }
   })
@@ -242,8 +326,13 @@ fn upstream_first(components: [Component]) -> List<Size> {
   order.map(at => Size(at))
 }
 
+spec fn is_ordering(order: [Size], count: Int) -> Bool {
+  order.size == count and every at in 0..count { order.has(at) }
+}
+
 // Turns names into numbers.
-type Directory { ids: Map<Text, Size>, coolers: Set<Text> }
+type Directory { ids: Map<Text, Size>, coolers: Set<Text>, names: ProofOnly<List<Text>> }
+  claim every name, id in @ids { @names.get(id) == name }
 
 spec fn Directory.is_cooler(self, id: Size) -> Bool {
   any name in @coolers { @ids.get(name) == id }
@@ -254,12 +343,12 @@ spec fn Directory.numbers(self, names: [Text], ids: [Size]) -> Bool {
 }
 
 fn Directory.new(site: Site, names: [Text]) -> Directory {
-  claim every name, id in result.ids { id < names.size and names[id] == name }
+  claim result.names == names
   claim every name in result.coolers {
     any cooler in site.coolers { cooler.name == name }
   }
 
-  var directory = Directory { ids: Map(), coolers: Set() }
+  var directory = Directory { ids: Map(), coolers: Set(), names: proof_only(names) }
   for id, name in names { directory.ids[name] = id }
   for cooler in site.coolers { directory.coolers.add(cooler.name) }
   directory

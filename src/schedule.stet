@@ -12,7 +12,7 @@ pub data Period { end: Seconds, dark: List<Size> }
 pub spec fn hits(plant: Plant, blackout: Blackout, feed: Size) -> Bool {
   component = plant.components.get(feed) else return false
   names = blackout.feeds else return component.role is :grid
-  any name in names { plant.find(name) == feed }
+  any name in names { name == component.name }
 }
 
 pub spec fn is_dark(plant: Plant, blackouts: [Blackout], feed: Size, second: Int) -> Bool {
