@@ -119,6 +119,13 @@ test "it names what's overloaded, for a rack or for its cooler" {
   expect story(first_interruption(site, [])) == "cooling: crah unpowered, ats-a overloaded"
 }
 
+test "it names what's overloaded on each of a cooler's cords" {
+  var site = two_sided()
+  site.coolers[0].watts = 6001
+  expect story(first_interruption(site, []))
+    == "cooling: crah unpowered, ups-a overloaded, ups-b overloaded"
+}
+
 // Compares a trial during the blackouts with the model's.
 fn check_trial(site: Site, failed: Text?, strides: Bool = false) {
   var equals = copy site
