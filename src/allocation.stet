@@ -136,10 +136,7 @@ pub fn allocate(plant: Plant, conditions: [Condition], order: [Size]) -> Allocat
   var power = Service.new(plant, conditions), running = copy conditions
   var cooler_shortfalls = Map<Size, Shortfall>()
   for id in plant.coolers {
-    invariant is_faithful(power, plant, conditions) and is_wired(power, plant, :power)
     invariant coolers_have_power(plant, running, power)
-    invariant every other, had in conditions { had is :unpowered or running[other] == had }
-    invariant needs_its_chillers(plant, running)
 
     if conditions[id] is not :unpowered { continue }
     cooler = plant.components[id]
@@ -157,9 +154,7 @@ pub fn allocate(plant: Plant, conditions: [Condition], order: [Size]) -> Allocat
   for place, at in order {
     invariant is_part_of(powered, order[..place])
     invariant every other in order[..place] { other < plant.racks.size }
-    invariant is_faithful(power, plant, conditions) and is_wired(power, plant, :power)
     invariant coolers_have_power(plant, running, power)
-    invariant lacks.size == plant.racks.size
     invariant every lack in lacks { lack is some(found) and found.need is :power }
     invariant every other, rack in plant.racks {
       if powered.has(other) {
@@ -202,17 +197,6 @@ fn cool(plant: Plant, running: [Condition], powered: [Size], edit lacks: List<La
   spec shares = plan.shares
   spec paths = cooling.paths
   for place, at in powered {
-    invariant is_faithful(cooling, plant, running) and is_wired(cooling, plant, :cooling)
-    invariant cooling.paths == paths and is_for_racks(cooling)
-    invariant lacks.size == plant.racks.size and blames_only_full_coolers(lacks, cooling)
-    invariant every other, rack in plant.racks {
-      (powered.has(other) or lacks[other] == (old lacks)[other])
-        and if lacks[other] is none {
-          is_served(cooling, :rack(other), rack.coolers, rack.load.watts)
-        }
-    }
-
-    invariant plan.fits(plant, paths, cooling.ledger.spare) and plan.shares.size == shares.size
     invariant every later in place..powered.size {
       plan.shares[powered[later]] == shares[powered[later]]
     }

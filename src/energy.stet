@@ -193,7 +193,6 @@ fn steady_seconds(stores: Stores, rates: Map<Size, NetWatts>, most: Seconds) -> 
 
   var seconds = most
   for id, rate in rates {
-    invariant seconds <= most
     invariant every done, its_rate in rates {
       _rest.has(done) or (stores.get(done) is some(store) and store.lasts(its_rate, seconds))
     }

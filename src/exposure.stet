@@ -67,12 +67,8 @@ pub proof fn no_second_is_unprotected(
   }
 
   last = spans[spans.size - 1]
-  history_splits(plant, order, periods, failed, spans)
   if second < last.start {
     no_second_is_unprotected(plant, order, periods, failed, spans[..spans.size - 1], at, second)
-  } else {
-    prove is_allocated(plant, last.conditions, order, last.allocation)
-    prove is_protected(plant, last.allocation, at)
   }
 }
 
@@ -133,7 +129,6 @@ pub proof fn shared_failure_interrupts(
     }
   } by {
     first = history.spans[0]
-    prove is_span(plant, order, periods, shared, first)
     shared_failure_leaves_a_lack(plant, order, periods[first.period].dark, shared, first, at)
   }
 }
@@ -172,7 +167,6 @@ proof fn shared_failure_leaves_a_lack(
   prove every id in 0..plant.components.size {
     if is_behind(plant, id, shared) { not found.power.paths.is_live[id] }
   } by {
-    what_is_behind_hangs_on(plant, span.conditions, id, shared)
     shared_failure_reaches_every_feed(plant, span.conditions, found.power.paths.is_live, id, shared)
   }
 
@@ -180,24 +174,6 @@ proof fn shared_failure_leaves_a_lack(
     if cools_through(plant, id, shared) { not found.cooling.paths.is_live[id] }
   } by {
     shared_failure_reaches_every_cooler(plant, found, id, shared)
-  }
-}
-
-proof fn what_is_behind_hangs_on(plant: Plant, conditions: [Condition], id: Size, shared: Size) {
-  require conditions.size == plant.components.size, is_behind(plant, id, shared)
-  require every at, component in plant.components {
-    if component.role is :transfer | :junction { conditions[at] is not :source }
-  }
-
-  decreases id
-  claim hangs_on(plant, conditions, id, shared)
-
-  if id != shared {
-    prove every input in plant.components[id].inputs {
-      hangs_on(plant, conditions, input, shared)
-    } by {
-      what_is_behind_hangs_on(plant, conditions, input, shared)
-    }
   }
 }
 

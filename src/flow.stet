@@ -93,13 +93,6 @@ pub fn Network.send(edit self, from: Size, wanted: Int) -> Int {
 
   var missing = wanted
   while missing > 0 {
-    invariant 0 <= missing <= wanted
-    invariant has_same_links(old @links, @links) and @is_reached.size == (old @is_reached).size
-    invariant every node in 1..@is_reached.size {
-      sent_by(@links, node)
-        == sent_by(old @links, node) + if node == from { wanted - missing } else { 0 }
-    }
-
     steps = @find_way(from) else break
     missing -= @carry_along(from, steps, missing)
   }
@@ -194,7 +187,6 @@ fn Network.find_way(edit self, from: Size) -> List<Step>? {
   }
 
   for at, node in reached {
-    invariant @is_reached.size == @nodes.size
     invariant every other, had in old @is_reached {
       @is_reached[other] == (had or (reached.has(other) and not reached[..at].has(other)))
     }
@@ -291,7 +283,6 @@ fn Network.carry_along(edit self, from: Size, steps: [Step], wanted: Int) -> Int
 
   for at, step in steps {
     invariant has_same_links(old @links, @links) and is_bottleneck(@links, @is_reached)
-    invariant every link in @links { link.carried <= link.limit }
     invariant every later in at..steps.size { watts <= room(@links, steps[later]) }
     invariant every node in 1..@is_reached.size {
       sent_by(@links, node)

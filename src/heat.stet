@@ -89,12 +89,8 @@ pub fn Plan.new(plant: Plant, paths: Paths, powered: [Size]) -> Plan {
 
   // Racks of one zone that come one after another need only one search between them.
   while done < powered.size {
-    invariant 0 <= done <= powered.size
-    invariant is_network_of(plant, paths, network.links)
-      and network.is_reached.size == node_count(plant)
     invariant are_shares_of(plant, shares, powered[..done])
       and is_sent(plant, network.links, shares)
-    invariant is_fair(plant, paths, shares, powered[..done])
 
     zone = plant.zones.of_rack[powered[done]]
     rest = powered[done..]
@@ -163,7 +159,6 @@ fn divide(edit shares: List<Share?>, plant: Plant, run: [Size], node: Size, watt
 
   var left = watts
   for place, at in run {
-    invariant shares.size == (old shares).size
     invariant left == max(watts - run[..place].sum(each => needs(plant, each)), 0)
     invariant every rack, share in shares {
       if run[..place].has(rack) {

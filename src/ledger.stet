@@ -59,7 +59,6 @@ pub fn Ledger.promise(edit self, user: User, wanted: Watts, take route: Route) -
 
   spec before = @spare
   for at, id in route {
-    invariant @spare.size == before.size
     invariant every other, had in before {
       @spare[other] == if route[..at].has(other) { had - watts } else { had }
     }

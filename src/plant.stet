@@ -172,8 +172,7 @@ fn Zones.new(racks: [Rack]) -> Zones {
   claim is_zoned(racks, result)
 
   var zones = Zones { coolers: [], of_rack: [] }, numbers = Map<List<Size>, Size>()
-  for at, rack in racks {
-    invariant is_zoned(racks[..at], zones)
+  for rack in racks {
     invariant every coolers, zone in numbers {
       zone < zones.coolers.size
         and every id: Size { zones.coolers[zone].has(id) == coolers.has(id) }

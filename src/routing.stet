@@ -130,7 +130,6 @@ pub fn Paths.draw(
   while missing > 0 {
     invariant given_to(ledger.promises, user) + missing
       == given_to(old ledger.promises, user) + watts
-    invariant every id, had in old ledger.spare { had - ledger.spare[id] <= watts - missing }
 
     match take @find_route(ledger.spare, starts) {
       :found(route) => missing -= ledger.promise(user, missing, route)

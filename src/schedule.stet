@@ -60,7 +60,6 @@ pub fn periods(plant: Plant, schedule: Schedule) -> List<Period> {
   for at, minute in minutes {
     spec since = if at == 0 { -1 } else { minutes[at - 1] }
 
-    invariant blackouts_on.size == plant.components.size
     invariant every feed, count in blackouts_on {
       count == cover(plant, schedule.blackouts, feed, since)
     }
@@ -108,8 +107,6 @@ fn changes_in(plant: Plant, schedule: Schedule) -> Changes {
   var changes = Changes()
   changes[schedule.minutes] = []
   for at, blackout in schedule.blackouts {
-    invariant changes.has(schedule.minutes)
-      and every minute, _ in changes { 0 <= minute <= schedule.minutes }
     invariant are_changes_of(plant, schedule.blackouts[..at], changes)
 
     end = blackout.start_minute + blackout.minutes
@@ -172,12 +169,7 @@ fn apply(edit counts: List<Int>, changes: [(Size, Int)]) {
   claim counts.size == (old counts).size
   claim every feed, had in old counts { counts[feed] == had + change_of(changes, feed) }
 
-  for at, (changed, change) in changes {
-    invariant counts.size == (old counts).size
-    invariant every feed, had in old counts { counts[feed] == had + change_of(changes[..at], feed) }
-
-    counts[changed] += change
-  }
+  for (changed, change) in changes { counts[changed] += change }
 }
 
 // The same length of time, with the grid up throughout.

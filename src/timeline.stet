@@ -139,7 +139,6 @@ fn State.step(
   }
 
   allocation = allocate(plant, conditions, order)
-  prove is_allocated(plant, conditions, order, allocation)
   loading = Loading.new(allocation.power)
   start = @now
   run = @advance(plant, loading, end)

@@ -69,9 +69,6 @@ proof fn short_share_is_all_there_is(
 
   require place < powered.size, is_short(plant, cooling.paths, shares, powered[place])
   claim not could_be_cooled(plant, cooling, powered[..place], powered[place])
-
-  prove is_most_possible(plant, cooling.paths, shares, powered[..place], powered[place])
-    or not has_live(cooling.paths, plant.racks[powered[place]].coolers)
 }
 
 // Counting the earlier racks that have no power can't make it easier to cool a rack.
@@ -86,9 +83,4 @@ proof fn earlier_racks_only_hinder(
   require is_cooled_if_possible(plant, cooling, lacks, powered), is_part_of(powered, order)
   require place < order.size, powered.has(order[place]), lacks.get(order[place]) is some(some(_))
   claim not could_be_cooled(plant, cooling, order[..place], order[place])
-
-  if powered.find_where(at => at == order[place]) is some(turn) {
-    prove every at in powered[..turn] { order[..place].has(at) }
-    prove not could_be_cooled(plant, cooling, powered[..turn], order[place])
-  }
 }

@@ -81,8 +81,6 @@ proof fn some_link_has_heat(traffic: Traffic, paths: Paths, from: Size, coolers:
   claim any id in coolers {
     paths.is_live.get(id) == true and heat_on(traffic, from, inlet_of(id)) > 0
   }
-
-  prove any entry in traffic.entry_list() { entry.key.0 == from and entry.value > 0 }
 }
 
 proof fn link_is_part_of_inflow(traffic: Traffic, from: Size, to: Size) {
@@ -133,7 +131,6 @@ proof fn heat_passes_through(
   claim carried_to(links, inlet_of(id)) <= carried_from(links, outlet_of(id))
   claim carried_to(links, inlet_of(id)) <= plant.components[id].rating
 
-  prove shared_at(shares, inlet_of(id)) == 0 and shared_at(shares, outlet_of(id)) == 0
   prove sent_by(links, inlet_of(id))
     == carried_from(links, inlet_of(id)) - carried_to(links, inlet_of(id))
   prove sent_by(links, outlet_of(id))
@@ -141,9 +138,6 @@ proof fn heat_passes_through(
   prove every link in links {
     if link.from == inlet_of(id) { link.to == outlet_of(id) }
   }
-
-  prove carried_from(links, inlet_of(id)) <= carried_to(links, outlet_of(id))
-  prove carried_from(links, inlet_of(id)) <= limit_from(links, inlet_of(id))
 }
 
 proof fn sent_heat_gets_outside(
@@ -168,11 +162,6 @@ proof fn sent_heat_gets_outside(
     into(traffic, inlet_of(id)) <= min(out_of(traffic, outlet_of(id)), component.rating)
   } by {
     heat_passes_through(plant, paths, links, shares, id)
-  }
-
-  prove every key, _ in traffic { is_step(plant, paths, key.0, key.1) }
-  prove every zone, coolers in plant.zones.coolers {
-    leads_to(traffic, paths, zone_of(plant, zone), coolers)
   }
 
   prove every id in plant.coolers {

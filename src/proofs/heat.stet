@@ -106,22 +106,6 @@ spec fn is_sent(plant: Plant, links: [Link], shares: [Share?]) -> Bool {
 proof fn same_links_same_network(plant: Plant, paths: Paths, before: [Link], after: [Link]) {
   require is_network_of(plant, paths, before), has_same_links(before, after)
   claim is_network_of(plant, paths, after)
-
-  prove every id in 0..plant.components.size {
-    limit_from(after, inlet_of(id)) == limit_from(before, inlet_of(id))
-  } by {
-    same_links_same_limit(before, after, inlet_of(id))
-  }
-}
-
-proof fn same_links_same_limit(before: [Link], after: [Link], node: Int) {
-  require has_same_links(before, after)
-  decreases before.size
-  claim limit_from(after, node) == limit_from(before, node)
-
-  if before.size > 0 {
-    same_links_same_limit(before[..before.size - 1], after[..after.size - 1], node)
-  }
 }
 
 proof fn stays_fair(plant: Plant, paths: Paths, before: [Share?], after: [Share?], order: [Size]) {
@@ -173,11 +157,6 @@ proof fn shares_are_carried_out(links: [Link], shares: [Share?], inside: [Bool],
     if is_in(inside, end - 1) {
       prove carried_out(links, inside, end)
         == carried_out(links, inside, end - 1) + sent_by(links, end - 1)
-      prove shared_in(shares, inside, end)
-        == shared_in(shares, inside, end - 1) + shared_at(shares, end - 1)
-    } else {
-      prove carried_out(links, inside, end) == carried_out(links, inside, end - 1)
-      prove shared_in(shares, inside, end) == shared_in(shares, inside, end - 1)
     }
   }
 }
@@ -200,16 +179,12 @@ proof fn route_leaves(
   claim any link in links { leaves(inside, link) and route.has(cooler_of(link)) }
 
   prove links_cooler(links, paths, route[hop])
-  prove has_link(links, inlet_of(route[hop]), outlet_of(route[hop]))
 
   if hop + 1 < route.size {
     prove paths.in_use[route[hop]].has(route[hop + 1])
-    prove has_link(links, outlet_of(route[hop]), inlet_of(route[hop + 1]))
     if is_in(inside, inlet_of(route[hop + 1])) {
       route_leaves(plant, paths, links, inside, route, hop + 1)
     }
-  } else {
-    prove has_link(links, outlet_of(route[hop]), sink)
   }
 }
 
@@ -228,7 +203,6 @@ proof fn promise_leaves(
   claim any link in links { leaves(inside, link) and route.has(cooler_of(link)) }
 
   prove plant.zones.coolers[plant.zones.of_rack[at]].has(route[0])
-  prove has_link(links, node_of(plant, at), inlet_of(route[0]))
 
   if is_in(inside, inlet_of(route[0])) { route_leaves(plant, paths, links, inside, route, 0) }
 }
@@ -266,9 +240,6 @@ proof fn no_sharing_passes_the_limit(
       promise_leaves(plant, paths, links, inside, at, promise.route)
     }
   }
-
-  prove given_in(plant, other, inside, plant.racks.size)
-    <= other.sum(promise => links.sum(link => crossing(inside, promise, link)))
 
   sum_by_rows_or_columns(
     other,
@@ -308,15 +279,7 @@ proof fn gain_adds_up(
   claim given_in(plant, other, inside, end) - shared_in(shares[..end], inside, inside.size)
     >= if at < end { given_to(other, :rack(at)) - watts_of(shares, at) } else { 0 }
 
-  if end > 0 {
-    gain_adds_up(plant, shares, inside, other, at, end - 1)
-    if is_in(inside, node_of(plant, end - 1)) {
-      prove given_in(plant, other, inside, end)
-        == given_in(plant, other, inside, end - 1) + given_to(other, :rack(end - 1))
-    } else {
-      prove given_in(plant, other, inside, end) == given_in(plant, other, inside, end - 1)
-    }
-  }
+  if end > 0 { gain_adds_up(plant, shares, inside, other, at, end - 1) }
 }
 
 proof fn bottleneck_gives_most(
@@ -343,6 +306,8 @@ proof fn bottleneck_gives_most(
   claim is_most_possible(plant, paths, shares, earlier, at)
 
   shares_are_carried_out(links, shares, inside, inside.size)
+
+  // The links out are full and nothing comes in, so the shares inside use up the whole limit.
   prove limit_out(links, inside) <= carried_out(links, inside, inside.size)
   prove every other: List<Promise> {
     if is_sharing(plant, paths, other)

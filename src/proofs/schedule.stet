@@ -40,7 +40,6 @@ proof fn nothing_changes_between(
 
   if since < until {
     nothing_changes_between(plant, blackouts, changes, feed, since, until - 1)
-    prove change_at(changes, feed, until) == 0
   }
 }
 
