@@ -8,7 +8,7 @@ import ./history {
 import ./ledger { given_to }
 import ./plant { Plant, Rack }
 import ./schedule { Period }
-import ./supply { Condition, hangs_on, is_traced, shared_failure_reaches_every_feed }
+import ./supply { Condition, is_traced, shared_failure_reaches_every_feed }
 import ./timeline { Interruption }
 
 // Whether every way from `id` back to the grid, a generator or a battery passes through `shared`.

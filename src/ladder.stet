@@ -40,17 +40,18 @@ pub fn Study.run(self, trial: Trial) -> List<Interruption?> {
     trial.failed,
     result,
   )
-  claim if trial.failed is some(id) and id < @plant.components.size and not trial.blackouts {
-    every at, rack in @plant.racks {
-      if relies_on(@plant, rack, id) { result[at] is not none }
+
+  // A rack is interrupted by the loss of anything on which all its power or cooling depends.
+  claim every at, rack in @plant.racks {
+    if trial.failed is some(id)
+        and id < @plant.components.size
+        and not trial.blackouts
+        and relies_on(@plant, rack, id) {
+      result[at] is not none
     }
   } by {
     if trial.failed is some(id) {
-      prove every at, rack in @plant.racks {
-        if relies_on(@plant, rack, id) { result[at] is not none }
-      } by {
-        exposure.shared_failure_interrupts(@plant, @order, @calm, id, result, at)
-      }
+      exposure.shared_failure_interrupts(@plant, @order, @calm, id, result, at)
     }
   }
 

@@ -30,6 +30,8 @@ pub fn follow(
 ) -> List<Interruption?> {
   proved require order.all_distinct(at => at)
   claim result.size == plant.racks.size
+
+  // They're the first lacks in a history of this trial that has no gaps. See history.stet.
   claim is_outcome(plant, order, periods, failed, result)
 
   var interruptions = List<Interruption?>.filled(plant.racks.size, none)
@@ -40,26 +42,16 @@ pub fn follow(
   // and the interruptions that they cause are already recorded after that.
   var known = Map<List<Condition>, Known>()
   for at, period in periods {
-    invariant interruptions.size == plant.racks.size
-      and is_cache(plant, order, interruptions, known)
-    invariant is_history(plant, order, periods, failed, spans)
-      and are_recorded(spans, interruptions)
-    invariant state.now == end_of(spans)
-      and are_left_by(plant, spans, state.stores)
-      and are_stores_of(plant, state.stores)
+    invariant state.comes_after(plant, order, periods, failed, spans, interruptions)
+    invariant is_cache(plant, order, interruptions, known)
     invariant every done in 0..at { periods[done].end <= state.now }
 
     grid_conditions = standby.on_grid_alone(plant, period.dark, failed)
     state.call_generators(plant, grid_conditions)
 
     while state.now < period.end {
-      invariant interruptions.size == plant.racks.size
-        and is_cache(plant, order, interruptions, known)
-      invariant is_history(plant, order, periods, failed, spans)
-        and are_recorded(spans, interruptions)
-      invariant state.now == end_of(spans)
-        and are_left_by(plant, spans, state.stores)
-        and are_stores_of(plant, state.stores)
+      invariant state.comes_after(plant, order, periods, failed, spans, interruptions)
+      invariant is_cache(plant, order, interruptions, known)
       invariant every done in 0..at { periods[done].end <= state.now }
 
       conditions = state.conditions(plant, grid_conditions)
@@ -68,6 +60,7 @@ pub fn follow(
       spec recorded = interruptions
       step = state.step(plant, order, conditions, period.end, edit known, edit interruptions)
 
+      // A step that takes time adds a span to the history.
       spec span = Span {
         start: before.now,
         end: state.now,
@@ -79,23 +72,17 @@ pub fn follow(
         left: state.stores,
       }
 
-      prove if state.now == before.now {
-        are_left_by(plant, spans, state.stores) and are_stores_of(plant, state.stores)
-      } by {
-        remainders_carry_over(plant, spans, before.stores, state.stores)
+      spec so_far = if state.now > before.now { spans + [span] } else { spans }
+      prove state.comes_after(plant, order, periods, failed, so_far, interruptions) by {
+        if state.now > before.now {
+          span_extends_history(plant, order, periods, failed, spans, span)
+          span_is_recorded(spans, span, recorded, interruptions)
+        } else {
+          remainders_carry_over(plant, spans, before.stores, state.stores)
+        }
       }
 
-      prove if state.now > before.now {
-        is_history(plant, order, periods, failed, spans + [span])
-          and are_recorded(spans + [span], interruptions)
-          and are_left_by(plant, spans + [span], state.stores)
-          and are_stores_of(plant, state.stores)
-      } by {
-        span_extends_history(plant, order, periods, failed, spans, span)
-        span_is_recorded(spans, span, recorded, interruptions)
-      }
-
-      spec spans = if state.now > before.now { spans + [span] } else { spans }
+      spec spans = so_far
     }
   }
 

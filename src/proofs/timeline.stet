@@ -1,6 +1,24 @@
 // How each step of `follow` adds to the trial's history.
 part of timeline
 
+// Whether the spans are the trial's history so far, and leave this state and these interruptions.
+spec fn State.comes_after(
+  self,
+  plant: Plant,
+  order: [Size],
+  periods: [Period],
+  failed: Size?,
+  spans: [Span],
+  interruptions: [Interruption?],
+) -> Bool {
+  is_history(plant, order, periods, failed, spans)
+    and @now == end_of(spans)
+    and are_left_by(plant, spans, @stores)
+    and are_stores_of(plant, @stores)
+    and interruptions.size == plant.racks.size
+    and are_recorded(spans, interruptions)
+}
+
 // Whether each interruption is its rack's first lack so far.
 spec fn are_recorded(spans: [Span], interruptions: [Interruption?]) -> Bool {
   opaque
