@@ -120,6 +120,12 @@ pub fn allocate(plant: Plant, conditions: [Condition], order: [Size]) -> Allocat
     }
   }
 
+  // Nor does a rack hold cooling that it has no use for.
+  claim every at, rack in plant.racks {
+    given_to(result.cooling.ledger.promises, :rack(at))
+      <= if result.lacks[at]?.need == :power { 0 } else { rack.load.watts }
+  }
+
   // A cooler is blamed for a shortfall only if it's full, even after the later racks are served.
   claim blames_only_full_coolers(result.lacks, result.cooling)
 
@@ -192,11 +198,24 @@ fn cool(plant: Plant, running: [Condition], powered: [Size], edit lacks: List<La
   }
 
   claim is_cooled_if_possible(plant, result, lacks, powered)
+  claim every at, rack in plant.racks {
+    given_to(result.ledger.promises, :rack(at))
+      <= if lacks[at]?.need == :power { 0 } else { rack.load.watts }
+  }
 
   var cooling = Service.new(plant, running), plan = Plan.new(plant, cooling.paths, powered)
   spec shares = plan.shares
   spec paths = cooling.paths
   for place, at in powered {
+    invariant every other, rack in plant.racks {
+      if powered[..place].has(other) {
+        lacks[other]?.need != :power
+          and given_to(cooling.ledger.promises, :rack(other)) <= rack.load.watts
+      } else {
+        given_to(cooling.ledger.promises, :rack(other)) == 0
+      }
+    }
+
     invariant every later in place..powered.size {
       plan.shares[powered[later]] == shares[powered[later]]
     }
@@ -262,6 +281,12 @@ fn Service.give_cooling(edit self, plant: Plant, edit plan: Plan, at: Size) -> S
   claim if result is some(shortfall) { blames_only_full(shortfall, @ledger.spare) }
   claim is_for_racks(self) and plan.shares == (old plan.shares).with_item_at(at, none)
   claim result is none or is_short(plant, @paths, old plan.shares, at)
+
+  claim every user: User {
+    given_to(@ledger.promises, user)
+      <= given_to(old @ledger.promises, user)
+        + if user == :rack(at) { plant.racks[at].load.watts } else { 0 }
+  }
 
   // The rest of the plan still fits, unless the rack found more than its share.
   spec share = watts_of(old plan.shares, at)
