@@ -94,30 +94,60 @@ fn main() {
 ```
 
 ## What's proved, and what's tested
-Proved, for the calls that return:
-- When power and cooling are shared out among racks and coolers, no component is promised more than
-  its rating. Each promised watt starts at something that its user is connected to, and follows live
-  components all the way back to a source. So a cooler that has no power takes no heat.
-- When a rack is refused cooling, each cooler that's recorded as the cause is full. Turning that
-  record into a weakness is only tested.
-- A failed component darkens every feed whose only ways to a source pass through it. A battery that
-  has charge counts as a source.
-- At any instant, a rack counts as protected only if it was given all of its watts and as much
-  cooling, and a cooler counts only if it was given all of its own watts.
-- For a given rate and time, a battery or a tank loses exactly what it supplies, and gains no more
-  than it's given or can hold.
-- A rack gets no grade for which a trial, of that grade or a lower one, reports an interruption, and
-  no trial that a grade asks for is left out. It stops only at a grade where a trial does report one.
+The proofs run from a `Site` to the verdicts that `grade_racks` returns. They're about the calls that
+return, so they don't say that a site is accepted, or that grading it ends without a panic. The
+numbers are those of the rules in [NOTES.md](NOTES.md).
 
-Only tested, by examples and by comparing random sites with a separate second-by-second model:
-- that a load which fits is served, and in what order
-- that each rack gets all the cooling that it can have without taking any from an earlier rack. The
-  model works that out by trying every set of coolers as the bottleneck
-- that shuffling a `cooled_by` list changes no grade
-- what a trial reports: the blackouts' times, generator starts, the rates at which stores drain and
-  recharge, and recording the first interruption
-- turning names into a network, and matching each verdict to its rack
+### Proved
+**The verdicts** (src/grading.stet)
+- Each rack gets its own verdict, in the order listed. A promise is called kept just when the grade
+  is at least the promised one.
+- A rack isn't interrupted in any trial of its grade or of a lower one (5). Below the top grade, its
+  weakness is a trial of the very next grade that does interrupt it, with that second and whether
+  it's power or cooling that it loses (5, 6).
+- No rack has a grade that removes a component on which all of its power, or all of its cooling,
+  depends (2). A battery after that component counts as a source here, and rule 4 limits it.
+- The trials use the site's own components, figures and connections. They run for the whole schedule,
+  with just its blackouts or with none, and rank the racks from the highest promise down and then as
+  listed.
 
-Reading JSON, the faults that a weakness names and the printed report are tested by examples. That
-a weakness calls only full coolers overloaded is also tested on random halls. That a store is never
-run past empty is checked on every step.
+**A trial** (src/history.stet says what its result means, and src/exposure.stet what follows)
+- At every second, the failed component, the blacked-out feeds and the empty stores are out, and no
+  other feed, switch or battery is. A rack's interruption is the first second at which it lacks power
+  or cooling. Reusing an earlier allocation changes none of that.
+- So a rack that isn't interrupted has all of its watts and as much cooling at every second, from
+  coolers that have all of their own watts (3).
+- A battery or a tank loses just what its component supplies, for loads and for recharging. A battery
+  gains only what reaches its input from a source, within its charger's limit and its size. No store
+  is run past empty, and over a whole trial none gives more than it started with and was given (4).
+  The only other loss is a remainder of less than a second at the component's rating.
+
+**One instant** (src/allocation.stet, src/energy.stet)
+- No component is promised more than its rating, for loads and recharging together (1, 7). Each
+  promised watt starts at something that its user is connected to, and follows live components all
+  the way back to a source. So a cooler that has no power takes no heat (7).
+- If a rack is refused cooling, there's no way at all to share the working coolers that would cool it
+  and leave every earlier rack what it has (8). No rack holds more cooling than its watts, or any
+  while it has no power.
+- Each cooler that's recorded as the cause of such a refusal is full.
+- All the heat that's planned has a way outside, so booking it never panics and always ends
+  (src/heat.stet).
+
+### Only tested
+These are compared with a separate model that works by name, second by second, on random sites of
+four minutes and of up to a week. On the long ones, the model works out a quiet minute from its first
+second.
+- When a generator is called, and when it has started. The proofs let one that has fuel run or not at
+  any time, so a slip here could flatter a grade.
+- That a load which fits gets its power, the order in which coolers, racks and batteries get theirs,
+  how a load is split between its cords, and that a battery gets all the recharge that's spare.
+- The faults that a weakness names. Overloaded coolers are checked on random halls to be just the
+  first full one on each of the rack's ways out.
+
+Shuffling `cooled_by` lists is tested on random sites to change no grade (9). Examples test reading
+JSON, which sites are refused, which trial is named if a rack fails several, the printed report and
+the exit codes. test/campus.py grades 2,000 racks with the built program.
+
+### Checked at run time
+The numbers that are read are in range, and each component comes after its inputs once they're
+sorted. Indexes and sums that aren't proved safe are checked too, and panic if they're wrong.
