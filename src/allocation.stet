@@ -142,8 +142,6 @@ pub fn allocate(plant: Plant, conditions: [Condition], order: [Size]) -> Allocat
   var power = Service.new(plant, conditions), running = copy conditions
   var cooler_shortfalls = Map<Size, Shortfall>()
   for id in plant.coolers {
-    invariant coolers_have_power(plant, running, power)
-
     if conditions[id] is not :unpowered { continue }
     cooler = plant.components[id]
     :cooler(load) = cooler.role else panic("only coolers are listed as coolers")
@@ -161,7 +159,6 @@ pub fn allocate(plant: Plant, conditions: [Condition], order: [Size]) -> Allocat
     invariant is_part_of(powered, order[..place])
     invariant every other in order[..place] { other < plant.racks.size }
     invariant coolers_have_power(plant, running, power)
-    invariant every lack in lacks { lack is some(found) and found.need is :power }
     invariant every other, rack in plant.racks {
       if powered.has(other) {
         is_served(power, :rack(other), rack.load.cords, rack.load.watts)
@@ -205,7 +202,6 @@ fn cool(plant: Plant, running: [Condition], powered: [Size], edit lacks: List<La
 
   var cooling = Service.new(plant, running), plan = Plan.new(plant, cooling.paths, powered)
   spec shares = plan.shares
-  spec paths = cooling.paths
   for place, at in powered {
     invariant every other, rack in plant.racks {
       if powered[..place].has(other) {
@@ -218,11 +214,6 @@ fn cool(plant: Plant, running: [Condition], powered: [Size], edit lacks: List<La
 
     invariant every later in place..powered.size {
       plan.shares[powered[later]] == shares[powered[later]]
-    }
-
-    invariant every other in powered[..place] {
-      given_to(cooling.ledger.promises, :rack(other)) >= watts_of(shares, other)
-        and (lacks[other] is none or is_short(plant, paths, shares, other))
     }
 
     lacks[at] = if cooling.give_cooling(plant, edit plan, at) is some(shortfall) {

@@ -152,10 +152,13 @@ fn Network.find_way(edit self, from: Size) -> List<Step>? {
   while not @is_reached[sink] {
     invariant @is_reached.size == @nodes.size == @reached_by.size
       and 0 <= turned_back <= reached.size
+
+    // This search marks only nodes that weren't cut off, so its marks can be taken back.
     invariant every node, had in old @is_reached {
       @is_reached[node] == (had or reached.has(node)) and not (had and reached.has(node))
     }
 
+    // Each is reached from an earlier one, so the way back from the sink uses no link twice.
     invariant is_tree(@links, from, reached, @reached_by)
     invariant every entry in pending { can_reach(@links, from, reached, entry.0, entry.1) }
     invariant @is_reached[from] or pending.has((from, none))

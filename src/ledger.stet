@@ -57,14 +57,7 @@ pub fn Ledger.promise(edit self, user: User, wanted: Watts, take route: Route) -
     watts = min(watts, @spare[id])
   }
 
-  spec before = @spare
-  for at, id in route {
-    invariant every other, had in before {
-      @spare[other] == if route[..at].has(other) { had - watts } else { had }
-    }
-
-    @spare[id] -= watts
-  }
+  for id in route { @spare[id] -= watts }
 
   @promises.push(Promise { user, watts, route })
   watts
