@@ -112,9 +112,9 @@ numbers are those of the rules in [NOTES.md](NOTES.md).
   listed.
 
 **A trial** (src/history.stet says what its result means, and src/exposure.stet what follows)
-- At every second, the failed component, the blacked-out feeds and the empty stores are out, and no
-  other feed, switch or battery is. A rack's interruption is the first second at which it lacks power
-  or cooling. Reusing an earlier allocation changes none of that.
+- At every second, the failed component and the blacked-out feeds are out, no other feed, switch or
+  battery is, and an empty store supplies nothing. A rack's interruption is the first second at which
+  it lacks power or cooling. Reusing an earlier allocation changes none of that.
 - So a rack that isn't interrupted has all of its watts and as much cooling at every second, from
   coolers that have all of their own watts (3).
 - A battery or a tank loses just what its component supplies, for loads and for recharging. A battery

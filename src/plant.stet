@@ -40,6 +40,7 @@ pub type Plant {
     every input in component.inputs { input < id }
   }
   claim is_cooled_by_coolers(@components, @racks, @coolers)
+  claim every id in @coolers { @components.get(id)?.role is some(:cooler(_)) }
   claim is_zoned(@racks, @zones)
   claim @batteries.all_distinct(id => id)
   claim @components.all_distinct(component => component.name)
@@ -159,10 +160,18 @@ pub fn Plant.new(site: Site) -> Plant {
   prove components.all_distinct(component => component.name)
   prove every name in names { directory.names.has(name) }
   prove every component in components { is_listed(site, directory.names, component) }
+  coolers = site.coolers.map(cooler => directory.id(cooler.name))
+
+  // Names are unique, so a cooler's number leads back to the component that was made from it.
+  prove every at, id in coolers { order[id] == linked.size - site.coolers.size + at }
+  prove every id: Size {
+    if directory.is_cooler(id) { coolers.has(id) }
+  }
+
   Plant {
     components,
     racks,
-    coolers: site.coolers.map(cooler => directory.id(cooler.name)),
+    coolers,
     batteries: site.batteries.map(battery => directory.id(battery.name)),
     zones: Zones.new(racks),
   }
@@ -252,7 +261,8 @@ fn link_components(site: Site, directory: Directory) -> List<Component> {
 
   claim if succeeds {
     every component in result[result.size - site.coolers.size..] {
-      every input in component.inputs { directory.is_cooler(input) }
+      component.role is :cooler(_)
+        and every input in component.inputs { directory.is_cooler(input) }
     }
   }
 
