@@ -1,0 +1,26 @@
+#!/bin/sh
+# Adds the library to another project, as a user would, and calls it from there. It runs in an empty
+# folder.
+set -eu
+
+project=$(cd "$(dirname "$0")/.." && pwd)
+
+stet new caller tool empty > /dev/null
+cd caller
+stet add "$project" site/rackgrade
+
+cat > src/main.stet <<'END'
+import io
+import json
+import site/rackgrade { Site, grade_racks }
+
+fn main() {
+  verdicts = grade_racks(Site.from_json(io.read_stdin()))
+  Console.print(json.pretty(json.encode(verdicts)))
+}
+END
+
+# A caller gets the same verdicts as the command.
+stet build src/main.stet --dev -o tmp/grade
+tmp/grade < "$project/examples/midrand.json" > verdicts
+"$PROGRAM" --json "$project/examples/midrand.json" | diff - verdicts
