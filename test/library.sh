@@ -24,3 +24,9 @@ END
 stet build src/main.stet --dev -o tmp/grade
 tmp/grade < "$project/examples/midrand.json" > verdicts
 "$PROGRAM" --json "$project/examples/midrand.json" | diff - verdicts
+
+# The README's example works as it's printed, and prints what its comment says.
+sed -n '/^```stet$/,/^```$/p' "$project/README.md" | grep -v '^```' > src/main.stet
+stet build src/main.stet --dev -o tmp/example
+tmp/example > printed
+sed -n 's|.*  // ||p' src/main.stet | diff - printed
