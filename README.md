@@ -71,12 +71,13 @@ the blackouts. `failures` adds the loss of any one component of the listed kinds
 `minutes` and, if it doesn't hit every grid connection, a list of `feeds`.
 
 ## As a library
-`grade_racks` takes a `Site` from src/site.stet, and returns a `Verdict` for each rack. It fails with
-a `Problem` if the site doesn't make sense. Only src/main.stet does any input or output.
+Add it to your project with `stet add FOLDER dc/rackgrade`, where the scope `dc` is yours to
+choose. [rackgrade.stet](rackgrade.stet) lists what you can use. `grade_racks` takes a `Site`, which
+you build or read with `Site.from_json`, and returns a `Verdict` for each rack. It fails with a
+`Problem` if the site doesn't make sense. The library does no input or output.
 
 ```stet
-import /src/grading { grade_racks }
-import /src/site { Cooler, Feed, Grade, Rack, Schedule, Site }
+import dc/rackgrade { Cooler, Feed, Grade, Rack, Schedule, Site, grade_racks }
 
 fn main() {
   site = Site {

@@ -1,4 +1,4 @@
-// The library's entry: grades every rack of a site.
+// Grades every rack of a site.
 import json { Json }
 import ./allocation { Need }
 import ./exposure { relies_on }

@@ -3,9 +3,8 @@ import cli
 import io
 import json
 import system
-import ./grading { Verdict }
+import /rackgrade { Site, Verdict, grade_racks }
 import ./report
-import ./site { Site }
 
 // Grades each rack of a site, which is read as JSON from a file or from standard input. Exits with
 // 1 if a rack is below its promised grade.
@@ -19,7 +18,7 @@ Options is cli.Cli { file as "SITE" }
 fn grade_file(file: cli.File?) -> List<Verdict> {
   source = io.reader_or_stdin(file?.path()).read_all()
   site = Site.from_json(source) catch e { fail Unreadable { message: with_line(e, source) } }
-  grading.grade_racks(site)
+  grade_racks(site)
 }
 
 type Unreadable { message: Text }

@@ -63,6 +63,6 @@ test "a damaged site is graded or refused, with no panic" (position: u16, new_by
   at = Int(position) % source.size
   if new_byte is some(byte) { source[at] = byte } else { source.truncate(at) }
   site = Site.from_json(source) catch _ { return }
-  verdicts = grading.grade_racks(site) catch _ { return }
+  verdicts = grade_racks(site) catch _ { return }
   expect verdicts.size == site.racks.size
 }

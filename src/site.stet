@@ -75,4 +75,4 @@ pub data Blackout {
 pub Site is Json
 
 // Refuses unknown fields, since a misspelled `from` would turn a cable into a source of power.
-pub fn Site.from_json(source: [u8]) -> Site { json.decode_strict<Site>(source) }
+pub fn Site.from_json(source: [u8]) -> Site fails json.Error { json.decode_strict<Site>(source) }

@@ -7,12 +7,12 @@ project=$(cd "$(dirname "$0")/.." && pwd)
 
 stet new caller tool empty > /dev/null
 cd caller
-stet add "$project" site/rackgrade
+stet add "$project" dc/rackgrade
 
 cat > src/main.stet <<'END'
 import io
 import json
-import site/rackgrade { Site, grade_racks }
+import dc/rackgrade { Site, grade_racks }
 
 fn main() {
   verdicts = grade_racks(Site.from_json(io.read_stdin()))
