@@ -6,6 +6,7 @@ usage: campus.py [HALLS [DAYS]]
 import json
 import os
 import random
+import resource
 import subprocess
 import sys
 
@@ -90,7 +91,33 @@ def share_coolers_between_rows(site):
     random.Random(1).shuffle(site["racks"])
 
 
+def with_rack_batteries(site, spread):
+    """Replaces the halls' batteries with one on each of a rack's cords, but for the coolers.
+
+    Each rack draws `spread` watts less than the one before, so their batteries fill at different
+    times unless that's 0.
+    """
+    for feed in site["feeds"][1:]:
+        feed["from"] = feed["from"].replace("-ups-", "-ats-")
+    for at, rack in enumerate(site["racks"]):
+        rack["watts"] = 4000 - at % 200 * spread
+        for side, cord in enumerate(rack["from"]):
+            site["batteries"].append({
+                "name": f"{rack['name']}-ups-{side}", "watts": 8000, "from": cord,
+                "watt_hours": 1000, "charge_watts": 100,
+            })
+        rack["from"] = [f"{rack['name']}-ups-{side}" for side in range(len(rack["from"]))]
+    return site
+
+
+def processor_seconds():
+    usage = resource.getrusage(resource.RUSAGE_CHILDREN)
+    return usage.ru_utime + usage.ru_stime
+
+
 def check_grades(site):
+    """Returns the processor time that grading took."""
+    start = processor_seconds()
     run = subprocess.run(
         [os.environ["PROGRAM"], "--json"], input=json.dumps(site), capture_output=True, text=True
     )
@@ -100,6 +127,7 @@ def check_grades(site):
     assert [verdict["rack"] for verdict in verdicts] == [rack["name"] for rack in site["racks"]]
     for verdict, rack in zip(verdicts, site["racks"]):
         assert verdict["grade"] == ("platinum" if len(rack["from"]) == 2 else "silver"), verdict
+    return processor_seconds() - start
 
 
 def main():
@@ -109,6 +137,10 @@ def main():
     check_grades(site)
     share_coolers_between_rows(site)
     check_grades(site)
+
+    alike = check_grades(with_rack_batteries(campus(1, days), spread=0))
+    varied = check_grades(with_rack_batteries(campus(1, days), spread=10))
+    assert varied < 5 * alike, f"{varied:.1f} s with varied loads, and {alike:.1f} s with equal ones"
 
 
 main()
