@@ -160,6 +160,15 @@ pub spec fn have_run(
   }
 }
 
+// Whether the sharing may have to change within a second of this time: a store may run out, or a
+// battery that fills up may free a full component for the others.
+pub spec fn may_change(power: Service, charging: [Promise], stores: Stores, seconds: Int) -> Bool {
+  (any id, store in stores { store.stored < supplied(power, charging, id) * (seconds + 1) })
+    or any promise in charging {
+      any id in promise.route { power.ledger.spare.get(id) == carried_by(charging, id) }
+    }
+}
+
 // How long some stores ran for, and how they were recharged.
 pub data Run { seconds: Seconds, charging: ProofOnly<List<Promise>> }
 
@@ -174,6 +183,9 @@ pub fn Loading.run(self, plant: Plant, edit stores: Stores, most: Seconds) -> Ru
   } else {
     have_run(@power, result.charging, result.seconds, old stores, stores)
   }
+
+  // Every stop costs a pass over the whole site, so there's none without a reason.
+  claim result.seconds == most or may_change(@power, result.charging, old stores, result.seconds)
 
   rates = @rates(plant, stores)
   seconds = steady_seconds(stores, rates.net, most)
