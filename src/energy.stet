@@ -1,6 +1,6 @@
 // Drains and recharges a site's batteries and tanks.
 import ./allocation { Service }
-import ./ledger { Ledger, Promise, carried_by, given_to }
+import ./ledger { Ledger, Promise, User, carried_by, given_to }
 import ./plant { Plant }
 import ./routing { Paths, is_complete }
 import ./site { Seconds, Watts }
@@ -20,7 +20,11 @@ pub fn Loading.new(power: Service) -> Loading {
 }
 
 // How fast the stores change, and the promises that recharge the batteries.
-pub data Rates { net: Map<Size, NetWatts>, charging: ProofOnly<List<Promise>> }
+pub data Rates {
+  net: Map<Size, NetWatts>,
+  charging: List<Promise>,
+  competing: Set<User>,  // the batteries that recharge through a full component
+}
 
 // Whether `charging` takes only what the loads leave to spare. It has to come to a working battery,
 // from a source and through the battery's input, and no faster than its charger allows.
@@ -38,9 +42,14 @@ pub spec fn is_recharging(plant: Plant, power: Service, charging: [Promise]) -> 
     }
 }
 
+// Whether a component has no live input, so that all it carries comes from itself.
+pub spec fn uses_own_supply(power: Service, id: Int) -> Bool {
+  power.paths.in_use.get(id) is some(inputs) and inputs.is_empty()
+}
+
 // The watts that come out of a store: all that its component carries while it has no live input.
 pub spec fn supplied(power: Service, charging: [Promise], id: Int) -> Int {
-  if power.paths.in_use.get(id) is some(inputs) and inputs.is_empty() {
+  if uses_own_supply(power, id) {
     carried_by(power.ledger.promises, id) + carried_by(charging, id)
   } else {
     0
@@ -51,6 +60,30 @@ pub spec fn net_watts(power: Service, charging: [Promise], id: Size) -> Int {
   given_to(charging, :battery(id)) - supplied(power, charging, id)
 }
 
+// Whether recharging takes all that some component has to spare.
+pub spec fn fills_a_component(power: Service, charging: [Promise]) -> Bool {
+  any promise in charging {
+    any id in promise.route { power.ledger.spare.get(id) == carried_by(charging, id) }
+  }
+}
+
+// Whether these are the stores' rates, with these loads.
+spec fn are_rates_of(rates: Rates, plant: Plant, power: Service, stores: Stores) -> Bool {
+  is_recharging(plant, power, rates.charging)
+    and (every id, _ in stores {
+      (rates.net.get(id) else 0) == net_watts(power, rates.charging, id)
+    })
+    and (every id, rate in rates.net {
+      stores.get(id) is some(store)
+        and (rate <= 0 or not store.is_full())
+        and id < plant.components.size
+        and -rate <= plant.components[id].rating
+    })
+    and every id, inputs in power.paths.in_use {
+      if inputs.is_empty() { given_to(rates.charging, :battery(id)) == 0 }
+    }
+}
+
 pub spec fn is_rated(power: Service, plant: Plant) -> Bool {
   power.ledger.capacity == plant.components.map(component => component.rating)
     and power.paths.is_live.size == plant.components.size
@@ -59,17 +92,8 @@ pub spec fn is_rated(power: Service, plant: Plant) -> Bool {
 // The rate of each store. Batteries recharge from what the loads have left, in the order listed.
 pub fn Loading.rates(self, plant: Plant, stores: Stores) -> Rates {
   proved require is_rated(@power, plant)
-  claim is_recharging(plant, @power, result.charging)
-  claim every id, _ in stores {
-    (result.net.get(id) else 0) == net_watts(@power, result.charging, id)
-  }
-
-  claim every id, rate in result.net {
-    stores.get(id) is some(store)
-      and (rate <= 0 or not store.is_full())
-      and id < plant.components.size
-      and -rate <= plant.components[id].rating
-  }
+  claim are_rates_of(result, plant, @power, stores)
+  claim if not result.competing.is_empty() { fills_a_component(@power, result.charging) }
 
   var net = Map<Size, NetWatts>(), leftover = Ledger.new(@spare)
   for at, id in plant.batteries {
@@ -111,7 +135,12 @@ pub fn Loading.rates(self, plant: Plant, stores: Stores) -> Rates {
     if @paths.in_use[id].is_empty() { net[id] = leftover.spare[id] - plant.components[id].rating }
   }
 
-  Rates { net, charging: proof_only(leftover.promises) }
+  var competing = Set<User>()
+  for promise in leftover.promises {
+    if promise.route.any(id => leftover.spare[id] == 0) { competing.add(promise.user) }
+  }
+
+  Rates { net, charging: leftover.promises, competing }
 }
 
 // What a user is given over one input is just what that input gains, and nobody else's changes.
@@ -119,14 +148,14 @@ proof fn all_comes_through_input(
   before: [Promise],
   after: [Promise],
   paths: Paths,
-  user: ledger.User,
+  user: User,
   input: Size,
 ) {
   require routing.adds_routes(before, after, paths, user, [input])
   decreases after.size
   claim carried_by(after, input) - carried_by(before, input)
     == given_to(after, user) - given_to(before, user)
-  claim every other: ledger.User {
+  claim every other: User {
     other == user or given_to(after, other) == given_to(before, other)
   }
 
@@ -145,6 +174,45 @@ pub spec fn is_carried_over(plant: Plant, before: Stores, after: Stores) -> Bool
   }
 }
 
+// For how many of the `seconds` a battery recharges: all of them, or until it's full.
+pub spec fn charging_time(charging: [Promise], stores: Stores, seconds: Int, user: User) -> Int {
+  :battery(id) = user else return 0
+  store = stores.get(id) else return 0
+  watts = given_to(charging, user)
+  if watts <= 0 { 0 } else { min(seconds, (store.holds - store.stored).ceil_div(watts)) }
+}
+
+pub spec fn joules_given(charging: [Promise], stores: Stores, seconds: Int, id: Size) -> Int {
+  given_to(charging, :battery(id)) * charging_time(charging, stores, seconds, :battery(id))
+}
+
+// The joules that the `counted` promises, of all that are `charging`, draw through a component.
+pub spec fn drawn_through(
+  counted: [Promise],
+  charging: [Promise],
+  stores: Stores,
+  seconds: Int,
+  id: Size,
+) -> Int {
+  counted.sum(promise => {
+    time = charging_time(charging, stores, seconds, promise.user)
+    if promise.route.has(id) { promise.watts * time } else { 0 }
+  })
+}
+
+// The joules that come out of a store. Each battery draws on it only until it's full.
+pub spec fn joules_supplied(
+  power: Service,
+  charging: [Promise],
+  stores: Stores,
+  seconds: Int,
+  id: Size,
+) -> Int {
+  if not uses_own_supply(power, id) { return 0 }
+  carried_by(power.ledger.promises, id) * seconds
+    + drawn_through(charging, charging, stores, seconds, id)
+}
+
 // Whether each store has lost just what it supplied, and gained what it was given and had room for.
 pub spec fn have_run(
   power: Service,
@@ -154,9 +222,11 @@ pub spec fn have_run(
   after: Stores,
 ) -> Bool {
   (every id, _ in after { before.has(id) }) and every id, had in before {
+    gain = joules_given(charging, before, seconds, id)
+      - joules_supplied(power, charging, before, seconds, id)
     after.get(id) is some(store)
       and store.holds == had.holds
-      and store.stored == min(had.stored + net_watts(power, charging, id) * seconds, had.holds)
+      and store.stored == min(had.stored + gain, had.holds)
   }
 }
 
@@ -164,15 +234,13 @@ pub spec fn have_run(
 // battery that fills up may free a full component for the others.
 pub spec fn may_change(power: Service, charging: [Promise], stores: Stores, seconds: Int) -> Bool {
   (any id, store in stores { store.stored < supplied(power, charging, id) * (seconds + 1) })
-    or any promise in charging {
-      any id in promise.route { power.ledger.spare.get(id) == carried_by(charging, id) }
-    }
+    or fills_a_component(power, charging)
 }
 
 // How long some stores ran for, and how they were recharged.
 pub data Run { seconds: Seconds, charging: ProofOnly<List<Promise>> }
 
-// Runs the stores until one is used up or full, or for `most` seconds if that's sooner. If any
+// Runs the stores until the sharing may change, or for `most` seconds if that's sooner. If any
 // can't last one more second, they're emptied and no time passes, so that their loads can move to
 // another source with no gap.
 pub fn Loading.run(self, plant: Plant, edit stores: Stores, most: Seconds) -> Run {
@@ -188,27 +256,47 @@ pub fn Loading.run(self, plant: Plant, edit stores: Stores, most: Seconds) -> Ru
   claim result.seconds == most or may_change(@power, result.charging, old stores, result.seconds)
 
   rates = @rates(plant, stores)
-  seconds = steady_seconds(stores, rates.net, most)
+  seconds = steady_seconds(stores, rates, most)
   if seconds == 0 {
     exhaust_low(edit stores, rates.net)
   } else {
-    run_all(edit stores, rates.net, seconds)
+    add_all(edit stores, rates.gains(proof_only(plant), @power, stores, seconds))
   }
 
-  Run { seconds, charging: rates.charging }
+  Run { seconds, charging: proof_only(rates.charging) }
 }
 
-// How long every store can keep its rate up, to a limit of `most`.
-fn steady_seconds(stores: Stores, rates: Map<Size, NetWatts>, most: Seconds) -> Seconds {
-  claim result <= most
-  claim every id, rate in rates { stores.get(id) is some(store) and store.lasts(rate, result) }
+spec fn can_last(stores: Stores, net: Map<Size, NetWatts>, seconds: Int) -> Bool {
+  every id, rate in net {
+    stores.get(id) is some(store) and -rate * seconds <= store.stored
+  }
+}
+
+// Whether some store can't keep its rate up for one second more than this.
+spec fn runs_out(stores: Stores, net: Map<Size, NetWatts>, seconds: Int) -> Bool {
+  any id, rate in net {
+    rate < 0 and stores.get(id) is some(store) and store.stored < -rate * (seconds + 1)
+  }
+}
+
+// How long the sharing stays as it is, to a limit of `most`. A battery that competes with no other
+// can fill up meanwhile, since they'd all get just what they had.
+fn steady_seconds(stores: Stores, rates: Rates, most: Seconds) -> Seconds {
+  proved require every id, _ in rates.net { stores.has(id) }
+  claim result <= most and can_last(stores, rates.net, result)
+  claim result == most or not rates.competing.is_empty() or runs_out(stores, rates.net, result)
 
   var seconds = most
-  for id, rate in rates {
-    invariant every done, its_rate in rates {
-      _rest.has(done) or (stores.get(done) is some(store) and store.lasts(its_rate, seconds))
+  for id, rate in rates.net {
+    invariant every done, its_rate in rates.net {
+      _rest.has(done) or its_rate >= 0 or seconds <= stores[done].stored / -its_rate
     }
 
+    invariant seconds == most
+      or not rates.competing.is_empty()
+      or runs_out(stores, rates.net, seconds)
+
+    if rate > 0 and not rates.competing.has(:battery(id)) { continue }
     if stores[id].seconds_at(rate) is some(limit) { seconds = min(seconds, limit) }
   }
 
@@ -228,19 +316,87 @@ fn exhaust_low(edit stores: Stores, rates: Map<Size, NetWatts>) {
   }
 }
 
-fn run_all(edit stores: Stores, rates: Map<Size, NetWatts>, seconds: Seconds) {
-  proved require every id, rate in rates {
-    stores.get(id) is some(store) and store.lasts(rate, seconds)
+// The joules that each store gains in this time, which are negative for one that supplies.
+fn Rates.gains(
+  self,
+  plant: ProofOnly<Plant>,
+  power: ProofOnly<Service>,
+  stores: Stores,
+  seconds: Seconds,
+) -> Map<Size, Int> {
+  proved require are_rates_of(self, plant, power, stores) and can_last(stores, @net, seconds)
+  claim every id, store in stores {
+    gain = result.get(id) else 0
+    store.stored + gain >= 0
+      and gain
+        == joules_given(@charging, stores, seconds, id)
+          - joules_supplied(power, @charging, stores, seconds, id)
   }
 
+  var gains = Map<Size, Int>()
+  for id, rate in @net {
+    invariant every other: Size {
+      (gains.get(other) else 0)
+        == if _rest.has(other) { 0 } else { @full_rate_gain(stores, seconds, other) }
+    }
+
+    time = if rate > 0 { @time_to_charge(stores, seconds, :battery(id)) } else { seconds }
+    gains[id] = rate * time
+  }
+
+  // A store keeps what a battery didn't take once it was full.
+  for at, promise in @charging {
+    invariant every id, _ in stores {
+      kept = (gains.get(id) else 0) - @full_rate_gain(stores, seconds, id)
+      kept >= 0
+        and kept
+          == if uses_own_supply(power, id) {
+            carried_by(@charging[..at], id) * seconds
+              - drawn_through(@charging[..at], @charging, stores, seconds, id)
+          } else {
+            0
+          }
+    }
+
+    source = promise.route[promise.route.size - 1]
+    prove every id: Size {
+      (id == source) == (promise.route.has(id) and uses_own_supply(power, id))
+    }
+
+    if not stores.has(source) { continue }
+    idle = seconds - @time_to_charge(stores, seconds, promise.user)
+    gains.get_or_insert(source, 0) += promise.watts * idle
+  }
+
+  gains
+}
+
+// What a store would gain if the batteries that it recharges drew on it for all of the time.
+spec fn Rates.full_rate_gain(self, stores: Stores, seconds: Int, id: Size) -> Int {
+  rate = @net.get(id) else 0
+  if rate > 0 { joules_given(@charging, stores, seconds, id) } else { rate * seconds }
+}
+
+fn Rates.time_to_charge(self, stores: Stores, most: Seconds, user: User) -> Int {
+  claim 0 <= result <= most
+  claim if user is :battery(id) and (@net.get(id) else 0) == given_to(@charging, user) {
+    result == charging_time(@charging, stores, most, user)
+  }
+
+  :battery(id) = user else panic("only batteries are recharged")
+  min(most, stores[id].seconds_at(@net[id]) else 0)
+}
+
+fn add_all(edit stores: Stores, gains: Map<Size, Int>) {
+  proved require every id, store in stores { store.stored + (gains.get(id) else 0) >= 0 }
   claim every id, _ in stores { (old stores).has(id) }
   claim every id, had in old stores {
     stores.get(id) is some(store)
       and store.holds == had.holds
-      and store.stored == min(had.stored + (rates.get(id) else 0) * seconds, had.holds)
+      and store.stored == min(had.stored + (gains.get(id) else 0), had.holds)
   }
 
   for id, edit store in stores {
-    if rates.get(id) is some(rate) { store.run(rate, seconds) }
+    if gains.get(id) is some(joules) { store.add(joules) }
   }
 }

@@ -1,11 +1,10 @@
 // Rules 2 to 4 for a whole trial, worded as the harm that mustn't happen. None of this runs.
 import ./allocation { Allocation, coolers_have_power, is_served, needs_its_chillers }
-import ./energy { supplied }
+import ./energy { joules_given, joules_supplied }
 import ./history {
   History, Span, are_conditions_of, capacity_of, end_of, is_allocated, is_first_lack, is_history,
   is_outcome, is_span, are_left_by,
 }
-import ./ledger { given_to }
 import ./plant { Plant, Rack }
 import ./schedule { Period }
 import ./supply { Condition, is_traced, shared_failure_reaches_every_feed }
@@ -73,11 +72,13 @@ pub proof fn no_second_is_unprotected(
 }
 
 pub spec fn joules_out(spans: [Span], id: Size) -> Int {
-  spans.sum(span => supplied(span.allocation.power, span.charging, id) * (span.end - span.start))
+  spans.sum(span => {
+    joules_supplied(span.allocation.power, span.charging, span.stores, span.end - span.start, id)
+  })
 }
 
 pub spec fn joules_in(spans: [Span], id: Size) -> Int {
-  spans.sum(span => given_to(span.charging, :battery(id)) * (span.end - span.start))
+  spans.sum(span => joules_given(span.charging, span.stores, span.end - span.start, id))
 }
 
 // Rule 4: however many blackouts there are, a store gives no more than it started with and was

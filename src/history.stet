@@ -1,7 +1,7 @@
 // What the result of a trial means. All of this is for claims, and none of it runs.
 //
 // A trial's history is a list of spans, which follow each other with no gap. Nothing changes during
-// a span but the energy in the stores.
+// a span but the energy in the stores, and that a battery stops recharging once it's full.
 import ./allocation { Allocation, allocate }
 import ./energy { Stores, have_run, is_carried_over, is_recharging }
 import ./ledger { Promise }

@@ -103,6 +103,50 @@ pub fn random_week(seed: Int) -> Site {
   site
 }
 
+// A row of racks that each have a battery. In a blackout those all recharge from one generator,
+// whose fuel then runs out, and often they compete for what their supply has to spare.
+pub fn random_row(seed: Int) -> Site {
+  var rng = random.new(seed)
+  var site = Site {
+    feeds: [Feed { name: "grid", watts: 5000 }],
+    generators: [
+      Generator { name: "gen", watts: 5000, start_seconds: 20, fuel_watt_hours: rng.below(30) },
+    ],
+    switches: [Switch { name: "ats", watts: rng.between(400, 1200), from: ["grid", "gen"] }],
+    coolers: [Cooler { name: "crac", watts: 0, from: ["ups0"], removes_watts: 5000 }],
+    racks: [],
+    grades: [Grade { name: "g0" }],
+    schedule: Schedule {
+      minutes: 12,
+      blackouts: [
+        Blackout { start_minute: 0, minutes: 1 },
+        Blackout { start_minute: 2, minutes: 10 },
+      ],
+    },
+  }
+
+  for number in 0..rng.between(2, 5) {
+    name: Name = "ups{number}"
+    site.batteries.push(Battery {
+      name,
+      watts: 500,
+      from: "ats",
+      watt_hours: rng.between(1, 3),
+      charge_watts: rng.below(300),
+    })
+
+    site.racks.push(Rack {
+      name: "r{number}",
+      watts: rng.between(50, 150),
+      from: [name],
+      cooled_by: ["crac"],
+      promised: "g0",
+    })
+  }
+
+  site
+}
+
 // A site on the grid alone, whose racks compete for a few watts of cooling, through several layers
 // of coolers. Now and then there's too little power too.
 pub fn random_hall(seed: Int) -> Site {

@@ -27,21 +27,15 @@ pub fn Store.seconds_at(self, rate: NetWatts) -> Int? {
   if rate < 0 { @stored / -rate } else { (@holds - @stored).ceil_div(rate) }
 }
 
-// Whether the store can run this long without going past empty, or being full for a whole second.
-pub spec fn Store.lasts(self, rate: NetWatts, seconds: Int) -> Bool {
-  if rate <= 0 { -rate * seconds <= @stored } else { rate * (seconds - 1) < @holds - @stored }
-}
-
-pub fn Store.run(edit self, rate: NetWatts, seconds: Size) {
-  require if @seconds_at(rate) is some(limit) { seconds <= limit }
-  proved require @lasts(rate, seconds)
+// Adds what the store has room for or, if `joules` is negative, takes that much out.
+pub fn Store.add(edit self, joules: Int) {
+  proved require @stored + joules >= 0
   claim @holds == old @holds
 
   // Every joule that's supplied leaves the store, and no more arrive than the charger gave.
-  claim if rate <= 0 { @stored == old @stored + rate * seconds }
-  claim if rate > 0 { @stored == min(old @stored + rate * seconds, @holds) }
+  claim @stored == min(old @stored + joules, @holds)
 
-  @stored = min(@stored + rate * seconds, @holds)
+  @stored = min(@stored + joules, @holds)
 }
 
 // Gives up a remainder that wouldn't last one more second.
@@ -55,9 +49,9 @@ test "a store lasts for whole seconds, and its last second of charging may be a 
   var store = Store.full(1000)
   expect store.seconds_at(-300) == 3 and store.seconds_at(0) is none
 
-  store.run(-300, 3)
+  store.add(-300 * 3)
   expect store.stored == 100 and store.seconds_at(-300) == 0 and store.seconds_at(400) == 3
 
-  store.run(400, 3)
+  store.add(400 * 3)
   expect store.is_full()
 }

@@ -1,7 +1,7 @@
 // Follows a site through a schedule, with at most one component failed.
 //
 // Nothing changes between two events, so time jumps from each to the next: a period ends, a
-// generator is ready, or a store runs out or fills up.
+// generator is ready, a store runs out, or a battery fills up and leaves more power for others.
 part proofs/timeline
 
 import ./allocation { Allocation, Need, allocate }
