@@ -115,7 +115,7 @@ def processor_seconds():
     return usage.ru_utime + usage.ru_stime
 
 
-def check_grades(site):
+def check_grades(site, two_cords="platinum", one_cord="silver"):
     """Returns the processor time that grading took."""
     start = processor_seconds()
     run = subprocess.run(
@@ -126,7 +126,7 @@ def check_grades(site):
     verdicts = json.loads(run.stdout)
     assert [verdict["rack"] for verdict in verdicts] == [rack["name"] for rack in site["racks"]]
     for verdict, rack in zip(verdicts, site["racks"]):
-        assert verdict["grade"] == ("platinum" if len(rack["from"]) == 2 else "silver"), verdict
+        assert verdict["grade"] == (two_cords if len(rack["from"]) == 2 else one_cord), verdict
     return processor_seconds() - start
 
 
@@ -141,6 +141,13 @@ def main():
     alike = check_grades(with_rack_batteries(campus(1, days), spread=0))
     varied = check_grades(with_rack_batteries(campus(1, days), spread=10))
     assert varied < 5 * alike, f"{varied:.1f} s with varied loads, and {alike:.1f} s with equal ones"
+
+    # With no fuel, every battery runs out, and no trial above silver can change a verdict.
+    site = with_rack_batteries(campus(1, days), spread=10)
+    for generator in site["generators"]:
+        generator["fuel_watt_hours"] = 0
+    stranded = check_grades(site, two_cords="bronze", one_cord="bronze")
+    assert stranded < 5 * alike, f"{stranded:.1f} s with no fuel, and {alike:.1f} s with fuel"
 
 
 main()
