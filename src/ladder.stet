@@ -179,6 +179,8 @@ fn try_grade(
 }
 
 fn stop_interrupted(edit stops: List<Stop?>, level: Size, trial: Trial, outcomes: [Interruption?]) {
+  // A trial is worth its time only while it can still change a verdict.
+  proved require stops.has(none)
   claim stops.size == (old stops).size
   claim every rack, had in old stops {
     stops[rack]
