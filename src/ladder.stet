@@ -103,7 +103,7 @@ pub fn climb(study: Study, grades: [Grade]) -> List<Stop?> {
   // No rack earns a grade if a trial of that grade, or of a lower one, interrupts it.
   claim every level, grade in grades {
     every trial: Trial {
-      if asks_for(study.plant, grade, trial) { are_stopped(study.run(trial), result, level) }
+      if asks_for(study.plant, grade, trial) { are_stopped(study, trial, result, level) }
     }
   }
 
@@ -112,6 +112,7 @@ pub fn climb(study: Study, grades: [Grade]) -> List<Stop?> {
     if stop is some(found) {
       found.level < grades.size
         and asks_for(study.plant, grades[found.level], found.trial)
+        and study.run(found.trial) returns _
         and study.run(found.trial)[rack] == found.interruption
     }
   }
@@ -120,9 +121,7 @@ pub fn climb(study: Study, grades: [Grade]) -> List<Stop?> {
   for level, grade in grades {
     invariant every lower in 0..level {
       every trial: Trial {
-        if asks_for(study.plant, grades[lower], trial) {
-          are_stopped(study.run(trial), stops, lower)
-        }
+        if asks_for(study.plant, grades[lower], trial) { are_stopped(study, trial, stops, lower) }
       }
     }
 
@@ -132,10 +131,11 @@ pub fn climb(study: Study, grades: [Grade]) -> List<Stop?> {
   stops
 }
 
-// Whether each rack that was interrupted has stopped at `level` or below.
-pub spec fn are_stopped(interruptions: [Interruption?], stops: [Stop?], level: Int) -> Bool {
-  interruptions.size == stops.size and every rack, stop in stops {
-    interruptions[rack] is none or (stop is some(found) and found.level <= level)
+// Whether each rack has stopped at `level` or below, or else comes through the trial.
+pub spec fn are_stopped(study: Study, trial: Trial, stops: [Stop?], level: Int) -> Bool {
+  every rack, stop in stops {
+    (stop is some(found) and found.level <= level)
+      or (study.run(trial) returns _ and study.run(trial).get(rack) == some(none))
   }
 }
 
@@ -153,13 +153,13 @@ fn try_grade(
   }
 
   proved require every trial: Trial {
-    if done.has(trial) { are_stopped(study.run(trial), stops, level) }
+    if done.has(trial) { are_stopped(study, trial, stops, level) }
   }
 
   claim stops.size == (old stops).size
   claim every trial in trials { done.has(trial) }
   claim every trial: Trial {
-    if done.has(trial) { are_stopped(study.run(trial), stops, level) }
+    if done.has(trial) { are_stopped(study, trial, stops, level) }
   }
 
   claim every rack, stop in stops {
@@ -168,13 +168,14 @@ fn try_grade(
         and stop is some(found)
         and found.level == level
         and trials.has(found.trial)
+        and study.run(found.trial) returns _
         and study.run(found.trial)[rack] == found.interruption)
   }
 
   for trial in trials {
     if done.has(trial) { continue }
     done.add(trial)
-    stop_interrupted(edit stops, level, trial, study.run(trial))
+    if stops.has(none) { stop_interrupted(edit stops, level, trial, study.run(trial)) }
   }
 }
 
