@@ -4,8 +4,7 @@ import ./site { Site }
 fn is_generator_called(site: Site, dark: [Str] = [], failed: Str? = none) -> Bool {
   plant = Plant.new(site)
   dark_ids = dark.map(name => id(plant, name))
-  conditions = on_grid_alone(plant, dark_ids, failed.map(name => id(plant, name)))
-  called_on(plant, conditions)[id(plant, "gen")]
+  called_on(plant, dark_ids, failed.map(name => id(plant, name)))[id(plant, "gen")]
 }
 
 test "a generator stands by until its switch loses the grid" {

@@ -47,7 +47,7 @@ pub fn follow(
     invariant every done in 0..at { periods[done].end <= state.now }
 
     grid_conditions = standby.on_grid_alone(plant, period.dark, failed)
-    state.call_generators(plant, grid_conditions)
+    state.call_generators(plant, period.dark, failed)
 
     while state.now < period.end {
       invariant state.comes_after(plant, order, periods, failed, spans, interruptions)
@@ -169,7 +169,7 @@ fn State.new(plant: Plant) -> State {
   claim result.now == 0 and are_stores_of(plant, result.stores)
   claim every _, store in result.stores { store.is_full() }
 
-  is_called = standby.called_on(plant, standby.on_grid_alone(plant, [], none))
+  is_called = standby.called_on(plant, [], none)
   var state = State { now: 0, stores: Map(), ready_at: Map() }
   for id, component in plant.components {
     if component.role is :battery(holds, _) { state.stores[id] = Store.full(holds) }
@@ -183,10 +183,10 @@ fn State.new(plant: Plant) -> State {
 }
 
 // A generator that's no longer called stops, and needs its whole start time again.
-fn State.call_generators(edit self, plant: Plant, grid_conditions: [Condition]) {
+fn State.call_generators(edit self, plant: Plant, dark: [Size], failed: Size?) {
   claim @now == old @now and identical(@stores, old @stores)
 
-  is_called = standby.called_on(plant, grid_conditions)
+  is_called = standby.called_on(plant, dark, failed)
   @ready_at.retain((id, _) => is_called[id])
   for id, component in plant.components {
     if component.role is :generator(start_seconds, _) and is_called[id] and not @ready_at.has(id) {
