@@ -7,6 +7,7 @@ import ./energy { Stores, have_run, is_carried_over, is_recharging }
 import ./ledger { Promise }
 import ./plant { Component, Joules, Plant }
 import ./schedule { Period }
+import ./standby { is_needed }
 import ./supply { Condition }
 import ./timeline { Interruption }
 
@@ -37,7 +38,7 @@ pub spec fn are_stores_of(plant: Plant, stores: Stores) -> Bool {
 }
 
 // Whether the failed component is out, and so are the dark feeds and the empty stores, and no
-// others. This leaves open when a generator is called and has started.
+// others. `have_started` says when a generator may run.
 pub spec fn are_conditions_of(
   plant: Plant,
   failed: Size?,
@@ -59,6 +60,38 @@ pub spec fn are_conditions_of(
       :grid => condition is :source
       :transfer | :junction => condition is :relay
       :cooler(_) => condition is :unpowered
+    }
+  }
+}
+
+// Whether a generator has been needed with no break for its whole start time, up to this second of
+// the last of the periods. The time before the schedule is a normal day.
+pub spec fn has_had_time(
+  plant: Plant,
+  periods: [Period],
+  failed: Size?,
+  id: Size,
+  second: Int,
+) -> Bool {
+  some(:generator(start_seconds, _)) = plant.components.get(id)?.role else return false
+  (start_seconds <= second or is_needed(plant, [], none, id)) and every period in periods {
+    period.end + start_seconds <= second or is_needed(plant, period.dark, failed, id)
+  }
+}
+
+// Whether each generator that's running has had the time to start.
+pub spec fn have_started(
+  plant: Plant,
+  periods: [Period],
+  failed: Size?,
+  conditions: [Condition],
+  second: Int,
+) -> Bool {
+  opaque
+
+  every id, component in plant.components {
+    if component.role is :generator(_, _) and conditions.get(id) == :source {
+      has_had_time(plant, periods, failed, id, second)
     }
   }
 }
@@ -95,6 +128,7 @@ pub spec fn is_span(
     and span.start < span.end <= periods[span.period].end
     and are_stores_of(plant, span.stores)
     and are_conditions_of(plant, failed, periods[span.period].dark, span.stores, span.conditions)
+    and have_started(plant, periods[..span.period + 1], failed, span.conditions, span.start)
     and is_allocated(plant, span.conditions, order, span.allocation)
     and is_recharging(plant, span.allocation.power, span.charging)
     and have_run(

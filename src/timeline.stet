@@ -8,8 +8,8 @@ import ./allocation { Allocation, Need, allocate }
 import ./energy { Loading, Run, Stores, have_run, is_carried_over, is_rated, is_recharging }
 import ./faults { Fault, explain }
 import ./history {
-  History, Span, are_conditions_of, are_left_by, are_stores_of, capacity_of, end_of, is_allocated,
-  is_first_lack, is_history, is_outcome, is_span,
+  History, Span, are_conditions_of, are_left_by, are_stores_of, capacity_of, end_of, has_had_time,
+  have_started, is_allocated, is_first_lack, is_history, is_outcome, is_span,
 }
 import ./ledger { Promise }
 import ./plant { Plant }
@@ -45,17 +45,29 @@ pub fn follow(
     invariant state.comes_after(plant, order, periods, failed, spans, interruptions)
     invariant is_cache(plant, order, interruptions, known)
     invariant every done in 0..at { periods[done].end <= state.now }
+    invariant are_ready_times(plant, periods[..at], failed, state.ready_at)
 
     grid_conditions = standby.on_grid_alone(plant, period.dark, failed)
+    spec called_before = state.ready_at
     state.call_generators(plant, period.dark, failed)
+    proof calls_carry_on(plant, periods[..at + 1], failed, called_before, state.ready_at, state.now)
 
     while state.now < period.end {
       invariant state.comes_after(plant, order, periods, failed, spans, interruptions)
       invariant is_cache(plant, order, interruptions, known)
       invariant every done in 0..at { periods[done].end <= state.now }
+      invariant are_ready_times(plant, periods[..at + 1], failed, state.ready_at)
 
       conditions = state.conditions(plant, grid_conditions)
       prove are_conditions_of(plant, failed, period.dark, state.stores, conditions)
+      proof ready_have_started(
+        plant,
+        periods[..at + 1],
+        failed,
+        state.ready_at,
+        conditions,
+        state.now,
+      )
       spec before = state
       spec recorded = interruptions
       step = state.step(plant, order, conditions, period.end, edit known, edit interruptions)
@@ -110,6 +122,7 @@ fn State.step(
     and order.all_distinct(at => at)
     and interruptions.size == plant.racks.size
   proved require is_cache(plant, order, interruptions, known)
+  claim identical(@ready_at, old @ready_at)
   claim old @now <= @now <= end and is_cache(plant, order, interruptions, known)
   claim if @now == old @now {
     is_carried_over(plant, old @stores, @stores) and interruptions == old interruptions
@@ -168,6 +181,7 @@ type State {
 fn State.new(plant: Plant) -> State {
   claim result.now == 0 and are_stores_of(plant, result.stores)
   claim every _, store in result.stores { store.is_full() }
+  claim every id, second in result.ready_at { has_had_time(plant, [], none, id, second) }
 
   is_called = standby.called_on(plant, [], none)
   var state = State { now: 0, stores: Map(), ready_at: Map() }
@@ -185,6 +199,7 @@ fn State.new(plant: Plant) -> State {
 // A generator that's no longer called stops, and needs its whole start time again.
 fn State.call_generators(edit self, plant: Plant, dark: [Size], failed: Size?) {
   claim @now == old @now and identical(@stores, old @stores)
+  claim are_called(plant, dark, failed, old @ready_at, @ready_at, @now)
 
   is_called = standby.called_on(plant, dark, failed)
   @ready_at.retain((id, _) => is_called[id])
@@ -200,6 +215,8 @@ fn State.conditions(self, plant: Plant, grid_conditions: [Condition]) -> List<Co
   claim every id, had in grid_conditions {
     if had is :failed { result[id] is :failed }
   }
+
+  claim are_ready(plant, @ready_at, result, @now)
 
   List.filled_by(grid_conditions.size, id => match plant.components[id].role {
     _ if grid_conditions[id] is :failed => Condition.failed
@@ -220,6 +237,7 @@ fn State.is_empty(self, id: Size) -> Bool { @stores.get(id) is some(store) and s
 // Moves on to the next event, or to `end` if that's sooner. That may take no time.
 fn State.advance(edit self, plant: Plant, loading: Loading, end: Seconds) -> Run {
   proved require is_rated(loading.power, plant) and @now < end
+  claim identical(@ready_at, old @ready_at)
   claim @now == old @now + result.seconds <= end
     and is_recharging(plant, loading.power, result.charging)
   claim if result.seconds == 0 {

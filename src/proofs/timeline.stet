@@ -114,3 +114,74 @@ proof fn history_is_outcome(
   require every period in periods { period.end <= end_of(history.spans) }
   claim is_outcome(plant, order, periods, failed, interruptions)
 }
+
+// Whether each generator that's called will have had the time to start when it's ready.
+spec fn are_ready_times(
+  plant: Plant,
+  periods: [Period],
+  failed: Size?,
+  ready_at: Map<Size, Int>,
+) -> Bool {
+  opaque
+
+  every id, second in ready_at { has_had_time(plant, periods, failed, id, second) }
+}
+
+// Whether each generator that's called is needed, and was called before or starts `now`.
+spec fn are_called(
+  plant: Plant,
+  dark: [Size],
+  failed: Size?,
+  before: Map<Size, Int>,
+  after: Map<Size, Int>,
+  now: Int,
+) -> Bool {
+  every id, second in after {
+    standby.is_needed(plant, dark, failed, id)
+      and (before.get(id) == second
+        or (plant.components.get(id)?.role is some(:generator(start_seconds, _))
+          and second == now + start_seconds))
+  }
+}
+
+// Whether each generator that's running was to be ready by now.
+spec fn are_ready(
+  plant: Plant,
+  ready_at: Map<Size, Int>,
+  conditions: [Condition],
+  now: Int,
+) -> Bool {
+  every id, component in plant.components {
+    if component.role is :generator(_, _) and conditions.get(id) == :source {
+      ready_at.get(id) is some(second) and second <= now
+    }
+  }
+}
+
+proof fn calls_carry_on(
+  plant: Plant,
+  periods: [Period],
+  failed: Size?,
+  before: Map<Size, Int>,
+  after: Map<Size, Int>,
+  now: Int,
+) {
+  require not periods.is_empty(), now >= 0
+  require every done in 0..periods.size - 1 { periods[done].end <= now }
+  require are_ready_times(plant, periods[..periods.size - 1], failed, before)
+  require are_called(plant, periods[periods.size - 1].dark, failed, before, after, now)
+  claim are_ready_times(plant, periods, failed, after)
+}
+
+proof fn ready_have_started(
+  plant: Plant,
+  periods: [Period],
+  failed: Size?,
+  ready_at: Map<Size, Int>,
+  conditions: [Condition],
+  now: Int,
+) {
+  require are_ready_times(plant, periods, failed, ready_at),
+    are_ready(plant, ready_at, conditions, now)
+  claim have_started(plant, periods, failed, conditions, now)
+}
