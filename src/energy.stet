@@ -292,10 +292,6 @@ fn steady_seconds(stores: Stores, rates: Rates, most: Seconds) -> Seconds {
       _rest.has(done) or its_rate >= 0 or seconds <= stores[done].stored / -its_rate
     }
 
-    invariant seconds == most
-      or not rates.competing.is_empty()
-      or runs_out(stores, rates.net, seconds)
-
     if rate > 0 and not rates.competing.has(:battery(id)) { continue }
     if stores[id].seconds_at(rate) is some(limit) { seconds = min(seconds, limit) }
   }

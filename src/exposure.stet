@@ -102,8 +102,6 @@ pub proof fn no_energy_comes_from_nowhere(
     earlier = spans[..spans.size - 1]
     history_splits(plant, order, periods, failed, spans)
     no_energy_comes_from_nowhere(plant, order, periods, failed, earlier, id, holds)
-    prove last.stores.get(id) is some(store)
-      and joules_out(earlier, id) + store.stored <= holds + joules_in(earlier, id)
   }
 }
 

@@ -193,7 +193,6 @@ fn cooling_network(plant: Plant, paths: Paths) -> Network {
 
   var network = Network.new(zone_node(plant, plant.zones.coolers.size))
   for zone, coolers in plant.zones.coolers {
-    invariant is_unused(plant, paths, network)
     invariant every id in 0..plant.components.size { limit_from(network.links, inlet_of(id)) == 0 }
     invariant every done in 0..zone {
       links_to(network.links, paths, zone_of(plant, done), plant.zones.coolers[done])

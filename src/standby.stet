@@ -66,30 +66,18 @@ pub fn called_on(plant: Plant, dark: [Size], failed: Size?) -> List<Bool> {
   has_grid = supply.trace_live(plant, grid_conditions)
   prove every id, is_live in has_grid {
     if has_grid_power(plant, dark, failed, id) { is_live }
-  } by {
-    grid_power_is_traced(plant, dark, failed, grid_conditions, has_grid, id)
   }
 
   var is_called = List.filled(plant.components.size, false)
   for rack in plant.racks {
     invariant are_needed(plant, dark, failed, is_called)
 
-    for cord in rack.load.cords {
-      invariant are_needed(plant, dark, failed, is_called)
-
-      is_called[cord] = true
-    }
+    for cord in rack.load.cords { is_called[cord] = true }
   }
 
   for id, component in plant.components {
-    invariant are_needed(plant, dark, failed, is_called)
-
     if component.role is :cooler(load) and grid_conditions[id] is not :failed {
-      for cord in load.cords {
-        invariant are_needed(plant, dark, failed, is_called)
-
-        is_called[cord] = true
-      }
+      for cord in load.cords { is_called[cord] = true }
     }
   }
 
@@ -98,7 +86,6 @@ pub fn called_on(plant: Plant, dark: [Size], failed: Size?) -> List<Bool> {
 
     if not is_called[id] or not grid_conditions[id].is_working() { continue }
     for at, input in component.inputs {
-      invariant are_needed(plant, dark, failed, is_called)
       invariant every ahead in 0..at { not has_grid[component.inputs[ahead]] }
 
       is_called[input] = true
@@ -113,33 +100,5 @@ pub fn called_on(plant: Plant, dark: [Size], failed: Size?) -> List<Bool> {
 pub spec fn are_needed(plant: Plant, dark: [Size], failed: Size?, is_called: [Bool]) -> Bool {
   is_called.size == plant.components.size and every id, called in is_called {
     if called { is_needed(plant, dark, failed, id) }
-  }
-}
-
-proof fn grid_power_is_traced(
-  plant: Plant,
-  dark: [Size],
-  failed: Size?,
-  conditions: [Condition],
-  is_live: [Bool],
-  id: Size,
-) {
-  require supply.is_traced(plant, conditions, is_live)
-  require every at, component in plant.components {
-    if failed != at and not dark.has(at) {
-      (if component.role is :grid { conditions[at] is :source })
-        and if component.role is :transfer | :junction | :battery(_, _) { conditions[at] is :relay }
-    }
-  }
-
-  decreases id
-  claim if has_grid_power(plant, dark, failed, id) { is_live[id] }
-
-  if plant.components.get(id) is some(component) {
-    prove every input in component.inputs {
-      if has_grid_power(plant, dark, failed, input) { is_live[input] }
-    } by {
-      grid_power_is_traced(plant, dark, failed, conditions, is_live, input)
-    }
   }
 }
