@@ -1,6 +1,7 @@
 // Writes verdicts for people, or as JSON.
 import json
 import printf
+import ./faults { Fault }
 import ./grading { Verdict, Weakness }
 import ./site { Seconds }
 
@@ -58,4 +59,23 @@ test "a name can't add a line to the report" {
   }
 
   expect as_text([verdict]).lines().size == 2
+}
+
+test "a weakness says that it took both a failure and the blackouts" {
+  weakness = Weakness {
+    prevents: "gold",
+    failed: "gen-a",
+    blackouts: true,
+    second: 90_061,
+    loses: :power,
+    faults: [Fault { component: "gen-b", trouble: :out_of_fuel }],
+  }
+
+  verdict = Verdict { rack: "r1", promised: "gold", grade: "silver", promise_kept: false, weakness }
+  expect as_text([verdict]).lines() == [
+    "r1: silver (BELOW the promised gold)",
+    "  not gold: without gen-a during the blackouts, it loses power at 01:01:01 on day 2",
+    "  because gen-b is out of fuel",
+    "promises kept: 0 of 1",
+  ]
 }
