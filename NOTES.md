@@ -1,7 +1,25 @@
 # Notes
 
 ## Open questions
-None.
+The spec doesn't settle these. In the first four, today's rule gives the better grade.
+
+1. **Should a generator that backs up another generator wait to be needed?** Today it runs whenever
+   the first is called, and burns nothing. Take a switch from [g1, g2], with no battery: its rack
+   sees no gap when g1 fails or runs dry, even if g2 takes ten minutes to start. The alternative is to
+   call g2 only when g1 is lost.
+2. **Does a grade with blackouts ask for a lower grade's failures during them?** Today it doesn't. If
+   silver lists `generator`, and gold has blackouts and lists only `feed`, a rack gets gold though
+   losing its only generator in a blackout would drop it.
+3. **Should a grade with blackouts be refused if the schedule has none?** Today a rack gets it with no
+   blackout tried, and no warning.
+4. **Should a transfer switch have a gap, and should a cooler's own draw count as heat?** Today a rack
+   with no battery survives a changeover, and a chiller needs room only for the racks' watts.
+5. **Should a parallel switch share its load?** Today it fills its inputs in turn, so two 1,000 W,
+   1,000 Wh batteries carry 1,500 W for 60 minutes, and not 80. Nor does it start a generator to help
+   a grid feed that's live but too small. Either can fail a rack that a real site would keep up.
+6. **Do large sites with a battery in each rack have to be graded in seconds?** They take minutes or
+   more (see README.md), since each trial works out the whole site. Seconds would take a new design,
+   which works out only what a failure changes.
 
 ## Rules that must always hold
 1. Spare capacity is never promised twice: no component carries more than its rating.
@@ -45,6 +63,7 @@ None.
 - A generator burns fuel only for the watts that it supplies, and a tank isn't refilled.
 - Time passes in whole seconds. Stored energy that wouldn't last one more second is lost.
 - A rack or a cooler of 0 watts still needs a live cord, and such a rack still needs a live cooler.
+- During the blackouts, a grade removes only the kinds that it lists itself, and not a lower grade's.
 - The weakness is the first trial of the next grade that the rack fails: nothing wrong, then
   blackouts, then each failure, then each failure during blackouts. Others may lie behind it.
 - A weakness calls a cooler overloaded only if it's full. It names the first full cooler on each of

@@ -30,7 +30,11 @@ can't be written. On generated sites, a week with 2,000 racks took 2 to 10 secon
 5,000 took from 24 seconds to about 2 minutes. Long chains of moved heat are slower: a week in which
 1,000 racks each moved heat along 250 coolers took 20 seconds.
 
-**Three rules can flatter a grade,** so a rack may be less safe than its grade says:
+Many components are slower too, since each one's loss is a trial of the whole site. With a battery on
+each of a rack's two cords, a week took 1 second for 200 racks, 30 for 1,000 and 2½ minutes for 2,000.
+It's far slower if those batteries run out or compete to recharge: up to about a minute for 200 racks.
+
+**Some rules can flatter a grade,** so a rack may be less safe than its grade says:
 - **The site can shed load.** When capacity runs short, coolers come first, then the racks that were
   promised the most, and a load that doesn't fit is dropped. At a site that can't shed, a breaker
   would trip and take the other racks too. There, read any `overloaded` weakness as a threat to every
@@ -39,6 +43,10 @@ can't be written. On generated sites, a week with 2,000 racks took 2 to 10 secon
   lowest isn't tried, and could be worse.
 - **The schedule doesn't repeat.** Batteries and tanks start full, and may end nearly empty. Make it
   as long as the run of blackouts that the grade should cover.
+- **A generator that backs up another is already running.** It starts along with the first and idles
+  for free, so it takes over with no gap.
+- **Equipment is ideal.** A transfer switch changes over with no gap, a battery has no losses, and a
+  cooler's own draw isn't counted as heat.
 
 Cooling has no grace period, so coolers need a battery to bridge a generator's start.
 [NOTES.md](NOTES.md) has the other rules.
@@ -51,7 +59,7 @@ Each item of a list has a `name`, and a field with `?` may be left out.
 |-|-|-|
 | `feeds` | `watts`, `from`? | A grid connection or, with `from`, anything that passes one component's power on, such as a transformer or a distribution board |
 | `switches` | `watts`, `from` (list), `parallel`? | Connects the first input that has power. A parallel one adds its inputs together |
-| `generators` | `watts`, `start_seconds`, `fuel_watt_hours`? | Starts when it's needed. With no fuel figure, it never runs out |
+| `generators` | `watts`, `start_seconds`, `fuel_watt_hours`? | Starts when no input listed ahead of it has grid power. With no fuel figure, it never runs out |
 | `batteries` | `watts`, `from`, `watt_hours`, `charge_watts` | A UPS. It supplies from its store while its input is dark, and recharges from spare power |
 | `coolers` | `watts`, `from` (list), `removes_watts`, `cooled_by`? (list) | Draws `watts`. With `cooled_by`, it also needs those coolers, such as chillers, to take its heat |
 | `racks` | `watts`, `from` (list), `cooled_by` (list), `promised` | Needs `watts` of power, and as much cooling from any of its coolers |
@@ -65,7 +73,9 @@ its other coolers if that makes room, but it never loses a watt to a later rack.
 
 Every grade asks a rack to run for the schedule's length with nothing wrong. `"blackouts": true` adds
 the blackouts. `failures` adds the loss of any one component of the listed kinds: `feed`, `switch`,
-`generator`, `battery` or `cooler`. A grade that has both also asks for each loss during the blackouts.
+`generator`, `battery` or `cooler`. A grade that has both also asks for each loss during the blackouts,
+but only of the kinds that it lists itself. A standby generator's loss matters only then, so list
+`generator` in a grade that has blackouts.
 
 `schedule` has its length in `minutes`, and a list of `blackouts`. Each of those has `start_minute`,
 `minutes` and, if it doesn't hit every grid connection, a list of `feeds`.
@@ -118,6 +128,9 @@ numbers are those of the rules in [NOTES.md](NOTES.md).
   it lacks power or cooling. Reusing an earlier allocation changes none of that.
 - So a rack that isn't interrupted has all of its watts and as much cooling at every second, from
   coolers that have all of their own watts (3).
+- A generator runs only after it has been needed, with no break, for its whole start time. It's needed
+  when no input listed ahead of it, on some way from a load, has grid power. The time before the
+  schedule counts as a normal day.
 - A battery or a tank loses just what its component supplies, for loads and for recharging. A battery
   gains only what reaches its input from a source, within its charger's limit and its size. No store
   is run past empty, and over a whole trial none gives more than it started with and was given (4).
@@ -138,8 +151,7 @@ numbers are those of the rules in [NOTES.md](NOTES.md).
 These are compared with a separate model that works by name, second by second, on random sites of
 four minutes and of up to a week. On the long ones, the model works out a quiet minute from its first
 second.
-- When a generator is called, and when it has started. The proofs let one that has fuel run or not at
-  any time, so a slip here could flatter a grade.
+- That a generator does run once it has been needed for its start time.
 - That a load which fits gets its power, the order in which coolers, racks and batteries get theirs,
   how a load is split between its cords, and that a battery gets all the recharge that's spare.
 - The faults that a weakness names. Overloaded coolers are checked on random halls to be just the
@@ -147,7 +159,8 @@ second.
 
 Shuffling `cooled_by` lists is tested on random sites to change no grade (9). Examples test reading
 JSON, which sites are refused, which trial is named if a rack fails several, the printed report and
-the exit codes. test/campus.py grades 2,000 racks with the built program.
+the exit codes. test/campus.py grades 2,000 racks with the built program, and times a hall with
+batteries in its racks. test/library.sh calls the library from another project.
 
 ### Checked at run time
 The numbers that are read are in range, and each component comes after its inputs once they're
