@@ -1,6 +1,6 @@
-// A small site for tests to vary.
+// Small sites for tests to vary.
 import ./plant { Plant }
-import ./site { Battery, Cooler, Feed, Generator, Grade, Rack, Schedule, Site, Switch }
+import ./site { Battery, Blackout, Cooler, Feed, Generator, Grade, Rack, Schedule, Site, Switch }
 
 // grid ─┬─ ats-a ── ups-a ─┬─ r1 and crah
 //  gen ─┘                  │
@@ -17,6 +17,30 @@ pub fn two_sided() -> Site {
     schedule: Schedule { minutes: 600 },
   }
 }
+
+pub const ample = 1_000_000  // watts
+
+// grid ─┬─ ats ── u ── r and crah
+//   g1 ─┤
+//   g2 ─┘
+// The grid is out from 01:00 to 03:00. r draws 1 Wh a second, so g1 has an hour of fuel.
+pub fn backed_up() -> Site {
+  Site {
+    feeds: [Feed { name: "grid", watts: ample }],
+    switches: [transfer("ats", ["grid", "g1", "g2"])],
+    generators: [
+      Generator { name: "g1", watts: ample, start_seconds: 10, fuel_watt_hours: 3600 },
+      Generator { name: "g2", watts: ample, start_seconds: 600 },
+    ],
+    batteries: [Battery { name: "u", watts: ample, from: "ats", watt_hours: 300, charge_watts: 0 }],
+    coolers: [Cooler { name: "crah", watts: 0, from: ["u"], removes_watts: ample }],
+    racks: [Rack { name: "r", watts: 3600, from: ["u"], cooled_by: ["crah"], promised: "silver" }],
+    grades: [Grade { name: "bronze" }, Grade { name: "silver", blackouts: true }],
+    schedule: Schedule { minutes: 240, blackouts: [Blackout { start_minute: 60, minutes: 120 }] },
+  }
+}
+
+pub fn transfer(name: site.Name, from: site.Names) -> Switch { Switch { name, watts: ample, from } }
 
 pub fn battery(name: site.Name, from: site.Name) -> Battery {
   Battery { name, watts: 3000, from, watt_hours: 1200, charge_watts: 600 }
