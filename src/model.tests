@@ -43,7 +43,6 @@ pub fn first_outages(
   for minute in 0..site.schedule.minutes {
     model.dark = if blackouts { dark_at(site, minute) } else { Set() }
     for second in minute * 60..(minute + 1) * 60 {
-      model.call_generators()
       energy = copy model.energy
       delays = copy model.delays
       for rack, lack in model.pass_one_second(outages) {
@@ -139,6 +138,21 @@ fn Model.has_grid(self, name: Str) -> Bool {
   @inputs[name].is_empty() or @inputs[name].any(input => @has_grid(input))
 }
 
+fn Model.is_wired_to_grid(self, name: Str) -> Bool {
+  @site.feeds.any(it => it.name == name and it.from is none)
+    or @inputs[name].any(input => @is_wired_to_grid(input))
+}
+
+fn Model.has_generator(self, name: Str) -> Bool {
+  if @is_out(name) { return false }
+  if @delays.has(name) { return @energy.get(name) != 0 }
+  @inputs[name].any(input => @has_generator(input))
+}
+
+fn Model.is_transfer(self, name: Str) -> Bool {
+  @site.switches.any(it => it.name == name and not it.parallel)
+}
+
 fn Model.call_generators(edit self) {
   @called = Set()
   var pending = @site.racks.flat_map(rack => rack.from)
@@ -149,14 +163,13 @@ fn Model.call_generators(edit self) {
   while pending.pop() is some(name) {
     if @is_out(name) { continue }
     @called.add(name)
-    for input in @inputs[name] {
-      pending.push(input)
+    for at, input in @inputs[name] {
+      is_waiting = @is_transfer(name)
+        and not @is_wired_to_grid(input)
+        and @inputs[name][..at].any(ahead => @has_generator(ahead))
+      if not is_waiting { pending.push(input) }
       if @has_grid(input) { break }
     }
-  }
-
-  for it in @site.generators {
-    if not @called.has(it.name) { @delays[it.name] = it.start_seconds }
   }
 }
 
@@ -173,7 +186,7 @@ fn Model.is_live(self, name: Str) -> Bool {
 
 fn Model.drawn_from(self, name: Str) -> List<Name> {
   var live = @inputs[name].filter(input => @is_live(input))
-  if @site.switches.any(it => it.name == name and not it.parallel) { live.truncate(1) }
+  if @is_transfer(name) { live.truncate(1) }
   live
 }
 
@@ -322,6 +335,7 @@ fn Model.serve_loads(edit self) -> Map<Text, Bool> {
 // Returns what's lacking for each rack that goes without, unless it's one of the `known` outages.
 fn Model.pass_one_second(edit self, known: Map<Text, Outage>) -> Map<Text, Lack> {
   site = @site
+  @call_generators()
   unserved = @serve_loads()
   var lacking = Map<Text, Lack>()
   for rack in site.racks {
@@ -351,7 +365,11 @@ fn Model.pass_one_second(edit self, known: Map<Text, Outage>) -> Map<Text, Lack>
 
   @energy = next
   for it in site.generators {
-    if @called.has(it.name) and @delays[it.name] > 0 { @delays[it.name] -= 1 }
+    if not @called.has(it.name) {
+      @delays[it.name] = it.start_seconds
+    } else if @delays[it.name] > 0 {
+      @delays[it.name] -= 1
+    }
   }
 
   lacking

@@ -147,6 +147,88 @@ pub fn random_row(seed: Int) -> Site {
   site
 }
 
+// Generators that back each other up through tangled switches, with tanks that last from less than
+// a second to a few minutes. Each rack has its own battery, which is never recharged, so the second
+// at which it runs out shows every gap in its supply.
+pub fn random_backups(seed: Int) -> Site {
+  var rng = random.new(seed)
+  var site = Site {
+    feeds: [Feed { name: "grid", watts: 50_000 }, Feed { name: "aux", watts: 1 }],
+    batteries: [Battery { name: "ups", watts: 1, from: "aux", watt_hours: 1, charge_watts: 0 }],
+    coolers: [Cooler { name: "crac", watts: 0, from: ["ups"], removes_watts: 50_000 }],
+    racks: [],
+    grades: [Grade { name: "g0" }],
+    schedule: Schedule { minutes: 5 },
+  }
+
+  var power: List<Name> = ["grid"]
+  for number in 0..rng.between(2, 4) {
+    name: Name = "gen{number}"
+    site.generators.push(Generator {
+      name,
+      watts: if rng.chance(0.1) { 100 } else { 50_000 },
+      start_seconds: rng.below(4) * 25,
+      fuel_watt_hours: match rng.below(4) {
+        0 => none
+        1 => rng.below(2)
+        else => rng.below(200)
+      },
+    })
+
+    power.push(name)
+  }
+
+  for number in 0..rng.between(2, 6) {
+    name: Name = "p{number}"
+    from: List<Name> = rng.sample(power, rng.between(2, 3))
+    watts = 50_000
+    match rng.below(6) {
+      0 | 1 => site.feeds.push(Feed { name, watts, from: from[0] })
+      2 if rng.chance(0.5) => site.batteries.push(Battery {
+        name,
+        watts,
+        from: from[0],
+        watt_hours: rng.below(30),
+        charge_watts: rng.below(2000),
+      })
+      else => site.switches.push(Switch { name, watts, from, parallel: rng.chance(0.2) })
+    }
+
+    power.push(name)
+  }
+
+  for number in 0..rng.between(1, 2) {
+    (switch, battery): (Name, Name) = ("ats{number}", "ups{number}")
+    site.switches.push(Switch { name: switch, watts: 50_000, from: rng.sample(power, 3) })
+    site.batteries.push(Battery {
+      name: battery,
+      watts: 50_000,
+      from: switch,
+      watt_hours: rng.below(100),
+      charge_watts: 0,
+    })
+
+    site.racks.push(Rack {
+      name: "r{number}",
+      watts: rng.between(2000, 6000),
+      from: [battery],
+      cooled_by: ["crac"],
+      promised: "g0",
+    })
+  }
+
+  feeds = site.feeds.map(feed => feed.name)
+  for _ in 0..3 {
+    site.schedule.blackouts.push(Blackout {
+      start_minute: rng.below(4),
+      minutes: rng.between(1, 2),
+      feeds: if rng.chance(0.4) { some_of(edit rng, feeds) } else { none },
+    })
+  }
+
+  site
+}
+
 // A site on the grid alone, whose racks compete for a few watts of cooling, through several layers
 // of coolers. Now and then there's too little power too.
 pub fn random_hall(seed: Int) -> Site {

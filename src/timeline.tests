@@ -1,7 +1,7 @@
 // In the sample site, the rack and its cooler draw 1,200 W, which one battery carries for an hour.
 // A battery recharges at half that rate.
 import ./model { expect_outage, first_outages }
-import ./random_sites { random_row, random_site, random_week }
+import ./random_sites { random_backups, random_row, random_site, random_week }
 import ./samples { battery, id, two_sided }
 import ./site { Blackout, Minutes, PositiveMinutes, Site }
 
@@ -152,6 +152,15 @@ test "every single failure during blackouts matches a second-by-second model" {
 test "batteries that fill at different times match the model, whether or not they compete" {
   set_time_limit(120s)
   check_trial(random_row(each(0..100)), none)
+}
+
+test "generators that back each other up match the model, with nothing failed and with one failure" {
+  set_time_limit(120s)
+  seed = each(0..400)
+  site = random_backups(seed)
+  components = Plant.new(site).components
+  check_trial(site, none)
+  check_trial(site, components[seed % components.size].name)
 }
 
 test "the model's strides change none of its answers" {
