@@ -1,23 +1,19 @@
 # Notes
 
 ## Open questions
-The spec doesn't settle these. In the first four, today's rule gives the better grade.
+The spec doesn't settle these. In the first three, today's rule gives the better grade.
 
-1. **Should a generator that backs up another generator wait to be needed?** Today it runs whenever
-   the first is called, and burns nothing. Take a switch from [g1, g2], with no battery: its rack
-   sees no gap when g1 fails or runs dry, even if g2 takes ten minutes to start. The alternative is to
-   call g2 only when g1 is lost.
-2. **Does a grade with blackouts ask for a lower grade's failures during them?** Today it doesn't. If
+1. **Does a grade with blackouts ask for a lower grade's failures during them?** Today it doesn't. If
    silver lists `generator`, and gold has blackouts and lists only `feed`, a rack gets gold though
    losing its only generator in a blackout would drop it.
-3. **Should a grade with blackouts be refused if the schedule has none?** Today a rack gets it with no
+2. **Should a grade with blackouts be refused if the schedule has none?** Today a rack gets it with no
    blackout tried, and no warning.
-4. **Should a transfer switch have a gap, and should a cooler's own draw count as heat?** Today a rack
+3. **Should a transfer switch have a gap, and should a cooler's own draw count as heat?** Today a rack
    with no battery survives a changeover, and a chiller needs room only for the racks' watts.
-5. **Should a parallel switch share its load?** Today it fills its inputs in turn, so two 1,000 W,
+4. **Should a parallel switch share its load?** Today it fills its inputs in turn, so two 1,000 W,
    1,000 Wh batteries carry 1,500 W for 60 minutes, and not 80. Nor does it start a generator to help
    a grid feed that's live but too small. Either can fail a rack that a real site would keep up.
-6. **Do large sites with a battery in each rack have to be graded in seconds?** They take minutes or
+5. **Do large sites with a battery in each rack have to be graded in seconds?** They take minutes or
    more (see README.md), since each trial works out the whole site. Seconds would take a new design,
    which works out only what a failure changes.
 
@@ -34,6 +30,10 @@ The spec doesn't settle these. In the first four, today's rule gives the better 
    a cooler that it isn't connected to.
 8. A rack is never failed for cooling that it could have had without taking any from an earlier rack.
 9. The order of a `cooled_by` list never changes a grade.
+10. No generator supplies power until it has been needed, with no break, for its whole start time. A
+    waiting backup isn't needed.
+11. A generator that has been needed for its whole start time does run, unless it has failed or is
+    out of fuel.
 
 ## Other rules
 - The site can shed load. When capacity runs short, a load that doesn't fit is dropped, and no
@@ -57,9 +57,20 @@ The spec doesn't settle these. In the first four, today's rule gives the better 
   way, and keeps it against later racks. A rack that was interrupted draws again as soon as it can.
 - A cooler draws its full watts whenever it can, and its own draw isn't counted as heat.
 - A battery doesn't top up an input that's live but too small. It has no losses, so give net figures.
-- A generator is called when no input listed ahead of it, on some way from a load, has grid power.
-  It stops when that ends, and then needs its whole start time again. One that's called on a normal
-  day is already running when the schedule starts.
+- A generator is needed when, on some way from a load, no input is waiting and none that's listed
+  ahead has grid power. It stops when that ends, and then needs its whole start time again. One
+  that's needed on a normal day is already running when the schedule starts.
+- At a transfer switch, an input with no grid connection wired anywhere behind it waits while a
+  generator can still supply an input listed ahead of it. That's one that hasn't failed, isn't out of
+  fuel, and has a way to that input on which nothing has failed or is blacked out. It may still be
+  starting, or be too small. The wait ends in the second that the last such generator is lost.
+- Waiting only decides which generators are called. If a waiting input has power anyway, from a
+  battery or from a generator that's needed by another way, the switch can use it.
+- A tank of 0 Wh is already out of fuel on a normal day.
+- A wait that ends in the second that it began is no break, so a running backup doesn't stop for a
+  generator whose fuel wouldn't last that second.
+- A weakness doesn't name a generator that's only waiting. It does if that one has failed or is out
+  of fuel.
 - A generator burns fuel only for the watts that it supplies, and a tank isn't refilled.
 - Time passes in whole seconds. Stored energy that wouldn't last one more second is lost.
 - A rack or a cooler of 0 watts still needs a live cord, and such a rack still needs a live cooler.

@@ -43,8 +43,6 @@ It's far slower if those batteries run out or compete to recharge: up to about a
   lowest isn't tried, and could be worse.
 - **The schedule doesn't repeat.** Batteries and tanks start full, and may end nearly empty. Make it
   as long as the run of blackouts that the grade should cover.
-- **A generator that backs up another is already running.** It starts along with the first and idles
-  for free, so it takes over with no gap.
 - **Equipment is ideal.** A transfer switch changes over with no gap, a battery has no losses, and a
   cooler's own draw isn't counted as heat.
 
@@ -59,13 +57,18 @@ Each item of a list has a `name`, and a field with `?` may be left out.
 |-|-|-|
 | `feeds` | `watts`, `from`? | A grid connection or, with `from`, anything that passes one component's power on, such as a transformer or a distribution board |
 | `switches` | `watts`, `from` (list), `parallel`? | Connects the first input that has power. A parallel one adds its inputs together |
-| `generators` | `watts`, `start_seconds`, `fuel_watt_hours`? | Starts when no input listed ahead of it has grid power. With no fuel figure, it never runs out |
+| `generators` | `watts`, `start_seconds`, `fuel_watt_hours`? | Starts when no input listed ahead of it has grid power, unless it's a waiting backup. With no fuel figure, it never runs out |
 | `batteries` | `watts`, `from`, `watt_hours`, `charge_watts` | A UPS. It supplies from its store while its input is dark, and recharges from spare power |
 | `coolers` | `watts`, `from` (list), `removes_watts`, `cooled_by`? (list) | Draws `watts`. With `cooled_by`, it also needs those coolers, such as chillers, to take its heat |
 | `racks` | `watts`, `from` (list), `cooled_by` (list), `promised` | Needs `watts` of power, and as much cooling from any of its coolers |
 | `grades` | `blackouts`?, `failures`? (list) | From lowest to highest. Each asks for all that those below it do |
 
 For a feed, a switch, a generator or a battery, `watts` is the most that it can carry.
+
+A backup generator waits for the main one. At a transfer switch from `["grid", "g1", "g2"]`, g2 begins
+to start only when g1 has failed, is out of fuel or is cut off, so a battery has to bridge both starts.
+An input with a grid connection wired behind it never waits, and a parallel switch starts its
+generators together.
 
 Racks get cooling from the highest promise down, and then as listed. An earlier rack's heat moves to
 its other coolers if that makes room, but it never loses a watt to a later rack. The order of a
@@ -128,9 +131,9 @@ numbers are those of the rules in [NOTES.md](NOTES.md).
   it lacks power or cooling. Reusing an earlier allocation changes none of that.
 - So a rack that isn't interrupted has all of its watts and as much cooling at every second, from
   coolers that have all of their own watts (3).
-- A generator runs only after it has been needed, with no break, for its whole start time. It's needed
-  when no input listed ahead of it, on some way from a load, has grid power. The time before the
-  schedule counts as a normal day.
+- A generator runs only after it has been needed, with no break, for its whole start time (10). It's
+  needed when, on some way from a load, no input is waiting and none that's listed ahead has grid
+  power. The time before the schedule counts as a normal day.
 - A battery or a tank loses just what its component supplies, for loads and for recharging. A battery
   gains only what reaches its input from a source, within its charger's limit and its size. No store
   is run past empty, and over a whole trial none gives more than it started with and was given (4).
@@ -151,7 +154,7 @@ numbers are those of the rules in [NOTES.md](NOTES.md).
 These are compared with a separate model that works by name, second by second, on random sites of
 four minutes and of up to a week. On the long ones, the model works out a quiet minute from its first
 second.
-- That a generator does run once it has been needed for its start time.
+- That a generator does run once it has been needed for its start time (11).
 - That a load which fits gets its power, the order in which coolers, racks and batteries get theirs,
   how a load is split between its cords, and that a battery gets all the recharge that's spare.
 - The faults that a weakness names. Overloaded coolers are checked on random halls to be just the

@@ -2,7 +2,7 @@
 import ./grading { grade_racks }
 import ./report
 import ./samples { ample, backed_up, transfer }
-import ./site { Feed, Grade, Site, Switch }
+import ./site { Blackout, Feed, Grade, Site, Switch }
 
 // What the report says of the site's one rack.
 fn report_on(site: Site) -> List<Text> {
@@ -93,5 +93,55 @@ test "a backup needs its whole start time when the main generator fails" {
     == bronze("without g1, it loses power at once", "g1 has failed, g2 is still starting")
 
   site.generators[1].start_seconds = 0
+  expect report_on(site) == silver
+}
+
+test "a backup is already running if the main generator's tank holds nothing" {
+  var site = on_generators_alone()
+  site.grades[1].failures = []
+  site.generators[0].fuel_watt_hours = 0
+  expect report_on(site) == silver
+
+  site.generators[0].fuel_watt_hours = 1
+  expect report_on(site)[1..] == [
+    "not bronze: on a normal day, it loses power at 00:00:01 on day 1",
+    "because g1 is out of fuel, g2 is still starting",
+  ]
+}
+
+test "a backup waits even for a generator that's too small" {
+  var site = backed_up()
+  site.generators[0].watts = 3599
+  site.generators[1].start_seconds = 0
+  expect report_on(site) == bronze(
+    "during the blackouts, it loses power at 01:00:10 on day 1",
+    "grid is blacked out, g1 is overloaded",
+  )
+}
+
+test "a backup that another load calls starts with the main generator" {
+  var site = backed_up()
+  site.switches.push(transfer("other", ["grid", "g2"]))
+  expect report_on(site) == dark_while_g2_starts("02:05:00")
+
+  site.coolers[0].from = ["u", "other"]
+  expect report_on(site) == silver
+}
+
+test "a backup stops when the way to the main generator is back, if that lasts for a second" {
+  var site = backed_up()
+  site.feeds = [Feed { name: "cable", watts: ample, from: "g1" }]
+  site.switches = [transfer("ats", ["cable", "g2"])]
+  site.schedule.blackouts = [Blackout { start_minute: 0, minutes: 60, feeds: ["cable"] }]
+  site.racks[0].watts = 7200
+  site.batteries[0].watt_hours = 1200  // one start of g2
+  site.generators[0].start_seconds = 0
+  site.generators[0].fuel_watt_hours = 2
+  expect report_on(site) == bronze(
+    "during the blackouts, it loses power at 01:00:01 on day 1",
+    "u is empty, g1 is out of fuel, g2 is still starting",
+  )
+
+  site.generators[0].fuel_watt_hours = 1
   expect report_on(site) == silver
 }

@@ -64,34 +64,59 @@ pub spec fn are_conditions_of(
   }
 }
 
+// Says for each component whether it's a generator whose tank is empty.
+pub spec fn dry_in(plant: Plant, stores: Stores) -> [Bool] {
+  range_list(0, plant.components.size).map(id => {
+    plant.components[id].role is :generator(_, _) and stores.get(id)?.stored == 0
+  })
+}
+
+// On a normal day nothing is out, and only a tank that holds nothing is empty.
+pub spec fn is_normally_needed(plant: Plant, id: Size) -> Bool {
+  is_needed(
+    plant,
+    [],
+    none,
+    plant.components.map(it => it.role is :generator(_, fuel) and fuel == 0),
+    id,
+  )
+}
+
+pub spec fn is_needed_in(
+  plant: Plant,
+  periods: [Period],
+  failed: Size?,
+  span: Span,
+  id: Size,
+) -> Bool {
+  periods.get(span.period) is some(period)
+    and is_needed(plant, period.dark, failed, dry_in(plant, span.stores), id)
+}
+
 // Whether a generator has been needed with no break for its whole start time, up to this second of
-// the last of the periods. The time before the schedule is a normal day.
+// the last of the spans. The time before the schedule is a normal day.
 pub spec fn has_had_time(
   plant: Plant,
   periods: [Period],
   failed: Size?,
+  spans: [Span],
   id: Size,
   second: Int,
 ) -> Bool {
   some(:generator(start_seconds, _)) = plant.components.get(id)?.role else return false
-  (start_seconds <= second or is_needed(plant, [], none, id)) and every period in periods {
-    period.end + start_seconds <= second or is_needed(plant, period.dark, failed, id)
+  (start_seconds <= second or is_normally_needed(plant, id)) and every span in spans {
+    span.end + start_seconds <= second or is_needed_in(plant, periods, failed, span, id)
   }
 }
 
-// Whether each generator that's running has had the time to start.
-pub spec fn have_started(
-  plant: Plant,
-  periods: [Period],
-  failed: Size?,
-  conditions: [Condition],
-  second: Int,
-) -> Bool {
+// Whether each generator that runs in the last of the spans has had the time to start.
+pub spec fn have_started(plant: Plant, periods: [Period], failed: Size?, spans: [Span]) -> Bool {
   opaque
 
+  span = spans.last() else return true
   every id, component in plant.components {
-    if component.role is :generator(_, _) and conditions.get(id) == :source {
-      has_had_time(plant, periods, failed, id, second)
+    if component.role is :generator(_, _) and span.conditions.get(id) == :source {
+      has_had_time(plant, periods, failed, spans, id, span.start)
     }
   }
 }
@@ -128,7 +153,6 @@ pub spec fn is_span(
     and span.start < span.end <= periods[span.period].end
     and are_stores_of(plant, span.stores)
     and are_conditions_of(plant, failed, periods[span.period].dark, span.stores, span.conditions)
-    and have_started(plant, periods[..span.period + 1], failed, span.conditions, span.start)
     and is_allocated(plant, span.conditions, order, span.allocation)
     and is_recharging(plant, span.allocation.power, span.charging)
     and have_run(
@@ -166,6 +190,7 @@ pub spec fn is_history(
     is_span(plant, order, periods, failed, span)
       and span.start == end_of(spans[..at])
       and are_left_by(plant, spans[..at], span.stores)
+      and have_started(plant, periods, failed, spans[..at + 1])
   }
 }
 

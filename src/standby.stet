@@ -1,5 +1,5 @@
 // Decides which generators are called to run.
-import ./plant { Plant }
+import ./plant { Component, Plant }
 import ./supply { Condition }
 
 // Whether power gets here from a grid connection, with the `dark` feeds and the `failed` one out.
@@ -24,20 +24,57 @@ pub spec fn is_cord(plant: Plant, failed: Size?, id: Size) -> Bool {
     }
 }
 
-// Whether a way leads here from a load, on which nothing is out and no input that's listed ahead
-// has grid power.
-pub spec fn is_needed(plant: Plant, dark: [Size], failed: Size?, id: Size) -> Bool {
+// Whether a generator that has fuel has a way here on which nothing is out. It needn't be running.
+pub spec fn has_generator(
+  plant: Plant,
+  dark: [Size],
+  failed: Size?,
+  is_dry: [Bool],
+  id: Size,
+) -> Bool {
+  decreases id
+
+  component = plant.components.get(id) else return false
+  failed != id and not dark.has(id) and match component.role {
+    :generator(_, _) => is_dry.get(id) == false
+    :transfer | :junction | :battery(_, _) => any input in component.inputs {
+      has_generator(plant, dark, failed, is_dry, input)
+    }
+    :grid | :cooler(_) => false
+  }
+}
+
+// Whether a component turns to its input at this position. It doesn't if one that's listed ahead
+// has grid power. At a transfer switch, an input with no grid connection behind it also waits while
+// a generator can supply one that's listed ahead.
+pub spec fn turns_to(
+  plant: Plant,
+  dark: [Size],
+  failed: Size?,
+  is_dry: [Bool],
+  user: Component,
+  at: Int,
+) -> Bool {
+  input = user.inputs.get(at) else return false
+  may_wait = user.role is :transfer and not has_grid_power(plant, [], none, input)
+  every ahead in 0..at {
+    not has_grid_power(plant, dark, failed, user.inputs[ahead])
+      and not (may_wait and has_generator(plant, dark, failed, is_dry, user.inputs[ahead]))
+  }
+}
+
+// Whether a way leads here from a load, on which nothing is out and each component turns to the
+// next.
+pub spec fn is_needed(plant: Plant, dark: [Size], failed: Size?, is_dry: [Bool], id: Size) -> Bool {
   decreases max(plant.components.size - id, 0)
 
   is_cord(plant, failed, id) or any user, component in plant.components {
     user > id
       and failed != user
       and not dark.has(user)
-      and is_needed(plant, dark, failed, user)
+      and is_needed(plant, dark, failed, is_dry, user)
       and any at, input in component.inputs {
-        input == id and every ahead in 0..at {
-          not has_grid_power(plant, dark, failed, component.inputs[ahead])
-        }
+        input == id and turns_to(plant, dark, failed, is_dry, component, at)
       }
   }
 }
@@ -57,39 +94,78 @@ pub fn on_grid_alone(plant: Plant, dark: [Size], failed: Size?) -> List<Conditio
   })
 }
 
-// Says for each component whether a load is calling on it. A load calls on all of its cords, and a
-// component calls on its inputs as far as the first that has grid power.
-pub fn called_on(plant: Plant, dark: [Size], failed: Size?) -> List<Bool> {
-  claim are_needed(plant, dark, failed, result)
+// The sources behind a component.
+data Sources {
+  is_wired_to_grid: Bool = false,  // even by a way that's out
+  has_grid_power: Bool = false,
+  has_generator: Bool = false,
+}
 
-  grid_conditions = on_grid_alone(plant, dark, failed)
-  has_grid = supply.trace_live(plant, grid_conditions)
-  prove every id, is_live in has_grid {
-    if has_grid_power(plant, dark, failed, id) { is_live }
+fn trace_sources(plant: Plant, dark: [Size], failed: Size?, is_dry: [Bool]) -> List<Sources> {
+  proved require is_dry.size == plant.components.size
+  claim result.size == plant.components.size
+  claim every id, it in result {
+    it.is_wired_to_grid == has_grid_power(plant, [], none, id)
+      and it.has_grid_power == has_grid_power(plant, dark, failed, id)
+      and it.has_generator == has_generator(plant, dark, failed, is_dry, id)
   }
 
+  var sources = List<Sources>()
+  for id, component in plant.components {
+    is_up = failed != id and not dark.has(id)
+    sources.push(match component.role {
+      :grid => Sources { is_wired_to_grid: true, has_grid_power: is_up }
+      :generator(_, _) => Sources { has_generator: is_up and not is_dry[id] }
+      :cooler(_) => Sources {}
+      :transfer | :junction | :battery(_, _) => Sources {
+        is_wired_to_grid: component.inputs.any(input => sources[input].is_wired_to_grid),
+        has_grid_power: is_up and component.inputs.any(input => sources[input].has_grid_power),
+        has_generator: is_up and component.inputs.any(input => sources[input].has_generator),
+      }
+    })
+  }
+
+  sources
+}
+
+// Says for each component whether a load is calling on it. A load calls on all of its cords, and a
+// component calls on its inputs as far as the first that has grid power, but for any that wait.
+pub fn called_on(plant: Plant, dark: [Size], failed: Size?, is_dry: [Bool]) -> List<Bool> {
+  proved require is_dry.size == plant.components.size
+  claim are_needed(plant, dark, failed, is_dry, result)
+
+  sources = trace_sources(plant, dark, failed, is_dry)
   var is_called = List.filled(plant.components.size, false)
   for rack in plant.racks {
-    invariant are_needed(plant, dark, failed, is_called)
+    invariant are_needed(plant, dark, failed, is_dry, is_called)
 
     for cord in rack.load.cords { is_called[cord] = true }
   }
 
   for id, component in plant.components {
-    if component.role is :cooler(load) and grid_conditions[id] is not :failed {
+    if component.role is :cooler(load) and failed != id {
       for cord in load.cords { is_called[cord] = true }
     }
   }
 
   for id, component in reverse plant.components {
-    invariant are_needed(plant, dark, failed, is_called)
+    invariant are_needed(plant, dark, failed, is_dry, is_called)
 
-    if not is_called[id] or not grid_conditions[id].is_working() { continue }
+    if not is_called[id] or failed == id or dark.has(id) { continue }
+    var backups_wait = false
     for at, input in component.inputs {
-      invariant every ahead in 0..at { not has_grid[component.inputs[ahead]] }
+      invariant are_needed(plant, dark, failed, is_dry, is_called)
+      invariant every ahead in 0..at { not sources[component.inputs[ahead]].has_grid_power }
+      invariant backups_wait
+        == (component.role is :transfer
+          and any ahead in 0..at { sources[component.inputs[ahead]].has_generator })
 
-      is_called[input] = true
-      if has_grid[input] { break }
+      behind = sources[input]
+      prove (behind.is_wired_to_grid or not backups_wait)
+        == turns_to(plant, dark, failed, is_dry, component, at)
+      if behind.is_wired_to_grid or not backups_wait { is_called[input] = true }
+      if behind.has_grid_power { break }
+      if component.role is :transfer and behind.has_generator { backups_wait = true }
     }
   }
 
@@ -97,8 +173,14 @@ pub fn called_on(plant: Plant, dark: [Size], failed: Size?) -> List<Bool> {
 }
 
 // Whether all that's called is needed.
-pub spec fn are_needed(plant: Plant, dark: [Size], failed: Size?, is_called: [Bool]) -> Bool {
+pub spec fn are_needed(
+  plant: Plant,
+  dark: [Size],
+  failed: Size?,
+  is_dry: [Bool],
+  is_called: [Bool],
+) -> Bool {
   is_called.size == plant.components.size and every id, called in is_called {
-    if called { is_needed(plant, dark, failed, id) }
+    if called { is_needed(plant, dark, failed, is_dry, id) }
   }
 }

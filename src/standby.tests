@@ -4,7 +4,8 @@ import ./site { Site }
 fn is_generator_called(site: Site, dark: [Str] = [], failed: Str? = none) -> Bool {
   plant = Plant.new(site)
   dark_ids = dark.map(name => id(plant, name))
-  called_on(plant, dark_ids, failed.map(name => id(plant, name)))[id(plant, "gen")]
+  is_dry = List.filled(plant.components.size, false)
+  called_on(plant, dark_ids, failed.map(name => id(plant, name)), is_dry)[id(plant, "gen")]
 }
 
 test "a generator stands by until its switch loses the grid" {

@@ -8,8 +8,8 @@ import ./allocation { Allocation, Need, allocate }
 import ./energy { Loading, Run, Stores, have_run, is_carried_over, is_rated, is_recharging }
 import ./faults { Fault, explain }
 import ./history {
-  History, Span, are_conditions_of, are_left_by, are_stores_of, capacity_of, end_of, has_had_time,
-  have_started, is_allocated, is_first_lack, is_history, is_outcome, is_span,
+  History, Span, are_conditions_of, are_left_by, are_stores_of, capacity_of, dry_in, end_of,
+  has_had_time, have_started, is_allocated, is_first_lack, is_history, is_outcome, is_span,
 }
 import ./ledger { Promise }
 import ./plant { Plant }
@@ -45,32 +45,30 @@ pub fn follow(
     invariant state.comes_after(plant, order, periods, failed, spans, interruptions)
     invariant is_cache(plant, order, interruptions, known)
     invariant every done in 0..at { periods[done].end <= state.now }
-    invariant are_ready_times(plant, periods[..at], failed, state.ready_at)
+    invariant are_ready_times(plant, periods, failed, spans, state.ready_at)
 
     grid_conditions = standby.on_grid_alone(plant, period.dark, failed)
-    spec called_before = state.ready_at
-    state.call_generators(plant, period.dark, failed)
-    proof calls_carry_on(plant, periods[..at + 1], failed, called_before, state.ready_at, state.now)
-
+    var calls = state.calls(plant, period.dark, failed)
     while state.now < period.end {
       invariant state.comes_after(plant, order, periods, failed, spans, interruptions)
       invariant is_cache(plant, order, interruptions, known)
       invariant every done in 0..at { periods[done].end <= state.now }
-      invariant are_ready_times(plant, periods[..at + 1], failed, state.ready_at)
+      invariant are_ready_times(plant, periods, failed, spans, state.ready_at)
+      invariant are_called(plant, period.dark, failed, calls, state.ready_at, state.now)
 
-      conditions = state.conditions(plant, grid_conditions)
+      // A tank that has run dry may end a backup's wait.
+      if state.dry_tanks(plant) != calls.is_dry { calls = state.calls(plant, period.dark, failed) }
+
+      conditions = state.conditions(plant, grid_conditions, calls.ready_at)
       prove are_conditions_of(plant, failed, period.dark, state.stores, conditions)
-      proof ready_have_started(
-        plant,
-        periods[..at + 1],
-        failed,
-        state.ready_at,
-        conditions,
-        state.now,
-      )
       spec before = state
       spec recorded = interruptions
-      step = state.step(plant, order, conditions, period.end, edit known, edit interruptions)
+      start = state.now
+      end = calls.next_ready(start, period.end)
+      step = state.step(plant, order, conditions, end, edit known, edit interruptions)
+
+      // A generator stops only once a second has passed in which it wasn't called.
+      if state.now > start { state.ready_at = calls.ready_at }
 
       // A step that takes time adds a span to the history.
       spec span = Span {
@@ -85,8 +83,12 @@ pub fn follow(
       }
 
       spec so_far = if state.now > before.now { spans + [span] } else { spans }
-      prove state.comes_after(plant, order, periods, failed, so_far, interruptions) by {
+      prove state.comes_after(plant, order, periods, failed, so_far, interruptions)
+          and are_ready_times(plant, periods, failed, so_far, state.ready_at) by {
         if state.now > before.now {
+          spans_end_in_order(plant, order, periods, failed, spans)
+          calls_carry_on(plant, periods, failed, spans, span, before.ready_at, calls)
+          ready_have_started(plant, periods, failed, spans, span, calls.ready_at)
           span_extends_history(plant, order, periods, failed, spans, span)
           span_is_recorded(spans, span, recorded, interruptions)
         } else {
@@ -108,7 +110,7 @@ data Known { loading: Loading, allocation: ProofOnly<Allocation> }
 // How power was shared out during a step.
 data Step { allocation: ProofOnly<Allocation>, charging: ProofOnly<List<Promise>> }
 
-// Runs in these conditions until the next event, and records what they interrupt.
+// Runs in these conditions until `end` or a store's next event, and records what they interrupt.
 fn State.step(
   edit self,
   plant: Plant,
@@ -173,7 +175,23 @@ fn record(
 type State {
   now: Seconds,
   stores: Stores,
-  ready_at: Map<Size, Int>,  // for each generator that has been called
+  ready_at: Map<Size, Int>,  // for each generator that was called in the second before
+}
+
+// When each generator that's called is ready. Within a period, only a dry tank changes that.
+data Calls { is_dry: List<Bool>, ready_at: Map<Size, Int> }
+
+// The next second at which a generator is ready, or `end` if that's sooner.
+fn Calls.next_ready(self, now: Seconds, end: Seconds) -> Seconds {
+  proved require now < end
+  claim now < result <= end
+
+  var next = end
+  for _, ready_at in @ready_at {
+    if now < ready_at < next { next = ready_at }
+  }
+
+  next
 }
 
 // The schedule begins on a normal day: the stores are full, and any generator that runs on such a
@@ -181,9 +199,10 @@ type State {
 fn State.new(plant: Plant) -> State {
   claim result.now == 0 and are_stores_of(plant, result.stores)
   claim every _, store in result.stores { store.is_full() }
-  claim every id, second in result.ready_at { has_had_time(plant, [], none, id, second) }
+  claim every id, second in result.ready_at { has_had_time(plant, [], none, [], id, second) }
 
-  is_called = standby.called_on(plant, [], none)
+  is_dry = plant.components.map(it => it.role is :generator(_, fuel) and fuel == 0)
+  is_called = standby.called_on(plant, [], none, is_dry)
   var state = State { now: 0, stores: Map(), ready_at: Map() }
   for id, component in plant.components {
     if component.role is :battery(holds, _) { state.stores[id] = Store.full(holds) }
@@ -197,44 +216,60 @@ fn State.new(plant: Plant) -> State {
 }
 
 // A generator that's no longer called stops, and needs its whole start time again.
-fn State.call_generators(edit self, plant: Plant, dark: [Size], failed: Size?) {
-  claim @now == old @now and identical(@stores, old @stores)
-  claim are_called(plant, dark, failed, old @ready_at, @ready_at, @now)
+fn State.calls(self, plant: Plant, dark: [Size], failed: Size?) -> Calls {
+  claim result.is_dry == dry_in(plant, @stores)
+  claim are_called(plant, dark, failed, result, @ready_at, @now)
 
-  is_called = standby.called_on(plant, dark, failed)
-  @ready_at.retain((id, _) => is_called[id])
+  is_dry = @dry_tanks(plant)
+  is_called = standby.called_on(plant, dark, failed, is_dry)
+  var ready_at = Map<Size, Int>()
   for id, component in plant.components {
-    if component.role is :generator(start_seconds, _) and is_called[id] and not @ready_at.has(id) {
-      @ready_at[id] = @now + start_seconds
+    if component.role is :generator(start_seconds, _) and is_called[id] {
+      ready_at[id] = @ready_at.get(id) else (@now + start_seconds)
     }
   }
+
+  Calls { is_dry, ready_at }
 }
 
-fn State.conditions(self, plant: Plant, grid_conditions: [Condition]) -> List<Condition> {
+fn State.dry_tanks(self, plant: Plant) -> List<Bool> {
+  claim result == dry_in(plant, @stores)
+
+  List.filled_by(plant.components.size, id => {
+    plant.components[id].role is :generator(_, _) and @is_empty(id)
+  })
+}
+
+fn State.conditions(
+  self,
+  plant: Plant,
+  grid_conditions: [Condition],
+  ready_at: Map<Size, Int>,
+) -> List<Condition> {
   claim result.size == grid_conditions.size
   claim every id, had in grid_conditions {
     if had is :failed { result[id] is :failed }
   }
 
-  claim are_ready(plant, @ready_at, result, @now)
+  claim are_ready(plant, ready_at, result, @now)
 
   List.filled_by(grid_conditions.size, id => match plant.components[id].role {
     _ if grid_conditions[id] is :failed => Condition.failed
     :battery(_, _) => if @is_empty(id) { Condition.relay } else { Condition.source }
-    :generator(_, _) => @generator_condition(id)
+    :generator(_, _) => @generator_condition(id, ready_at.get(id))
     :grid | :transfer | :junction | :cooler(_) => grid_conditions[id]
   })
 }
 
-fn State.generator_condition(self, id: Size) -> Condition {
+fn State.generator_condition(self, id: Size, ready_at: Int?) -> Condition {
   if @is_empty(id) { return :out_of_fuel }
-  ready_at = @ready_at.get(id) else return :stopped
-  if @now < ready_at { :starting } else { :source }
+  second = ready_at else return :stopped
+  if @now < second { :starting } else { :source }
 }
 
 fn State.is_empty(self, id: Size) -> Bool { @stores.get(id) is some(store) and store.is_empty() }
 
-// Moves on to the next event, or to `end` if that's sooner. That may take no time.
+// Moves on to a store's next event, or to `end` if that's sooner. That may take no time.
 fn State.advance(edit self, plant: Plant, loading: Loading, end: Seconds) -> Run {
   proved require is_rated(loading.power, plant) and @now < end
   claim identical(@ready_at, old @ready_at)
@@ -246,12 +281,7 @@ fn State.advance(edit self, plant: Plant, loading: Loading, end: Seconds) -> Run
     have_run(loading.power, result.charging, result.seconds, old @stores, @stores)
   }
 
-  var seconds: Seconds = end - @now
-  for _, ready_at in @ready_at {
-    if ready_at > @now { seconds = min(seconds, ready_at - @now) }
-  }
-
-  run = loading.run(plant, edit @stores, seconds)
+  run = loading.run(plant, edit @stores, end - @now)
   @now += run.seconds
   run
 }

@@ -79,6 +79,7 @@ proof fn span_extends_history(
   require is_history(plant, order, periods, failed, spans),
     is_span(plant, order, periods, failed, span)
   require span.start == end_of(spans), are_left_by(plant, spans, span.stores)
+  require have_started(plant, periods, failed, spans + [span])
   claim is_history(plant, order, periods, failed, spans + [span])
   claim are_left_by(plant, spans + [span], span.left) and are_stores_of(plant, span.left)
 }
@@ -115,16 +116,33 @@ proof fn history_is_outcome(
   claim is_outcome(plant, order, periods, failed, interruptions)
 }
 
+proof fn spans_end_in_order(
+  plant: Plant,
+  order: [Size],
+  periods: [Period],
+  failed: Size?,
+  spans: [Span],
+) {
+  require is_history(plant, order, periods, failed, spans)
+  decreases spans.size
+  claim every span in spans { span.end <= end_of(spans) }
+
+  if not spans.is_empty() {
+    spans_end_in_order(plant, order, periods, failed, spans[..spans.size - 1])
+  }
+}
+
 // Whether each generator that's called will have had the time to start when it's ready.
 spec fn are_ready_times(
   plant: Plant,
   periods: [Period],
   failed: Size?,
+  spans: [Span],
   ready_at: Map<Size, Int>,
 ) -> Bool {
   opaque
 
-  every id, second in ready_at { has_had_time(plant, periods, failed, id, second) }
+  every id, second in ready_at { has_had_time(plant, periods, failed, spans, id, second) }
 }
 
 // Whether each generator that's called is needed, and was called before or starts `now`.
@@ -132,12 +150,12 @@ spec fn are_called(
   plant: Plant,
   dark: [Size],
   failed: Size?,
+  calls: Calls,
   before: Map<Size, Int>,
-  after: Map<Size, Int>,
   now: Int,
 ) -> Bool {
-  every id, second in after {
-    standby.is_needed(plant, dark, failed, id)
+  every id, second in calls.ready_at {
+    standby.is_needed(plant, dark, failed, calls.is_dry, id)
       and (before.get(id) == second
         or (plant.components.get(id)?.role is some(:generator(start_seconds, _))
           and second == now + start_seconds))
@@ -162,26 +180,28 @@ proof fn calls_carry_on(
   plant: Plant,
   periods: [Period],
   failed: Size?,
+  spans: [Span],
+  span: Span,
   before: Map<Size, Int>,
-  after: Map<Size, Int>,
-  now: Int,
+  calls: Calls,
 ) {
-  require not periods.is_empty(), now >= 0
-  require every done in 0..periods.size - 1 { periods[done].end <= now }
-  require are_ready_times(plant, periods[..periods.size - 1], failed, before)
-  require are_called(plant, periods[periods.size - 1].dark, failed, before, after, now)
-  claim are_ready_times(plant, periods, failed, after)
+  require 0 <= span.period < periods.size, span.start >= 0
+  require every done in spans { done.end <= span.start }
+  require are_ready_times(plant, periods, failed, spans, before)
+  require calls.is_dry == dry_in(plant, span.stores)
+  require are_called(plant, periods[span.period].dark, failed, calls, before, span.start)
+  claim are_ready_times(plant, periods, failed, spans + [span], calls.ready_at)
 }
 
 proof fn ready_have_started(
   plant: Plant,
   periods: [Period],
   failed: Size?,
+  spans: [Span],
+  span: Span,
   ready_at: Map<Size, Int>,
-  conditions: [Condition],
-  now: Int,
 ) {
-  require are_ready_times(plant, periods, failed, ready_at),
-    are_ready(plant, ready_at, conditions, now)
-  claim have_started(plant, periods, failed, conditions, now)
+  require are_ready_times(plant, periods, failed, spans + [span], ready_at),
+    are_ready(plant, ready_at, span.conditions, span.start)
+  claim have_started(plant, periods, failed, spans + [span])
 }
