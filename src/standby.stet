@@ -63,19 +63,27 @@ pub spec fn turns_to(
   }
 }
 
-// Whether a way leads here from a load, on which nothing is out and each component turns to the
-// next.
+// Whether `user` isn't out, and turns to `id`.
+pub spec fn calls_on(
+  plant: Plant,
+  dark: [Size],
+  failed: Size?,
+  is_dry: [Bool],
+  user: Size,
+  id: Size,
+) -> Bool {
+  component = plant.components.get(user) else return false
+  failed != user and not dark.has(user) and any at, input in component.inputs {
+    input == id and turns_to(plant, dark, failed, is_dry, component, at)
+  }
+}
+
+// Whether a way leads here from a load, on which each component calls on the next.
 pub spec fn is_needed(plant: Plant, dark: [Size], failed: Size?, is_dry: [Bool], id: Size) -> Bool {
   decreases max(plant.components.size - id, 0)
 
-  is_cord(plant, failed, id) or any user, component in plant.components {
-    user > id
-      and failed != user
-      and not dark.has(user)
-      and is_needed(plant, dark, failed, is_dry, user)
-      and any at, input in component.inputs {
-        input == id and turns_to(plant, dark, failed, is_dry, component, at)
-      }
+  is_cord(plant, failed, id) or any user in id + 1..plant.components.size {
+    is_needed(plant, dark, failed, is_dry, user) and calls_on(plant, dark, failed, is_dry, user, id)
   }
 }
 
@@ -132,29 +140,32 @@ fn trace_sources(plant: Plant, dark: [Size], failed: Size?, is_dry: [Bool]) -> L
 // component calls on its inputs as far as the first that has grid power, but for any that wait.
 pub fn called_on(plant: Plant, dark: [Size], failed: Size?, is_dry: [Bool]) -> List<Bool> {
   proved require is_dry.size == plant.components.size
-  claim are_needed(plant, dark, failed, is_dry, result)
+  claim result.size == plant.components.size
+  claim every id, called in result { called == is_needed(plant, dark, failed, is_dry, id) }
 
   sources = trace_sources(plant, dark, failed, is_dry)
-  var is_called = List.filled(plant.components.size, false)
-  for rack in plant.racks {
-    invariant are_needed(plant, dark, failed, is_dry, is_called)
-
-    for cord in rack.load.cords { is_called[cord] = true }
-  }
-
-  for id, component in plant.components {
-    if component.role is :cooler(load) and failed != id {
-      for cord in load.cords { is_called[cord] = true }
+  var is_called = cords(plant, failed)
+  for user, component in reverse plant.components {
+    invariant is_called.size == plant.components.size and every id, called in is_called {
+      called
+        == (is_cord(plant, failed, id) or any later in user..plant.components.size {
+          is_needed(plant, dark, failed, is_dry, later)
+            and calls_on(plant, dark, failed, is_dry, later, id)
+        })
     }
-  }
 
-  for id, component in reverse plant.components {
-    invariant are_needed(plant, dark, failed, is_dry, is_called)
-
-    if not is_called[id] or failed == id or dark.has(id) { continue }
+    prove is_called[user] == is_needed(plant, dark, failed, is_dry, user)
+    if not is_called[user] or failed == user or dark.has(user) { continue }
+    spec before = is_called
     var backups_wait = false
     for at, input in component.inputs {
-      invariant are_needed(plant, dark, failed, is_dry, is_called)
+      invariant is_called.size == before.size and every id, called in is_called {
+        called
+          == (before[id] or any done in 0..at {
+            component.inputs[done] == id and turns_to(plant, dark, failed, is_dry, component, done)
+          })
+      }
+
       invariant every ahead in 0..at { not sources[component.inputs[ahead]].has_grid_power }
       invariant backups_wait
         == (component.role is :transfer
@@ -167,20 +178,30 @@ pub fn called_on(plant: Plant, dark: [Size], failed: Size?, is_dry: [Bool]) -> L
       if behind.has_grid_power { break }
       if component.role is :transfer and behind.has_generator { backups_wait = true }
     }
+
+    prove every id, called in is_called {
+      called == (before[id] or calls_on(plant, dark, failed, is_dry, user, id))
+    }
   }
 
   is_called
 }
 
-// Whether all that's called is needed.
-pub spec fn are_needed(
-  plant: Plant,
-  dark: [Size],
-  failed: Size?,
-  is_dry: [Bool],
-  is_called: [Bool],
-) -> Bool {
-  is_called.size == plant.components.size and every id, called in is_called {
-    if called { is_needed(plant, dark, failed, is_dry, id) }
+// Says for each component whether it's a cord of a rack, or of a cooler that hasn't failed.
+fn cords(plant: Plant, failed: Size?) -> List<Bool> {
+  claim result.size == plant.components.size
+  claim every id, is_used in result { is_used == is_cord(plant, failed, id) }
+
+  var is_used = List.filled(plant.components.size, false)
+  for rack in plant.racks {
+    for cord in rack.load.cords { is_used[cord] = true }
   }
+
+  for id, component in plant.components {
+    if component.role is :cooler(load) and failed != id {
+      for cord in load.cords { is_used[cord] = true }
+    }
+  }
+
+  is_used
 }
