@@ -131,9 +131,10 @@ numbers are those of the rules in [NOTES.md](NOTES.md).
   it lacks power or cooling. Reusing an earlier allocation changes none of that.
 - So a rack that isn't interrupted has all of its watts and as much cooling at every second, from
   coolers that have all of their own watts (3).
-- A generator runs only after it has been needed, with no break, for its whole start time (10). It's
-  needed when, on some way from a load, no input is waiting and none that's listed ahead has grid
-  power. The time before the schedule counts as a normal day.
+- A generator runs only after it has been needed, with no break, for its whole start time (10), and
+  from that very second it does run, unless it has failed or is out of fuel (11). It's needed when, on
+  some way from a load, no input is waiting and none that's listed ahead has grid power. So a backup
+  that's only waiting is stopped. The time before the schedule counts as a normal day.
 - A battery or a tank loses just what its component supplies, for loads and for recharging. A battery
   gains only what reaches its input from a source, within its charger's limit and its size. No store
   is run past empty, and over a whole trial none gives more than it started with and was given (4).
@@ -154,7 +155,6 @@ numbers are those of the rules in [NOTES.md](NOTES.md).
 These are compared with a separate model that works by name, second by second, on random sites of
 four minutes and of up to a week. On the long ones, the model works out a quiet minute from its first
 second.
-- That a generator does run once it has been needed for its start time (11).
 - That a load which fits gets its power, the order in which coolers, racks and batteries get theirs,
   how a load is split between its cords, and that a battery gets all the recharge that's spare.
 - The faults that a weakness names. Overloaded coolers are checked on random halls to be just the

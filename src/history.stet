@@ -38,7 +38,7 @@ pub spec fn are_stores_of(plant: Plant, stores: Stores) -> Bool {
 }
 
 // Whether the failed component is out, and so are the dark feeds and the empty stores, and no
-// others. `have_started` says when a generator may run.
+// others. `have_started` says when a generator runs.
 pub spec fn are_conditions_of(
   plant: Plant,
   failed: Size?,
@@ -109,14 +109,21 @@ pub spec fn has_had_time(
   }
 }
 
-// Whether each generator that runs in the last of the spans has had the time to start.
+// Whether each generator runs, at every second of the last of the spans, just if it has had the
+// time to start, and is stopped just if it isn't needed. One that has failed or is out of fuel is
+// neither.
 pub spec fn have_started(plant: Plant, periods: [Period], failed: Size?, spans: [Span]) -> Bool {
   opaque
 
   span = spans.last() else return true
   every id, component in plant.components {
-    if component.role is :generator(_, _) and span.conditions.get(id) == :source {
-      has_had_time(plant, periods, failed, spans, id, span.start)
+    if component.role is :generator(_, _)
+        and span.conditions.get(id) is some(condition)
+        and condition is :stopped | :starting | :source {
+      (condition is not :stopped) == is_needed_in(plant, periods, failed, span, id)
+        and every second in span.start..span.end {
+          (condition is :source) == has_had_time(plant, periods, failed, spans, id, second)
+        }
     }
   }
 }

@@ -9,7 +9,8 @@ import ./energy { Loading, Run, Stores, have_run, is_carried_over, is_rated, is_
 import ./faults { Fault, explain }
 import ./history {
   History, Span, are_conditions_of, are_left_by, are_stores_of, capacity_of, dry_in, end_of,
-  has_had_time, have_started, is_allocated, is_first_lack, is_history, is_outcome, is_span,
+  has_had_time, have_started, is_allocated, is_first_lack, is_history, is_needed_in,
+  is_normally_needed, is_outcome, is_span,
 }
 import ./ledger { Promise }
 import ./plant { Plant }
@@ -45,7 +46,7 @@ pub fn follow(
     invariant state.comes_after(plant, order, periods, failed, spans, interruptions)
     invariant is_cache(plant, order, interruptions, known)
     invariant every done in 0..at { periods[done].end <= state.now }
-    invariant are_ready_times(plant, periods, failed, spans, state.ready_at)
+    invariant are_ready_times(plant, periods, failed, spans, state.ready_at, state.now)
 
     grid_conditions = standby.on_grid_alone(plant, period.dark, failed)
     var calls = state.calls(plant, period.dark, failed)
@@ -53,7 +54,7 @@ pub fn follow(
       invariant state.comes_after(plant, order, periods, failed, spans, interruptions)
       invariant is_cache(plant, order, interruptions, known)
       invariant every done in 0..at { periods[done].end <= state.now }
-      invariant are_ready_times(plant, periods, failed, spans, state.ready_at)
+      invariant are_ready_times(plant, periods, failed, spans, state.ready_at, state.now)
       invariant are_called(plant, period.dark, failed, calls, state.ready_at, state.now)
 
       // A tank that has run dry may end a backup's wait.
@@ -84,7 +85,7 @@ pub fn follow(
 
       spec so_far = if state.now > before.now { spans + [span] } else { spans }
       prove state.comes_after(plant, order, periods, failed, so_far, interruptions)
-          and are_ready_times(plant, periods, failed, so_far, state.ready_at) by {
+          and are_ready_times(plant, periods, failed, so_far, state.ready_at, state.now) by {
         if state.now > before.now {
           spans_end_in_order(plant, order, periods, failed, spans)
           calls_carry_on(plant, periods, failed, spans, span, before.ready_at, calls)
@@ -185,6 +186,7 @@ data Calls { is_dry: List<Bool>, ready_at: Map<Size, Int> }
 fn Calls.next_ready(self, now: Seconds, end: Seconds) -> Seconds {
   proved require now < end
   claim now < result <= end
+  claim every _, second in @ready_at { second <= now or result <= second }
 
   var next = end
   for _, ready_at in @ready_at {
@@ -199,12 +201,26 @@ fn Calls.next_ready(self, now: Seconds, end: Seconds) -> Seconds {
 fn State.new(plant: Plant) -> State {
   claim result.now == 0 and are_stores_of(plant, result.stores)
   claim every _, store in result.stores { store.is_full() }
-  claim every id, second in result.ready_at { has_had_time(plant, [], none, [], id, second) }
+  claim every id, component in plant.components {
+    if component.role is :generator(_, _) {
+      result.ready_at.get(id) == if is_normally_needed(plant, id) { some(0) } else { none }
+    }
+  }
 
   is_dry = plant.components.map(it => it.role is :generator(_, fuel) and fuel == 0)
   is_called = standby.called_on(plant, [], none, is_dry)
+  prove every id, called in is_called { called == is_normally_needed(plant, id) }
   var state = State { now: 0, stores: Map(), ready_at: Map() }
   for id, component in plant.components {
+    invariant every other, it in plant.components {
+      state.ready_at.get(other)
+        == if other < id and it.role is :generator(_, _) and is_called[other] {
+          some(0)
+        } else {
+          none
+        }
+    }
+
     if component.role is :battery(holds, _) { state.stores[id] = Store.full(holds) }
     if component.role is :generator(_, fuel) {
       if fuel is some(holds) { state.stores[id] = Store.full(holds) }

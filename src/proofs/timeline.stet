@@ -132,20 +132,28 @@ proof fn spans_end_in_order(
   }
 }
 
-// Whether each generator that's called will have had the time to start when it's ready.
+// Whether, looking from `since` on, each generator first has had the time to start when it's ready.
+// One that isn't called could begin to start at the end of the spans.
 spec fn are_ready_times(
   plant: Plant,
   periods: [Period],
   failed: Size?,
   spans: [Span],
   ready_at: Map<Size, Int>,
+  since: Int,
 ) -> Bool {
   opaque
 
-  every id, second in ready_at { has_had_time(plant, periods, failed, spans, id, second) }
+  every id, component in plant.components {
+    if component.role is :generator(start_seconds, _) {
+      first = max(since, ready_at.get(id) else (end_of(spans) + start_seconds))
+      has_had_time(plant, periods, failed, spans, id, first)
+        and (first == since or not has_had_time(plant, periods, failed, spans, id, first - 1))
+    }
+  }
 }
 
-// Whether each generator that's called is needed, and was called before or starts `now`.
+// Whether just the generators that are needed are called. Each that wasn't `before` starts `now`.
 spec fn are_called(
   plant: Plant,
   dark: [Size],
@@ -154,15 +162,18 @@ spec fn are_called(
   before: Map<Size, Int>,
   now: Int,
 ) -> Bool {
-  every id, second in calls.ready_at {
-    standby.is_needed(plant, dark, failed, calls.is_dry, id)
-      and (before.get(id) == second
-        or (plant.components.get(id)?.role is some(:generator(start_seconds, _))
-          and second == now + start_seconds))
+  every id, component in plant.components {
+    if component.role is :generator(start_seconds, _) {
+      calls.ready_at.has(id) == standby.is_needed(plant, dark, failed, calls.is_dry, id)
+        and if calls.ready_at.get(id) is some(second) {
+          second == (before.get(id) else (now + start_seconds))
+        }
+    }
   }
 }
 
-// Whether each generator that's running was to be ready by now.
+// Whether each generator that could run is stopped just if it isn't called, and runs just if it was
+// to be ready by now.
 spec fn are_ready(
   plant: Plant,
   ready_at: Map<Size, Int>,
@@ -170,8 +181,11 @@ spec fn are_ready(
   now: Int,
 ) -> Bool {
   every id, component in plant.components {
-    if component.role is :generator(_, _) and conditions.get(id) == :source {
-      ready_at.get(id) is some(second) and second <= now
+    if component.role is :generator(_, _)
+        and conditions.get(id) is some(condition)
+        and condition is :stopped | :starting | :source {
+      (condition is not :stopped) == ready_at.has(id)
+        and (condition is :source) == (ready_at.get(id) is some(second) and second <= now)
     }
   }
 }
@@ -185,12 +199,18 @@ proof fn calls_carry_on(
   before: Map<Size, Int>,
   calls: Calls,
 ) {
-  require 0 <= span.period < periods.size, span.start >= 0
+  require 0 <= span.period < periods.size, end_of(spans) == span.start, 0 <= span.start < span.end
   require every done in spans { done.end <= span.start }
-  require are_ready_times(plant, periods, failed, spans, before)
+  require are_ready_times(plant, periods, failed, spans, before, span.start)
   require calls.is_dry == dry_in(plant, span.stores)
   require are_called(plant, periods[span.period].dark, failed, calls, before, span.start)
-  claim are_ready_times(plant, periods, failed, spans + [span], calls.ready_at)
+  claim are_ready_times(plant, periods, failed, spans + [span], calls.ready_at, span.start)
+  claim are_ready_times(plant, periods, failed, spans + [span], calls.ready_at, span.end)
+  claim every id, component in plant.components {
+    if component.role is :generator(_, _) {
+      calls.ready_at.has(id) == is_needed_in(plant, periods, failed, span, id)
+    }
+  }
 }
 
 proof fn ready_have_started(
@@ -201,7 +221,23 @@ proof fn ready_have_started(
   span: Span,
   ready_at: Map<Size, Int>,
 ) {
-  require are_ready_times(plant, periods, failed, spans + [span], ready_at),
+  require are_ready_times(plant, periods, failed, spans + [span], ready_at, span.start),
     are_ready(plant, ready_at, span.conditions, span.start)
+  require every _, second in ready_at { second <= span.start or span.end <= second }
+  require every id, component in plant.components {
+    if component.role is :generator(_, _) {
+      ready_at.has(id) == is_needed_in(plant, periods, failed, span, id)
+    }
+  }
+
   claim have_started(plant, periods, failed, spans + [span])
+
+  prove every id, component in plant.components {
+    if component.role is :generator(_, _) {
+      every second in span.start..span.end {
+        has_had_time(plant, periods, failed, spans + [span], id, second)
+          == (ready_at.get(id) is some(ready) and ready <= span.start)
+      }
+    }
+  }
 }
