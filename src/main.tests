@@ -58,6 +58,16 @@ test "a site that can't be graded exits with 2" with scenarios {
   })
 }
 
+test "a grade with blackouts is refused if the schedule has none" with scenarios {
+  schedule = each(`"minutes": 60`, `"minutes": 60, "blackouts": []`)
+  calm = one_rack.replace(`"minutes": 60`, schedule)
+  with_tool(() => {
+    expect run_command("", input: calm.replace(`"failures": ["feed"]`, `"blackouts": true`))
+      == refusal("'b' asks for blackouts, but the schedule has no blackouts")
+    expect run_command("", input: calm).exit_code == 0
+  })
+}
+
 test "a damaged site is graded or refused, with no panic" (position: u16, new_byte: u8?) {
   var source = copy one_rack.bytes
   at = Int(position) % source.size
