@@ -105,6 +105,13 @@ pub fn grade_racks(site: Site) -> List<Verdict> {
     }
   }
 
+  // No rack has a grade for blackouts, or one above it, from a schedule that has none.
+  claim if succeeds and site.schedule.blackouts.is_empty() {
+    every verdict in result {
+      every level in 0..grades_given(site.grades, verdict) { not site.grades[level].blackouts }
+    }
+  }
+
   study = study_of(site)
   promised = promised_levels(site)
   stops = ladder.climb(study, site.grades)
