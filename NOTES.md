@@ -1,19 +1,17 @@
 # Notes
 
 ## Open questions
-The spec doesn't settle these. In the first three, today's rule gives the better grade.
+The spec doesn't settle these. In the first two, today's rule gives the better grade.
 
 1. **Does a grade with blackouts ask for a lower grade's failures during them?** Today it doesn't. If
    silver lists `generator`, and gold has blackouts and lists only `feed`, a rack gets gold though
    losing its only generator in a blackout would drop it.
-2. **Should a grade with blackouts be refused if the schedule has none?** Today a rack gets it with no
-   blackout tried, and no warning.
-3. **Should a transfer switch have a gap, and should a cooler's own draw count as heat?** Today a rack
+2. **Should a transfer switch have a gap, and should a cooler's own draw count as heat?** Today a rack
    with no battery survives a changeover, and a chiller needs room only for the racks' watts.
-4. **Should a parallel switch share its load?** Today it fills its inputs in turn, so two 1,000 W,
+3. **Should a parallel switch share its load?** Today it fills its inputs in turn, so two 1,000 W,
    1,000 Wh batteries carry 1,500 W for 60 minutes, and not 80. Nor does it start a generator to help
    a grid feed that's live but too small. Either can fail a rack that a real site would keep up.
-5. **Do large sites with a battery in each rack have to be graded in seconds?** They take minutes or
+4. **Do large sites with a battery in each rack have to be graded in seconds?** They take minutes or
    more (see README.md), since each trial works out the whole site. Seconds would take a new design,
    which works out only what a failure changes.
 
@@ -34,6 +32,7 @@ The spec doesn't settle these. In the first three, today's rule gives the better
     waiting backup isn't needed.
 11. A generator that has been needed for its whole start time does run, unless it has failed or is
     out of fuel.
+12. No rack gets a grade that asks for blackouts from a schedule that has none.
 
 ## Other rules
 - The site can shed load. When capacity runs short, a load that doesn't fit is dropped, and no
@@ -82,4 +81,6 @@ The spec doesn't settle these. In the first three, today's rule gives the better
 - Blackouts may overlap and come in any order, but have to end within the schedule.
 - A site is refused for an unknown field or name, a name that's used twice, a connection that's
   listed twice, a circle of supply, or a rack with no cooler.
+- A site is also refused if any grade asks for blackouts and the schedule has none, even a grade that
+  no rack is promised. The message names the first such grade. Any other problem is reported first.
 - Watts and watt-hours go up to 10^12, and a schedule up to 10^9 minutes, so that sums can't overflow.

@@ -81,7 +81,8 @@ but only of the kinds that it lists itself. A standby generator's loss matters o
 `generator` in a grade that has blackouts.
 
 `schedule` has its length in `minutes`, and a list of `blackouts`. Each of those has `start_minute`,
-`minutes` and, if it doesn't hit every grid connection, a list of `feeds`.
+`minutes` and, if it doesn't hit every grid connection, a list of `feeds`. A site is refused if a
+grade asks for blackouts and the schedule has none.
 
 ## As a library
 Add it to your project with `stet add FOLDER dc/rackgrade`, where the scope `dc` is yours to
@@ -121,6 +122,7 @@ numbers are those of the rules in [NOTES.md](NOTES.md).
   it's power or cooling that it loses (5, 6).
 - No rack has a grade that removes a component on which all of its power, or all of its cooling,
   depends (2). A battery after that component counts as a source here, and rule 4 limits it.
+- No rack has a grade that asks for blackouts if the schedule has none (12).
 - The trials use the site's own components, figures and connections. They run for the whole schedule,
   with just its blackouts or with none, and rank the racks from the highest promise down and then as
   listed.

@@ -96,6 +96,15 @@ test "a backup needs its whole start time when the main generator fails" {
   expect report_on(site) == silver
 }
 
+test "silver needs a blackout in the schedule only if it asks for blackouts" {
+  var site = backed_up()
+  site.schedule.blackouts = []
+  expect grade_racks(site) fails :no_blackouts("silver")
+
+  site.grades[1].blackouts = false
+  expect report_on(site) == silver
+}
+
 test "a backup is already running if the main generator's tank holds nothing" {
   var site = on_generators_alone()
   site.grades[1].failures = []

@@ -114,6 +114,11 @@ pub fn grade_racks(site: Site) -> List<Verdict> {
 
   study = study_of(site)
   promised = promised_levels(site)
+  if site.schedule.blackouts.is_empty()
+      and site.grades.first_where(it => it.blackouts) is some(grade) {
+    fail Problem.no_blackouts(grade.name)
+  }
+
   stops = ladder.climb(study, site.grades)
   var verdicts = List<Verdict>()
   for at, stop in stops {

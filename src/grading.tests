@@ -17,6 +17,14 @@ fn graded_site() -> Site {
   site
 }
 
+// The same site, with no blackouts in its schedule or its grades.
+fn calm_site() -> Site {
+  var site = graded_site()
+  site.schedule.blackouts = []
+  for edit grade in site.grades { grade.blackouts = false }
+  site
+}
+
 test "a rack gets the grade it supports, and the weakness that prevents the next" {
   var site = graded_site()
   site.racks[0].promised = "platinum"
@@ -57,12 +65,11 @@ test "a rack that doesn't fit on a normal day has no grade" {
 }
 
 test "two feeds from one substation aren't independent of it" {
-  var site = graded_site()
+  var site = calm_site()
   site.feeds.push(Feed { name: "substation", watts: 9000 })
   site.feeds.push(Feed { name: "east", watts: 9000, from: "substation" })
   site.feeds.push(Feed { name: "west", watts: 9000, from: "substation" })
   site.racks[0].from = ["east", "west"]
-  site.schedule.blackouts = []
   expect grade_racks(site)[0].grade == "silver"
   expect grade_racks(site)[0].weakness?.failed == "substation"
 
@@ -71,9 +78,8 @@ test "two feeds from one substation aren't independent of it" {
 }
 
 test "spare capacity goes to the higher promise, and between equals to the rack listed first" {
-  var site = graded_site()
+  var site = calm_site()
   site.racks = [rack("r1", 1500, ["ups-a", "ups-b"]), rack("r2", 1500, ["ups-a", "ups-b"])]
-  site.schedule.blackouts = []
   expect grade_racks(site).map(verdict => verdict.grade) == ["gold", "silver"]
 
   site.racks[1].promised = "gold"
@@ -87,6 +93,16 @@ test "a promise has to name exactly one grade" {
 
   site.grades[1].name = "gold"
   expect grade_racks(site) fails Problem.duplicate_name("gold")
+}
+
+test "the first grade that asks for blackouts is named if there are none, whatever is promised" {
+  var site = graded_site()
+  site.schedule.blackouts = []
+  site.racks.truncate(each(0, 1))
+  expect grade_racks(site) fails Problem.no_blackouts("silver")
+
+  site.grades[1].blackouts = false
+  expect grade_racks(site) fails Problem.no_blackouts("platinum")
 }
 
 test "a site with no racks has no verdicts" {

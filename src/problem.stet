@@ -9,6 +9,7 @@ pub type Problem =
   | not_feed(Text)
   | blackout_past_end(start_minute: Int)
   | not_grade(rack: Text, name: Text)
+  | no_blackouts(grade: Text)
 
 pub Problem is Shown {
   fn text(self) -> Text {
@@ -22,6 +23,7 @@ pub Problem is Shown {
       :not_feed(name) => "a blackout names '{name}', which isn't a feed"
       :blackout_past_end(start) => "the blackout at minute {start} runs past the schedule's end"
       :not_grade(rack, name) => "'{rack}' is promised '{name}', which isn't a grade"
+      :no_blackouts(grade) => "'{grade}' asks for blackouts, but the schedule has no blackouts"
     }
   }
 }
