@@ -164,8 +164,9 @@ second.
 
 Shuffling `cooled_by` lists is tested on random sites to change no grade (9). Examples test reading
 JSON, which sites are refused, which trial is named if a rack fails several, the printed report and
-the exit codes. test/campus.py grades 2,000 racks with the built program, and times a hall with
-batteries in its racks. test/library.sh calls the library from another project.
+the exit codes. test/campus.py grades 2,000 racks with the built program, with and without backup
+generators, and times a hall with batteries in its racks. test/library.sh calls the library from
+another project.
 
 ### Checked at run time
 The numbers that are read are in range, and each component comes after its inputs once they're

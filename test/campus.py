@@ -110,6 +110,16 @@ def with_rack_batteries(site, spread):
     return site
 
 
+def with_backup_generators(site):
+    """Gives each generator a backup. The main ones run dry at a different time in each hall."""
+    for at, (main, switch) in enumerate(zip(list(site["generators"]), site["switches"])):
+        main["fuel_watt_hours"] = (at // 2 + 1) * 2_000_000
+        name = f"{main['name']}-backup"
+        site["generators"].append({"name": name, "watts": 2_000_000, "start_seconds": 120})
+        switch["from"].append(name)
+    return site
+
+
 def processor_seconds():
     usage = resource.getrusage(resource.RUSAGE_CHILDREN)
     return usage.ru_utime + usage.ru_stime
@@ -137,6 +147,7 @@ def main():
     check_grades(site)
     share_coolers_between_rows(site)
     check_grades(site)
+    check_grades(with_backup_generators(campus(halls, days)))
 
     alike = check_grades(with_rack_batteries(campus(1, days), spread=0))
     varied = check_grades(with_rack_batteries(campus(1, days), spread=10))
