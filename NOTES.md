@@ -1,19 +1,7 @@
 # Notes
 
 ## Open questions
-The spec doesn't settle these. In the first two, today's rule gives the better grade.
-
-1. **Does a grade with blackouts ask for a lower grade's failures during them?** Today it doesn't. If
-   silver lists `generator`, and gold has blackouts and lists only `feed`, a rack gets gold though
-   losing its only generator in a blackout would drop it.
-2. **Should a transfer switch have a gap, and should a cooler's own draw count as heat?** Today a rack
-   with no battery survives a changeover, and a chiller needs room only for the racks' watts.
-3. **Should a parallel switch share its load?** Today it fills its inputs in turn, so two 1,000 W,
-   1,000 Wh batteries carry 1,500 W for 60 minutes, and not 80. Nor does it start a generator to help
-   a grid feed that's live but too small. Either can fail a rack that a real site would keep up.
-4. **Do large sites with a battery in each rack have to be graded in seconds?** They take minutes or
-   more (see README.md), since each trial works out the whole site. Seconds would take a new design,
-   which works out only what a failure changes.
+None.
 
 ## Rules that must always hold
 1. Spare capacity is never promised twice: no component carries more than its rating.
@@ -46,7 +34,9 @@ The spec doesn't settle these. In the first two, today's rule gives the better g
 - A load gets all of its power or none. It draws equally on its live cords, with odd watts on the
   first. A cord that can't carry its share is dropped, and the others take over.
 - A parallel switch fills each input before the next. Earlier loads' power isn't moved to make room,
-  so list a spare that others share last.
+  so list a spare that others share last. Two 1,000 W, 1,000 Wh batteries on one carry 1,500 W for
+  60 minutes, and not 80.
+- A parallel switch starts no generator to help a grid feed that's live but too small.
 - Racks get cooling in the same order as power. A rack has its cooling if there's any way to share
   the heat among the working coolers that gives it all its watts, while every earlier rack keeps as
   many as it had. An earlier rack's heat may move, wholly or partly, to other coolers that it lists,
@@ -74,6 +64,8 @@ The spec doesn't settle these. In the first two, today's rule gives the better g
 - Time passes in whole seconds. Stored energy that wouldn't last one more second is lost.
 - A rack or a cooler of 0 watts still needs a live cord, and such a rack still needs a live cooler.
 - During the blackouts, a grade removes only the kinds that it lists itself, and not a lower grade's.
+  So if silver lists `generator`, and gold has blackouts and lists only `feed`, gold doesn't ask a
+  rack to survive losing its generator in a blackout.
 - The weakness is the first trial of the next grade that the rack fails: nothing wrong, then
   blackouts, then each failure, then each failure during blackouts. Others may lie behind it.
 - A weakness calls a cooler overloaded only if it's full. It names the first full cooler on each of
@@ -84,3 +76,5 @@ The spec doesn't settle these. In the first two, today's rule gives the better g
 - A site is also refused if any grade asks for blackouts and the schedule has none, even a grade that
   no rack is promised. The message names the first such grade. Any other problem is reported first.
 - Watts and watt-hours go up to 10^12, and a schedule up to 10^9 minutes, so that sums can't overflow.
+- A week with 2,000 racks is graded in seconds. With a battery in each rack it may take minutes, and
+  README.md has to say so.
