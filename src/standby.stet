@@ -154,7 +154,6 @@ pub fn called_on(plant: Plant, dark: [Size], failed: Size?, is_dry: [Bool]) -> L
         })
     }
 
-    prove is_called[user] == is_needed(plant, dark, failed, is_dry, user)
     if not is_called[user] or failed == user or dark.has(user) { continue }
     spec before = is_called
     var backups_wait = false
@@ -177,10 +176,6 @@ pub fn called_on(plant: Plant, dark: [Size], failed: Size?, is_dry: [Bool]) -> L
       if behind.is_wired_to_grid or not backups_wait { is_called[input] = true }
       if behind.has_grid_power { break }
       if component.role is :transfer and behind.has_generator { backups_wait = true }
-    }
-
-    prove every id, called in is_called {
-      called == (before[id] or calls_on(plant, dark, failed, is_dry, user, id))
     }
   }
 

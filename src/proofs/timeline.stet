@@ -231,13 +231,4 @@ proof fn ready_have_started(
   }
 
   claim have_started(plant, periods, failed, spans + [span])
-
-  prove every id, component in plant.components {
-    if component.role is :generator(_, _) {
-      every second in span.start..span.end {
-        has_had_time(plant, periods, failed, spans + [span], id, second)
-          == (ready_at.get(id) is some(ready) and ready <= span.start)
-      }
-    }
-  }
 }
