@@ -28,7 +28,8 @@ With no file it reads standard input, and `--json` prints the verdicts as JSON. 
 every promise is kept, 1 if one isn't, 2 if the site can't be read or graded, and 3 if the output
 can't be written. On generated sites, a week with 2,000 racks took 2 to 10 seconds, and a month with
 5,000 took from 24 seconds to about 2 minutes. Long chains of moved heat are slower: a week in which
-1,000 racks each moved heat along 250 coolers took 20 seconds.
+1,000 racks each moved heat along 250 coolers took 20 seconds. So are many changeovers: a week for
+2,000 racks in which 20 generators each ran dry and handed over to a backup took 6 to 23 seconds.
 
 Many components are slower too, since each one's loss is a trial of the whole site. With a battery on
 each of a rack's two cords, a week took 1 second for 200 racks, 30 for 1,000 and 2½ minutes for 2,000.
