@@ -156,7 +156,7 @@ numbers are those of the rules in [NOTES.md](NOTES.md).
 
 ### Only tested
 These are compared with a separate model that works by name, second by second, on random sites of
-four minutes and of up to a week. On the long ones, the model works out a quiet minute from its first
+a few minutes and of up to a week. On the long ones, the model works out a quiet minute from its first
 second.
 - That a load which fits gets its power, the order in which coolers, racks and batteries get theirs,
   how a load is split between its cords, and that a battery gets all the recharge that's spare.
