@@ -21,6 +21,10 @@ None.
 11. A generator that has been needed for its whole start time does run, unless it has failed or is
     out of fuel.
 12. No rack gets a grade that asks for blackouts from a schedule that has none.
+13. With all the accepted orders in, each has its promised grade, and no other rack is both below its
+    promise and lower than it began.
+14. An order is refused only if a rack really blocks it.
+15. Every offer, ordered in that order's place, would be accepted.
 
 ## Other rules
 - The site can shed load. When capacity runs short, a load that doesn't fit is dropped, and no
@@ -78,3 +82,13 @@ None.
 - Watts and watt-hours go up to 10^12, and a schedule up to 10^9 minutes, so that sums can't overflow.
 - A week with 2,000 racks is graded in seconds. With a battery in each rack it may take minutes, and
   README.md has to say so.
+- A change can name only a rack of the site as it was given, and only once. A new rack can't take the
+  name of a rack or of a component, but it can take a grade's.
+- An order that's refused still uses up its name, so no later order in the list can have it.
+- A changed rack is judged only by the order's promise, so it may end lower than it was. After a
+  refused change, the old rack is like any other.
+- A bad site is reported before any bad order, even if a change would mend it. Of several orders that
+  don't suit the site, the first is named.
+- Orders are read as strictly as a site. If one can't be read, the message names it too, if it has a
+  name.
+- Where a 2,000-rack week is graded in a second, an order is answered in well under a minute.
