@@ -7,6 +7,7 @@ import ./src/allocation
 import ./src/faults
 import ./src/grading
 import ./src/problem
+import ./src/sales
 import ./src/site
 
 // What a site's engineers supply.
@@ -21,6 +22,7 @@ pub type Grade = site.Grade
 pub type Kind = site.Kind
 pub type Schedule = site.Schedule
 pub type Blackout = site.Blackout
+pub type Order = sales.Order
 
 // The names and numbers in it.
 pub type Name = site.Name
@@ -37,6 +39,8 @@ pub type Weakness = grading.Weakness
 pub type Need = allocation.Need
 pub type Fault = faults.Fault
 pub type Trouble = faults.Trouble
+pub type Decisions = sales.Decisions
+pub type Answer = sales.Answer
 pub type Problem = problem.Problem
 
 // Returns a verdict for each rack, in the order that the site lists them.
@@ -45,4 +49,11 @@ pub fn grade_racks(site: Site) -> List<Verdict> fails Problem {
   claim same as grading.grade_racks
 
   grading.grade_racks(site)
+}
+
+// Decides the orders as they're listed, and grades the site with all the accepted ones in.
+pub fn answer_orders(site: Site, orders: [Order]) -> Decisions fails Problem {
+  claim same as sales.answer_orders
+
+  sales.answer_orders(site, orders)
 }

@@ -1,5 +1,6 @@
 // Small sites for tests to vary.
 import ./plant { Plant }
+import ./sales { Order }
 import ./site { Battery, Blackout, Cooler, Feed, Generator, Grade, Rack, Schedule, Site, Switch }
 
 // grid ─┬─ ats-a ── ups-a ─┬─ r1 and crah
@@ -38,6 +39,24 @@ pub fn backed_up() -> Site {
     grades: [Grade { name: "bronze" }, Grade { name: "silver", blackouts: true }],
     schedule: Schedule { minutes: 240, blackouts: [Blackout { start_minute: 60, minutes: 120 }] },
   }
+}
+
+// a ─┬─ r1 and c
+// b ─┘
+// Either feed alone has 4,000 W to spare, and gold asks a rack to survive the loss of one.
+pub fn two_feeds() -> Site {
+  Site {
+    feeds: [Feed { name: "a", watts: 10_000 }, Feed { name: "b", watts: 10_000 }],
+    coolers: [Cooler { name: "c", watts: 0, from: ["a", "b"], removes_watts: 100_000 }],
+    racks: [Rack { name: "r1", watts: 6000, from: ["a", "b"], cooled_by: ["c"], promised: "gold" }],
+    grades: [Grade { name: "bronze" }, Grade { name: "gold", failures: [:feed] }],
+    schedule: Schedule { minutes: 120 },
+  }
+}
+
+// An order for the site with two feeds.
+pub fn gold_order(name: site.Name, watts: site.Watts) -> Order {
+  Order { name, watts, from: ["a", "b"], cooled_by: ["c"], promised: "gold" }
 }
 
 pub fn transfer(name: site.Name, from: site.Names) -> Switch { Switch { name, watts: ample, from } }

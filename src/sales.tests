@@ -1,0 +1,126 @@
+import ./faults { Fault }
+import ./samples { gold_order, two_feeds }
+import ./site { Battery, Blackout }
+
+fn grades_in(verdicts: [Verdict]) -> List<Text> {
+  verdicts.map(verdict => "{verdict.rack}: {verdict.grade else "no grade"}")
+}
+
+fn change(name: Name, watts: Watts) -> Order { Order { ..gold_order(name, watts), change: true } }
+
+// r2 takes all that r1 leaves.
+fn full_site() -> Site {
+  var site = two_feeds()
+  site.racks.push(Rack { ..site.racks[0], name: "r2", watts: 4000 })
+  site
+}
+
+// r1 is promised gold and has silver, on a battery that has 2,000 Wh to spare in the blackout.
+fn battery_site() -> Site {
+  var site = two_feeds()
+  site.batteries.push(Battery {
+    name: "u",
+    watts: 10_000,
+    from: "a",
+    watt_hours: 8000,
+    charge_watts: 0,
+  })
+
+  site.racks[0].from = ["u"]
+  site.grades = [
+    Grade { name: "bronze" },
+    Grade { name: "silver", blackouts: true },
+    Grade { name: "gold", failures: [:battery] },
+  ]
+  site.schedule.blackouts = [Blackout { start_minute: 30, minutes: 60, feeds: ["a"] }]
+  site
+}
+
+fn battery_order(watts: Watts) -> Order {
+  Order { ..gold_order("n1", watts), from: ["u"], promised: "bronze" }
+}
+
+test "an accepted order takes capacity from later ones, and a refused one takes none" {
+  orders = [gold_order("n1", 3000), gold_order("n2", 3000), gold_order("n3", 1000)]
+  decisions = answer_orders(two_feeds(), orders)
+  expect decisions.answers.map(it => it.order) == ["n1", "n2", "n3"]
+  expect decisions.answers.map(it => it.accepted) == [true, false, true]
+  expect decisions.answers.map(it => grades_in(it.blocked_by)) == [[], ["n2: bronze"], []]
+  expect grades_in(decisions.verdicts) == ["r1: gold", "n1: gold", "n3: gold"]
+}
+
+test "an order can't get its grade by taking an old customer's" {
+  var site = two_feeds()
+  site.racks[0].from = ["a"]
+  site.racks[0].promised = "bronze"
+  answer = answer_orders(site, [gold_order("n1", 10_000)]).answers[0]
+  expect not answer.accepted and grades_in(answer.blocked_by) == ["r1: no grade"]
+  expect answer.blocked_by[0].weakness is some(weakness)
+    and weakness.failed is none
+    and not weakness.blackouts
+    and weakness.faults == [Fault { component: "a", trouble: :overloaded }]
+}
+
+test "a rack may lose a grade that it was never promised" {
+  var site = two_feeds()
+  site.racks[0].promised = "bronze"
+  expect grades_in(grade_racks(site)) == ["r1: gold"]
+
+  decisions = answer_orders(site, [gold_order("n1", 6000)])
+  expect decisions.answers[0].accepted
+  expect grades_in(decisions.verdicts) == ["r1: bronze", "n1: gold"]
+}
+
+test "a promise that's already broken blocks an order only if the rack falls further" {
+  answer = answer_orders(battery_site(), [battery_order(3000)]).answers[0]
+  expect not answer.accepted and grades_in(answer.blocked_by) == ["r1: bronze"]
+  expect answer.blocked_by[0].weakness is some(weakness)
+    and weakness.loses is :power
+    and weakness.second == 3600 + 23 * 60 + 20
+
+  decisions = answer_orders(battery_site(), [battery_order(2000)])
+  expect decisions.answers[0].accepted
+  expect decisions.verdicts.map(it => it.promise_kept) == [false, true]
+}
+
+test "a rack that an earlier order lifted can't fall back below its promise" {
+  var site = full_site()
+  site.racks[0].watts = 7000
+  site.racks.insert(1, Rack { ..site.racks[0], name: "r3", watts: 1 })
+  expect grades_in(grade_racks(site)) == ["r1: gold", "r3: gold", "r2: bronze"]
+
+  answers = answer_orders(site, [change("r1", 5000), change("r3", 2000)]).answers
+  expect answers[0].accepted and grades_in(answers[1].blocked_by) == ["r2: bronze"]
+}
+
+test "a refused change leaves the old rack" {
+  decisions = answer_orders(full_site(), [change("r1", 7000), gold_order("n1", 500)])
+  expect decisions.answers.map(it => grades_in(it.blocked_by)) == [["r2: bronze"], ["n1: bronze"]]
+  expect decisions.verdicts == grade_racks(full_site())
+}
+
+test "an accepted change keeps its place, and frees what it no longer draws" {
+  decisions = answer_orders(full_site(), [change("r1", 5500), gold_order("n1", 500)])
+  expect decisions.answers.all(it => it.accepted)
+  expect grades_in(decisions.verdicts) == ["r1: gold", "r2: gold", "n1: gold"]
+}
+
+test "a change has to get its promise, even if the old rack didn't" {
+  order = Order { ..change("r1", 5000), from: ["u"] }
+  expect grades_in(answer_orders(battery_site(), [order]).answers[0].blocked_by) == ["r1: silver"]
+}
+
+test "an order that can't be cooled is refused" {
+  var site = two_feeds()
+  site.coolers[0].removes_watts = 7500
+  decisions = answer_orders(site, [gold_order("n1", 3000)])
+  answer = decisions.answers[0]
+  expect not answer.accepted and grades_in(answer.blocked_by) == ["n1: no grade"]
+  expect answer.blocked_by[0].weakness?.loses == :cooling
+  expect grades_in(decisions.verdicts) == ["r1: gold"]
+}
+
+test "with no orders, the verdicts are the site's own" {
+  expect answer_orders(two_feeds(), [])
+    == Decisions { answers: [], verdicts: grade_racks(two_feeds()) }
+}
