@@ -42,6 +42,7 @@ pub type Trouble = faults.Trouble
 pub type Decisions = sales.Decisions
 pub type Answer = sales.Answer
 pub type Problem = problem.Problem
+pub type BadOrder = problem.BadOrder
 
 // Returns a verdict for each rack, in the order that the site lists them.
 pub fn grade_racks(site: Site) -> List<Verdict> fails Problem {
@@ -52,7 +53,7 @@ pub fn grade_racks(site: Site) -> List<Verdict> fails Problem {
 }
 
 // Decides the orders as they're listed, and grades the site with all the accepted ones in.
-pub fn answer_orders(site: Site, orders: [Order]) -> Decisions fails Problem {
+pub fn answer_orders(site: Site, orders: [Order]) -> Decisions fails Problem | BadOrder {
   claim same as sales.answer_orders
 
   sales.answer_orders(site, orders)

@@ -1,4 +1,4 @@
-// Why a site can't be graded.
+// Why a site can't be graded, or its orders can't be answered.
 
 pub type Problem =
   | duplicate_name(Text)
@@ -24,6 +24,21 @@ pub Problem is Shown {
       :blackout_past_end(start) => "the blackout at minute {start} runs past the schedule's end"
       :not_grade(rack, name) => "'{rack}' is promised '{name}', which isn't a grade"
       :no_blackouts(grade) => "'{grade}' asks for blackouts, but the schedule has no blackouts"
+    }
+  }
+}
+
+pub type BadOrder =
+  | repeated(order: Text)
+  | nothing_to_change(order: Text)
+  | invalid(order: Text, problem: Problem)  // what the site would be refused for, with it in
+
+pub BadOrder is Shown {
+  fn text(self) -> Text {
+    match self {
+      :repeated(order) => "two orders are named '{order}'"
+      :nothing_to_change(order) => "the order '{order}' is a change, but the site has no such rack"
+      :invalid(order, problem) => "the order '{order}' is invalid: {problem}"
     }
   }
 }

@@ -1,6 +1,7 @@
 // Answers orders for racks, by grading the site with each one in.
 import json { Json }
-import ./grading { Verdict, grade_racks }
+import ./grading { Verdict, grade_racks, study_of }
+import ./problem { BadOrder, Problem }
 import ./site { Grade, Name, Names, Rack, Site, Watts }
 
 // A rack to add at the end of the site's list or, with `change`, to replace the one of that name.
@@ -30,6 +31,7 @@ pub Decisions is Json
 // Decides the orders as they're listed. Each is tried on the site with those accepted before it.
 pub fn answer_orders(site: Site, orders: [Order]) -> Decisions {
   var current = Graded.new(site), answers = List<Answer>()
+  check_orders(site, orders)
   for order in orders {
     tried = current.with_order(order)
     blocked_by = blockers(current, tried, order.name)
@@ -39,6 +41,18 @@ pub fn answer_orders(site: Site, orders: [Order]) -> Decisions {
   }
 
   Decisions { answers, verdicts: current.verdicts }
+}
+
+// Names differ, so whether an order is valid doesn't depend on which others are accepted.
+fn check_orders(site: Site, orders: [Order]) {
+  var names = Set<Text>()
+  for order in orders {
+    if names.has(order.name) { fail BadOrder.repeated(order.name) }
+    names.add(order.name)
+    _ = study_of(place(copy site, order)) catch Problem(problem) {
+      fail BadOrder.invalid(order.name, problem)
+    }
+  }
 }
 
 // A site and its verdicts, which are kept since grading is slow.
@@ -59,7 +73,8 @@ fn place(take site: Site, order: Order) -> Site {
   }
 
   if order.change {
-    at = site.racks.find_where(it => it.name == order.name) else panic("no such rack")
+    at = site.racks.find_where(it => it.name == order.name)
+      else fail BadOrder.nothing_to_change(order.name)
     site.racks[at] = rack
   } else {
     site.racks.push(rack)

@@ -124,3 +124,53 @@ test "with no orders, the verdicts are the site's own" {
   expect answer_orders(two_feeds(), [])
     == Decisions { answers: [], verdicts: grade_racks(two_feeds()) }
 }
+
+// Answers an order that follows n1, which is either accepted or refused.
+fn as_second(order: Order) -> Decisions {
+  answer_orders(two_feeds(), [gold_order("n1", each(1000, 9000)), order])
+}
+
+test "a new rack can't take the name of a rack or a component" {
+  name = each("r1", "a", "c")
+  expect as_second(gold_order(name, 1)) fails BadOrder.invalid(name, :duplicate_name(name))
+}
+
+test "two orders can't have one name" {
+  expect as_second(each(gold_order("n1", 1), change("n1", 1))) fails BadOrder.repeated("n1")
+  expect answer_orders(two_feeds(), [change("r1", 1), change("r1", 2)]) fails BadOrder.repeated(
+    "r1"
+  )
+}
+
+test "a change has to name one of the site's racks" {
+  name = each("n2", "a")
+  expect as_second(change(name, 1)) fails BadOrder.nothing_to_change(name)
+}
+
+test "an order has to be valid as a rack of the site" {
+  order = each(gold_order("n2", 1), change("r1", 1))
+  name = order.name
+  expect as_second(Order { ..order, promised: "tin" }) fails BadOrder.invalid(
+    name,
+    :not_grade(name, "tin"),
+  )
+  expect as_second(Order { ..order, from: ["z"] }) fails BadOrder.invalid(
+    name,
+    :not_power(name, "z"),
+  )
+  expect as_second(Order { ..order, from: ["a", "a"] }) fails BadOrder.invalid(
+    name,
+    :listed_twice(name, "a"),
+  )
+  expect as_second(Order { ..order, cooled_by: ["a"] }) fails BadOrder.invalid(
+    name,
+    :not_cooler(name, "a"),
+  )
+}
+
+test "a bad site is refused, even with no orders or with a change that would mend it" {
+  var site = two_feeds()
+  site.racks[0].promised = "tin"
+  expect answer_orders(site, []) fails Problem.not_grade("r1", "tin")
+  expect answer_orders(site, [change("r1", 1)]) fails Problem.not_grade("r1", "tin")
+}
