@@ -18,6 +18,8 @@ pub data Answer {
   order: Text,
   accepted: Bool,
   blocked_by: List<Verdict>,  // as graded with the order in, and in the site's order
+  offer_watts: Watts?,        // fewer watts, at the grade that was ordered
+  offer_grade: Text?,         // a lower grade, at the watts that were ordered
 }
 
 pub data Decisions {
@@ -34,13 +36,52 @@ pub fn answer_orders(site: Site, orders: [Order]) -> Decisions {
   check_orders(site, orders)
   for order in orders {
     tried = current.with_order(order)
-    blocked_by = blockers(current, tried, order.name)
-    accepted = blocked_by.is_empty()
-    answers.push(Answer { order: order.name, accepted, blocked_by })
-    if accepted { current = tried }
+    answer = answer_to(order, current, tried)
+    if answer.accepted { current = tried }
+    answers.push(answer)
   }
 
   Decisions { answers, verdicts: current.verdicts }
+}
+
+fn answer_to(order: Order, before: Graded, after: Graded) -> Answer {
+  blocked_by = blockers(before, after, order.name)
+  accepted = blocked_by.is_empty()
+  Answer {
+    order: order.name,
+    accepted,
+    blocked_by,
+    offer_watts: if accepted { none } else { fewer_watts(before, order) },
+    offer_grade: if accepted { none } else { lower_grade(before, order) },
+  }
+}
+
+// For a refused order, a smaller figure that's accepted while one watt more isn't. Loads are shed,
+// so there may be several. Closing in from both sides finds one of them, and not always the
+// largest.
+fn fewer_watts(current: Graded, order: Order) -> Watts? {
+  if order.watts <= 1 or not current.accepts(Order { ..order, watts: 1 }) { return none }
+
+  var accepted: Watts = 1, refused = order.watts
+  while refused - accepted > 1 {
+    // Each try grades the whole site. Halving a terawatt would waste 20 of them above a megawatt.
+    watts = min((accepted + refused) / 2, accepted * 1000)
+    if current.accepts(Order { ..order, watts }) { accepted = watts } else { refused = watts }
+  }
+
+  accepted
+}
+
+// The highest grade below the order's promise at which it's accepted. Each has to be tried, since a
+// promise also decides which racks are served first.
+fn lower_grade(current: Graded, order: Order) -> Text? {
+  grades = current.site.grades
+  for level in reverse 0..position_of(grades, order.promised) {
+    promised = grades[level].name
+    if current.accepts(Order { ..order, promised }) { return promised }
+  }
+
+  none
 }
 
 // Names differ, so whether an order is valid doesn't depend on which others are accepted.
@@ -61,6 +102,10 @@ type Graded { site: Site, verdicts: List<Verdict> }
 fn Graded.new(take site: Site) -> Graded { Graded { verdicts: grade_racks(site), site } }
 
 fn Graded.with_order(self, order: Order) -> Graded { Graded.new(place(@site, order)) }
+
+fn Graded.accepts(self, order: Order) -> Bool {
+  blockers(self, @with_order(order), order.name).is_empty()
+}
 
 // Returns the site with the order in. Every other rack keeps its position.
 fn place(take site: Site, order: Order) -> Site {
@@ -99,6 +144,9 @@ fn blockers(before: Graded, after: Graded, order: Str) -> List<Verdict> {
 
 // How many grades a rack has earned, which is 0 for no grade.
 fn height(grades: [Grade], verdict: Verdict) -> Size {
-  name = verdict.grade else return 0
-  (grades.find_where(grade => grade.name == name) else panic("a verdict gives a listed grade")) + 1
+  if verdict.grade is some(name) { position_of(grades, name) + 1 } else { 0 }
+}
+
+fn position_of(grades: [Grade], name: Str) -> Size {
+  grades.find_where(grade => grade.name == name) else panic("grading has checked this name")
 }

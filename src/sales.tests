@@ -1,10 +1,12 @@
 import ./faults { Fault }
 import ./samples { gold_order, two_feeds }
-import ./site { Battery, Blackout }
+import ./site { Battery, Blackout, Feed }
 
 fn grades_in(verdicts: [Verdict]) -> List<Text> {
   verdicts.map(verdict => "{verdict.rack}: {verdict.grade else "no grade"}")
 }
+
+fn offers(answer: Answer) -> (Watts?, Text?) { (answer.offer_watts, answer.offer_grade) }
 
 fn change(name: Name, watts: Watts) -> Order { Order { ..gold_order(name, watts), change: true } }
 
@@ -46,6 +48,7 @@ test "an accepted order takes capacity from later ones, and a refused one takes 
   expect decisions.answers.map(it => it.order) == ["n1", "n2", "n3"]
   expect decisions.answers.map(it => it.accepted) == [true, false, true]
   expect decisions.answers.map(it => grades_in(it.blocked_by)) == [[], ["n2: bronze"], []]
+  expect decisions.answers.map(offers) == [(none, none), (1000, "bronze"), (none, none)]
   expect grades_in(decisions.verdicts) == ["r1: gold", "n1: gold", "n3: gold"]
 }
 
@@ -55,6 +58,7 @@ test "an order can't get its grade by taking an old customer's" {
   site.racks[0].promised = "bronze"
   answer = answer_orders(site, [gold_order("n1", 10_000)]).answers[0]
   expect not answer.accepted and grades_in(answer.blocked_by) == ["r1: no grade"]
+  expect offers(answer) == (8000, "bronze")
   expect answer.blocked_by[0].weakness is some(weakness)
     and weakness.failed is none
     and not weakness.blackouts
@@ -74,6 +78,7 @@ test "a rack may lose a grade that it was never promised" {
 test "a promise that's already broken blocks an order only if the rack falls further" {
   answer = answer_orders(battery_site(), [battery_order(3000)]).answers[0]
   expect not answer.accepted and grades_in(answer.blocked_by) == ["r1: bronze"]
+  expect offers(answer) == (2000, none)
   expect answer.blocked_by[0].weakness is some(weakness)
     and weakness.loses is :power
     and weakness.second == 3600 + 23 * 60 + 20
@@ -96,6 +101,7 @@ test "a rack that an earlier order lifted can't fall back below its promise" {
 test "a refused change leaves the old rack" {
   decisions = answer_orders(full_site(), [change("r1", 7000), gold_order("n1", 500)])
   expect decisions.answers.map(it => grades_in(it.blocked_by)) == [["r2: bronze"], ["n1: bronze"]]
+  expect decisions.answers.map(offers) == [(6000, "bronze"), (none, "bronze")]
   expect decisions.verdicts == grade_racks(full_site())
 }
 
@@ -116,8 +122,51 @@ test "an order that can't be cooled is refused" {
   decisions = answer_orders(site, [gold_order("n1", 3000)])
   answer = decisions.answers[0]
   expect not answer.accepted and grades_in(answer.blocked_by) == ["n1: no grade"]
+  expect offers(answer) == (1500, none)
   expect answer.blocked_by[0].weakness?.loses == :cooling
   expect grades_in(decisions.verdicts) == ["r1: gold"]
+}
+
+test "there's no offer if not even a watt can be cooled" {
+  var site = two_feeds()
+  site.coolers[0].removes_watts = 6000
+  expect offers(answer_orders(site, [gold_order("n1", 3000)]).answers[0]) == (none, none)
+
+  site.coolers[0].removes_watts = 6001
+  expect offers(answer_orders(site, [gold_order("n1", each(2, 3000))]).answers[0]) == (1, none)
+}
+
+test "an order on one feed is offered only a lower grade, however small it is" {
+  order = Order { ..gold_order("n1", each(0, 1, 1000)), from: ["a"] }
+  answer = answer_orders(two_feeds(), [order]).answers[0]
+  expect not answer.accepted and offers(answer) == (none, "bronze")
+}
+
+test "the highest lower grade that would be accepted is offered" {
+  order = Order { ..battery_order(2000), promised: "gold" }
+  expect offers(answer_orders(battery_site(), [order]).answers[0]) == (none, "silver")
+}
+
+test "the largest order is offered what fits" {
+  most = 1_000_000_000_000
+  order = gold_order("n1", most)
+  var site = two_feeds()
+  expect offers(answer_orders(site, [order]).answers[0]) == (4000, none)
+
+  for edit feed in site.feeds { feed.watts = most }
+  site.coolers[0].removes_watts = most
+  expect offers(answer_orders(site, [order]).answers[0]) == (most - 6000, none)
+}
+
+// r1 needs all of a. A small order takes a share of it, but a large one's share doesn't fit there,
+// so that cord is dropped and r1 keeps its power.
+test "no watts are offered if 1 W would be refused, even where more would be accepted" {
+  var site = two_feeds()
+  site.feeds += [Feed { name: "y", watts: 50_000 }, Feed { name: "z", watts: 50_000 }]
+  site.racks[0] = Rack { ..site.racks[0], watts: 10_000, from: ["a"], promised: "bronze" }
+  order = Order { ..gold_order("n1", 60_000), from: ["a", "y", "z"] }
+  expect answer_orders(site, [Order { ..order, watts: 40_000 }]).answers[0].accepted
+  expect answer_orders(site, [order]).answers[0].offer_watts is none
 }
 
 test "with no orders, the verdicts are the site's own" {
