@@ -1,27 +1,62 @@
-// Writes verdicts for people, or as JSON.
+// Writes verdicts and answers for people, or as JSON.
 import json
 import printf
 import ./faults { Fault }
 import ./grading { Verdict, Weakness }
+import ./sales { Answer, Decisions, Order }
 import ./site { Seconds }
 
 pub fn as_json(verdicts: [Verdict]) -> Text { json.pretty(json.encode(verdicts)) + "\n" }
 
 pub fn as_text(verdicts: [Verdict]) -> Text {
+  printable(verdicts.flat_map(verdict_lines) + [promises_kept(verdicts)])
+}
+
+pub fn decisions_as_json(decisions: Decisions) -> Text {
+  json.pretty(json.encode(decisions)) + "\n"
+}
+
+pub fn decisions_as_text(orders: [Order], decisions: Decisions) -> Text {
   var lines = List<Text>()
-  for verdict in verdicts {
-    lines.push(headline(verdict))
-    if verdict.weakness is some(weakness) {
-      faults = weakness.faults.map(fault => "{fault.component} {fault.trouble.phrase}")
-      lines.push("  not {weakness.prevents}: {outcome(weakness)}")
-      lines.push("  because {faults.join(", ")}")
+  for at, answer in decisions.answers {
+    order = orders[at]
+    decision = if answer.accepted { "accepted" } else { "REFUSED" }
+    lines.push("{order.name}: {decision} ({order.watts} W, {order.promised})")
+    if not answer.accepted {
+      details = answer.blocked_by.flat_map(verdict_lines) + offer_lines(order, answer)
+      lines.append(details.map(line => "  {line}"))
     }
   }
 
-  lines.push("promises kept: {verdicts.count(verdict => verdict.promise_kept)} of {verdicts.size}")
+  lines.push("orders accepted: {decisions.answers.count(it => it.accepted)} of {orders.size}")
+  lines.push(promises_kept(decisions.verdicts))
+  printable(lines)
+}
 
-  // A line break in a name could otherwise pass for another rack's verdict.
+// A line break in a name could otherwise pass for another rack's verdict.
+fn printable(lines: [Text]) -> Text {
   lines.map(line => "{printf.replace_control_chars(line)}\n").join("")
+}
+
+fn promises_kept(verdicts: [Verdict]) -> Text {
+  "promises kept: {verdicts.count(verdict => verdict.promise_kept)} of {verdicts.size}"
+}
+
+fn offer_lines(order: Order, answer: Answer) -> List<Text> {
+  var lines = List<Text>()
+  if answer.offer_watts is some(watts) { lines.push("could have {watts} W at {order.promised}") }
+  if answer.offer_grade is some(grade) { lines.push("could have {order.watts} W at {grade}") }
+  if lines.is_empty() { ["nothing to offer"] } else { lines }
+}
+
+fn verdict_lines(verdict: Verdict) -> List<Text> {
+  weakness = verdict.weakness else return [headline(verdict)]
+  faults = weakness.faults.map(fault => "{fault.component} {fault.trouble.phrase}")
+  [
+    headline(verdict),
+    "  not {weakness.prevents}: {outcome(weakness)}",
+    "  because {faults.join(", ")}",
+  ]
 }
 
 fn headline(verdict: Verdict) -> Text {

@@ -27,8 +27,14 @@ pub data Decisions {
   verdicts: List<Verdict>,  // for the site with all the accepted orders in
 }
 
+pub Order is Json
 pub Answer is Json { writes_null = true }
 pub Decisions is Json
+
+// Refuses unknown fields, as a site does.
+pub fn Order.list_from_json(source: [u8]) -> List<Order> fails json.Error {
+  json.decode_strict<List<Order>>(source)
+}
 
 // Decides the orders as they're listed. Each is tried on the site with those accepted before it.
 pub fn answer_orders(site: Site, orders: [Order]) -> Decisions {
