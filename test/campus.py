@@ -161,4 +161,5 @@ def main():
     assert stranded < 5 * alike, f"{stranded:.1f} s with no fuel, and {alike:.1f} s with fuel"
 
 
-main()
+if __name__ == "__main__":
+    main()

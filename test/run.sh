@@ -26,6 +26,9 @@ diff "$examples/midrand.out" out
 expect_exit 1 "$PROGRAM" --json < "$examples/midrand.json"
 expect_text out '"grade": "platinum"'
 
+expect_exit 1 "$PROGRAM" --orders "$examples/orders.json" "$examples/midrand.json"
+diff "$examples/orders.out" out
+
 expect_exit 2 "$PROGRAM" missing
 expect_text err 'no such file or folder'
 
