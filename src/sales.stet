@@ -142,6 +142,24 @@ pub spec fn is_answer(site: Site, order: Order, answer: Answer) -> Bool {
     }
 }
 
+// Whether one of the verdicts gives the order's rack the grade that it promises, or a higher one.
+pub spec fn is_honored(grades: [Grade], order: Order, verdicts: [Verdict]) -> Bool {
+  any verdict in verdicts {
+    verdict.rack == order.name
+      and verdict.promised == order.promised
+      and not is_below_promise(grades, verdict)
+  }
+}
+
+// Whether the rack at this position has the same promise, and isn't both below it and lower.
+pub spec fn is_unharmed(grades: [Grade], at: Size, had: Verdict, verdicts: [Verdict]) -> Bool {
+  verdicts.get(at) is some(now)
+    and now.rack == had.rack
+    and now.promised == had.promised
+    and grades_given(grades, now)
+      >= min(grades_given(grades, had), level_of(grades, had.promised) + 1)
+}
+
 // Decides the orders as they're listed. Each is tried on the site with those accepted before it.
 pub fn answer_orders(site: Site, orders: [Order]) -> Decisions {
   claim if succeeds {
@@ -154,12 +172,38 @@ pub fn answer_orders(site: Site, orders: [Order]) -> Decisions {
     verdicts_of(site_after(site, orders, result.answers)) == result.verdicts
   }
 
+  // With all the accepted orders in, each has its promised grade.
+  claim if succeeds {
+    every at, answer in result.answers {
+      if answer.accepted { is_honored(site.grades, orders[at], result.verdicts) }
+    }
+  }
+
+  // No other rack is both below its promise and lower than it began.
+  claim if succeeds {
+    verdicts_of(site) is some(first) and every at, had in first {
+      result.answers.any(it => it.accepted and it.order == had.rack)
+        or is_unharmed(site.grades, at, had, result.verdicts)
+    }
+  }
+
   var current = Graded.new(site), answers = List<Answer>()
+  spec first = current.verdicts
   check_orders(site, orders)
   for at, order in orders {
     invariant answers.size == at and current.site == site_after(site, orders, answers)
     invariant every done, it in answers {
       is_answer(site_after(site, orders, answers[..done]), orders[done], it)
+    }
+
+    invariant current.site.grades == site.grades
+    invariant every done, it in answers {
+      if it.accepted { is_honored(site.grades, orders[done], current.verdicts) }
+    }
+
+    invariant every rack, had in first {
+      answers.any(it => it.accepted and it.order == had.rack)
+        or is_unharmed(site.grades, rack, had, current.verdicts)
     }
 
     tried = current.with_order(order)
@@ -174,6 +218,7 @@ pub fn answer_orders(site: Site, orders: [Order]) -> Decisions {
 fn answer_to(order: Order, before: Graded, after: Graded) -> Answer {
   proved require site_with(before.site, order) == after.site
   claim if succeeds { is_answer(before.site, order, result) }
+  claim if succeeds and result.accepted { does_no_harm(order, before, after) }
 
   blocked_by = blockers(before, after, order)
   accepted = blocked_by.is_empty()
@@ -228,8 +273,13 @@ fn lower_grade(current: Graded, order: Order) -> Text? {
 
 // Names differ, so whether an order is valid doesn't depend on which others are accepted.
 fn check_orders(site: Site, orders: [Order]) {
+  claim if succeeds { orders.all_distinct(order => order.name) }
+
   var names = Set<Text>()
-  for order in orders {
+  for at, order in orders {
+    invariant orders[..at].all_distinct(it => it.name)
+    invariant every earlier in orders[..at] { names.has(earlier.name) }
+
     if names.has(order.name) { fail BadOrder.repeated(order.name) }
     names.add(order.name)
     _ = study_of(place(copy site, order)) catch Problem(problem) {
@@ -301,10 +351,20 @@ fn place(take site: Site, order: Order) -> Site {
   site
 }
 
+spec fn does_no_harm(order: Order, before: Graded, after: Graded) -> Bool {
+  grades = before.site.grades
+  after.site.grades == grades
+    and is_honored(grades, order, after.verdicts)
+    and every at, had in before.verdicts {
+      had.rack == order.name or is_unharmed(grades, at, had, after.verdicts)
+    }
+}
+
 // The racks that block an order, given the site without it and with it.
 fn blockers(before: Graded, after: Graded, order: Order) -> List<Verdict> {
   proved require site_with(before.site, order) == after.site
   claim blockers_on(before.site, order) is some(all) and result == all
+  claim if result.is_empty() { does_no_harm(order, before, after) }
 
   grades = before.site.grades
   prove after.site.grades == grades
@@ -315,6 +375,12 @@ fn blockers(before: Graded, after: Graded, order: Order) -> List<Verdict> {
   var found = List<Verdict>()
   for at, verdict in after.verdicts {
     invariant found == blocking(grades, order.name, before.verdicts, after.verdicts[..at])
+    invariant if found.is_empty() {
+      every done, it in after.verdicts[..at] {
+        it.promise_kept
+          or (it.rack != order.name and not is_lower(grades, it, before.verdicts.get(done)))
+      }
+    }
 
     prove after.verdicts[..at + 1][..at] == after.verdicts[..at]
     if verdict.promise_kept { continue }
