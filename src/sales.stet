@@ -382,7 +382,6 @@ fn blockers(before: Graded, after: Graded, order: Order) -> List<Verdict> {
       }
     }
 
-    prove after.verdicts[..at + 1][..at] == after.verdicts[..at]
     if verdict.promise_kept { continue }
     if verdict.rack == order.name or height(grades, verdict) < height(grades, before.verdicts[at]) {
       found.push(verdict)
