@@ -91,4 +91,5 @@ None.
   don't suit the site, the first is named.
 - Orders are read as strictly as a site. If one can't be read, the message names it too, if it has a
   name.
-- Where a 2,000-rack week is graded in a second, an order is answered in well under a minute.
+- Where a 2,000-rack week is graded in a second, an order is answered in well under a minute. That
+  second is with the order in, which may call for trials that the site alone doesn't.

@@ -85,11 +85,58 @@ but only of the kinds that it lists itself. A standby generator's loss matters o
 `minutes` and, if it doesn't hit every grid connection, a list of `feeds`. A site is refused if a
 grade asks for blackouts and the schedule has none.
 
+## Answering orders
+`--orders FILE` says which of a list of orders can be sold, in place of the report. No file is written.
+
+    tmp/main --orders examples/orders.json examples/midrand.json
+
+```text
+lab-2: accepted (500 W, bronze)
+bank-3: REFUSED (7000 W, platinum)
+  bank-3: silver (BELOW the promised platinum)
+    not gold: without ats-a, it loses power at 00:23:24 on day 1
+    because ups-a is empty, ats-a has failed, ups-b is overloaded
+  could have 6000 W at platinum
+  could have 7000 W at silver
+bank-2: accepted (6000 W, platinum)
+orders accepted: 2 of 3
+promises kept: 4 of 6
+```
+
+The file is a JSON list, as in [examples/orders.json](examples/orders.json). An order has a rack's
+fields, and adds a rack at the end of the site's list. With `"change": true` it replaces the site's
+rack of that name, in its place.
+
+Orders are decided as listed, each on the site with those accepted so far. An order is refused if its
+own rack would be below its promise, or if another rack would be both below its promise and lower than
+just before. So a rack may lose a grade that it was never promised. A refused order changes nothing,
+and gets up to two offers, which reserve nothing:
+- **Fewer watts:** a figure that would be accepted while one watt more wouldn't. **It may not be the
+  largest that would be accepted,** since loads are shed and several figures can qualify. The same one
+  is given on every run. There's none if 1 W would be refused, even where a larger figure would fit.
+- **A lower grade:** the highest one at which its full watts would be accepted.
+
+`--json` prints `answers` and `verdicts`. Each answer has `order`, `accepted`, `blocked_by` (verdicts),
+`offer_watts` and `offer_grade`. The verdicts are for the site with all the accepted orders in.
+
+It exits with 0 if every order is accepted, even where an old promise is broken, and 1 if one is
+refused. It exits with 2 and prints no answers if the site is bad, the orders can't be read, or any
+order isn't valid as a rack of this site, takes a name that's in use, changes a rack that the site
+doesn't have, or has another order's name.
+
+An accepted order takes one more grading. A refused one takes one for each lower grade that's tried,
+and about 15 to 25 to find its watts, or up to 45 for an offer of gigawatts. On a 2,000-rack week that's
+graded in 0.65 seconds, an accepted order took as long again, and a refused one 13 to 18 seconds. Those
+gradings have the order in, so they're slower than the site's own if it survives trials that no other
+rack reaches: one took 11 seconds on a site that's graded in 0.07.
+
 ## As a library
 Add it to your project with `stet add FOLDER dc/rackgrade`, where the scope `dc` is yours to
 choose. [rackgrade.stet](rackgrade.stet) lists what you can use. `grade_racks` takes a `Site`, which
 you build or read with `Site.from_json`, and returns a `Verdict` for each rack. It fails with a
-`Problem` if the site doesn't make sense. The library does no input or output.
+`Problem` if the site doesn't make sense. `answer_orders` also takes a list of `Order`, which you build
+or read with `Order.list_from_json`, and returns the `Decisions` that `--json` prints. It fails with a
+`Problem` for a bad site, and a `BadOrder` for a bad order. The library does no input or output.
 
 ```stet
 import dc/rackgrade { Cooler, Feed, Grade, Rack, Schedule, Site, grade_racks }
@@ -110,9 +157,10 @@ fn main() {
 ```
 
 ## What's proved, and what's tested
-The proofs run from a `Site` to the verdicts that `grade_racks` returns. They're about the calls that
-return, so they don't say that a site is accepted, or that grading it ends without a panic. The
-numbers are those of the rules in [NOTES.md](NOTES.md).
+The proofs run from a `Site` to the verdicts that `grade_racks` returns, and the answers that
+`answer_orders` does. They're about the calls that return, so they don't say that a site or a list of
+orders is valid, or that grading ends without a panic. The numbers are those of the rules in
+[NOTES.md](NOTES.md).
 
 ### Proved
 **The verdicts** (src/grading.stet)
@@ -127,6 +175,16 @@ numbers are those of the rules in [NOTES.md](NOTES.md).
 - The trials use the site's own components, figures and connections. They run for the whole schedule,
   with just its blackouts or with none, and rank the racks from the highest promise down and then as
   listed.
+
+**Orders** (src/sales.stet)
+- With all the accepted orders in, each has its promised grade, and no other rack is both below its
+  promise and lower than it began (13). The verdicts are those that `grade_racks` gives that site.
+- Each order is judged on the site with just the earlier accepted ones in. It's refused just when a
+  rack blocks it there, and `blocked_by` is just those racks' verdicts, in the site's order (14).
+- Nothing would block an offer in that order's place (15). One watt more than the watts offered would
+  be refused, and so would each grade between the one offered and the one ordered. A refused order
+  has no offer of watts just when it's for 1 W or less or 1 W would be refused, and none of a grade
+  just when every lower one would be.
 
 **A trial** (src/history.stet says what its result means, and src/exposure.stet what follows)
 - At every second, the failed component and the blacked-out feeds are out, no other feed, switch or
@@ -164,10 +222,11 @@ second.
   first full one on each of the rack's ways out.
 
 Shuffling `cooled_by` lists is tested on random sites to change no grade (9). Examples test reading
-JSON, which sites are refused, which trial is named if a rack fails several, the printed report and
-the exit codes. test/campus.py grades 2,000 racks with the built program, with and without backup
-generators, and times a hall with batteries in its racks. test/library.sh calls the library from
-another project.
+JSON, which sites and lists of orders are bad input, which trial is named if a rack fails several, the
+printed reports and the exit codes. Answers to random orders are also compared with a model, which
+orders each offer again. test/campus.py grades 2,000 racks with the built program, with and without
+backup generators, and times a hall with batteries in its racks. test/orders.py times the largest
+order for 2,000 racks. test/library.sh calls the library from another project.
 
 ### Checked at run time
 The numbers that are read are in range, and each component comes after its inputs once they're
