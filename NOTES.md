@@ -1,7 +1,9 @@
 # Notes
 
 ## Open questions
-None.
+- Is the second in "a 2,000-rack week is graded in a second" measured with the order in? It's taken to
+  be. Grading stops once every rack has failed a trial, so an order that outlasts all the site's racks
+  makes each grading slower, and its answer could then take over a minute.
 
 ## Rules that must always hold
 1. Spare capacity is never promised twice: no component carries more than its rating.
@@ -91,5 +93,4 @@ None.
   don't suit the site, the first is named.
 - Orders are read as strictly as a site. If one can't be read, the message names it too, if it has a
   name.
-- Where a 2,000-rack week is graded in a second, an order is answered in well under a minute. That
-  second is with the order in, which may call for trials that the site alone doesn't.
+- Where a 2,000-rack week is graded in a second, an order is answered in well under a minute.
