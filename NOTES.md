@@ -1,9 +1,12 @@
 # Notes
 
 ## Open questions
-- Is the second in "a 2,000-rack week is graded in a second" measured with the order in? It's taken to
-  be. Grading stops once every rack has failed a trial, so an order that outlasts all the site's racks
-  makes each grading slower, and its answer could then take over a minute.
+- What if an input of a sharing switch has power, but can't carry its equal share? The switch "adds its
+  inputs together", so that input carries what it can, and the others divide the rest equally. Modules
+  of 100 kW and 20 kW then carry 120 kW. If real ones would trip at 40 kW, this flatters a grade.
+- Should batteries on one sharing switch also recharge together? "Loads are served in the same order",
+  so they still recharge as listed. If spare power is short, the last starts the next blackout with
+  less, and is empty first, though they all run down at the same rate.
 
 ## Rules that must always hold
 1. Spare capacity is never promised twice: no component carries more than its rating.
@@ -27,6 +30,8 @@
     promise and lower than it began.
 14. An order is refused only if a rack really blocks it.
 15. Every offer, ordered in that order's place, would be accepted.
+16. Identical batteries that feed only one sharing switch run down together, apart from odd watts.
+17. A site with no sharing switch gets the same answers as before there was sharing, as quickly.
 
 ## Other rules
 - The site can shed load. When capacity runs short, a load that doesn't fit is dropped, and no
@@ -39,9 +44,15 @@
   in the order listed between equals. Batteries recharge from what's left, in the order listed.
 - A load gets all of its power or none. It draws equally on its live cords, with odd watts on the
   first. A cord that can't carry its share is dropped, and the others take over.
-- A parallel switch fills each input before the next. Earlier loads' power isn't moved to make room,
-  so list a spare that others share last. Two 1,000 W, 1,000 Wh batteries on one carry 1,500 W for
-  60 minutes, and not 80.
+- A parallel switch that doesn't share fills each input before the next. Two 1,000 W, 1,000 Wh
+  batteries on one carry 1,500 W for 60 minutes, and not 80.
+- Power isn't moved to make room at any parallel switch, so list a spare that others share last.
+- A sharing switch divides all that a load sends through it as one amount, even if that comes by
+  several cords or ways. So no input gets more than one of a load's odd watts.
+- A load is divided as if a watt at a time. At a sharing switch, each watt goes to the input that has
+  had the least of that load, of those with room all the way back to a source, and to the first of
+  equals. So inputs behind one full component have equal parts of it, and a recharge that only partly
+  fits is divided equally too.
 - A parallel switch starts no generator to help a grid feed that's live but too small.
 - Racks get cooling in the same order as power. A rack has its cooling if there's any way to share
   the heat among the working coolers that gives it all its watts, while every earlier rack keeps as
@@ -93,4 +104,5 @@
   don't suit the site, the first is named.
 - Orders are read as strictly as a site. If one can't be read, the message names it too, if it has a
   name.
-- Where a 2,000-rack week is graded in a second, an order is answered in well under a minute.
+- Where a 2,000-rack week is graded in a second with an order in, that order is answered in well under
+  a minute.
