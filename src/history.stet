@@ -28,7 +28,7 @@ pub spec fn capacity_of(component: Component) -> Joules? {
   match component.role {
     :battery(holds, _) => holds
     :generator(_, fuel) => fuel
-    :grid | :transfer | :junction | :cooler(_) => none
+    :grid | :transfer | :junction(_) | :cooler(_) => none
   }
 }
 
@@ -58,7 +58,7 @@ pub spec fn are_conditions_of(
       }
       _ if dark.has(id) => condition is :blacked_out
       :grid => condition is :source
-      :transfer | :junction => condition is :relay
+      :transfer | :junction(_) => condition is :relay
       :cooler(_) => condition is :unpowered
     }
   }

@@ -70,6 +70,15 @@ test "a grade with blackouts is refused if the schedule has none" with scenarios
   })
 }
 
+test "a switch that shares and isn't parallel is refused by name" with scenarios {
+  flags = each(`"share": true`, `"share": true, "parallel": false`)
+  switches = `"switches": [{"name": "bus", "watts": 1, "from": ["grid"], ` + flags + "}], "
+  with_tool(() => {
+    expect run_command("", input: one_rack.replace(`"racks"`, switches + `"racks"`))
+      == refusal("'bus' shares its load, but isn't a parallel switch")
+  })
+}
+
 test "a damaged site is graded or refused, with no panic" (position: u16, new_byte: u8?) {
   var source = copy one_rack.bytes
   at = Int(position) % source.size

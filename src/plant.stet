@@ -13,8 +13,8 @@ pub data Load { watts: Watts, cords: List<Size> }
 
 pub type Role =
   | grid
-  | transfer  // uses one input at a time
-  | junction  // uses all of its inputs
+  | transfer                // uses one input at a time
+  | junction(shares: Bool)  // uses all of its inputs
   | generator(start_seconds: Seconds, fuel: Joules?)
   | battery(holds: Joules, charge_watts: Watts)
   | cooler(Load)
@@ -97,14 +97,14 @@ pub spec fn is_listed(site: Site, names: [Text], part: Component) -> Bool {
     :feed => any it in site.feeds {
       part.name == it.name and part.rating == it.watts and match it.from {
         none => part.role is :grid and part.inputs.is_empty()
-        some(from) => part.role is :junction and stand_for(names, part.inputs, [from])
+        some(from) => part.role is :junction(false) and stand_for(names, part.inputs, [from])
       }
     }
     :switch => any it in site.switches {
       part.name == it.name
         and part.rating == it.watts
         and stand_for(names, part.inputs, it.from)
-        and if it.parallel { part.role is :junction } else { part.role is :transfer }
+        and if it.parallel { part.role == :junction(it.share) } else { part.role is :transfer }
     }
     :generator => any it in site.generators {
       part.name == it.name
@@ -270,7 +270,7 @@ fn link_components(site: Site, directory: Directory) -> List<Component> {
     name: feed.name,
     kind: :feed,
     rating: feed.watts,
-    role: if feed.from is none { :grid } else { :junction },
+    role: if feed.from is none { :grid } else { :junction(false) },
     inputs: if feed.from is some(from) { directory.power(feed.name, [from]) } else { [] },
   })
 
@@ -278,7 +278,7 @@ fn link_components(site: Site, directory: Directory) -> List<Component> {
     name: switch.name,
     kind: :switch,
     rating: switch.watts,
-    role: if switch.parallel { :junction } else { :transfer },
+    role: role_of(switch),
     inputs: directory.power(switch.name, switch.from),
   })
 
@@ -312,6 +312,12 @@ fn link_components(site: Site, directory: Directory) -> List<Component> {
   prove every it in batteries { is_listed(site, directory.names, it) }
   prove every it in coolers { is_listed(site, directory.names, it) }
   feeds + switches + generators + batteries + coolers
+}
+
+fn role_of(switch: site.Switch) -> Role {
+  if switch.parallel { return :junction(switch.share) }
+  if switch.share { fail Problem.not_parallel(switch.name) }
+  :transfer
 }
 
 fn joules(watt_hours: site.WattHours) -> Joules { watt_hours * 3600 }

@@ -41,3 +41,13 @@ test "nothing can supply itself" {
   site.coolers[0].cooled_by = ["crah"]
   expect Plant.new(site) fails :circular(["crah"])
 }
+
+test "only a parallel switch can share its load" {
+  var site = two_sided()
+  site.switches[0].share = true
+  expect Plant.new(site) fails :not_parallel("ats-a")
+
+  site.switches[0].parallel = true
+  plant = Plant.new(site)
+  expect plant.components[id(plant, "ats-a")].role == :junction(true)
+}

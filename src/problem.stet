@@ -10,6 +10,7 @@ pub type Problem =
   | blackout_past_end(start_minute: Int)
   | not_grade(rack: Text, name: Text)
   | no_blackouts(grade: Text)
+  | not_parallel(switch: Text)
 
 pub Problem is Shown {
   fn text(self) -> Text {
@@ -24,6 +25,7 @@ pub Problem is Shown {
       :blackout_past_end(start) => "the blackout at minute {start} runs past the schedule's end"
       :not_grade(rack, name) => "'{rack}' is promised '{name}', which isn't a grade"
       :no_blackouts(grade) => "'{grade}' asks for blackouts, but the schedule has no blackouts"
+      :not_parallel(switch) => "'{switch}' shares its load, but isn't a parallel switch"
     }
   }
 }

@@ -31,7 +31,13 @@ pub data Site {
 pub data Feed { name: Name, watts: Watts, from: Name? = none }
 
 // Connects the first of its inputs that has power. A parallel one adds its inputs together.
-pub data Switch { name: Name, watts: Watts, from: Names, parallel: Bool = false }
+pub data Switch {
+  name: Name,
+  watts: Watts,
+  from: Names,
+  parallel: Bool = false,
+  share: Bool = false,  // whether a parallel one divides each load equally among its inputs
+}
 
 pub data Generator {
   name: Name,

@@ -9,7 +9,7 @@ pub spec fn has_grid_power(plant: Plant, dark: [Size], failed: Size?, id: Size) 
   component = plant.components.get(id) else return false
   failed != id and not dark.has(id) and match component.role {
     :grid => true
-    :transfer | :junction | :battery(_, _) => any input in component.inputs {
+    :transfer | :junction(_) | :battery(_, _) => any input in component.inputs {
       has_grid_power(plant, dark, failed, input)
     }
     :generator(_, _) | :cooler(_) => false
@@ -37,7 +37,7 @@ pub spec fn has_generator(
   component = plant.components.get(id) else return false
   failed != id and not dark.has(id) and match component.role {
     :generator(_, _) => is_dry.get(id) == false
-    :transfer | :junction | :battery(_, _) => any input in component.inputs {
+    :transfer | :junction(_) | :battery(_, _) => any input in component.inputs {
       has_generator(plant, dark, failed, is_dry, input)
     }
     :grid | :cooler(_) => false
@@ -96,7 +96,7 @@ pub fn on_grid_alone(plant: Plant, dark: [Size], failed: Size?) -> List<Conditio
     _ if failed == id => Condition.failed
     _ if dark.has(id) => Condition.blacked_out
     :grid => Condition.source
-    :transfer | :junction | :battery(_, _) => Condition.relay
+    :transfer | :junction(_) | :battery(_, _) => Condition.relay
     :generator(_, _) => Condition.stopped
     :cooler(_) => Condition.unpowered
   })
@@ -125,7 +125,7 @@ fn trace_sources(plant: Plant, dark: [Size], failed: Size?, is_dry: [Bool]) -> L
       :grid => Sources { is_wired_to_grid: true, has_grid_power: is_up }
       :generator(_, _) => Sources { has_generator: is_up and not is_dry[id] }
       :cooler(_) => Sources {}
-      :transfer | :junction | :battery(_, _) => Sources {
+      :transfer | :junction(_) | :battery(_, _) => Sources {
         is_wired_to_grid: component.inputs.any(input => sources[input].is_wired_to_grid),
         has_grid_power: is_up and component.inputs.any(input => sources[input].has_grid_power),
         has_generator: is_up and component.inputs.any(input => sources[input].has_generator),
