@@ -290,5 +290,6 @@ fn Service.give_cooling(edit self, plant: Plant, edit plan: Plan, at: Size) -> S
   booked = plan.book(plant, @paths, edit @ledger, at)
 
   // The plan leaves no way for any more, so asking for the rest only finds what's full.
-  @paths.draw(edit @ledger, :rack(at), rack.coolers, rack.load.watts - booked)
+  since = @ledger.promises.size
+  @paths.draw(edit @ledger, since, :rack(at), rack.coolers, rack.load.watts - booked)
 }

@@ -116,7 +116,7 @@ pub fn Loading.rates(self, plant: Plant, stores: Stores) -> Rates {
 
     spec before = leftover.promises
     spare_before = leftover.spare[input]
-    _ = @paths.draw(edit leftover, :battery(id), [input], charge_watts)
+    _ = @paths.draw(edit leftover, leftover.promises.size, :battery(id), [input], charge_watts)
     proof all_comes_through_input(before, leftover.promises, @paths, :battery(id), input)
     net[id] = spare_before - leftover.spare[input]
   }

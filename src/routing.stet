@@ -1,4 +1,6 @@
 // Finds routes for loads through the live components, and books them in a ledger.
+part sharing
+
 import ./ledger { Ledger, Promise, Route, User, given_to }
 import ./plant { Load, Plant }
 import ./site { Watts }
@@ -7,8 +9,9 @@ import ./supply { Condition }
 pub type Paths {
   pub readonly is_live: List<Bool>,
   pub readonly in_use: List<List<Size>>,  // the inputs that each component draws from
+  pub readonly divides: List<Bool>,       // whether each is a sharing switch with several of those
 }
-  claim @in_use.size == @is_live.size
+  claim @in_use.size == @is_live.size == @divides.size
   claim every id, inputs in @in_use {
     every input in inputs { input < id and @is_live[input] }
   }
@@ -20,7 +23,11 @@ pub fn Paths.new(plant: Plant, conditions: [Condition]) -> Paths {
   is_live = supply.trace_live(plant, conditions)
   var in_use = List<List<Size>>()
   for component in plant.components { in_use.push(supply.inputs_in_use(component, is_live)) }
-  Paths { is_live, in_use }
+  divides = List.filled_by(in_use.size, id => {
+    plant.components[id].role is :junction(true) and in_use[id].size > 1
+  })
+
+  Paths { is_live, in_use, divides }
 }
 
 pub spec fn describes(paths: Paths, plant: Plant, conditions: [Condition]) -> Bool {
@@ -101,10 +108,12 @@ fn Paths.find_route(self, spare: [Watts], starts: [Size]) -> Search {
 }
 
 // Promises `watts` from `starts`, filling each before the next. If they don't have that much, the
-// user keeps what there was.
+// user keeps what there was. A sharing switch counts the promises from position `since` on as part
+// of the same load.
 pub fn Paths.draw(
   self,
   edit ledger: Ledger,
+  since: Size,
   user: User,
   starts: [Size],
   watts: Watts,
@@ -126,13 +135,24 @@ pub fn Paths.draw(
   // Even a load of no watts needs a live connection.
   if not starts.any(start => @is_live[start]) { return Shortfall { full: [] } }
 
-  var missing = watts
+  var missing = watts, portion: Int = watts
   while missing > 0 {
     invariant given_to(ledger.promises, user) + missing
       == given_to(old ledger.promises, user) + watts
 
+    portion = min(portion, missing)
     match take @find_route(ledger.spare, starts) {
-      :found(route) => missing -= ledger.promise(user, missing, route)
+      :found(route) if not route.any(id => @divides[id]) =>
+        missing -= ledger.promise(user, missing, route)
+
+      // Halving and doubling closes in on the watt that fills a component.
+      :found(route) => if @promise_divided(edit ledger, since, user, portion, route) {
+        missing -= portion
+        portion *= 2
+      } else {
+        if portion == 1 { panic("one watt takes only ways that have room") }
+        portion /= 2
+      }
       :blocked(shortfall) => return shortfall
     }
   }
@@ -182,13 +202,14 @@ fn Paths.share_equally(
     given_to(ledger.promises, user) == given_to(old ledger.promises, user) + watts
   }
 
+  since = ledger.promises.size
   var missing = watts
   for at, cord in cords {
     invariant given_to(ledger.promises, user) + missing
       == given_to(old ledger.promises, user) + watts
 
     share = missing.ceil_div(cords.size - at)
-    if @draw(edit ledger, user, [cord], share) is some(shortfall) { return (at, shortfall) }
+    if @draw(edit ledger, since, user, [cord], share) is some(shortfall) { return (at, shortfall) }
     missing -= share
   }
 

@@ -1,5 +1,5 @@
-import ./samples { id, two_sided }
-import ./site { Site }
+import ./samples { ample, id, paralleled, sharing, two_sided }
+import ./site { Feed, Name, Site, Switch }
 
 // The sample site with the grid and the generator both up.
 type Bench { plant: Plant, paths: Paths, ledger: Ledger }
@@ -67,4 +67,62 @@ test "a load of no watts still needs a live cord" {
   var bench = Bench.new(two_sided())
   expect bench.power(0, ["ups-a"]) is none
   expect bench.power(0, ["crah"]) == []
+}
+
+fn Bench.on_modules(self) -> List<Int> { ["u1", "u2", "u3"].map(name => @carried(name)) }
+
+test "a sharing switch divides each load by itself, with odd watts on its first inputs" {
+  var bench = Bench.new(paralleled())
+  expect bench.power(302, ["bus"]) is none and bench.on_modules() == [101, 101, 100]
+  expect bench.power(1, ["bus"]) is none and bench.on_modules() == [102, 101, 100]
+}
+
+test "a load that comes to a sharing switch by two cords is divided as one" {
+  var site = paralleled()
+  site.feeds.push(Feed { name: "east", watts: ample, from: "bus" })
+  site.feeds.push(Feed { name: "west", watts: ample, from: "bus" })
+  var bench = Bench.new(site)
+  expect bench.power(8, ["east", "west"]) is none and bench.on_modules() == [3, 3, 2]
+}
+
+test "an input carries what it can of its share, and the others divide the rest" {
+  var site = paralleled()
+  site.batteries[0].watts = 10
+  var bench = Bench.new(site)
+  expect bench.power(301, ["bus"]) is none and bench.on_modules() == [10, 146, 145]
+}
+
+test "inputs behind one full component have equal parts of it" {
+  var site = paralleled()
+  site.feeds.push(Feed { name: "small", watts: 60 })
+  site.batteries[0].from = "small"
+  site.batteries[1].from = "small"
+  var bench = Bench.new(site)
+  expect bench.power(300, ["bus"]) is none and bench.on_modules() == [30, 30, 240]
+}
+
+test "a load that doesn't fit through a sharing switch takes nothing" {
+  var site = paralleled()
+  site.switches[0].watts = 299
+  var bench = Bench.new(site)
+  expect bench.power(300, ["bus"]) == ["bus"] and bench.on_modules() == [0, 0, 0]
+}
+
+test "a terawatt is divided through layers of sharing switches, which have a trillion ways" {
+  most = 1_000_000_000_000
+  var site = paralleled(), from: List<Name> = ["a", "b"]
+  site.feeds.append([Feed { name: "a", watts: 12_345 }, Feed { name: "b", watts: most }])
+  for layer in 0..40 {
+    names: List<Name> = ["left{layer}", "right{layer}"]
+    for name in names {
+      site.switches.push(Switch { ..sharing(name, from), watts: most })
+    }
+
+    from = names
+  }
+
+  var bench = Bench.new(site)
+  expect bench.power(most, ["left39"]) is none
+  expect bench.carried("a") == 12_345 and bench.carried("b") == most - 12_345
+  expect bench.carried("left0") == most / 2 and bench.carried("right0") == most / 2
 }

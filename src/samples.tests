@@ -54,12 +54,41 @@ pub fn two_feeds() -> Site {
   }
 }
 
+// grid ─┬─ u1 ─┬─ bus ── r and c
+//       ├─ u2 ─┤
+//       └─ u3 ─┘
+// The modules share r's load, and hold two hours of it. The grid is out from 01:00 to 02:50.
+pub fn paralleled() -> Site {
+  modules: site.Names = ["u1", "u2", "u3"]
+  Site {
+    feeds: [Feed { name: "grid", watts: ample }],
+    switches: [Switch { ..sharing("bus", modules), watts: 300_000 }],
+    batteries: modules.map(name => {
+      Battery { name, watts: 100_000, from: "grid", watt_hours: 100_000, charge_watts: 0 }
+    }),
+    coolers: [Cooler { name: "c", watts: 0, from: ["bus"], removes_watts: ample }],
+    racks: [
+      Rack { name: "r", watts: 150_000, from: ["bus"], cooled_by: ["c"], promised: "silver" },
+    ],
+    grades: [
+      Grade { name: "bronze" },
+      Grade { name: "silver", blackouts: true },
+      Grade { name: "gold", blackouts: true, failures: [:battery] },
+    ],
+    schedule: Schedule { minutes: 240, blackouts: [Blackout { start_minute: 60, minutes: 110 }] },
+  }
+}
+
 // An order for the site with two feeds.
 pub fn gold_order(name: site.Name, watts: site.Watts) -> Order {
   Order { name, watts, from: ["a", "b"], cooled_by: ["c"], promised: "gold" }
 }
 
 pub fn transfer(name: site.Name, from: site.Names) -> Switch { Switch { name, watts: ample, from } }
+
+pub fn sharing(name: site.Name, from: site.Names) -> Switch {
+  Switch { name, watts: ample, from, parallel: true, share: true }
+}
 
 pub fn battery(name: site.Name, from: site.Name) -> Battery {
   Battery { name, watts: 3000, from, watt_hours: 1200, charge_watts: 600 }

@@ -1,0 +1,99 @@
+// Divides a load equally among the inputs of each sharing switch that it passes through.
+//
+// The rule is for one watt at a time: it goes to the input that has had the least of this load, of
+// those with room, and to the first of equals. Until a component fills up, the same inputs have
+// room, so any number of watts that fits can be divided at once, and the result is the same.
+part of routing
+
+// Promises all of `watts`, or nothing if that would overfill a component. `route` is the first that
+// has room, and the load's earlier promises are those from position `since` on.
+fn Paths.promise_divided(
+  self,
+  edit ledger: Ledger,
+  since: Size,
+  user: User,
+  watts: Watts,
+  take route: Route,
+) -> Bool {
+  count_before = ledger.promises.size
+  whole = Promise { user, watts, route: @first_leg(route) }
+  parts = @divide(ledger.spare, ledger.promises[since..], whole)
+  for part in take parts {
+    wanted = part.watts
+    if ledger.promise(user, wanted, take part.route) < wanted {
+      ledger.withdraw_after(count_before)
+      return false
+    }
+  }
+
+  true
+}
+
+// The route as far as the first switch that divides a load, or all of it if there's none.
+fn Paths.first_leg(self, take route: Route) -> Route {
+  if route.find_where(id => @divides[id]) is some(at) { route.truncate(at + 1) }
+  route
+}
+
+// Splits a promise whose route stops at a sharing switch into parts that each reach a source.
+//
+// The switch nearest the load goes first, so all that comes to a switch is divided together. Parts
+// that were divided one by one would double with each layer of switches.
+fn Paths.divide(self, spare: [Watts], earlier: [Promise], take whole: Promise) -> List<Promise> {
+  var parts: List<Promise> = [whole]
+  while parts.map(part => end_of(part.route)).filter(id => @divides[id]).max() is some(switch) {
+    @divide_at(switch, spare, earlier, edit parts)
+  }
+
+  parts
+}
+
+// Sends on the parts that stop at the switch, so that its inputs with room end up with equal shares
+// of the load, counting what they've had of it already.
+fn Paths.divide_at(
+  self,
+  switch: Size,
+  spare: [Watts],
+  earlier: [Promise],
+  edit parts: List<Promise>,
+) {
+  var legs = List<Route>()
+  for input in @in_use[switch] {
+    if take @find_route(spare, [input]) is :found(route) { legs.push(@first_leg(route)) }
+  }
+
+  had = legs.map(leg => drawn(earlier, switch, leg[0]) + drawn(parts, switch, leg[0]))
+  total = had.sum() + parts.sum(part => if end_of(part.route) == switch { part.watts } else { 0 })
+  for at, leg in legs {
+    send_on(edit parts, switch, leg, equal_share(total, legs.size, at) - had[at])
+  }
+}
+
+// Odd watts go one each to the first shares.
+fn equal_share(total: Int, count: Size, at: Size) -> Int {
+  total / count + if at < total % count { 1 } else { 0 }
+}
+
+// Moves some of the watts that stop at the switch on to the end of `leg`.
+fn send_on(edit parts: List<Promise>, switch: Size, leg: Route, watts: Watts) {
+  var missing = watts
+  while missing > 0 {
+    at = parts.find_where(part => end_of(part.route) == switch)
+      else panic("the shares add up to what came to the switch")
+    moved = min(missing, parts[at].watts)
+    parts.push(Promise { user: parts[at].user, watts: moved, route: parts[at].route + leg })
+    if moved == parts[at].watts { parts.remove(at) } else { parts[at].watts -= moved }
+    missing -= moved
+  }
+}
+
+// The watts that the switch draws from this input, for these promises.
+fn drawn(promises: [Promise], switch: Size, input: Size) -> Int {
+  promises.sum(promise => if has_step(promise.route, switch, input) { promise.watts } else { 0 })
+}
+
+fn has_step(route: [Size], from: Size, to: Size) -> Bool {
+  route.find(from) is some(at) and route.get(at + 1) == to
+}
+
+fn end_of(route: [Size]) -> Size { route[route.size - 1] }
