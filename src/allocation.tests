@@ -1,6 +1,6 @@
 import ./faults
-import ./model { cooling_given, first_on_each_way }
-import ./random_sites { random_hall }
+import ./model { cooling_given, first_on_each_way, power_carried }
+import ./random_sites { random_hall, random_sharing }
 import ./samples { id, rack, two_sided }
 import ./site { Cooler, Site }
 
@@ -112,5 +112,23 @@ test "a rack that lacks cooling is told the first full cooler on each of its way
         .map(fault => fault.component)
       expect first_on_each_way(site, working, it.cooled_by, full) == Set.of(named)
     }
+  }
+}
+
+test "where switches share, each component carries just what it would a watt at a time" {
+  set_time_limit(120s)
+  var site = random_sharing(each(0..1500))
+  site.generators[0].start_seconds = 1
+  for edit it in site.batteries { it.watt_hours = 0 }
+  plant = Plant.new(site)
+  failed = each("aux", "nothing")
+  allocation = allocate_without(plant, List.filled_by(site.racks.size, at => Size(at)), [failed])
+  (carried, unserved) = power_carried(site, failed)
+  for at, component in plant.components {
+    expect component.rating - allocation.power.ledger.spare[at] == carried[component.name]
+  }
+
+  for at, it in site.racks {
+    expect (allocation.lacks[at] is not none) == unserved.has(it.name)
   }
 }

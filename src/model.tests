@@ -21,6 +21,7 @@ type Model {
   called: Set<Text> = Set(),
   powered: Set<Text> = Set(),  // coolers
   carrying: Map<Text, Int> = Map(),
+  shares: Map<(Text, Text), Int> = Map(),    // of the latest load, by sharing switch and input
   cooled: Map<Text, Int> = Map(),            // the watts of cooling that each powered rack has
   stopped_by: Map<Text, Set<Text>> = Map(),  // what was full when each load was refused a share
 }
@@ -91,6 +92,15 @@ pub fn cooling_given(site: Site, failed: Text?) -> Map<Text, Int> {
   model.cooled
 }
 
+// The watts that each component carries, at a site that runs on the grid alone, and the racks that
+// go without.
+pub fn power_carried(site: Site, failed: Text?) -> (Map<Text, Int>, List<Text>) {
+  var model = Model.new(site)
+  model.failed = failed
+  unserved = model.serve_loads()
+  (model.carrying, unserved.keys())
+}
+
 fn dark_at(site: Site, minute: Int) -> Set<Text> {
   var dark = Set<Text>()
   for blackout in site.schedule.blackouts {
@@ -153,6 +163,10 @@ fn Model.is_transfer(self, name: Str) -> Bool {
   @site.switches.any(it => it.name == name and not it.parallel)
 }
 
+fn Model.is_sharing(self, name: Str) -> Bool {
+  @site.switches.any(it => it.name == name and it.share)
+}
+
 fn Model.call_generators(edit self) {
   @called = Set()
   var pending = @site.racks.flat_map(rack => rack.from)
@@ -190,13 +204,38 @@ fn Model.drawn_from(self, name: Str) -> List<Name> {
   live
 }
 
+// Takes up to `watts` for a load, and returns what it got. Where switches share, that's done a watt
+// at a time.
+fn Model.draw(edit self, name: Str, watts: Int) -> Int {
+  if not @site.switches.any(it => it.share) { return @pull(name, watts) }
+  var given = 0
+  while given < watts and @pull(name, 1) == 1 { given += 1 }
+  given
+}
+
 // Takes up to `watts` through a component, and returns what it gave.
 fn Model.pull(edit self, name: Str, watts: Int) -> Int {
   var given = min(watts, @ratings[name] - @carrying[name])
   live = @drawn_from(name)
-  if not live.is_empty() { given = @pull_in_turn(live, given) }
+  if given > 0 and @is_sharing(name) {
+    given = @pull_from_least_used(name, live)
+  } else if not live.is_empty() {
+    given = @pull_in_turn(live, given)
+  }
+
   @carrying[name] += given
   given
+}
+
+fn Model.pull_from_least_used(edit self, switch: Str, inputs: [Name]) -> Int {
+  for input in inputs.sorted_by(it => @shares.get((Text(switch), Text(it))) else 0) {
+    if @pull(input, 1) == 1 {
+      @shares.increment((Text(switch), Text(input)))
+      return 1
+    }
+  }
+
+  0
 }
 
 fn Model.pull_in_turn(edit self, names: [Name], watts: Int) -> Int {
@@ -214,9 +253,10 @@ fn Model.first_full(self, name: Name) -> List<Text> {
 fn Model.plug_in(edit self, load: Str, cords: [Name], watts: Int) -> Bool {
   live = cords.filter(cord => @is_live(cord))
   before = copy @carrying
+  @shares = Map()
   for at, cord in live {
     share = watts / live.size + if at < watts % live.size { 1 } else { 0 }
-    if @pull(cord, share) < share {
+    if @draw(cord, share) < share {
       full = @first_full(cord)
       @stopped_by.get_or_insert(load, Set()).extend(full)
       @carrying = before
@@ -347,7 +387,8 @@ fn Model.pass_one_second(edit self, known: Map<Text, Outage>) -> Map<Text, Lack>
   var next = copy @energy
   for it in site.batteries {
     if not @is_out(it.name) and @is_live(it.from) and next[it.name] < it.watt_hours * 3600 {
-      next[it.name] = min(next[it.name] + @pull(it.from, it.charge_watts), it.watt_hours * 3600)
+      @shares = Map()
+      next[it.name] = min(next[it.name] + @draw(it.from, it.charge_watts), it.watt_hours * 3600)
     }
   }
 

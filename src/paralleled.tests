@@ -4,7 +4,7 @@ import ./grading { grade_racks }
 import ./report
 import ./sales { Order, answer_orders }
 import ./samples { paralleled, transfer }
-import ./site { Feed, Generator, Rack, Site, Switch }
+import ./site { Battery, Blackout, Feed, Generator, Rack, Site, Switch }
 
 // What the report says of each rack.
 fn report_on(site: Site) -> List<Text> {
@@ -126,5 +126,42 @@ test "a sharing switch adds its inputs together, even if one can't carry an equa
   expect report_on(site)[1..] == [
     "not bronze: on a normal day, it loses power at once",
     "because u1 is overloaded, u2 is overloaded, u3 is overloaded",
+  ]
+}
+
+test "a battery's recharge is divided too" {
+  var site = paralleled()
+  site.feeds.push(Feed { name: "cable", watts: 300_000, from: "bus" })
+  site.batteries.push(Battery {
+    ..site.batteries[0],
+    name: "v",
+    from: "cable",
+    charge_watts: 90_000,
+  })
+
+  site.racks = [
+    Rack { ..site.racks[0], watts: 90_000, from: ["v"] },
+    Rack { ..site.racks[0], name: "r0", watts: 0, from: ["u1"] },
+  ]
+  site.batteries[0].watt_hours = 30_000
+
+  // v gives an hour of r's load, and then u1 has a third of that load and of the recharge.
+  site.schedule.blackouts.push(Blackout { start_minute: 0, minutes: 60, feeds: ["cable"] })
+  expect grade_racks(site)[1].weakness?.second == 90 * 60
+}
+
+test "modules recharge in the order listed, so the last may start a blackout with less" {
+  var site = paralleled()
+  site.feeds[0].watts = 200_000
+  for edit it in site.batteries { it.charge_watts = 50_000 }
+
+  // An hour's spare power refills only u1, which is then left to carry r alone.
+  site.schedule.blackouts = [
+    Blackout { start_minute: 0, minutes: 60 },
+    Blackout { start_minute: 120, minutes: 120 },
+  ]
+  expect report_on(site)[1..] == [
+    "not silver: during the blackouts, it loses power at 03:00:00 on day 1",
+    "because u1 is overloaded, grid is blacked out, u2 is empty, u3 is empty",
   ]
 }

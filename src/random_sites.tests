@@ -268,6 +268,69 @@ pub fn random_hall(seed: Int) -> Site {
   site
 }
 
+// Layers of switches that mostly share, whose ways part and meet again. Loads are a few watts, so
+// odd ones matter, and the model can follow each of them.
+pub fn random_sharing(seed: Int) -> Site {
+  var rng = random.new(seed)
+  var site = Site {
+    feeds: [Feed { name: "grid", watts: rng.between(30, 200) }, Feed { name: "aux", watts: 25 }],
+    generators: [
+      Generator {
+        name: "gen",
+        watts: rng.between(20, 100),
+        start_seconds: rng.below(3) * 50,
+        fuel_watt_hours: rng.below(8),
+      },
+    ],
+    racks: [],
+    grades: [Grade { name: "g0" }],
+    schedule: Schedule { minutes: 20 },
+  }
+
+  var power: List<Name> = ["grid", "aux", "gen"]
+  for number in 0..rng.between(4, 10) {
+    name: Name = "p{number}"
+    watts = if rng.chance(0.6) { 200 } else { rng.below(40) }
+    from: List<Name> = rng.sample(power.last_items(6), rng.between(2, 3))
+    match rng.below(10) {
+      0 => site.feeds.push(Feed { name, watts, from: from[0] })
+      1 | 2 => site.switches.push(Switch { name, watts, from, parallel: rng.chance(0.6) })
+      3..=6 => site.switches.push(Switch { name, watts, from, parallel: true, share: true })
+      else => site.batteries.push(Battery {
+        name,
+        watts,
+        from: from[0],
+        watt_hours: rng.between(1, 2),
+        charge_watts: rng.below(40),
+      })
+    }
+
+    power.push(name)
+  }
+
+  from = some_of(edit rng, power)
+  site.coolers.push(Cooler { name: "crac", watts: rng.below(8), from, removes_watts: 200 })
+  for number in 0..rng.between(1, 4) {
+    site.racks.push(Rack {
+      name: "r{number}",
+      watts: rng.below(30),
+      from: some_of(edit rng, power.last_items(4)),
+      cooled_by: ["crac"],
+      promised: "g0",
+    })
+  }
+
+  for _ in 0..3 {
+    site.schedule.blackouts.push(Blackout {
+      start_minute: rng.below(14),
+      minutes: rng.between(1, 7),
+      feeds: if rng.chance(0.3) { ["grid"] } else { none },
+    })
+  }
+
+  site
+}
+
 fn add_power(edit rng: Rng, edit site: Site, name: Name, earlier: [Name]) {
   watts = rating(edit rng)
   inputs = some_of(edit rng, earlier)

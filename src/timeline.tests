@@ -1,7 +1,7 @@
 // In the sample site, the rack and its cooler draw 1,200 W, which one battery carries for an hour.
 // A battery recharges at half that rate.
 import ./model { expect_outage, first_outages }
-import ./random_sites { random_backups, random_row, random_site, random_week }
+import ./random_sites { random_backups, random_row, random_sharing, random_site, random_week }
 import ./samples { battery, id, two_sided }
 import ./site { Blackout, Minutes, PositiveMinutes, Site }
 
@@ -161,6 +161,32 @@ test "generators that back each other up match the model, with nothing failed an
   components = Plant.new(site).components
   check_trial(site, none)
   check_trial(site, components[seed % components.size].name)
+}
+
+test "switches that share match the model, with nothing failed and with one failure" {
+  set_time_limit(120s)
+  seed = each(0..150)
+  site = random_sharing(seed)
+  components = Plant.new(site).components
+  check_trial(site, none, strides: true)
+  check_trial(site, components[seed % components.size].name, strides: true)
+}
+
+test "sharing changes the outcome of many of the drawn sites" {
+  outcomes = List.filled_by(150, seed => {
+    var site = random_sharing(seed)
+    shared = seconds_lasted(site)
+    for edit switch in site.switches { switch.share = false }
+    shared != seconds_lasted(site)
+  })
+
+  expect outcomes.count(differs => differs) >= 30
+}
+
+fn seconds_lasted(site: Site) -> List<Seconds?> {
+  plant = Plant.new(site)
+  order = List.filled_by(site.racks.size, rack => Size(rack))
+  follow(plant, order, schedule.periods(plant, site.schedule), none).map(it => it?.second)
 }
 
 test "the model's strides change none of its answers" {
