@@ -5,28 +5,47 @@
 // room, so any number of watts that fits can be divided at once, and the result is the same.
 part of routing
 
-// Promises all of `watts`, or nothing if that would overfill a component. `route` is the first that
-// has room, and the load's earlier promises are those from position `since` on.
+// Promises some of `wanted`, or all of it if that overfills nothing, and returns how much. `route`
+// is the first that has room, and the load's earlier promises are those from position `since` on.
 fn Paths.promise_divided(
   self,
   edit ledger: Ledger,
   since: Size,
   user: User,
-  watts: Watts,
+  wanted: Watts,
   take route: Route,
-) -> Bool {
-  count_before = ledger.promises.size
-  whole = Promise { user, watts, route: @first_leg(route) }
-  parts = @divide(ledger.spare, ledger.promises[since..], whole)
-  for part in take parts {
-    wanted = part.watts
-    if ledger.promise(user, wanted, take part.route) < wanted {
-      ledger.withdraw_after(count_before)
-      return false
+) -> Watts {
+  leg = @first_leg(route)
+  var watts = wanted
+  loop {
+    parts = @divide(ledger.spare, ledger.promises[since..], Promise { user, watts, route: leg })
+    if scaled_to_fit(watts, parts, ledger.spare) is some(fewer) {
+      watts = fewer
+    } else {
+      for part in take parts { _ = ledger.promise(user, part.watts, take part.route) }
+      return watts
+    }
+  }
+}
+
+// If the parts of `watts` would overfill a component, returns a smaller figure to try. That needn't
+// be the most that fits, since the rest is divided later.
+fn scaled_to_fit(watts: Watts, parts: [Promise], spare: [Watts]) -> Watts? {
+  var carried = Map<Size, Int>()
+  for part in parts {
+    for id in part.route {
+      if spare[id] < watts { carried.get_or_insert(id, 0) += part.watts }
     }
   }
 
-  true
+  var fewer: Watts? = none
+  for id, load in carried {
+    if load <= spare[id] { continue }
+    if watts == 1 { panic("one watt takes only ways that have room") }
+    fewer = min(fewer else watts, max(Int(i128(watts) * spare[id] / load), 1))
+  }
+
+  fewer
 }
 
 // The route as far as the first switch that divides a load, or all of it if there's none.
