@@ -63,6 +63,18 @@ pub fn Ledger.promise(edit self, user: User, wanted: Watts, take route: Route) -
   watts
 }
 
+// Makes promises that are known to fit together.
+pub fn Ledger.promise_all(edit self, take more: List<Promise>) {
+  proved require every id, room in @spare { carried_by(more, id) <= room }
+  claim @capacity == old @capacity and @promises == old @promises + old more
+
+  for at, it in take more {
+    invariant @capacity == old @capacity and @promises == old @promises + (old more)[..at]
+
+    _ = @promise(it.user, it.watts, take it.route)
+  }
+}
+
 // Takes back all but the first `count` promises.
 pub fn Ledger.withdraw_after(edit self, count: Size) {
   require count <= @promises.size

@@ -1,7 +1,7 @@
 // Finds routes for loads through the live components, and books them in a ledger.
-part sharing
+part sharing, proofs/sharing
 
-import ./ledger { Ledger, Promise, Route, User, given_to }
+import ./ledger { Ledger, Promise, Route, User, carried_by, given_to }
 import ./plant { Load, Plant }
 import ./site { Watts }
 import ./supply { Condition }
