@@ -43,6 +43,7 @@ pub type Plant {
   claim every id in @coolers { @components.get(id)?.role is some(:cooler(_)) }
   claim is_zoned(@racks, @zones)
   claim @batteries.all_distinct(id => id)
+  claim every component in @components { component.inputs.all_distinct(id => id) }
   claim @components.all_distinct(component => component.name)
 
 // Whether heat only ever goes to one of the `coolers`, and each of those is listed once.
@@ -256,6 +257,10 @@ fn link_racks(site: Site, directory: Directory) -> List<Rack> {
 fn link_components(site: Site, directory: Directory) -> List<Component> {
   claim if succeeds { result.map(component => component.name) == names_of(site) }
   claim if succeeds {
+    every component in result { component.inputs.all_distinct(id => id) }
+  }
+
+  claim if succeeds {
     every component in result { is_listed(site, directory.names, component) }
   }
 
@@ -372,7 +377,7 @@ fn Directory.new(site: Site, names: [Text]) -> Directory {
 fn Directory.id(self, name: Str) -> Size { @ids.get(name) else panic("every component is listed") }
 
 fn Directory.power(self, user: Str, names: [site.Name]) -> List<Size> {
-  claim if succeeds { @numbers(names, result) }
+  claim if succeeds { @numbers(names, result) and result.all_distinct(id => id) }
 
   for name in names {
     if not @ids.has(name) or @coolers.has(name) { fail Problem.not_power(user, name) }
@@ -383,7 +388,9 @@ fn Directory.power(self, user: Str, names: [site.Name]) -> List<Size> {
 
 fn Directory.cooling(self, user: Str, names: [site.Name]) -> List<Size> {
   claim if succeeds {
-    @numbers(names, result) and every id in result { @is_cooler(id) }
+    @numbers(names, result)
+      and result.all_distinct(id => id)
+      and every id in result { @is_cooler(id) }
   }
 
   for name in names {
@@ -395,7 +402,7 @@ fn Directory.cooling(self, user: Str, names: [site.Name]) -> List<Size> {
 
 // A name that's listed twice is most likely a slip for a second, redundant component.
 fn Directory.distinct_ids(self, user: Str, names: [site.Name]) -> List<Size> {
-  claim if succeeds { @numbers(names, result) }
+  claim if succeeds { @numbers(names, result) and result.all_distinct(id => id) }
 
   var ids = List<Size>()
   for name in names {

@@ -16,6 +16,9 @@ pub type Paths {
   claim every id, inputs in @in_use {
     every input in inputs { input < id and @is_live[input] }
   }
+  claim every id, inputs in @in_use {
+    if @divides[id] { @has_sharing and inputs.all_distinct(input => input) }
+  }
 
 pub fn Paths.new(plant: Plant, conditions: [Condition]) -> Paths {
   require conditions.size == plant.components.size
@@ -36,6 +39,7 @@ pub spec fn describes(paths: Paths, plant: Plant, conditions: [Condition]) -> Bo
     (every input in paths.in_use[id] { component.inputs.has(input) })
       and (if paths.in_use[id].is_empty() and paths.is_live[id] { conditions[id] is :source })
       and (if component.role is :transfer { paths.in_use[id].size <= 1 })
+      and paths.divides[id] == (component.role is :junction(true) and paths.in_use[id].size > 1)
       and supply.uses_live_inputs(component, paths.is_live, paths.in_use[id])
   }
 }
@@ -88,10 +92,14 @@ type Search = found(Route) | blocked(Shortfall)
 inline fn Paths.find_route(self, spare: [Watts], starts: [Size]) -> Search {
   claim if result is :found(route) { is_complete(self, starts, route) }
   claim if result is :blocked(shortfall) { blames_only_full(shortfall, spare) }
+  claim if result is :blocked(_) {
+    every start in starts { not has_room(self, spare, start) }
+  }
 
   var route = List<Size>(), dead_ends = Set<Size>(), full = List<Size>()
   loop {
     invariant is_chain(self, route) and (route.is_empty() or starts.has(route[0]))
+    invariant every id in dead_ends { not has_room(self, spare, id) }
 
     choices = if route.last() is some(last) { @in_use[last][..] } else { starts }
     if choices.is_empty() and not route.is_empty() { return :found(route) }
@@ -120,8 +128,11 @@ pub fn Paths.draw(
   starts: [Size],
   watts: Watts,
 ) -> Shortfall? {
+  proved require since <= ledger.promises.size
+    and is_even(self, ledger.spare, ledger.promises[since..])
   claim ledger.capacity == old ledger.capacity
   claim adds_routes(old ledger.promises, ledger.promises, self, user, starts)
+  claim is_even(self, ledger.spare, ledger.promises[since..])
   claim if result is none {
     given_to(ledger.promises, user) == given_to(old ledger.promises, user) + watts
       and has_live(self, starts)
@@ -139,13 +150,22 @@ pub fn Paths.draw(
 
   var missing = watts
   while missing > 0 {
+    invariant since <= ledger.promises.size
+      and is_even(self, ledger.spare, ledger.promises[since..])
     invariant given_to(ledger.promises, user) + missing
       == given_to(old ledger.promises, user) + watts
 
     match take @find_route(ledger.spare, starts) {
       :found(route) if @has_sharing and route.any(id => @divides[id]) =>
         missing -= @promise_divided(edit ledger, since, user, missing, route)
-      :found(route) => missing -= ledger.promise(user, missing, route)
+      :found(route) => {
+        spec before = ledger
+        missing -= ledger.promise(user, missing, route)
+        proof stays_even(self, before.spare, ledger.spare, before.promises[since..])
+        spec added = ledger.promises[ledger.promises.size - 1]
+        proof leg_keeps_even(self, ledger.spare, before.promises[since..], added)
+        prove ledger.promises[since..] == before.promises[since..] + [added]
+      }
       :blocked(shortfall) => return shortfall
     }
   }
@@ -158,6 +178,7 @@ pub fn Paths.draw(
 pub fn Paths.power(self, edit ledger: Ledger, user: User, load: Load) -> Shortfall? {
   claim ledger.capacity == old ledger.capacity
   claim adds_routes(old ledger.promises, ledger.promises, self, user, load.cords)
+  claim is_even(self, ledger.spare, ledger.promises[(old ledger.promises).size..])
   claim if result is none {
     given_to(ledger.promises, user) == given_to(old ledger.promises, user) + load.watts
       and has_live(self, load.cords)
@@ -191,6 +212,7 @@ fn Paths.share_equally(
   require not cords.is_empty()
   claim ledger.capacity == old ledger.capacity
   claim adds_routes(old ledger.promises, ledger.promises, self, user, cords)
+  claim is_even(self, ledger.spare, ledger.promises[(old ledger.promises).size..])
   claim if result is none {
     given_to(ledger.promises, user) == given_to(old ledger.promises, user) + watts
   }
@@ -198,6 +220,8 @@ fn Paths.share_equally(
   since = ledger.promises.size
   var missing = watts
   for at, cord in cords {
+    invariant since <= ledger.promises.size
+      and is_even(self, ledger.spare, ledger.promises[since..])
     invariant given_to(ledger.promises, user) + missing
       == given_to(old ledger.promises, user) + watts
 
