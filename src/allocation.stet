@@ -4,7 +4,9 @@ part proofs/allocation
 import ./heat { Plan, is_fair, is_laid_on, is_most_possible, is_sharing, watts_of }
 import ./ledger { Ledger, Promise, User, given_to }
 import ./plant { Load, Plant }
-import ./routing { Paths, Shortfall, blames_only_full, describes, has_live, is_complete }
+import ./routing {
+  Paths, Shortfall, blames_only_full, describes, has_live, is_complete, is_each_even,
+}
 import ./supply { Condition }
 
 pub type Need = power | cooling
@@ -52,6 +54,11 @@ pub spec fn connections(plant: Plant, user: User, need: Need) -> [Size] {
     }
     else => []
   }
+}
+
+// Whether each sharing switch divides each load equally.
+pub spec fn is_divided(power: Service) -> Bool {
+  is_each_even(power.paths, power.ledger.spare, power.ledger.promises)
 }
 
 // Whether every working cooler has all of its watts.
@@ -136,12 +143,19 @@ pub fn allocate(plant: Plant, conditions: [Condition], order: [Size]) -> Allocat
     and is_wired(result.cooling, plant, :cooling)
   claim every id, had in conditions { had is :unpowered or result.conditions[id] == had }
 
+  claim is_divided(result.power)
+
   // A cooler that lists chillers can't get its heat outside without them.
   claim needs_its_chillers(plant, result.conditions)
 
   var power = Service.new(plant, conditions), running = copy conditions
   var cooler_shortfalls = Map<Size, Shortfall>()
-  for id in plant.coolers {
+  proof routing.no_loads_are_even(power.paths, power.ledger.spare)
+  for at, id in plant.coolers {
+    invariant is_divided(power) and every promise in power.ledger.promises {
+      promise.user is :cooler(served) and plant.coolers[..at].has(served)
+    }
+
     if conditions[id] is not :unpowered { continue }
     cooler = plant.components[id]
     :cooler(load) = cooler.role else panic("only coolers are listed as coolers")
@@ -159,6 +173,10 @@ pub fn allocate(plant: Plant, conditions: [Condition], order: [Size]) -> Allocat
     invariant is_part_of(powered, order[..place])
     invariant every other in order[..place] { other < plant.racks.size }
     invariant coolers_have_power(plant, running, power)
+    invariant is_divided(power) and every promise in power.ledger.promises {
+      if promise.user is :rack(served) { order[..place].has(served) }
+    }
+
     invariant every other, rack in plant.racks {
       if powered.has(other) {
         is_served(power, :rack(other), rack.load.cords, rack.load.watts)
@@ -250,10 +268,17 @@ spec fn extends(before: Service, after: Service) -> Bool {
 
 fn Service.give_power(edit self, plant: Plant, user: User, load: Load) -> Shortfall? {
   proved require load.cords == connections(plant, user, :power), is_wired(self, plant, :power)
+  proved require is_divided(self) and every promise in @ledger.promises { promise.user != user }
   claim extends(old self, self) and is_wired(self, plant, :power)
   claim if result is none { is_served(self, user, load.cords, load.watts) }
+  claim is_divided(self)
+  claim every promise in @ledger.promises {
+    promise.user == user or (old @ledger.promises).has(promise)
+  }
 
-  @paths.power(edit @ledger, user, load)
+  shortfall = @paths.power(edit @ledger, user, load)
+  proof routing.load_keeps_each_even(@paths, old @ledger, @ledger, user)
+  shortfall
 }
 
 fn Service.give_cooling(edit self, plant: Plant, edit plan: Plan, at: Size) -> Shortfall? {

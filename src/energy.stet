@@ -2,7 +2,7 @@
 import ./allocation { Service }
 import ./ledger { Ledger, Promise, User, carried_by, given_to }
 import ./plant { Plant }
-import ./routing { Paths, is_complete }
+import ./routing { Paths, is_complete, is_each_even }
 import ./site { Seconds, Watts }
 import ./storage { NetWatts, Store }
 
@@ -24,6 +24,19 @@ pub data Rates {
   net: Map<Size, NetWatts>,
   charging: List<Promise>,
   competing: Set<User>,  // the batteries that recharge through a full component
+}
+
+// What each component has to spare after the loads and the recharging.
+pub spec fn left_by(power: Service, charging: [Promise]) -> [Int] {
+  range_list(0, power.ledger.spare.size)
+    .map(id => power.ledger.spare[id] - carried_by(charging, id))
+}
+
+// Whether each sharing switch divides each battery's recharge equally.
+pub spec fn is_recharge_divided(power: Service, charging: [Promise]) -> Bool {
+  opaque
+
+  is_each_even(power.paths, left_by(power, charging), charging)
 }
 
 // Whether `charging` takes only what the loads leave to spare. It has to come to a working battery,
@@ -70,6 +83,7 @@ pub spec fn fills_a_component(power: Service, charging: [Promise]) -> Bool {
 // Whether these are the stores' rates, with these loads.
 spec fn are_rates_of(rates: Rates, plant: Plant, power: Service, stores: Stores) -> Bool {
   is_recharging(plant, power, rates.charging)
+    and is_recharge_divided(power, rates.charging)
     and (every id, _ in stores {
       (rates.net.get(id) else 0) == net_watts(power, rates.charging, id)
     })
@@ -96,7 +110,13 @@ pub fn Loading.rates(self, plant: Plant, stores: Stores) -> Rates {
   claim if not result.competing.is_empty() { fills_a_component(@power, result.charging) }
 
   var net = Map<Size, NetWatts>(), leftover = Ledger.new(@spare)
+  proof routing.no_loads_are_even(@paths, leftover.spare)
   for at, id in plant.batteries {
+    invariant is_each_even(@paths, leftover.spare, leftover.promises)
+    invariant every promise in leftover.promises {
+      promise.user is :battery(served) and plant.batteries[..at].has(served)
+    }
+
     invariant leftover.capacity == @spare and is_recharging(plant, @power, leftover.promises)
     invariant every other: Size {
       (net.get(other) else 0) == given_to(leftover.promises, :battery(other))
@@ -114,11 +134,16 @@ pub fn Loading.rates(self, plant: Plant, stores: Stores) -> Rates {
     if not @paths.is_live[id] or stores[id].is_full() { continue }
     [input] = @paths.in_use[id] else continue
 
-    spec before = leftover.promises
+    spec before = leftover
     spare_before = leftover.spare[input]
     _ = @paths.draw(edit leftover, leftover.promises.size, :battery(id), [input], charge_watts)
-    proof all_comes_through_input(before, leftover.promises, @paths, :battery(id), input)
+    proof all_comes_through_input(before.promises, leftover.promises, @paths, :battery(id), input)
+    proof routing.load_keeps_each_even(@paths, before, leftover, :battery(id))
     net[id] = spare_before - leftover.spare[input]
+  }
+
+  prove is_recharge_divided(@power, leftover.promises) by {
+    prove leftover.spare == left_by(@power, leftover.promises)
   }
 
   spec charges = net
@@ -246,6 +271,7 @@ pub data Run { seconds: Seconds, charging: ProofOnly<List<Promise>> }
 pub fn Loading.run(self, plant: Plant, edit stores: Stores, most: Seconds) -> Run {
   proved require is_rated(@power, plant) and most > 0
   claim result.seconds <= most and is_recharging(plant, @power, result.charging)
+  claim is_recharge_divided(@power, result.charging)
   claim if result.seconds == 0 {
     is_carried_over(plant, old stores, stores)
   } else {

@@ -6,7 +6,7 @@
 part of routing
 
 // Whether a way leads from here to a source on which everything is live and has watts to spare.
-pub spec fn has_room(paths: Paths, spare: [Watts], id: Size) -> Bool {
+pub spec fn has_room(paths: Paths, spare: [Int], id: Size) -> Bool {
   decreases id
 
   id < min(paths.is_live.size, spare.size)
@@ -26,7 +26,7 @@ pub spec fn drawn_from(promises: [Promise], switch: Size, input: Size) -> Int {
 
 // Whether each sharing switch divides these promises equally, with odd watts on its first inputs.
 // An input has less than that only if it has no room.
-pub spec fn is_even(paths: Paths, spare: [Watts], promises: [Promise]) -> Bool {
+pub spec fn is_even(paths: Paths, spare: [Int], promises: [Promise]) -> Bool {
   opaque
 
   every switch, inputs in paths.in_use {
@@ -40,6 +40,17 @@ pub spec fn is_even(paths: Paths, spare: [Watts], promises: [Promise]) -> Bool {
       }
     }
   }
+}
+
+pub spec fn promised_to(promises: [Promise], user: User) -> [Promise] {
+  promises.filter(promise => promise.user == user)
+}
+
+// Whether each load is divided equally by itself.
+pub spec fn is_each_even(paths: Paths, spare: [Int], promises: [Promise]) -> Bool {
+  opaque
+
+  every user: User { is_even(paths, spare, promised_to(promises, user)) }
 }
 
 // Promises some of `wanted`, or all of it if that overfills nothing, and returns how much. `route`

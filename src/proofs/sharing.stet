@@ -20,7 +20,7 @@ spec fn is_leg(paths: Paths, start: Size, route: [Size]) -> Bool {
   is_begun(paths, start, route) and every i in 0..route.size - 1 { not paths.divides[route[i]] }
 }
 
-proof fn room_only_shrinks(paths: Paths, before: [Watts], after: [Watts], id: Size) {
+proof fn room_only_shrinks(paths: Paths, before: [Int], after: [Int], id: Size) {
   require is_within(after, before), has_room(paths, after, id)
   decreases id
   claim has_room(paths, before, id)
@@ -32,7 +32,7 @@ proof fn room_only_shrinks(paths: Paths, before: [Watts], after: [Watts], id: Si
   }
 }
 
-proof fn stays_even(paths: Paths, before: [Watts], after: [Watts], promises: [Promise]) {
+proof fn stays_even(paths: Paths, before: [Int], after: [Int], promises: [Promise]) {
   require is_within(after, before), is_even(paths, before, promises)
   claim is_even(paths, after, promises)
 
@@ -50,7 +50,7 @@ proof fn leg_keeps_even(paths: Paths, spare: [Watts], promises: [Promise], leg: 
   claim is_even(paths, spare, promises + [leg])
 }
 
-spec fn is_within(spare: [Watts], most: [Watts]) -> Bool {
+spec fn is_within(spare: [Int], most: [Int]) -> Bool {
   spare.size == most.size and every id, room in spare { room <= most[id] }
 }
 
@@ -81,4 +81,31 @@ spec fn are_legs_from(paths: Paths, spare: [Watts], inputs: [Size], legs: [Route
         }
       }
     }
+}
+
+pub proof fn no_loads_are_even(paths: Paths, spare: [Int]) { claim is_each_even(paths, spare, []) }
+
+// A load that's divided equally leaves each earlier one as it was.
+pub proof fn load_keeps_each_even(paths: Paths, before: Ledger, after: Ledger, user: User) {
+  require after.capacity == before.capacity, before.promises.size <= after.promises.size
+
+  spec added = after.promises[before.promises.size..]
+
+  require after.promises == before.promises + added, every promise in added { promise.user == user }
+  require every promise in before.promises { promise.user != user }
+  require is_each_even(paths, before.spare, before.promises), is_even(paths, after.spare, added)
+
+  claim is_each_even(paths, after.spare, after.promises)
+
+  prove is_within(after.spare, before.spare)
+  prove every other: User {
+    is_even(paths, after.spare, promised_to(after.promises, other))
+  } by {
+    if other == user {
+      prove promised_to(after.promises, other) == added
+    } else {
+      prove promised_to(after.promises, other) == promised_to(before.promises, other)
+      stays_even(paths, before.spare, after.spare, promised_to(before.promises, other))
+    }
+  }
 }
