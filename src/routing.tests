@@ -126,3 +126,18 @@ test "a terawatt is divided through layers of sharing switches, which have a tri
   expect bench.carried("a") == 12_345 and bench.carried("b") == most - 12_345
   expect bench.carried("left0") == most / 2 and bench.carried("right0") == most / 2
 }
+
+test "identical modules differ by at most a watt for each load, even when they're full" (
+  loads: List<u16>,
+) {
+  var bench = Bench.new(paralleled()), total = 0
+  for count, watts in loads {
+    fits = total + watts <= 300_000
+    expect (bench.power(watts, ["bus"]) is none) == fits
+    if fits { total += watts }
+
+    carried = bench.on_modules()
+    expect carried.sum() == total and carried.reversed().is_sorted()
+    expect carried[0] - carried[2] <= count + 1
+  }
+}

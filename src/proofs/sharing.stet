@@ -32,7 +32,7 @@ proof fn room_only_shrinks(paths: Paths, before: [Int], after: [Int], id: Size) 
   }
 }
 
-proof fn stays_even(paths: Paths, before: [Int], after: [Int], promises: [Promise]) {
+pub proof fn stays_even(paths: Paths, before: [Int], after: [Int], promises: [Promise]) {
   require is_within(after, before), is_even(paths, before, promises)
   claim is_even(paths, after, promises)
 
@@ -50,7 +50,7 @@ proof fn leg_keeps_even(paths: Paths, spare: [Watts], promises: [Promise], leg: 
   claim is_even(paths, spare, promises + [leg])
 }
 
-spec fn is_within(spare: [Int], most: [Int]) -> Bool {
+pub spec fn is_within(spare: [Int], most: [Int]) -> Bool {
   spare.size == most.size and every id, room in spare { room <= most[id] }
 }
 

@@ -1,0 +1,177 @@
+// Rule 16, worded as the harm that mustn't happen: one of a sharing switch's identical batteries
+// running down ahead of another. None of this runs.
+import ./allocation { Service, is_divided, is_faithful, is_wired }
+import ./energy { is_recharge_divided, is_recharging, left_by, supplied }
+import ./heat
+import ./history { Span, is_allocated, is_span }
+import ./ledger { Promise, User, carried_by }
+import ./plant { Plant }
+import ./routing {
+  Paths, drawn_from, has_room, is_chain, is_each_even, is_even, promised_to, stays_even, takes_step,
+}
+import ./schedule { Period }
+
+pub spec fn feeds_only(plant: Plant, id: Size, switch: Size) -> Bool {
+  (every rack in plant.racks { not rack.load.cords.has(id) })
+    and every user, it in plant.components {
+      (user == switch or not it.inputs.has(id))
+        and if it.role is :cooler(load) { not load.cords.has(id) }
+    }
+}
+
+pub spec fn is_listed_ahead(ids: [Size], first: Size, second: Size) -> Bool {
+  any at, id in ids { id == second and ids[..at].has(first) }
+}
+
+// Whether these are two batteries with the same rating and supply, which feed only a sharing switch
+// and are listed there in this order.
+pub spec fn are_twins(plant: Plant, switch: Size, first: Size, second: Size) -> Bool {
+  plant.components.get(switch) is some(bus)
+    and bus.role is :junction(true)
+    and is_listed_ahead(bus.inputs, first, second)
+    and plant.components[first].role is :battery(_, _)
+    and plant.components[second].role is :battery(_, _)
+    and plant.components[first].rating == plant.components[second].rating
+    and plant.components[first].inputs == plant.components[second].inputs
+    and feeds_only(plant, first, switch)
+    and feeds_only(plant, second, switch)
+}
+
+// Whether `users` has everyone who draws through the switch.
+pub spec fn has_users_of(users: [User], promises: [Promise], switch: Size) -> Bool {
+  every promise in promises {
+    if promise.route.has(switch) { users.has(promise.user) }
+  }
+}
+
+// Rule 16: while both have power, the first gives what the second does, and at most one odd watt
+// more for each load and each recharging battery that the switch supplies.
+pub proof fn twins_run_down_together(
+  plant: Plant,
+  order: [Size],
+  periods: [Period],
+  failed: Size?,
+  span: Span,
+  switch: Size,
+  first: Size,
+  second: Size,
+  loads: [User],
+  recharging: [User],
+) {
+  spec power = span.allocation.power
+
+  require is_span(plant, order, periods, failed, span), are_twins(plant, switch, first, second)
+  require power.paths.is_live.get(first) == true, power.paths.is_live.get(second) == true
+  require has_users_of(loads, power.ledger.promises, switch)
+  require has_users_of(recharging, span.charging, switch)
+
+  spec lead = supplied(power, span.charging, first) - supplied(power, span.charging, second)
+  claim 0 <= lead <= loads.size + recharging.size
+
+  prove is_allocated(plant, span.conditions, order, span.allocation)
+  prove is_faithful(power, plant, span.conditions)
+    and is_wired(power, plant, :power)
+    and is_divided(power)
+  prove is_recharging(plant, power, span.charging) and is_recharge_divided(power, span.charging)
+  spec left = left_by(power, span.charging)
+  prove is_listed_ahead(power.paths.in_use[switch], first, second) and power.paths.divides[switch]
+  prove power.paths.in_use[first].is_empty() == power.paths.in_use[second].is_empty()
+  prove is_each_even(power.paths, left, power.ledger.promises) by {
+    prove every user: User {
+      is_even(power.paths, left, promised_to(power.ledger.promises, user))
+    } by {
+      stays_even(power.paths, power.ledger.spare, left, promised_to(power.ledger.promises, user))
+    }
+  }
+
+  odd_watts_add_up(power.paths, left, power.ledger.promises, loads, switch, first, second)
+  odd_watts_add_up(power.paths, left, span.charging, recharging, switch, first, second)
+  all_comes_by_switch(plant, power, span.charging, switch, first)
+  all_comes_by_switch(plant, power, span.charging, switch, second)
+  prove every id in [first, second] {
+    drawn_for(power.ledger.promises, loads, switch, id)
+        == drawn_from(power.ledger.promises, switch, id)
+      and drawn_for(span.charging, recharging, switch, id) == drawn_from(span.charging, switch, id)
+  }
+
+  // One that has no room is at its rating, which the other can't be above.
+  prove every id in [first, second] {
+    carried = carried_by(power.ledger.promises, id) + carried_by(span.charging, id)
+    left[id] == plant.components[id].rating - carried
+      and left[id] >= 0
+      and if power.paths.in_use[id].is_empty() { has_room(power.paths, left, id) == (left[id] > 0) }
+  }
+}
+
+proof fn all_comes_by_switch(
+  plant: Plant,
+  power: Service,
+  charging: [Promise],
+  switch: Size,
+  id: Size,
+) {
+  require is_recharging(plant, power, charging), is_wired(power, plant, :power)
+  require heat.is_laid_on(power.paths, plant), feeds_only(plant, id, switch)
+  require plant.components.get(switch)?.role is some(:junction(_))
+  claim carried_by(power.ledger.promises, id) == drawn_from(power.ledger.promises, switch, id)
+  claim carried_by(charging, id) == drawn_from(charging, switch, id)
+
+  prove every promise in power.ledger.promises {
+    promise.route.has(id) == takes_step(promise.route, switch, id)
+  }
+
+  prove every promise in charging {
+    promise.watts == 0 or promise.route.has(id) == takes_step(promise.route, switch, id)
+  }
+}
+
+spec fn drawn_for(promises: [Promise], users: [User], switch: Size, input: Size) -> Int {
+  promises.sum(promise => {
+    if users.has(promise.user) and takes_step(promise.route, switch, input) {
+      promise.watts
+    } else {
+      0
+    }
+  })
+}
+
+spec fn is_lead_within(
+  paths: Paths,
+  spare: [Int],
+  first: Size,
+  second: Size,
+  lead: Int,
+  most: Int,
+) -> Bool {
+  (if has_room(paths, spare, first) { lead >= 0 })
+    and if has_room(paths, spare, second) { lead <= most }
+}
+
+proof fn odd_watts_add_up(
+  paths: Paths,
+  spare: [Int],
+  promises: [Promise],
+  users: [User],
+  switch: Size,
+  first: Size,
+  second: Size,
+) {
+  require is_each_even(paths, spare, promises), paths.divides.get(switch) == true
+  require is_listed_ahead(paths.in_use[switch], first, second)
+  decreases users.size
+
+  spec lead = drawn_for(promises, users, switch, first) - drawn_for(promises, users, switch, second)
+  claim is_lead_within(paths, spare, first, second, lead, users.size)
+
+  if users.last() is some(user) {
+    others = users[..users.size - 1]
+    odd_watts_add_up(paths, spare, promises, others, switch, first, second)
+    own = promised_to(promises, user)
+    prove is_even(paths, spare, own)
+    prove every input: Size {
+      drawn_for(promises, users, switch, input)
+        == drawn_for(promises, others, switch, input)
+          + if others.has(user) { 0 } else { drawn_from(own, switch, input) }
+    }
+  }
+}
