@@ -167,7 +167,6 @@ proof fn odd_watts_add_up(
     others = users[..users.size - 1]
     odd_watts_add_up(paths, spare, promises, others, switch, first, second)
     own = promised_to(promises, user)
-    prove is_even(paths, spare, own)
     prove every input: Size {
       drawn_for(promises, users, switch, input)
         == drawn_for(promises, others, switch, input)

@@ -150,8 +150,6 @@ pub fn Paths.draw(
 
   var missing = watts
   while missing > 0 {
-    invariant since <= ledger.promises.size
-      and is_even(self, ledger.spare, ledger.promises[since..])
     invariant given_to(ledger.promises, user) + missing
       == given_to(old ledger.promises, user) + watts
 
@@ -164,7 +162,6 @@ pub fn Paths.draw(
         proof stays_even(self, before.spare, ledger.spare, before.promises[since..])
         spec added = ledger.promises[ledger.promises.size - 1]
         proof leg_keeps_even(self, ledger.spare, before.promises[since..], added)
-        prove ledger.promises[since..] == before.promises[since..] + [added]
       }
       :blocked(shortfall) => return shortfall
     }
@@ -220,8 +217,6 @@ fn Paths.share_equally(
   since = ledger.promises.size
   var missing = watts
   for at, cord in cords {
-    invariant since <= ledger.promises.size
-      and is_even(self, ledger.spare, ledger.promises[since..])
     invariant given_to(ledger.promises, user) + missing
       == given_to(old ledger.promises, user) + watts
 

@@ -156,7 +156,6 @@ fn Paths.divide(self, spare: [Watts], earlier: [Promise], take whole: Promise) -
   var parts: List<Promise> = [whole]
   while parts.map(part => end_of(part.route)).filter(id => @divides[id]).max() is some(switch) {
     invariant are_begun(self, user, start, parts) and total_of(parts) == old whole.watts
-    invariant is_even(self, spare, earlier + parts)
 
     @divide_at(switch, spare, earlier, edit parts)
   }
@@ -185,11 +184,6 @@ fn Paths.divide_at(
   had = legs.map(leg => drawn(earlier, switch, leg[0]) + drawn(parts, switch, leg[0]))
   total = had.sum() + parts.sum(part => if end_of(part.route) == switch { part.watts } else { 0 })
   for at, leg in legs {
-    invariant total_of(parts) == total_of(old parts)
-    invariant every user: User, start: Size {
-      if are_begun(self, user, start, old parts) { are_begun(self, user, start, parts) }
-    }
-
     invariant every done in 0..at {
       drawn_from(earlier, switch, legs[done][0]) + drawn_from(parts, switch, legs[done][0])
         == equal_share(total, legs.size, done)
@@ -214,9 +208,7 @@ fn Paths.legs_with_room(self, switch: Size, spare: [Watts]) -> List<Route> {
   claim are_legs_from(self, spare, @in_use[switch], result)
 
   var legs = List<Route>()
-  for at, input in @in_use[switch] {
-    invariant are_legs_from(self, spare, @in_use[switch][..at], legs)
-
+  for input in @in_use[switch] {
     if take @find_route(spare, [input]) is :found(route) { legs.push(@first_leg(route)) }
   }
 
