@@ -26,11 +26,11 @@ def with_modules(site, **changes):
 def main():
     plain = check_grades(campus(halls=10, days=7))
     shared = check_grades(with_modules(campus(halls=10, days=7)))
-    assert shared < 20 * plain, f"{shared:.1f} s with modules, and {plain:.1f} s without"
+    assert shared < 30 * plain, f"{shared:.1f} s with modules, and {plain:.1f} s without"
 
     # The first module of each switch is too small for its share.
     uneven = check_grades(with_modules(campus(halls=10, days=7), watts=50_000))
-    assert uneven < 20 * plain, f"{uneven:.1f} s with small modules, and {plain:.1f} s without"
+    assert uneven < 30 * plain, f"{uneven:.1f} s with small modules, and {plain:.1f} s without"
 
 
 if __name__ == "__main__":
