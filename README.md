@@ -35,6 +35,10 @@ Many components are slower too, since each one's loss is a trial of the whole si
 each of a rack's two cords, a week took 1 second for 200 racks, 30 for 1,000 and 2½ minutes for 2,000.
 It's far slower if those batteries run out or compete to recharge: up to about a minute for 200 racks.
 
+Sharing switches are slower, since each load takes a way through each input. With 20 UPSes that each
+had 4 sharing modules, a 2,000-rack week took 8 to 11 seconds, against 2 with `share` off. It took 20
+if they were overloaded, and 30 with 10 modules each. A refused order there takes minutes.
+
 **Some rules can flatter a grade,** so a rack may be less safe than its grade says:
 - **The site can shed load.** When capacity runs short, coolers come first, then the racks that were
   promised the most, and a load that doesn't fit is dropped. At a site that can't shed, a breaker
@@ -45,7 +49,8 @@ It's far slower if those batteries run out or compete to recharge: up to about a
 - **The schedule doesn't repeat.** Batteries and tanks start full, and may end nearly empty. Make it
   as long as the run of blackouts that the grade should cover.
 - **Equipment is ideal.** A transfer switch changes over with no gap, a battery has no losses, and a
-  cooler's own draw isn't counted as heat.
+  cooler's own draw isn't counted as heat. An input of a sharing switch that's too small for its share
+  runs at its rating, and doesn't trip.
 
 Cooling has no grace period, so coolers need a battery to bridge a generator's start.
 [NOTES.md](NOTES.md) has the other rules.
@@ -57,7 +62,7 @@ Each item of a list has a `name`, and a field with `?` may be left out.
 | List | Fields | What it is |
 |-|-|-|
 | `feeds` | `watts`, `from`? | A grid connection or, with `from`, anything that passes one component's power on, such as a transformer or a distribution board |
-| `switches` | `watts`, `from` (list), `parallel`? | Connects the first input that has power. A parallel one adds its inputs together |
+| `switches` | `watts`, `from` (list), `parallel`?, `share`? | Connects the first input that has power. A parallel one adds its inputs together, and with `share` divides each load equally among them |
 | `generators` | `watts`, `start_seconds`, `fuel_watt_hours`? | Starts when no input listed ahead of it has grid power, unless it's a waiting backup. With no fuel figure, it never runs out |
 | `batteries` | `watts`, `from`, `watt_hours`, `charge_watts` | A UPS. It supplies from its store while its input is dark, and recharges from spare power |
 | `coolers` | `watts`, `from` (list), `removes_watts`, `cooled_by`? (list) | Draws `watts`. With `cooled_by`, it also needs those coolers, such as chillers, to take its heat |
@@ -65,6 +70,20 @@ Each item of a list has a `name`, and a field with `?` may be left out.
 | `grades` | `blackouts`?, `failures`? (list) | From lowest to highest. Each asks for all that those below it do |
 
 For a feed, a switch, a generator or a battery, `watts` is the most that it can carry.
+
+A parallel switch fills each input before the next, unless it has `"share": true`. **Use `share` for
+equipment that really does share its load,** such as paralleled UPS modules or synchronized generators.
+Three 100 kW, 100 kWh modules then carry 150 kW for 120 minutes, and not 90. Leave it out if a later
+input is a reserve that only takes what the earlier ones can't. It's bad input on a switch that isn't
+parallel.
+
+    {"name": "bus", "watts": 300000, "from": ["u1", "u2", "u3"], "parallel": true, "share": true}
+
+- Each rack, cooler and recharge is divided by itself among the inputs that have power in that second,
+  with odd watts on the first. An empty battery or a generator that's still starting takes no part.
+- An input that can't carry its share carries what it can, and the others divide the rest.
+- Modules still recharge in the order listed. If spare power is short, the last ones start the next
+  blackout with less, and are empty first.
 
 A backup generator waits for the main one. At a transfer switch from `["grid", "g1", "g2"]`, g2 begins
 to start only when g1 has failed, is out of fuel or is cut off, so a battery has to bridge both starts.
@@ -186,7 +205,8 @@ orders is valid, or that grading ends without a panic. The numbers are those of 
   has no offer of watts just when it's for 1 W or less or 1 W would be refused, and none of a grade
   just when every lower one would be.
 
-**A trial** (src/history.stet says what its result means, and src/exposure.stet what follows)
+**A trial** (src/history.stet says what its result means, and src/exposure.stet and src/lockstep.stet
+what follows)
 - At every second, the failed component and the blacked-out feeds are out, no other feed, switch or
   battery is, and an empty store supplies nothing. A rack's interruption is the first second at which
   it lacks power or cooling. Reusing an earlier allocation changes none of that.
@@ -200,11 +220,18 @@ orders is valid, or that grading ends without a panic. The numbers are those of 
   gains only what reaches its input from a source, within its charger's limit and its size. No store
   is run past empty, and over a whole trial none gives more than it started with and was given (4).
   The only other loss is a remainder of less than a second at the component's rating.
+- Each time that power is shared out, two batteries with the same rating and supply that feed only one
+  sharing switch give the same watts, if both have power. The one listed first may give one more for
+  each load and recharge that the switch supplies (16). That's about their rates, and not the charge
+  that each has left.
 
-**One instant** (src/allocation.stet, src/energy.stet)
+**One instant** (src/allocation.stet, src/energy.stet, src/sharing.stet)
 - No component is promised more than its rating, for loads and recharging together (1, 7). Each
   promised watt starts at something that its user is connected to, and follows live components all
   the way back to a source. So a cooler that has no power takes no heat (7).
+- A sharing switch divides each rack's, cooler's and recharging battery's watts equally among its live
+  inputs, with odd watts on the first. An input has less only if, once the loads and recharging have
+  their power, no way from it to a source has a watt to spare.
 - If a rack is refused cooling, there's no way at all to share the working coolers that would cool it
   and leave every earlier rack what it has (8). No rack holds more cooling than its watts, or any
   while it has no power.
@@ -218,6 +245,8 @@ a few minutes and of up to a week. On the long ones, the model works out a quiet
 second.
 - That a load which fits gets its power, the order in which coolers, racks and batteries get theirs,
   how a load is split between its cords, and that a battery gets all the recharge that's spare.
+- How much an input of a sharing switch carries when it has no room for its whole share, and that
+  dividing a load ends. The model follows each watt by itself, on sites with small loads.
 - The faults that a weakness names. Overloaded coolers are checked on random halls to be just the
   first full one on each of the rack's ways out.
 
@@ -226,7 +255,9 @@ JSON, which sites and lists of orders are bad input, which trial is named if a r
 printed reports and the exit codes. Answers to random orders are also compared with a model, which
 orders each offer again. test/campus.py grades 2,000 racks with the built program, with and without
 backup generators, and times a hall with batteries in its racks. test/orders.py times the largest
-order for 2,000 racks. test/library.sh calls the library from another project.
+order for 2,000 racks, and test/sharing.py a campus whose UPS modules share. test/library.sh calls the
+library from another project. Sites with no sharing switch keep the tests that they had before it (17),
+and their speed was compared by hand.
 
 ### Checked at run time
 The numbers that are read are in range, and each component comes after its inputs once they're
