@@ -176,23 +176,27 @@ fn main() {
 ```
 
 ## What's proved, and what's tested
-The proofs run from a `Site` to the verdicts that `grade_racks` returns, and the answers that
-`answer_orders` does. They're about the calls that return, so they don't say that a site or a list of
-orders is valid, or that grading ends without a panic. The numbers are those of the rules in
+The proofs cover what `grade_racks` and `answer_orders` return. They don't say that bad input is
+refused, or that grading ends without a panic. A *trial* is one run through the schedule, with or
+without the blackouts, and with at most one component failed. The numbers are those of the rules in
 [NOTES.md](NOTES.md).
+
+**That a rack isn't graded too low is only partly proved.** It's only tested that a load which fits
+gets its power, in its turn, and that a battery recharges when it can. A slip there could give too low
+a grade, a false weakness or a needless refusal of an order, and leave all of the proofs true (5, 6, 14).
 
 ### Proved
 **The verdicts** (src/grading.stet)
 - Each rack gets its own verdict, in the order listed. A promise is called kept just when the grade
   is at least the promised one.
-- A rack isn't interrupted in any trial of its grade or of a lower one (5). Below the top grade, its
-  weakness is a trial of the very next grade that does interrupt it, with that second and whether
-  it's power or cooling that it loses (5, 6).
+- A rack isn't interrupted in any trial of its grade or of a lower one (5).
+- A rack below the top grade is told its weakness: a trial of the very next grade that interrupts it,
+  at which second, and whether it loses power or cooling (5, 6).
 - No rack has a grade that removes a component on which all of its power, or all of its cooling,
-  depends (2). A battery after that component counts as a source here, and rule 4 limits it.
+  depends (2). A battery downstream of that component counts as a source, for as long as it lasts.
 - No rack has a grade that asks for blackouts if the schedule has none (12).
 - The trials use the site's own components, figures and connections. They run for the whole schedule,
-  with just its blackouts or with none, and rank the racks from the highest promise down and then as
+  with just its blackouts or with none. Racks are ranked from the highest promise down, and then as
   listed.
 
 **Orders** (src/sales.stet)
@@ -201,16 +205,15 @@ orders is valid, or that grading ends without a panic. The numbers are those of 
 - Each order is judged on the site with just the earlier accepted ones in. It's refused just when a
   rack blocks it there, and `blocked_by` is just those racks' verdicts, in the site's order (14).
 - Nothing would block an offer in that order's place (15). One watt more than the watts offered would
-  be refused, and so would each grade between the one offered and the one ordered. A refused order
-  has no offer of watts just when it's for 1 W or less or 1 W would be refused, and none of a grade
-  just when every lower one would be.
+  be refused, and so would each grade between the one offered and the one ordered.
+- A refused order of 2 W or more is offered fewer watts just when 1 W would be accepted. A refused
+  order is offered a lower grade just when one would be accepted.
 
-**A trial** (src/history.stet says what its result means, and src/exposure.stet and src/lockstep.stet
-what follows)
+**A trial** (src/history.stet, src/exposure.stet, src/lockstep.stet)
 - At every second, the failed component and the blacked-out feeds are out, no other feed, switch or
   battery is, and an empty store supplies nothing. A rack's interruption is the first second at which
-  it lacks power or cooling. Reusing an earlier allocation changes none of that.
-- So a rack that isn't interrupted has all of its watts and as much cooling at every second, from
+  it isn't given its power or its cooling.
+- A rack that isn't interrupted has all of its watts and as much cooling at every second, from
   coolers that have all of their own watts (3).
 - A generator runs only after it has been needed, with no break, for its whole start time (10), and
   from that very second it does run, unless it has failed or is out of fuel (11). It's needed when, on
@@ -220,24 +223,24 @@ what follows)
   gains only what reaches its input from a source, within its charger's limit and its size. No store
   is run past empty, and over a whole trial none gives more than it started with and was given (4).
   The only other loss is a remainder of less than a second at the component's rating.
-- Each time that power is shared out, two batteries with the same rating and supply that feed only one
-  sharing switch give the same watts, if both have power. The one listed first may give one more for
-  each load and recharge that the switch supplies (16). That's about their rates, and not the charge
-  that each has left.
+- Two batteries that feed only one sharing switch, and have the same rating and the same `from`, drain
+  at the same rate until one is empty or has failed. The one that the switch lists first may give one
+  watt more for each load or recharge. That's only part of rule 16: **they may not be empty at the same
+  time,** since they recharge one after another when spare power is short.
 
 **One instant** (src/allocation.stet, src/energy.stet, src/sharing.stet)
 - No component is promised more than its rating, for loads and recharging together (1, 7). Each
   promised watt starts at something that its user is connected to, and follows live components all
   the way back to a source. So a cooler that has no power takes no heat (7).
 - A sharing switch divides each rack's, cooler's and recharging battery's watts equally among its live
-  inputs, with odd watts on the first. An input has less only if, once the loads and recharging have
-  their power, no way from it to a source has a watt to spare.
+  inputs, with odd watts on the first. An input gets less only if it ends up with no room: it's full,
+  or so is something on each of its ways back to a source.
 - If a rack is refused cooling, there's no way at all to share the working coolers that would cool it
   and leave every earlier rack what it has (8). No rack holds more cooling than its watts, or any
   while it has no power.
-- Each cooler that's recorded as the cause of such a refusal is full.
-- All the heat that's planned has a way outside, so booking it never panics and always ends
-  (src/heat.stet).
+- A cooler is blamed for such a refusal only if it's full. Passing that on to the weakness is only
+  tested.
+- All the heat that a rack is given cooling for has a way outside (src/heat.stet).
 
 ### Only tested
 These are compared with a separate model that works by name, second by second, on random sites of
