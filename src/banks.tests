@@ -1,4 +1,5 @@
 // How the batteries of a sharing switch recharge.
+import random
 import ./grading { grade_racks }
 import ./samples { paralleled }
 import ./site { Battery, Blackout, PositiveMinutes, Rack, Schedule, Site }
@@ -65,4 +66,32 @@ test "a bank recharges in the turn of whichever of its batteries is listed first
 
   site.batteries.swap(0, 1)
   expect outcomes(site) == ["bronze, no power at 05:25:00", "silver"]
+}
+
+// Every figure is a multiple of the number of modules, so there are no odd watts.
+test "identical modules last just as long as one battery of their total size" {
+  var rng = random.new(each(0..300)), site = short_gap(1)
+  module = Battery {
+    ..site.batteries[0],
+    watt_hours: rng.between(200, 1000),
+    charge_watts: rng.below(600),
+  }
+
+  site.batteries = site.batteries.map(it => Battery { ..module, name: it.name })
+  rng.shuffle(edit site.batteries)
+  site.racks[0].watts = 3 * rng.between(100, 1000)
+  site.feeds[0].watts = site.racks[0].watts + 3 * rng.below(600)
+  site.schedule.blackouts = List.filled_by(10, hour => {
+    Blackout { start_minute: hour * 60, minutes: rng.between(1, 50) }
+  })
+
+  whole = Battery {
+    ..module,
+    name: "bus",
+    watts: 3 * module.watts,
+    watt_hours: 3 * module.watt_hours,
+    charge_watts: 3 * module.charge_watts,
+  }
+
+  expect outcomes(site) == outcomes(Site { ..site, switches: [], batteries: [whole] })
 }

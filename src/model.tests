@@ -1,7 +1,7 @@
 // A slow, plain model of a trial. It works by name, one second at a time, and shares no code with
 // the library.
 import ./faults { Fault, Trouble }
-import ./site { Name, Site }
+import ./site { Battery, Name, Site }
 import ./timeline { Interruption }
 
 // Which coolers are full depends on how the heat is shared, and the model doesn't choose a way. So
@@ -16,7 +16,8 @@ type Model {
   inputs: Map<Text, List<Name>> = Map(),
   ratings: Map<Text, Int> = Map(),
   energy: Map<Text, Int> = Map(),
-  delays: Map<Text, Int> = Map(),  // the seconds that each generator still needs to start
+  delays: Map<Text, Int> = Map(),   // the seconds that each generator still needs to start
+  banks: List<List<Battery>> = [],  // in the order that they recharge
   dark: Set<Text> = Set(),
   called: Set<Text> = Set(),
   powered: Set<Text> = Set(),  // coolers
@@ -125,6 +126,7 @@ fn Model.new(site: Site) -> Model {
   for it in site.batteries {
     model.add(it.name, it.watts, [it.from])
     model.energy[it.name] = it.watt_hours * 3600
+    model.banks.push_unique(bank_with(site, it))
   }
 
   for it in site.generators {
@@ -134,6 +136,24 @@ fn Model.new(site: Site) -> Model {
   }
 
   model
+}
+
+// The names of all that draws straight from a component.
+fn users_of(site: Site, name: Name) -> List<Name> {
+  site.feeds.filter(it => it.from == name).map(it => it.name)
+    + site.switches.filter(it => it.from.has(name)).map(it => it.name)
+    + site.batteries.filter(it => it.from == name).map(it => it.name)
+    + site.coolers.filter(it => it.from.has(name)).map(it => it.name)
+    + site.racks.filter(it => it.from.has(name)).map(it => it.name)
+}
+
+// The battery's bank as its switch lists them, or else just the battery.
+fn bank_with(site: Site, battery: Battery) -> List<Battery> {
+  users = users_of(site, battery.name)
+  switch = site.switches.first_where(it => it.share and users == [it.name]) else return [battery]
+  switch.from.flat_map(name => site.batteries.filter(it => {
+    it.name == name and it.from == battery.from and users_of(site, name) == users
+  }))
 }
 
 fn Model.add(edit self, name: Str, watts: Int, inputs: [Name]) {
@@ -385,10 +405,13 @@ fn Model.pass_one_second(edit self, known: Map<Text, Outage>) -> Map<Text, Lack>
   }
 
   var next = copy @energy
-  for it in site.batteries {
-    if not @is_out(it.name) and @is_live(it.from) and next[it.name] < it.watt_hours * 3600 {
-      @shares = Map()
-      next[it.name] = min(next[it.name] + @draw(it.from, it.charge_watts), it.watt_hours * 3600)
+  for bank in copy @banks {
+    takers = bank.filter(it => not @is_out(it.name) and next[it.name] < it.watt_hours * 3600)
+    if takers.is_empty() or not @is_live(takers[0].from) { continue }
+    @shares = Map()
+    parts = deal(@draw(takers[0].from, takers.sum(it => it.charge_watts)), takers)
+    for at, it in takers {
+      next[it.name] = min(next[it.name] + parts[at], it.watt_hours * 3600)
     }
   }
 
@@ -414,6 +437,22 @@ fn Model.pass_one_second(edit self, known: Map<Text, Outage>) -> Map<Text, Lack>
   }
 
   lacking
+}
+
+// Deals out the watts one at a time, passing over a battery whose charger can take no more.
+fn deal(watts: Int, batteries: [Battery]) -> List<Int> {
+  if batteries.size == 1 { return [watts] }
+  var parts = List.filled(batteries.size, 0), left = watts
+  while left > 0 {
+    for at, it in batteries {
+      if left > 0 and parts[at] < it.charge_watts {
+        parts[at] += 1
+        left -= 1
+      }
+    }
+  }
+
+  parts
 }
 
 // Repeats the change from `before` some more times, unless a store would be empty or full by then.

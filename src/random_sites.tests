@@ -331,6 +331,66 @@ pub fn random_sharing(seed: Int) -> Site {
   site
 }
 
+// Two buses of modules that compete to recharge between blackouts, from a supply that may itself be
+// shared by generators whose fuel runs out. Now and then a module has another supply or another
+// user, and so isn't of the bank.
+pub fn random_banks(seed: Int) -> Site {
+  var rng = random.new(seed)
+  var site = Site {
+    feeds: [
+      Feed { name: "grid", watts: rng.between(20, 60) },
+      Feed { name: "cable", watts: 200, from: "ats" },
+    ],
+    switches: [
+      Switch { name: "gens", watts: 200, from: ["gen0", "gen1"], parallel: true, share: true },
+      Switch { name: "ats", watts: 200, from: ["grid", "gens"] },
+    ],
+    coolers: [Cooler { name: "crac", watts: 0, from: ["bus0", "bus1"], removes_watts: 200 }],
+    racks: [],
+    grades: [Grade { name: "g0" }],
+    schedule: Schedule {
+      minutes: 30,
+      blackouts: [
+        Blackout { start_minute: 0, minutes: rng.between(1, 3) },
+        Blackout { start_minute: rng.between(4, 8), minutes: 22 },
+      ],
+    },
+  }
+
+  for number in 0..2 {
+    site.generators.push(Generator {
+      name: "gen{number}",
+      watts: rng.between(20, 60),
+      start_seconds: 90,
+      fuel_watt_hours: rng.below(3),
+    })
+
+    bus: Name = "bus{number}"
+    from = List.filled_by(rng.between(2, 4), module => Name("u{number}{module}"))
+    site.switches.push(Switch { name: bus, watts: 200, from, parallel: true, share: true })
+    for name in from {
+      site.batteries.push(Battery {
+        name,
+        watts: rng.between(8, 20),
+        from: if rng.chance(0.1) { "cable" } else { "ats" },
+        watt_hours: rng.between(1, 2),
+        charge_watts: rng.below(12),
+      })
+    }
+
+    site.racks.push(Rack {
+      name: "r{number}",
+      watts: rng.between(8, 20),
+      from: if rng.chance(0.2) { [bus, from[1]] } else { [bus] },
+      cooled_by: ["crac"],
+      promised: "g0",
+    })
+  }
+
+  rng.shuffle(edit site.batteries)
+  site
+}
+
 fn add_power(edit rng: Rng, edit site: Site, name: Name, earlier: [Name]) {
   watts = rating(edit rng)
   inputs = some_of(edit rng, earlier)

@@ -1,7 +1,9 @@
 // In the sample site, the rack and its cooler draw 1,200 W, which one battery carries for an hour.
 // A battery recharges at half that rate.
 import ./model { expect_outage, first_outages }
-import ./random_sites { random_backups, random_row, random_sharing, random_site, random_week }
+import ./random_sites {
+  random_backups, random_banks, random_row, random_sharing, random_site, random_week,
+}
 import ./samples { battery, id, two_sided }
 import ./site { Blackout, Minutes, PositiveMinutes, Site }
 
@@ -170,6 +172,13 @@ test "switches that share match the model, with nothing failed and with one fail
   components = Plant.new(site).components
   check_trial(site, none, strides: true)
   check_trial(site, components[seed % components.size].name, strides: true)
+}
+
+test "banks of modules match the model, with nothing failed and with a module failed" {
+  set_time_limit(120s)
+  site = random_banks(each(0..150))
+  check_trial(site, none, strides: true)
+  check_trial(site, site.batteries[0].name, strides: true)
 }
 
 test "sharing changes the outcome of many of the drawn sites" {
