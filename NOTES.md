@@ -4,9 +4,6 @@
 - What if an input of a sharing switch has power, but can't carry its equal share? The switch "adds its
   inputs together", so that input carries what it can, and the others divide the rest equally. Modules
   of 100 kW and 20 kW then carry 120 kW. If real ones would trip at 40 kW, this flatters a grade.
-- Should batteries on one sharing switch also recharge together? "Loads are served in the same order",
-  so they still recharge as listed. If spare power is short, the last starts the next blackout with
-  less, and is empty first, though they all run down at the same rate.
 
 ## Rules that must always hold
 1. Spare capacity is never promised twice: no component carries more than its rating.
@@ -30,7 +27,8 @@
     promise and lower than it began.
 14. An order is refused only if a rack really blocks it.
 15. Every offer, ordered in that order's place, would be accepted.
-16. Identical batteries that feed only one sharing switch run down together, apart from odd watts.
+16. Identical batteries that feed only one sharing switch recharge together and run down together,
+    apart from odd watts.
 17. A site with no sharing switch gets the same answers as before there was sharing, as quickly.
 
 ## Other rules
@@ -42,6 +40,9 @@
   generator starts.
 - Coolers get power first, in the order listed. Racks follow, from the highest promise down, and
   in the order listed between equals. Batteries recharge from what's left, in the order listed.
+- A bank keeps its turn even if the battery that's listed first has failed or is full. A battery
+  that feeds anything besides its sharing switch, even something with no load, is in no bank.
+- A battery takes its whole part of a recharge during the second in which it fills.
 - A load gets all of its power or none. It draws equally on its live cords, with odd watts on the
   first. A cord that can't carry its share is dropped, and the others take over.
 - A parallel switch that doesn't share fills each input before the next. Two 1,000 W, 1,000 Wh

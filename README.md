@@ -82,8 +82,13 @@ parallel.
 - Each rack, cooler and recharge is divided by itself among the inputs that have power in that second,
   with odd watts on the first. An empty battery or a generator that's still starting takes no part.
 - An input that can't carry its share carries what it can, and the others divide the rest.
-- Modules still recharge in the order listed. If spare power is short, the last ones start the next
-  blackout with less, and are empty first.
+- Batteries that feed only one sharing switch, the same one, and have the same `from`, are a *bank*.
+  A bank recharges as one load, in the turn of whichever of them comes first in `batteries`. What
+  reaches it is divided equally among those that haven't failed and aren't full, with odd watts on
+  those that the switch lists first. If a charger can't take its part, the others divide the rest.
+- **Other batteries recharge one after another,** in the order listed, even on one sharing switch. So if
+  modules each have their own `from`, or feed something else too, and spare power is short, the last
+  ones start the next blackout with less, and are empty first.
 
 A backup generator waits for the main one. At a transfer switch from `["grid", "g1", "g2"]`, g2 begins
 to start only when g1 has failed, is out of fuel or is cut off, so a battery has to bridge both starts.
@@ -225,14 +230,17 @@ a grade, a false weakness or a needless refusal of an order, and leave all of th
   The only other loss is a remainder of less than a second at the component's rating.
 - Two batteries that feed only one sharing switch, and have the same rating and the same `from`, drain
   at the same rate until one is empty or has failed. The one that the switch lists first may give one
-  watt more for each load or recharge. That's only part of rule 16: **they may not be empty at the same
-  time,** since they recharge one after another when spare power is short.
+  watt more for each load or recharge. If they also have the same size and charger, they get the
+  same recharge while neither has failed or is full, but for one watt more on the first (16). That's
+  about their rates: that those add up to their being empty together is only tested.
+- Each bank divides what it gets equally. A battery has less than another only by an odd watt, or if it
+  can take no more.
 
-**One instant** (src/allocation.stet, src/energy.stet, src/sharing.stet)
+**One instant** (src/allocation.stet, src/energy.stet, src/sharing.stet, src/banks.stet)
 - No component is promised more than its rating, for loads and recharging together (1, 7). Each
   promised watt starts at something that its user is connected to, and follows live components all
   the way back to a source. So a cooler that has no power takes no heat (7).
-- A sharing switch divides each rack's, cooler's and recharging battery's watts equally among its live
+- A sharing switch divides the watts of each rack, cooler, bank and other battery equally among its live
   inputs, with odd watts on the first. An input gets less only if it ends up with no room: it's full,
   or so is something on each of its ways back to a source.
 - If a rack is refused cooling, there's no way at all to share the working coolers that would cool it
@@ -247,7 +255,7 @@ These are compared with a separate model that works by name, second by second, o
 a few minutes and of up to a week. On the long ones, the model works out a quiet minute from its first
 second.
 - That a load which fits gets its power, the order in which coolers, racks and batteries get theirs,
-  how a load is split between its cords, and that a battery gets all the recharge that's spare.
+  how a load is split between its cords, and that a battery or a bank gets all the recharge that's spare.
 - How much an input of a sharing switch carries when it has no room for its whole share, and that
   dividing a load ends. The model follows each watt by itself, on sites with small loads.
 - The faults that a weakness names. Overloaded coolers are checked on random halls to be just the
@@ -264,4 +272,4 @@ and their speed was compared by hand.
 
 ### Checked at run time
 The numbers that are read are in range, and each component comes after its inputs once they're
-sorted. Indexes and sums that aren't proved safe are checked too, and panic if they're wrong.
+sorted. Each battery of a bank really is given the part that was worked out for it. Indexes and sums that aren't proved safe are checked too, and panic if they're wrong.

@@ -277,7 +277,12 @@ fn Service.give_power(edit self, plant: Plant, user: User, load: Load) -> Shortf
   }
 
   shortfall = @paths.power(edit @ledger, user, load)
-  proof routing.load_keeps_each_even(@paths, old @ledger, @ledger, user)
+  spec before = old @ledger
+  spec added = @ledger.promises[before.promises.size..]
+  prove @ledger.promises == before.promises + added
+  proof routing.load_keeps_each_even(
+    @paths, before.spare, @ledger.spare, before.promises, added, user,
+  )
   shortfall
 }
 

@@ -1,8 +1,9 @@
 // Drains and recharges a site's batteries and tanks.
 import ./allocation { Service }
+import ./banks { are_equal_parts }
 import ./ledger { Ledger, Promise, User, carried_by, given_to }
 import ./plant { Plant }
-import ./routing { Paths, is_complete, is_each_even }
+import ./routing { Paths, is_complete, is_each_even, is_even }
 import ./site { Seconds, Watts }
 import ./storage { NetWatts, Store }
 
@@ -23,7 +24,7 @@ pub fn Loading.new(power: Service) -> Loading {
 pub data Rates {
   net: Map<Size, NetWatts>,
   charging: List<Promise>,
-  competing: Set<User>,  // the batteries that recharge through a full component
+  competing: Set<User>,  // the batteries that may change the others' recharge when they fill up
 }
 
 // What each component has to spare after the loads and the recharging.
@@ -32,11 +33,67 @@ pub spec fn left_by(power: Service, charging: [Promise]) -> [Int] {
     .map(id => power.ledger.spare[id] - carried_by(charging, id))
 }
 
-// Whether each sharing switch divides each battery's recharge equally.
-pub spec fn is_recharge_divided(power: Service, charging: [Promise]) -> Bool {
+// The user that stands for a battery's whole bank, which is its first battery.
+pub spec fn load_of(plant: Plant, user: User) -> User {
   opaque
 
-  is_each_even(power.paths, left_by(power, charging), charging)
+  :battery(id) = user else return user
+  bank = plant.banks.first_where(it => it.has(id)) else return user
+  :battery(bank[0])
+}
+
+pub spec fn by_bank(plant: Plant, charging: [Promise]) -> [Promise] {
+  charging.map(promise => Promise { ..promise, user: load_of(plant, promise.user) })
+}
+
+// Whether each sharing switch divides each bank's recharge equally, as one load.
+pub spec fn is_recharge_divided(plant: Plant, power: Service, charging: [Promise]) -> Bool {
+  opaque
+
+  is_each_even(power.paths, left_by(power, charging), by_bank(plant, charging))
+}
+
+// What a battery's charger can take. That's nothing if it has failed, is full or has a dark input.
+pub spec fn charge_limit(plant: Plant, paths: Paths, stores: Stores, id: Size) -> Int {
+  some(:battery(_, charge_watts)) = plant.components.get(id)?.role else return 0
+  store = stores.get(id) else return 0
+  has_input = paths.is_live.get(id) == true and not paths.in_use[id].is_empty()
+  if has_input and store.stored < store.holds { charge_watts } else { 0 }
+}
+
+// Whether the batteries of a bank have equal parts of what reaches it, as their chargers allow.
+pub spec fn is_bank_even(
+  plant: Plant,
+  paths: Paths,
+  stores: Stores,
+  charging: [Promise],
+  bank: [Size],
+) -> Bool {
+  opaque
+
+  are_equal_parts(
+    bank.map(id => given_to(charging, :battery(id))),
+    bank.map(id => charge_limit(plant, paths, stores, id)),
+  )
+}
+
+// Whether only the banks are recharged, and each of them evenly.
+pub spec fn are_banks_even(
+  plant: Plant,
+  paths: Paths,
+  stores: Stores,
+  charging: [Promise],
+) -> Bool {
+  opaque
+
+  is_for_banks(charging, plant.banks)
+    and every bank in plant.banks { is_bank_even(plant, paths, stores, charging, bank) }
+}
+
+pub spec fn is_for_banks(charging: [Promise], banks: [List<Size>]) -> Bool {
+  every promise in charging {
+    promise.user is :battery(id) and any bank in banks { bank.has(id) }
+  }
 }
 
 // Whether `charging` takes only what the loads leave to spare. It has to come to a working battery,
@@ -80,10 +137,20 @@ pub spec fn fills_a_component(power: Service, charging: [Promise]) -> Bool {
   }
 }
 
+// Whether a bank of several batteries recharges through a sharing switch.
+pub spec fn divides_a_bank(plant: Plant, power: Service, charging: [Promise]) -> Bool {
+  any promise in charging {
+    promise.user is :battery(id)
+      and (any bank in plant.banks { bank.size > 1 and bank.has(id) })
+      and any hop in promise.route { power.paths.divides.get(hop) == true }
+  }
+}
+
 // Whether these are the stores' rates, with these loads.
 spec fn are_rates_of(rates: Rates, plant: Plant, power: Service, stores: Stores) -> Bool {
   is_recharging(plant, power, rates.charging)
-    and is_recharge_divided(power, rates.charging)
+    and is_recharge_divided(plant, power, rates.charging)
+    and are_banks_even(plant, power.paths, stores, rates.charging)
     and (every id, _ in stores {
       (rates.net.get(id) else 0) == net_watts(power, rates.charging, id)
     })
@@ -103,48 +170,16 @@ pub spec fn is_rated(power: Service, plant: Plant) -> Bool {
     and power.paths.is_live.size == plant.components.size
 }
 
-// The rate of each store. Batteries recharge from what the loads have left, in the order listed.
+// The rate of each store. Banks recharge from what the loads have left, one after another.
 pub fn Loading.rates(self, plant: Plant, stores: Stores) -> Rates {
   proved require is_rated(@power, plant)
   claim are_rates_of(result, plant, @power, stores)
-  claim if not result.competing.is_empty() { fills_a_component(@power, result.charging) }
+  claim if not result.competing.is_empty() {
+    fills_a_component(@power, result.charging) or divides_a_bank(plant, @power, result.charging)
+  }
 
   var net = Map<Size, NetWatts>(), leftover = Ledger.new(@spare)
-  proof routing.no_loads_are_even(@paths, leftover.spare)
-  for at, id in plant.batteries {
-    invariant is_each_even(@paths, leftover.spare, leftover.promises)
-    invariant every promise in leftover.promises {
-      promise.user is :battery(served) and plant.batteries[..at].has(served)
-    }
-
-    invariant leftover.capacity == @spare and is_recharging(plant, @power, leftover.promises)
-    invariant every other: Size {
-      (net.get(other) else 0) == given_to(leftover.promises, :battery(other))
-    }
-
-    invariant every other, _ in net {
-      plant.batteries[..at].has(other)
-        and stores.get(other) is some(store)
-        and not store.is_full()
-        and other < plant.components.size
-        and not @paths.in_use[other].is_empty()
-    }
-
-    :battery(_, charge_watts) = plant.components[id].role else panic("only batteries are listed")
-    if not @paths.is_live[id] or stores[id].is_full() { continue }
-    [input] = @paths.in_use[id] else continue
-
-    spec before = leftover
-    spare_before = leftover.spare[input]
-    _ = @paths.draw(edit leftover, leftover.promises.size, :battery(id), [input], charge_watts)
-    proof all_comes_through_input(before.promises, leftover.promises, @paths, :battery(id), input)
-    proof routing.load_keeps_each_even(@paths, before, leftover, :battery(id))
-    net[id] = spare_before - leftover.spare[input]
-  }
-
-  prove is_recharge_divided(@power, leftover.promises) by {
-    prove leftover.spare == left_by(@power, leftover.promises)
-  }
+  @recharge_all(plant, stores, edit leftover, edit net)
 
   spec charges = net
   for id, _ in stores {
@@ -160,12 +195,213 @@ pub fn Loading.rates(self, plant: Plant, stores: Stores) -> Rates {
     if @paths.in_use[id].is_empty() { net[id] = leftover.spare[id] - plant.components[id].rating }
   }
 
-  var competing = Set<User>()
-  for promise in leftover.promises {
-    if promise.route.any(id => leftover.spare[id] == 0) { competing.add(promise.user) }
+  Rates { net, competing: @competing(plant, leftover), charging: leftover.promises }
+}
+
+// The batteries that recharge through a full component, and those of a bank whose recharge is
+// divided on its way, since what's left of that load is divided afresh when one of them is full.
+fn Loading.competing(self, plant: Plant, leftover: Ledger) -> Set<User> {
+  proved require leftover.capacity == @spare
+  claim if not result.is_empty() {
+    fills_a_component(@power, leftover.promises) or divides_a_bank(plant, @power, leftover.promises)
   }
 
-  Rates { net, charging: leftover.promises, competing }
+  var banked = Set<Size>(), competing = Set<User>()
+  for bank in plant.banks {
+    if bank.size > 1 { banked.extend(bank) }
+  }
+
+  prove every id in banked {
+    any bank in plant.banks { bank.size > 1 and bank.has(id) }
+  }
+
+  for promise in leftover.promises {
+    invariant competing.is_empty()
+      or fills_a_component(@power, leftover.promises)
+      or divides_a_bank(plant, @power, leftover.promises)
+
+    is_banked = promise.user is :battery(id) and banked.has(id)
+    if promise.route.any(hop => leftover.spare[hop] == 0 or (is_banked and @paths.divides[hop])) {
+      competing.add(promise.user)
+    }
+  }
+
+  competing
+}
+
+// Whether the ledger recharges batteries that have room, and `net` has the watts that each gets.
+spec fn Loading.is_booked(
+  self,
+  plant: Plant,
+  stores: Stores,
+  leftover: Ledger,
+  net: Map<Size, NetWatts>,
+) -> Bool {
+  leftover.capacity == @spare
+    and is_recharging(plant, @power, leftover.promises)
+    and (every id: Size {
+      (net.get(id) else 0) == given_to(leftover.promises, :battery(id))
+    })
+    and every id, _ in net { charge_limit(plant, @paths, stores, id) > 0 }
+}
+
+fn Loading.recharge_all(
+  self,
+  plant: Plant,
+  stores: Stores,
+  edit leftover: Ledger,
+  edit net: Map<Size, NetWatts>,
+) {
+  proved require is_rated(@power, plant) and leftover.capacity == @spare
+  proved require leftover.promises.is_empty() and net.is_empty()
+  claim @is_booked(plant, stores, leftover, net)
+  claim is_recharge_divided(plant, @power, leftover.promises)
+  claim are_banks_even(plant, @paths, stores, leftover.promises)
+
+  proof routing.no_loads_are_even(@paths, leftover.spare)
+  for at, bank in plant.banks {
+    invariant @is_booked(plant, stores, leftover, net)
+    invariant is_for_banks(leftover.promises, plant.banks[..at])
+    invariant is_each_even(@paths, leftover.spare, by_bank(plant, leftover.promises))
+    invariant every done in 0..at {
+      is_bank_even(plant, @paths, stores, leftover.promises, plant.banks[done])
+    }
+
+    spec before = leftover
+    @recharge(plant, stores, bank, edit leftover, edit net)
+    proof bank_is_one_load(plant, @paths, before, leftover, at)
+    proof earlier_banks_stay_even(plant, @paths, stores, before.promises, leftover.promises, at)
+  }
+
+  prove leftover.spare == left_by(@power, leftover.promises)
+}
+
+// Recharges one bank. Its batteries' promises count as one load at any sharing switch.
+fn Loading.recharge(
+  self,
+  plant: Plant,
+  stores: Stores,
+  bank: [Size],
+  edit leftover: Ledger,
+  edit net: Map<Size, NetWatts>,
+) {
+  proved require is_rated(@power, plant) and @is_booked(plant, stores, leftover, net)
+  proved require bank.all_distinct(id => id)
+    and every id in bank { given_to(leftover.promises, :battery(id)) == 0 }
+  claim @is_booked(plant, stores, leftover, net)
+  claim adds_to_bank(old leftover.promises, leftover.promises, bank)
+  claim is_even(@paths, leftover.spare, leftover.promises[(old leftover.promises).size..])
+  claim is_bank_even(plant, @paths, stores, leftover.promises, bank)
+
+  if bank.all(id => @limit(plant, stores, id) == 0) { return }
+  var parts = bank.map(id => @limit(plant, stores, id))
+  if bank.size > 1 {
+    parts = banks.divide(@reaching(plant, bank[0], parts.sum(), edit leftover), parts)
+  }
+
+  since = leftover.promises.size
+  for at, id in bank {
+    invariant @is_booked(plant, stores, leftover, net)
+    invariant adds_to_bank(old leftover.promises, leftover.promises, bank[..at])
+    invariant is_even(@paths, leftover.spare, leftover.promises[since..])
+    invariant every place, it in bank {
+      given = given_to(leftover.promises, :battery(it))
+      if place >= at {
+        given == 0
+      } else {
+        given <= parts[place] and (bank.size == 1 or given == parts[place])
+      }
+    }
+
+    if parts[at] == 0 { continue }
+    [input] = @paths.in_use[id] else panic("a battery that can take a charge has a live input")
+    spec before = leftover
+    spare_before = leftover.spare[input]
+    shortfall = @paths.draw(edit leftover, since, :battery(id), [input], parts[at])
+    if bank.size > 1 and shortfall is not none { panic("a bank's parts add up to what reaches it") }
+    proof all_comes_through_input(before.promises, leftover.promises, @paths, :battery(id), input)
+    net[id] = spare_before - leftover.spare[input]
+  }
+}
+
+fn Loading.limit(self, plant: Plant, stores: Stores, id: Size) -> Watts {
+  claim result == charge_limit(plant, @paths, stores, id)
+
+  :battery(_, charge_watts) = plant.components[id].role else panic("only batteries are recharged")
+  has_input = @paths.is_live[id] and not @paths.in_use[id].is_empty()
+  if has_input and not stores[id].is_full() { charge_watts } else { 0 }
+}
+
+// How much of `wanted` would reach this battery's input. Nothing stays promised.
+fn Loading.reaching(self, plant: Plant, id: Size, wanted: Size, edit leftover: Ledger) -> Watts {
+  claim leftover.capacity == old leftover.capacity and leftover.promises == old leftover.promises
+
+  input = plant.components[id].inputs[0]
+  (since, spare) = (leftover.promises.size, leftover.spare[input])
+  _ = @paths.draw(edit leftover, since, :battery(id), [input], min(wanted, spare))
+  reached = spare - leftover.spare[input]
+  leftover.withdraw_after(since)
+  reached
+}
+
+// Whether `after` only adds promises to `before`, all for these batteries.
+spec fn adds_to_bank(before: [Promise], after: [Promise], bank: [Size]) -> Bool {
+  before.size <= after.size
+    and after[..before.size] == before
+    and every i in before.size..after.size { after[i].user is :battery(id) and bank.has(id) }
+}
+
+proof fn bank_is_one_load(plant: Plant, paths: Paths, before: Ledger, after: Ledger, at: Size) {
+  require at < plant.banks.size, adds_to_bank(before.promises, after.promises, plant.banks[at])
+  require after.capacity == before.capacity, is_for_banks(before.promises, plant.banks[..at])
+
+  spec added = after.promises[before.promises.size..]
+
+  require is_each_even(paths, before.spare, by_bank(plant, before.promises))
+  require is_even(paths, after.spare, added)
+
+  claim is_each_even(paths, after.spare, by_bank(plant, after.promises))
+
+  prove after.promises == before.promises + added
+  prove routing.is_within(after.spare, before.spare)
+  prove every bank in plant.banks {
+    every id in bank { load_of(plant, :battery(id)) == :battery(bank[0]) }
+  }
+
+  prove every from: Size, to: Size {
+    routing.drawn_from(by_bank(plant, added), from, to) == routing.drawn_from(added, from, to)
+  }
+
+  prove by_bank(plant, after.promises) == by_bank(plant, before.promises) + by_bank(plant, added)
+  routing.load_keeps_each_even(
+    paths,
+    before.spare,
+    after.spare,
+    by_bank(plant, before.promises),
+    by_bank(plant, added),
+    :battery(plant.banks[at][0]),
+  )
+}
+
+proof fn earlier_banks_stay_even(
+  plant: Plant,
+  paths: Paths,
+  stores: Stores,
+  before: [Promise],
+  after: [Promise],
+  at: Size,
+) {
+  require at < plant.banks.size, adds_to_bank(before, after, plant.banks[at])
+  require every done in 0..at {
+    is_bank_even(plant, paths, stores, before, plant.banks[done])
+  }
+
+  claim every done in 0..at { is_bank_even(plant, paths, stores, after, plant.banks[done]) }
+
+  prove after == before + after[before.size..]
+  prove every id: Size {
+    plant.banks[at].has(id) or given_to(after, :battery(id)) == given_to(before, :battery(id))
+  }
 }
 
 // What a user is given over one input is just what that input gains, and nobody else's changes.
@@ -256,10 +492,18 @@ pub spec fn have_run(
 }
 
 // Whether the sharing may have to change within a second of this time: a store may run out, or a
-// battery that fills up may free a full component for the others.
-pub spec fn may_change(power: Service, charging: [Promise], stores: Stores, seconds: Int) -> Bool {
+// battery that fills up may free a full component for the others, or change how its bank's load is
+// divided.
+pub spec fn may_change(
+  plant: Plant,
+  power: Service,
+  charging: [Promise],
+  stores: Stores,
+  seconds: Int,
+) -> Bool {
   (any id, store in stores { store.stored < supplied(power, charging, id) * (seconds + 1) })
     or fills_a_component(power, charging)
+    or divides_a_bank(plant, power, charging)
 }
 
 // How long some stores ran for, and how they were recharged.
@@ -271,7 +515,8 @@ pub data Run { seconds: Seconds, charging: ProofOnly<List<Promise>> }
 pub fn Loading.run(self, plant: Plant, edit stores: Stores, most: Seconds) -> Run {
   proved require is_rated(@power, plant) and most > 0
   claim result.seconds <= most and is_recharging(plant, @power, result.charging)
-  claim is_recharge_divided(@power, result.charging)
+  claim is_recharge_divided(plant, @power, result.charging)
+  claim are_banks_even(plant, @power.paths, old stores, result.charging)
   claim if result.seconds == 0 {
     is_carried_over(plant, old stores, stores)
   } else {
@@ -279,7 +524,8 @@ pub fn Loading.run(self, plant: Plant, edit stores: Stores, most: Seconds) -> Ru
   }
 
   // Every stop costs a pass over the whole site, so there's none without a reason.
-  claim result.seconds == most or may_change(@power, result.charging, old stores, result.seconds)
+  claim result.seconds == most
+    or may_change(plant, @power, result.charging, old stores, result.seconds)
 
   rates = @rates(plant, stores)
   seconds = steady_seconds(stores, rates, most)

@@ -1,23 +1,19 @@
 // Rule 16, worded as the harm that mustn't happen: one of a sharing switch's identical batteries
-// running down ahead of another. None of this runs.
+// running down or recharging ahead of another. None of this runs.
 import ./allocation { Service, is_divided, is_faithful, is_wired }
-import ./energy { is_recharge_divided, is_recharging, left_by, supplied }
+import ./banks { feeds_only, is_bank_of, is_module }
+import ./energy {
+  are_banks_even, by_bank, charge_limit, is_bank_even, is_recharge_divided, is_recharging, left_by,
+  supplied,
+}
 import ./heat
 import ./history { Span, is_allocated, is_span }
-import ./ledger { Promise, User, carried_by }
+import ./ledger { Promise, User, carried_by, given_to }
 import ./plant { Plant }
 import ./routing {
   Paths, drawn_from, has_room, is_chain, is_each_even, is_even, promised_to, stays_even, takes_step,
 }
 import ./schedule { Period }
-
-pub spec fn feeds_only(plant: Plant, id: Size, switch: Size) -> Bool {
-  (every rack in plant.racks { not rack.load.cords.has(id) })
-    and every user, it in plant.components {
-      (user == switch or not it.inputs.has(id))
-        and if it.role is :cooler(load) { not load.cords.has(id) }
-    }
-}
 
 pub spec fn is_listed_ahead(ids: [Size], first: Size, second: Size) -> Bool {
   any at, id in ids { id == second and ids[..at].has(first) }
@@ -33,8 +29,8 @@ pub spec fn are_twins(plant: Plant, switch: Size, first: Size, second: Size) -> 
     and plant.components[second].role is :battery(_, _)
     and plant.components[first].rating == plant.components[second].rating
     and plant.components[first].inputs == plant.components[second].inputs
-    and feeds_only(plant, first, switch)
-    and feeds_only(plant, second, switch)
+    and feeds_only(plant.components, plant.racks, first, switch)
+    and feeds_only(plant.components, plant.racks, second, switch)
 }
 
 // Whether `users` has everyone who draws through the switch.
@@ -45,7 +41,7 @@ pub spec fn has_users_of(users: [User], promises: [Promise], switch: Size) -> Bo
 }
 
 // Rule 16: while both have power, the first gives what the second does, and at most one odd watt
-// more for each load and each recharging battery that the switch supplies.
+// more for each load and each recharging bank that the switch supplies.
 pub proof fn twins_run_down_together(
   plant: Plant,
   order: [Size],
@@ -63,7 +59,7 @@ pub proof fn twins_run_down_together(
   require is_span(plant, order, periods, failed, span), are_twins(plant, switch, first, second)
   require power.paths.is_live.get(first) == true, power.paths.is_live.get(second) == true
   require has_users_of(loads, power.ledger.promises, switch)
-  require has_users_of(recharging, span.charging, switch)
+  require has_users_of(recharging, by_bank(plant, span.charging), switch)
 
   spec lead = supplied(power, span.charging, first) - supplied(power, span.charging, second)
   claim 0 <= lead <= loads.size + recharging.size
@@ -72,7 +68,8 @@ pub proof fn twins_run_down_together(
   prove is_faithful(power, plant, span.conditions)
     and is_wired(power, plant, :power)
     and is_divided(power)
-  prove is_recharging(plant, power, span.charging) and is_recharge_divided(power, span.charging)
+  prove is_recharging(plant, power, span.charging)
+    and is_recharge_divided(plant, power, span.charging)
   spec left = left_by(power, span.charging)
   prove is_listed_ahead(power.paths.in_use[switch], first, second) and power.paths.divides[switch]
   prove power.paths.in_use[first].is_empty() == power.paths.in_use[second].is_empty()
@@ -85,13 +82,14 @@ pub proof fn twins_run_down_together(
   }
 
   odd_watts_add_up(power.paths, left, power.ledger.promises, loads, switch, first, second)
-  odd_watts_add_up(power.paths, left, span.charging, recharging, switch, first, second)
+  spec banked = by_bank(plant, span.charging)
+  odd_watts_add_up(power.paths, left, banked, recharging, switch, first, second)
   all_comes_by_switch(plant, power, span.charging, switch, first)
   all_comes_by_switch(plant, power, span.charging, switch, second)
   prove every id in [first, second] {
     drawn_for(power.ledger.promises, loads, switch, id)
         == drawn_from(power.ledger.promises, switch, id)
-      and drawn_for(span.charging, recharging, switch, id) == drawn_from(span.charging, switch, id)
+      and drawn_for(banked, recharging, switch, id) == drawn_from(span.charging, switch, id)
   }
 
   // One that has no room is at its rating, which the other can't be above.
@@ -103,6 +101,53 @@ pub proof fn twins_run_down_together(
   }
 }
 
+// Rule 16: while neither has failed or is full, two that have the same charger get the same
+// recharge, but for an odd watt on the first.
+pub proof fn twins_recharge_together(
+  plant: Plant,
+  order: [Size],
+  periods: [Period],
+  failed: Size?,
+  span: Span,
+  switch: Size,
+  first: Size,
+  second: Size,
+) {
+  require is_span(plant, order, periods, failed, span), are_twins(plant, switch, first, second)
+  require plant.components[first].role == plant.components[second].role
+  require every id in [first, second] {
+    failed != id and span.stores.get(id) is some(store) and not store.is_full()
+  }
+
+  spec lead = given_to(span.charging, :battery(first)) - given_to(span.charging, :battery(second))
+  claim 0 <= lead <= 1
+
+  paths = span.allocation.power.paths
+  prove is_allocated(plant, span.conditions, order, span.allocation)
+  prove is_faithful(span.allocation.power, plant, span.conditions)
+  prove are_banks_even(plant, paths, span.stores, span.charging)
+  prove paths.in_use[first].is_empty() == paths.in_use[second].is_empty()
+  prove charge_limit(plant, paths, span.stores, first)
+    == charge_limit(plant, paths, span.stores, second)
+  if plant.banks.first_where(it => it.has(first) or it.has(second)) is some(bank) {
+    twins_are_one_bank(plant, switch, first, second, bank)
+    prove is_bank_even(plant, paths, span.stores, span.charging, bank)
+  }
+}
+
+proof fn twins_are_one_bank(plant: Plant, switch: Size, first: Size, second: Size, bank: [Size]) {
+  require are_twins(plant, switch, first, second)
+  require is_bank_of(plant.components, plant.racks, first, bank)
+    or is_bank_of(plant.components, plant.racks, second, bank)
+  claim is_listed_ahead(bank, first, second)
+
+  prove every id in [first, second] {
+    every it: Size {
+      is_module(plant.components, plant.racks, id, it) == (it == switch)
+    }
+  }
+}
+
 proof fn all_comes_by_switch(
   plant: Plant,
   power: Service,
@@ -111,7 +156,7 @@ proof fn all_comes_by_switch(
   id: Size,
 ) {
   require is_recharging(plant, power, charging), is_wired(power, plant, :power)
-  require heat.is_laid_on(power.paths, plant), feeds_only(plant, id, switch)
+  require heat.is_laid_on(power.paths, plant), feeds_only(plant.components, plant.racks, id, switch)
   require plant.components.get(switch)?.role is some(:junction(_))
   claim carried_by(power.ledger.promises, id) == drawn_from(power.ledger.promises, switch, id)
   claim carried_by(charging, id) == drawn_from(charging, switch, id)

@@ -150,18 +150,16 @@ test "a battery's recharge is divided too" {
   expect grade_racks(site)[1].weakness?.second == 90 * 60
 }
 
-test "modules recharge in the order listed, so the last may start a blackout with less" {
+test "modules recharge together, so they start the next blackout alike" {
   var site = paralleled()
   site.feeds[0].watts = 200_000
   for edit it in site.batteries { it.charge_watts = 50_000 }
 
-  // An hour's spare power refills only u1, which is then left to carry r alone.
+  // An hour's spare power gives back 50 kWh, so between them they hold 80 minutes of r's load.
+  // u3 gets no odd watt, which costs the last second.
   site.schedule.blackouts = [
     Blackout { start_minute: 0, minutes: 60 },
     Blackout { start_minute: 120, minutes: 120 },
   ]
-  expect report_on(site)[1..] == [
-    "not silver: during the blackouts, it loses power at 03:00:00 on day 1",
-    "because u1 is overloaded, grid is blacked out, u2 is empty, u3 is empty",
-  ]
+  expect report_on(site) == dark_at("03:19:59")
 }

@@ -3,6 +3,7 @@
 // Power and cooling form one network. A component's inputs are where it gets what it passes on:
 // power for most, and for a cooler, the removal of heat.
 import graph
+import ./banks { are_banks, find_banks }
 import ./problem { Problem }
 import ./site { Kind, Seconds, Site, Watts }
 
@@ -31,9 +32,9 @@ pub data Zones {
 
 pub type Plant {
   pub readonly components: List<Component>,  // each comes after its inputs
-  pub readonly racks: List<Rack>,  // these three are in the order that the site lists them
+  pub readonly racks: List<Rack>,            // these two are in the order that the site lists them
   pub readonly coolers: List<Size>,
-  pub readonly batteries: List<Size>,
+  pub readonly banks: List<List<Size>>,  // the batteries, in the order that they recharge
   pub readonly zones: Zones,
 }
   where every id, component in components {
@@ -42,7 +43,7 @@ pub type Plant {
   claim is_cooled_by_coolers(@components, @racks, @coolers)
   claim every id in @coolers { @components.get(id)?.role is some(:cooler(_)) }
   claim is_zoned(@racks, @zones)
-  claim @batteries.all_distinct(id => id)
+  claim are_banks(@components, @racks, @banks)
   claim every component in @components { component.inputs.all_distinct(id => id) }
   claim @components.all_distinct(component => component.name)
 
@@ -169,13 +170,9 @@ pub fn Plant.new(site: Site) -> Plant {
     if directory.is_cooler(id) { coolers.has(id) }
   }
 
-  Plant {
-    components,
-    racks,
-    coolers,
-    batteries: site.batteries.map(battery => directory.id(battery.name)),
-    zones: Zones.new(racks),
-  }
+  batteries = site.batteries.map(battery => directory.id(battery.name))
+  banks = find_banks(components, racks, batteries)
+  Plant { components, racks, coolers, banks, zones: Zones.new(racks) }
 }
 
 fn Zones.new(racks: [Rack]) -> Zones {

@@ -4,7 +4,8 @@ test "names become numbers, whatever order they're listed in" {
   plant = Plant.new(two_sided())
   expect plant.components[id(plant, "ats-a")].inputs == [id(plant, "grid"), id(plant, "gen")]
   expect plant.components[id(plant, "ups-b")].role == :battery(1200 * 3600, 600)
-  expect plant.racks[0].load.cords == plant.batteries and plant.racks[0].coolers == plant.coolers
+  expect plant.racks[0].load.cords == plant.banks.flatten()
+    and plant.racks[0].coolers == plant.coolers
 }
 
 test "racks and components can't share a name" {

@@ -6,7 +6,8 @@ part proofs/timeline
 
 import ./allocation { Allocation, Need, allocate }
 import ./energy {
-  Loading, Run, Stores, have_run, is_carried_over, is_rated, is_recharge_divided, is_recharging,
+  Loading, Run, Stores, are_banks_even, have_run, is_carried_over, is_rated, is_recharge_divided,
+  is_recharging,
 }
 import ./faults { Fault, explain }
 import ./history {
@@ -135,7 +136,8 @@ fn State.step(
     is_allocated(plant, conditions, order, result.allocation)
       and adds_lacks(old interruptions, interruptions, result.allocation, old @now)
       and is_recharging(plant, result.allocation.power, result.charging)
-      and is_recharge_divided(result.allocation.power, result.charging)
+      and is_recharge_divided(plant, result.allocation.power, result.charging)
+      and are_banks_even(plant, result.allocation.power.paths, old @stores, result.charging)
       and have_run(result.allocation.power, result.charging, @now - old @now, old @stores, @stores)
   }
 
@@ -294,7 +296,8 @@ fn State.advance(edit self, plant: Plant, loading: Loading, end: Seconds) -> Run
   claim identical(@ready_at, old @ready_at)
   claim @now == old @now + result.seconds <= end
     and is_recharging(plant, loading.power, result.charging)
-    and is_recharge_divided(loading.power, result.charging)
+    and is_recharge_divided(plant, loading.power, result.charging)
+    and are_banks_even(plant, loading.power.paths, old @stores, result.charging)
   claim if result.seconds == 0 {
     is_carried_over(plant, old @stores, @stores)
   } else {

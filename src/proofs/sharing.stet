@@ -86,26 +86,25 @@ spec fn are_legs_from(paths: Paths, spare: [Watts], inputs: [Size], legs: [Route
 pub proof fn no_loads_are_even(paths: Paths, spare: [Int]) { claim is_each_even(paths, spare, []) }
 
 // A load that's divided equally leaves each earlier one as it was.
-pub proof fn load_keeps_each_even(paths: Paths, before: Ledger, after: Ledger, user: User) {
-  require after.capacity == before.capacity, before.promises.size <= after.promises.size
+pub proof fn load_keeps_each_even(
+  paths: Paths,
+  had: [Int],
+  spare: [Int],
+  before: [Promise],
+  added: [Promise],
+  user: User,
+) {
+  require is_within(spare, had), every promise in added { promise.user == user }
+  require every promise in before { promise.user != user }
+  require is_each_even(paths, had, before), is_even(paths, spare, added)
+  claim is_each_even(paths, spare, before + added)
 
-  spec added = after.promises[before.promises.size..]
-
-  require after.promises == before.promises + added, every promise in added { promise.user == user }
-  require every promise in before.promises { promise.user != user }
-  require is_each_even(paths, before.spare, before.promises), is_even(paths, after.spare, added)
-
-  claim is_each_even(paths, after.spare, after.promises)
-
-  prove is_within(after.spare, before.spare)
-  prove every other: User {
-    is_even(paths, after.spare, promised_to(after.promises, other))
-  } by {
+  prove every other: User { is_even(paths, spare, promised_to(before + added, other)) } by {
     if other == user {
-      prove promised_to(after.promises, other) == added
+      prove promised_to(before + added, other) == added
     } else {
-      prove promised_to(after.promises, other) == promised_to(before.promises, other)
-      stays_even(paths, before.spare, after.spare, promised_to(before.promises, other))
+      prove promised_to(before + added, other) == promised_to(before, other)
+      stays_even(paths, had, spare, promised_to(before, other))
     }
   }
 }
