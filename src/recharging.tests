@@ -1,7 +1,6 @@
 // How the batteries of a sharing switch recharge.
 import random
-import ./grading { grade_racks }
-import ./samples { paralleled }
+import ./samples { outcomes, paralleled }
 import ./site { Battery, Blackout, PositiveMinutes, Rack, Schedule, Site }
 
 // Three modules of 1,000 W and 1,000 Wh carry 1,500 W. The first blackout leaves 250 Wh between
@@ -26,17 +25,6 @@ fn short_gap(second_blackout: PositiveMinutes) -> Site {
   }
 
   site
-}
-
-// Each rack's grade, and when it goes without in the blackouts.
-fn outcomes(site: Site) -> List<Text> {
-  grade_racks(site).map(verdict => {
-    grade = verdict.grade else "no grade"
-    weakness = verdict.weakness else return Text(grade)
-    (hour, minute, second) =
-      (weakness.second / 3600, weakness.second / 60 % 60, weakness.second % 60)
-    "{grade}, no {weakness.loses.name} at {hour.zero_pad(2)}:{minute.zero_pad(2)}:{second.zero_pad(2)}"
-  })
 }
 
 test "identical modules recharge together, so all that they get back can be used" {
