@@ -198,11 +198,12 @@ fn Model.call_generators(edit self) {
     if @is_out(name) { continue }
     @called.add(name)
     for at, input in @inputs[name] {
+      is_spare = @inputs[name][..at].any(ahead => @has_grid(ahead))
+        and not (@is_sharing(name) and @is_wired_to_grid(input))
       is_waiting = @is_transfer(name)
         and not @is_wired_to_grid(input)
         and @inputs[name][..at].any(ahead => @has_generator(ahead))
-      if not is_waiting { pending.push(input) }
-      if @has_grid(input) { break }
+      if not is_spare and not is_waiting { pending.push(input) }
     }
   }
 }

@@ -391,6 +391,50 @@ pub fn random_banks(seed: Int) -> Site {
   site
 }
 
+// Modules on a sharing switch that each have their own supply, from some of a grid connection, a
+// generator and a spare generator that they all have. No module can carry the rack alone.
+pub fn random_supplies(seed: Int) -> Site {
+  var rng = random.new(seed)
+  var site = Site {
+    generators: [Generator { name: "spare", watts: 100, start_seconds: 70, fuel_watt_hours: 1 }],
+    coolers: [Cooler { name: "crac", watts: 0, from: ["bus"], removes_watts: 100 }],
+    racks: [Rack { name: "r", watts: 45, from: ["bus"], cooled_by: ["crac"], promised: "g0" }],
+    grades: [Grade { name: "g0" }],
+    schedule: Schedule { minutes: 20 },
+  }
+
+  for number in 0..3 {
+    (grid, generator, switch): (Name, Name, Name) = ("grid{number}", "gen{number}", "ats{number}")
+    site.feeds.push(Feed { name: grid, watts: 100 })
+    site.generators.push(Generator {
+      name: generator,
+      watts: 100,
+      start_seconds: rng.below(3) * 50,
+      fuel_watt_hours: rng.below(3),
+    })
+
+    var from: List<Name> = [grid, generator, "spare"]
+    if rng.chance(0.4) { from = some_of(edit rng, from) }
+    site.switches.push(Switch { name: switch, watts: 100, from, parallel: rng.chance(0.2) })
+    site.batteries.push(Battery {
+      name: "u{number}",
+      watts: rng.between(15, 25),
+      from: switch,
+      watt_hours: 1,
+      charge_watts: rng.below(5),
+    })
+
+    if rng.chance(0.7) {
+      start_minute = rng.below(5)
+      site.schedule.blackouts.push(Blackout { start_minute, minutes: 15, feeds: [grid] })
+    }
+  }
+
+  from: List<Name> = ["u0", "u1", "u2"]
+  site.switches.push(Switch { name: "bus", watts: 100, from, parallel: true, share: true })
+  site
+}
+
 fn add_power(edit rng: Rng, edit site: Site, name: Name, earlier: [Name]) {
   watts = rating(edit rng)
   inputs = some_of(edit rng, earlier)

@@ -143,6 +143,15 @@ pub fn called_on(plant: Plant, dark: [Size], failed: Size?, is_dry: [Bool]) -> L
   claim result.size == plant.components.size
   claim every id, called in result { called == is_needed(plant, dark, failed, is_dry, id) }
 
+  // A sharing switch never holds back an input that has a grid connection behind it.
+  claim every id, switch in plant.components {
+    if switch.role is :junction(true) and result[id] and failed != id and not dark.has(id) {
+      every input in switch.inputs {
+        if has_grid_power(plant, [], none, input) { result[input] }
+      }
+    }
+  }
+
   sources = trace_sources(plant, dark, failed, is_dry)
   var is_called = cords(plant, failed)
   for user, component in reverse plant.components {

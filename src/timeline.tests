@@ -2,7 +2,8 @@
 // A battery recharges at half that rate.
 import ./model { expect_outage, first_outages }
 import ./random_sites {
-  random_backups, random_banks, random_row, random_sharing, random_site, random_week,
+  random_backups, random_banks, random_row, random_sharing, random_site, random_supplies,
+  random_week,
 }
 import ./samples { battery, id, two_sided }
 import ./site { Blackout, Minutes, PositiveMinutes, Site }
@@ -169,6 +170,15 @@ test "switches that share match the model, with nothing failed and with one fail
   set_time_limit(120s)
   seed = each(0..150)
   site = random_sharing(seed)
+  components = Plant.new(site).components
+  check_trial(site, none, strides: true)
+  check_trial(site, components[seed % components.size].name, strides: true)
+}
+
+test "modules with their own supplies match the model, with nothing failed and with one failure" {
+  set_time_limit(120s)
+  seed = each(0..100)
+  site = random_supplies(seed)
   components = Plant.new(site).components
   check_trial(site, none, strides: true)
   check_trial(site, components[seed % components.size].name, strides: true)
