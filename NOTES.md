@@ -30,6 +30,7 @@
 16. Identical batteries that feed only one sharing switch recharge together and run down together,
     apart from odd watts.
 17. A site with no sharing switch gets the same answers as before there was sharing, as quickly.
+18. A sharing switch never holds back the generators of an input that has a grid connection behind it.
 
 ## Other rules
 - The site can shed load. When capacity runs short, a load that doesn't fit is dropped, and no
@@ -54,7 +55,8 @@
   had the least of that load, of those with room all the way back to a source, and to the first of
   equals. So inputs behind one full component have equal parts of it, and a recharge that only partly
   fits is divided equally too.
-- A parallel switch starts no generator to help a grid feed that's live but too small.
+- A parallel switch starts no generator to help a grid feed that's live but too small, except behind a
+  sharing switch's input that has a grid connection of its own.
 - Racks get cooling in the same order as power. A rack has its cooling if there's any way to share
   the heat among the working coolers that gives it all its watts, while every earlier rack keeps as
   many as it had. An earlier rack's heat may move, wholly or partly, to other coolers that it lists,
@@ -65,8 +67,10 @@
 - A cooler draws its full watts whenever it can, and its own draw isn't counted as heat.
 - A battery doesn't top up an input that's live but too small. It has no losses, so give net figures.
 - A generator is needed when, on some way from a load, no input is waiting and none that's listed
-  ahead has grid power. It stops when that ends, and then needs its whole start time again. One
-  that's needed on a normal day is already running when the schedule starts.
+  ahead has grid power. At a sharing switch, what's listed ahead doesn't count against an input with a
+  grid connection wired anywhere behind it. A generator stops when it's no longer needed, and then needs
+  its whole start time again. One that's needed on a normal day is already running when the schedule
+  starts.
 - At a transfer switch, an input with no grid connection wired anywhere behind it waits while a
   generator can still supply an input listed ahead of it. That's one that hasn't failed, isn't out of
   fuel, and has a way to that input on which nothing has failed or is blacked out. It may still be

@@ -63,7 +63,7 @@ Each item of a list has a `name`, and a field with `?` may be left out.
 |-|-|-|
 | `feeds` | `watts`, `from`? | A grid connection or, with `from`, anything that passes one component's power on, such as a transformer or a distribution board |
 | `switches` | `watts`, `from` (list), `parallel`?, `share`? | Connects the first input that has power. A parallel one adds its inputs together, and with `share` divides each load equally among them |
-| `generators` | `watts`, `start_seconds`, `fuel_watt_hours`? | Starts when no input listed ahead of it has grid power, unless it's a waiting backup. With no fuel figure, it never runs out |
+| `generators` | `watts`, `start_seconds`, `fuel_watt_hours`? | Starts when no input listed ahead of it has grid power, unless it's a waiting backup. A sharing switch differs, as below. With no fuel figure, it never runs out |
 | `batteries` | `watts`, `from`, `watt_hours`, `charge_watts` | A UPS. It supplies from its store while its input is dark, and recharges from spare power |
 | `coolers` | `watts`, `from` (list), `removes_watts`, `cooled_by`? (list) | Draws `watts`. With `cooled_by`, it also needs those coolers, such as chillers, to take its heat |
 | `racks` | `watts`, `from` (list), `cooled_by` (list), `promised` | Needs `watts` of power, and as much cooling from any of its coolers |
@@ -82,6 +82,10 @@ parallel.
 - Each rack, cooler and recharge is divided by itself among the inputs that have power in that second,
   with odd watts on the first. An empty battery or a generator that's still starting takes no part.
 - An input that can't carry its share carries what it can, and the others divide the rest.
+- An input with a grid connection wired anywhere behind it calls its generators even when an input
+  listed ahead has grid power, and behind it the usual rules decide which are needed. So a module's own
+  standby generator starts when its own feed is lost. An input with no grid connection behind it is
+  called only when none that's listed ahead has grid power.
 - Batteries that feed only one sharing switch, the same one, and have the same `from`, are a *bank*.
   A bank recharges as one load, in the turn of whichever of them comes first in `batteries`. What
   reaches it is divided equally among those that haven't failed and aren't full, with odd watts on
@@ -223,7 +227,8 @@ a grade, a false weakness or a needless refusal of an order, and leave all of th
 - A generator runs only after it has been needed, with no break, for its whole start time (10), and
   from that very second it does run, unless it has failed or is out of fuel (11). It's needed when, on
   some way from a load, no input is waiting and none that's listed ahead has grid power. So a backup
-  that's only waiting is stopped. The time before the schedule counts as a normal day.
+  that's only waiting is stopped. But a sharing switch that's needed always calls on each input that has
+  a grid connection behind it (18). The time before the schedule counts as a normal day.
 - A battery or a tank loses just what its component supplies, for loads and for recharging. A battery
   gains only what reaches its input from a source, within its charger's limit and its size. No store
   is run past empty, and over a whole trial none gives more than it started with and was given (4).

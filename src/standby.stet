@@ -46,7 +46,8 @@ pub spec fn has_generator(
 
 // Whether a component turns to its input at this position. It doesn't if one that's listed ahead
 // has grid power. At a transfer switch, an input with no grid connection behind it also waits while
-// a generator can supply one that's listed ahead.
+// a generator can supply one that's listed ahead. A sharing switch always turns to an input that
+// has a grid connection behind it.
 pub spec fn turns_to(
   plant: Plant,
   dark: [Size],
@@ -56,7 +57,9 @@ pub spec fn turns_to(
   at: Int,
 ) -> Bool {
   input = user.inputs.get(at) else return false
-  may_wait = user.role is :transfer and not has_grid_power(plant, [], none, input)
+  is_wired_to_grid = has_grid_power(plant, [], none, input)
+  if user.role is :junction(true) and is_wired_to_grid { return true }
+  may_wait = user.role is :transfer and not is_wired_to_grid
   every ahead in 0..at {
     not has_grid_power(plant, dark, failed, user.inputs[ahead])
       and not (may_wait and has_generator(plant, dark, failed, is_dry, user.inputs[ahead]))
@@ -137,7 +140,7 @@ fn trace_sources(plant: Plant, dark: [Size], failed: Size?, is_dry: [Bool]) -> L
 }
 
 // Says for each component whether a load is calling on it. A load calls on all of its cords, and a
-// component calls on its inputs as far as the first that has grid power, but for any that wait.
+// component calls on the inputs that it turns to.
 pub fn called_on(plant: Plant, dark: [Size], failed: Size?, is_dry: [Bool]) -> List<Bool> {
   proved require is_dry.size == plant.components.size
   claim result.size == plant.components.size
@@ -165,7 +168,7 @@ pub fn called_on(plant: Plant, dark: [Size], failed: Size?, is_dry: [Bool]) -> L
 
     if not is_called[user] or failed == user or dark.has(user) { continue }
     spec before = is_called
-    var backups_wait = false
+    var grid_is_ahead = false, backups_wait = false
     for at, input in component.inputs {
       invariant is_called.size == before.size and every id, called in is_called {
         called
@@ -174,16 +177,22 @@ pub fn called_on(plant: Plant, dark: [Size], failed: Size?, is_dry: [Bool]) -> L
           })
       }
 
-      invariant every ahead in 0..at { not sources[component.inputs[ahead]].has_grid_power }
+      invariant grid_is_ahead
+        == any ahead in 0..at { sources[component.inputs[ahead]].has_grid_power }
       invariant backups_wait
         == (component.role is :transfer
           and any ahead in 0..at { sources[component.inputs[ahead]].has_generator })
 
       behind = sources[input]
-      prove (behind.is_wired_to_grid or not backups_wait)
-        == turns_to(plant, dark, failed, is_dry, component, at)
-      if behind.is_wired_to_grid or not backups_wait { is_called[input] = true }
-      if behind.has_grid_power { break }
+      is_turned_to = if behind.is_wired_to_grid {
+        component.role is :junction(true) or not grid_is_ahead
+      } else {
+        not grid_is_ahead and not backups_wait
+      }
+
+      prove is_turned_to == turns_to(plant, dark, failed, is_dry, component, at)
+      if is_turned_to { is_called[input] = true }
+      if behind.has_grid_power { grid_is_ahead = true }
       if component.role is :transfer and behind.has_generator { backups_wait = true }
     }
   }
