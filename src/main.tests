@@ -4,6 +4,7 @@ import server/scenarios { CommandResult, run_command }
 import ./samples { gold_order, two_feeds }
 
 const example: Str = embed "../examples/midrand.json"
+const example_orders: Str = embed "../examples/orders.json"
 const example_report: Str = embed "../examples/midrand.out"
 
 const one_rack = `
@@ -212,6 +213,21 @@ test "a missing file of orders exits with 2" with scenarios {
   with_tool(() => {
     expect run_command("site.json --orders x")
       == refusal(`can't read the orders: "x": no such file or folder`)
+  })
+}
+
+test "--orders may be given only once" with scenarios {
+  files = [("site.json", example), ("orders.json", example_orders), ("empty.json", "[]")]
+  scenarios.run(main, autostart: false, files: files.map(x => (x.0, x.1.bytes)), () => {
+    second = each("--orders empty.json", "--orders orders.json", "--orders=empty.json")
+    expect run_command("--orders orders.json {second} site.json")
+      == refusal("--orders may be given only once")
+  })
+}
+
+test "--json may be repeated, which hides nothing" with scenarios {
+  with_tool(() => {
+    expect run_command("--json --json site.json") == run_command("--json site.json")
   })
 }
 
