@@ -148,9 +148,9 @@ and gets up to two offers, which reserve nothing:
 `offer_watts` and `offer_grade`. The verdicts are for the site with all the accepted orders in.
 
 It exits with 0 if every order is accepted, even where an old promise is broken, and 1 if one is
-refused. It exits with 2 and prints no answers if the site is bad, the orders can't be read, or any
-order isn't valid as a rack of this site, takes a name that's in use, changes a rack that the site
-doesn't have, or has another order's name.
+refused. It exits with 2 and prints no answers if `--orders` is given more than once, the site is bad,
+the orders can't be read, or any order isn't valid as a rack of this site, takes a name that's in use,
+changes a rack that the site doesn't have, or has another order's name.
 
 An accepted order takes one more grading. A refused one takes one for each lower grade that's tried,
 and about 15 to 25 to find its watts, or up to 45 for an offer of gigawatts. On a 2,000-rack week that's

@@ -86,7 +86,11 @@ fn report_error(exit_code: u8, message: Str) -> u8 {
 }
 
 fn main() -> u8 {
-  options = cli.read<Options>("rackgrade") catch e { return cli.report(e) }
+  options = cli.read<Options>("rackgrade", reject_repeats: true) catch e {
+    if e.reason is :repeated { return report_error(2, "{e.name} may be given only once") }
+    return cli.report(e)
+  }
+
   outcome = run(options) catch e { return report_error(2, "{e}") }
   io.with_stdout(add => add(outcome.output)) catch e {
     return report_error(3, "the output is incomplete: {e}")
