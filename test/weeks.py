@@ -3,6 +3,7 @@
 import hashlib
 import json
 import os
+import random
 import subprocess
 import sys
 import tempfile
@@ -103,7 +104,21 @@ def check_order():
     assert [it for it in lines if "could have" in it] == ["  could have 100000 W at platinum"], report
 
 
+def check_growth(seed):
+    """Whatever is in the halls, five times as many may take only about five times as long."""
+    every = [without_generators, staggered, strips, row_batteries, small_tanks, with_modules]
+    drawn = random.Random(seed).sample(every, 3)
+    changes = [change for change in every if change in drawn]
+    _, few = report_on(changed_campus(changes, halls=2))
+    _, many = report_on(changed_campus(changes, halls=10))
+    names = ", ".join(change.__name__ for change in changes)
+    assert many < 15 * few + 1, f"{names}: {many:.1f} s for ten halls, and {few:.1f} s for two"
+
+
 def main():
+    for seed in range(5):
+        check_growth(seed)
+
     check_week([without_generators, with_modules], 995, "685d4d35478e2624")
     check_week([staggered, strips], 1990, "ebbeb057192315dc")
     check_week([staggered, with_modules], 1990, "cce341b52e5b3899")
