@@ -2,6 +2,8 @@
 //
 // Power and cooling form one network. A component's inputs are where it gets what it passes on:
 // power for most, and for a cooler, the removal of heat.
+part excerpt
+
 import graph
 import ./banks { are_banks, find_banks }
 import ./problem { Problem }

@@ -1,4 +1,4 @@
-import ./samples { id, two_sided }
+import ./samples { id, rack, two_sided }
 
 test "names become numbers, whatever order they're listed in" {
   plant = Plant.new(two_sided())
@@ -51,4 +51,18 @@ test "only a parallel switch can share its load" {
   site.switches[0].parallel = true
   plant = Plant.new(site)
   expect plant.components[id(plant, "ats-a")].role == :junction(true)
+}
+
+test "an excerpt is the plant of a site that has only those components and racks" {
+  var site = two_sided()
+  site.coolers[0].from = ["ups-b"]
+  site.racks.push(rack("r2", 100, ["ups-b"]))
+  whole = Plant.new(site)
+  ids = ["grid", "ups-b", "crah"][..].map(name => id(whole, name))
+  excerpt = whole.excerpt(ids, [1]).plant
+
+  (site.switches, site.generators) = ([], [])
+  _ = site.batteries.remove(0)
+  _ = site.racks.remove(0)
+  expect excerpt == Plant.new(site)
 }
