@@ -61,6 +61,27 @@ pub spec fn is_divided(power: Service) -> Bool {
   is_each_even(power.paths, power.ledger.spare, power.ledger.promises)
 }
 
+// Whether no rack or cooler is given more power than it draws.
+pub spec fn is_within_loads(plant: Plant, power: Service) -> Bool {
+  opaque
+
+  every user: User {
+    given_to(power.ledger.promises, user) <= watts_drawn(plant, user)
+  }
+}
+
+pub spec fn watts_drawn(plant: Plant, user: User) -> Int {
+  match user {
+    :rack(at) => plant.racks.get(at)?.load.watts else 0
+    :cooler(id) => if plant.components.get(id)?.role is some(:cooler(load)) {
+      load.watts
+    } else {
+      0
+    }
+    :battery(_) => 0
+  }
+}
+
 // Whether every working cooler has all of its watts.
 pub spec fn coolers_have_power(plant: Plant, conditions: [Condition], power: Service) -> Bool {
   conditions.size == plant.components.size and every id, component in plant.components {
@@ -143,7 +164,7 @@ pub fn allocate(plant: Plant, conditions: [Condition], order: [Size]) -> Allocat
     and is_wired(result.cooling, plant, :cooling)
   claim every id, had in conditions { had is :unpowered or result.conditions[id] == had }
 
-  claim is_divided(result.power)
+  claim is_divided(result.power) and is_within_loads(plant, result.power)
 
   // A cooler that lists chillers can't get its heat outside without them.
   claim needs_its_chillers(plant, result.conditions)
@@ -152,6 +173,7 @@ pub fn allocate(plant: Plant, conditions: [Condition], order: [Size]) -> Allocat
   var cooler_shortfalls = Map<Size, Shortfall>()
   proof routing.no_loads_are_even(power.paths, power.ledger.spare)
   for at, id in plant.coolers {
+    invariant is_within_loads(plant, power)
     invariant is_divided(power) and every promise in power.ledger.promises {
       promise.user is :cooler(served) and plant.coolers[..at].has(served)
     }
@@ -173,6 +195,7 @@ pub fn allocate(plant: Plant, conditions: [Condition], order: [Size]) -> Allocat
     invariant is_part_of(powered, order[..place])
     invariant every other in order[..place] { other < plant.racks.size }
     invariant coolers_have_power(plant, running, power)
+    invariant is_within_loads(plant, power)
     invariant is_divided(power) and every promise in power.ledger.promises {
       if promise.user is :rack(served) { order[..place].has(served) }
     }
@@ -269,7 +292,8 @@ spec fn extends(before: Service, after: Service) -> Bool {
 fn Service.give_power(edit self, plant: Plant, user: User, load: Load) -> Shortfall? {
   proved require load.cords == connections(plant, user, :power), is_wired(self, plant, :power)
   proved require is_divided(self) and every promise in @ledger.promises { promise.user != user }
-  claim extends(old self, self) and is_wired(self, plant, :power)
+  proved require load.watts == watts_drawn(plant, user) and is_within_loads(plant, self)
+  claim extends(old self, self) and is_wired(self, plant, :power) and is_within_loads(plant, self)
   claim if result is none { is_served(self, user, load.cords, load.watts) }
   claim is_divided(self)
   claim every promise in @ledger.promises {
