@@ -4,11 +4,13 @@ import ./allocation { Need }
 import ./exposure { relies_on }
 import ./faults { Fault }
 import ./ladder { Stop, Study, Trial, asks_for }
-import ./plant { Plant, has_components_of, has_racks_of }
+import ./plant { Excerpt, Plant, has_components_of, has_racks_of, positions_ascend }
 import ./problem { Problem }
 import ./schedule { are_periods_of }
 import ./site { Grade, Seconds, Site }
+import ./survey { Survey, are_studies_of, is_connected, survivor_is_independent }
 import ./timeline { Interruption }
+import ./sections
 
 pub data Verdict {
   rack: Text,
@@ -68,37 +70,38 @@ pub fn grade_racks(site: Site) -> List<Verdict> {
   }
 
   // A rack comes through every trial of its grade, and of those below it.
-  claim if succeeds and study_of(site) returns study {
+  claim if succeeds and survey_of(site) returns survey {
     every at, verdict in result {
       every level in 0..grades_given(site.grades, verdict) {
         every trial: Trial {
-          if asks_for(study.plant, site.grades[level], trial) { study.run(trial)[at] is none }
+          if asks_for(survey.plant, site.grades[level], trial) { survey.comes_through(trial, at) }
         }
       }
     }
   }
 
   // Its weakness is how it fails a trial of the very next grade.
-  claim if succeeds and study_of(site) returns study {
+  claim if succeeds and survey_of(site) returns survey {
     every at, verdict in result {
       if verdict.weakness is some(weakness) {
         next = site.grades[grades_given(site.grades, verdict)]
         weakness.prevents == next.name and any trial: Trial {
-          asks_for(study.plant, next, trial)
-            and tells_of(weakness, study.plant, trial, study.run(trial)[at])
+          asks_for(survey.plant, next, trial)
+            and survey.outcome(trial, at) is some(found)
+            and tells_of(weakness, survey.plant, trial, found)
         }
       }
     }
   }
 
   // No rack has a grade that removes a component on which all its power or cooling depends.
-  claim if succeeds and study_of(site) returns study {
+  claim if succeeds and survey_of(site) returns survey {
     every at, verdict in result {
       every level in 0..grades_given(site.grades, verdict) {
-        every id, component in study.plant.components {
+        every id, component in survey.plant.components {
           if site.grades[level].failures.has(component.kind) {
-            study.run(Trial { failed: id, blackouts: false })[at] is none
-              and not relies_on(study.plant, study.plant.racks[at], id)
+            survey.comes_through(Trial { failed: id, blackouts: false }, at)
+              and not relies_on(survey.plant, survey.plant.racks[at], id)
           }
         }
       }
@@ -112,22 +115,32 @@ pub fn grade_racks(site: Site) -> List<Verdict> {
     }
   }
 
-  study = study_of(site)
+  survey = survey_of(site)
   promised = promised_levels(site)
   if site.schedule.blackouts.is_empty()
       and site.grades.first_where(it => it.blackouts) is some(grade) {
     fail Problem.no_blackouts(grade.name)
   }
 
-  stops = ladder.climb(study, site.grades)
+  stops = survey.climb(site.grades)
+  prove every at, _ in stops {
+    every id: Size {
+      if survey.comes_through(Trial { failed: id, blackouts: false }, at) {
+        not relies_on(survey.plant, survey.plant.racks[at], id)
+      }
+    }
+  } by {
+    survivor_is_independent(survey, at, id)
+  }
+
   var verdicts = List<Verdict>()
   for at, stop in stops {
     invariant verdicts.size == at and every rack, done in verdicts {
       done.rack == site.racks[rack].name
-        and is_verdict(done, study.plant, site.grades, promised[rack], stops[rack])
+        and is_verdict(done, survey.plant, site.grades, promised[rack], stops[rack])
     }
 
-    verdicts.push(verdict(study.plant, site.grades, site.racks[at].name, promised[at], stop))
+    verdicts.push(verdict(survey.plant, site.grades, site.racks[at].name, promised[at], stop))
   }
 
   verdicts
@@ -161,28 +174,57 @@ pub spec fn comes_before(site: Site, first: Size, second: Size) -> Bool {
   lead > 0 or (lead == 0 and first < second)
 }
 
-pub fn study_of(site: Site) -> Study {
-  claim if succeeds {
-    has_racks_of(result.plant, site) and has_components_of(result.plant, site)
-  }
+// Whether the study has the site's schedule, and serves the section's racks in the site's order.
+pub spec fn is_study_of(site: Site, section: Excerpt, study: Study) -> Bool {
+  opaque
 
   // Each trial runs for the whole schedule, with just its blackouts or with none.
+  are_periods_of(study.plant, site.schedule.minutes, [], study.calm)
+    and are_periods_of(study.plant, site.schedule.minutes, site.schedule.blackouts, study.dark)
+    // Every rack is served once, from the highest promise down.
+    and study.order.size == section.racks.size
+    and (every rack in 0..section.racks.size { study.order.has(rack) })
+    and every later, rack in study.order {
+      rack < section.racks.size and every earlier in 0..later {
+        comes_before(site, section.racks[study.order[earlier]], section.racks[rack])
+      }
+    }
+}
+
+pub fn survey_of(site: Site) -> Survey {
   claim if succeeds {
-    are_periods_of(result.plant, site.schedule.minutes, [], result.calm)
-      and are_periods_of(result.plant, site.schedule.minutes, site.schedule.blackouts, result.dark)
+    has_racks_of(result.plant, site)
+      and has_components_of(result.plant, site)
+      and is_connected(result.plant)
   }
 
-  // Every rack is served once, from the highest promise down.
   claim if succeeds {
-    result.order.size == site.racks.size
-      and (every rack in 0..site.racks.size { result.order.has(rack) })
-      and every later, rack in result.order {
-        every earlier in 0..later { comes_before(site, result.order[earlier], rack) }
-      }
+    every at, study in result.studies { is_study_of(site, result.sections[at], study) }
   }
 
   plant = Plant.new(site)
-  Study.new(plant, highest_first(promised_levels(site)), site.schedule)
+  promised = promised_levels(site)
+  schedule.check(plant, site.schedule)
+  parts = sections.split(plant)
+  var studies = List<Study>()
+  for at, section in parts {
+    invariant are_studies_of(studies, parts[..at])
+    invariant every done, study in studies { is_study_of(site, parts[done], study) }
+
+    studies.push(study_of(site, promised, section))
+  }
+
+  prove is_connected(plant)
+  Survey.new(plant, parts, studies)
+}
+
+fn study_of(site: Site, promised: [Size], section: Excerpt) -> Study {
+  proved require promised.size == site.racks.size
+    and every at, level in promised { level == level_of(site.grades, site.racks[at].promised) }
+  claim result.plant == section.plant and is_study_of(site, section, result)
+
+  proof positions_ascend(section.racks)
+  Study.new(section.plant, highest_first(section.racks.map(at => promised[at])), site.schedule)
 }
 
 fn highest_first(levels: [Size]) -> List<Size> {

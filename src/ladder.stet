@@ -21,11 +21,9 @@ pub type Study {
 
 pub fn Study.new(take plant: Plant, take order: List<Size>, times: Schedule) -> Study {
   proved require order.all_distinct(rack => rack)
-  claim if succeeds { result.plant == old plant and result.order == old order }
-  claim if succeeds {
-    are_periods_of(result.plant, times.minutes, [], result.calm)
-      and are_periods_of(result.plant, times.minutes, times.blackouts, result.dark)
-  }
+  claim result.plant == old plant and result.order == old order
+  claim are_periods_of(result.plant, times.minutes, [], result.calm)
+    and are_periods_of(result.plant, times.minutes, times.blackouts, result.dark)
 
   dark = schedule.periods(plant, times)
   Study { plant, order, calm: schedule.without_blackouts(times), dark }
@@ -96,26 +94,31 @@ fn single_failures(plant: Plant, kinds: [Kind], blackouts: Bool) -> List<Trial> 
 // Where a rack stopped. It has earned every grade below `level`.
 pub data Stop { level: Size, trial: Trial, interruption: Interruption }
 
+// Whether each rack's stop, if it has one, is a trial of the lowest grade that interrupts it.
+pub spec fn is_climb(study: Study, grades: [Grade], stops: [Stop?]) -> Bool {
+  opaque
+
+  stops.size == study.plant.racks.size
+    // No rack earns a grade if a trial of that grade, or of a lower one, interrupts it.
+    and (every level, grade in grades {
+      every trial: Trial {
+        if asks_for(study.plant, grade, trial) { are_stopped(study, trial, stops, level) }
+      }
+    })
+    // A rack stops only where a trial of that grade really interrupts it.
+    and every rack, stop in stops {
+      if stop is some(found) {
+        found.level < grades.size
+          and asks_for(study.plant, grades[found.level], found.trial)
+          and study.run(found.trial) returns _
+          and study.run(found.trial)[rack] == found.interruption
+      }
+    }
+}
+
 // Runs the trials of each grade in turn, and returns the first that interrupts each rack.
 pub fn climb(study: Study, grades: [Grade]) -> List<Stop?> {
-  claim result.size == study.plant.racks.size
-
-  // No rack earns a grade if a trial of that grade, or of a lower one, interrupts it.
-  claim every level, grade in grades {
-    every trial: Trial {
-      if asks_for(study.plant, grade, trial) { are_stopped(study, trial, result, level) }
-    }
-  }
-
-  // A rack stops only where a trial of that grade really interrupts it.
-  claim every rack, stop in result {
-    if stop is some(found) {
-      found.level < grades.size
-        and asks_for(study.plant, grades[found.level], found.trial)
-        and study.run(found.trial) returns _
-        and study.run(found.trial)[rack] == found.interruption
-    }
-  }
+  claim is_climb(study, grades, result)
 
   var stops = List<Stop?>.filled(study.plant.racks.size, none), done = Set<Trial>()
   for level, grade in grades {

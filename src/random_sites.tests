@@ -435,6 +435,91 @@ pub fn random_supplies(seed: Int) -> Site {
   site
 }
 
+// Several drawn sites as the halls of one, with their lists shuffled together. Most of their grid
+// connections become cables from a common supply, which is often too small for all of them.
+pub fn random_campus(seed: Int) -> Site {
+  var rng = random.new(seed), site = random_site(seed)
+  site.schedule.minutes = 30
+  site.feeds.push(Feed { name: "east", watts: rng.below(6000) })
+  site.feeds.push(Feed { name: "west", watts: rng.below(6000) })
+  site.feeds.push(Feed { name: "cable", watts: 6000, from: "east" })
+  parallel = rng.chance(0.5)
+  site.switches.push(Switch {
+    name: "main",
+    watts: rng.below(6000),
+    from: ["cable", "west"],
+    parallel,
+    share: parallel and rng.chance(0.5),
+  })
+
+  supplies: List<Name> = ["grid", "east", "cable", "main", "main"]
+  for number in 0..rng.between(2, 4) {
+    hall_seed = rng.below(1000)
+    var hall = match rng.below(5) {
+      0 => random_hall(hall_seed)
+      1 => random_sharing(hall_seed)
+      2 => random_banks(hall_seed)
+      3 => random_supplies(hall_seed)
+      else => random_site(hall_seed)
+    }
+
+    add_prefix(edit hall, "h{number}-")
+    for edit it in hall.feeds {
+      if it.from is none and rng.chance(0.8) { it.from = some_of(edit rng, supplies)[0] }
+    }
+
+    site.feeds.extend(hall.feeds)
+    site.switches.extend(hall.switches)
+    site.generators.extend(hall.generators)
+    site.batteries.extend(hall.batteries)
+    site.coolers.extend(hall.coolers)
+    site.racks.extend(hall.racks)
+    site.schedule.blackouts.extend(hall.schedule.blackouts.filter(it => it.feeds is not none))
+  }
+
+  rng.shuffle(edit site.feeds)
+  rng.shuffle(edit site.batteries)
+  rng.shuffle(edit site.coolers)
+  rng.shuffle(edit site.racks)
+  site
+}
+
+fn add_prefix(edit site: Site, prefix: Str) {
+  for edit it in site.feeds {
+    it.name = prefix + it.name
+    if it.from is some(from) { it.from = Name(prefix + from) }
+  }
+
+  for edit it in site.switches {
+    it.name = prefix + it.name
+    it.from = prefixed(prefix, it.from)
+  }
+
+  for edit it in site.generators { it.name = prefix + it.name }
+  for edit it in site.batteries {
+    it.name = prefix + it.name
+    it.from = prefix + it.from
+  }
+
+  for edit it in site.coolers {
+    it.name = prefix + it.name
+    it.from = prefixed(prefix, it.from)
+    it.cooled_by = prefixed(prefix, it.cooled_by)
+  }
+
+  for edit it in site.racks {
+    it.name = prefix + it.name
+    it.from = prefixed(prefix, it.from)
+    it.cooled_by = prefixed(prefix, it.cooled_by)
+  }
+
+  for edit it in site.schedule.blackouts {
+    if it.feeds is some(feeds) { it.feeds = prefixed(prefix, feeds) }
+  }
+}
+
+fn prefixed(prefix: Str, names: [Name]) -> List<Name> { names.map(name => Name(prefix + name)) }
+
 fn add_power(edit rng: Rng, edit site: Site, name: Name, earlier: [Name]) {
   watts = rating(edit rng)
   inputs = some_of(edit rng, earlier)

@@ -49,10 +49,25 @@ pub spec fn are_periods_of(
 // How the number of blackouts on each feed changes, at each minute when one does.
 type Changes = Map<Int, List<(Size, Int)>>
 
-pub fn periods(plant: Plant, schedule: Schedule) -> List<Period> {
-  claim if succeeds {
-    are_periods_of(plant, schedule.minutes, schedule.blackouts, result)
+// Refuses a schedule that doesn't suit the whole site's plant.
+pub fn check(plant: Plant, schedule: Schedule) {
+  for blackout in schedule.blackouts {
+    if blackout.start_minute + blackout.minutes > schedule.minutes {
+      fail Problem.blackout_past_end(blackout.start_minute)
+    }
+
+    names = blackout.feeds else continue
+    for name in names {
+      feed = plant.find(name) else fail Problem.not_feed(name)
+      if plant.components[feed].kind is not :feed { fail Problem.not_feed(name) }
+    }
   }
+}
+
+// The schedule has to have been checked. The plant may be a section of the site, and then a
+// blackout of other feeds begins no period.
+pub fn periods(plant: Plant, schedule: Schedule) -> List<Period> {
+  claim are_periods_of(plant, schedule.minutes, schedule.blackouts, result)
 
   changes = changes_in(plant, schedule)
   minutes = changes.keys().sorted()
@@ -98,11 +113,9 @@ pub fn periods(plant: Plant, schedule: Schedule) -> List<Period> {
 }
 
 fn changes_in(plant: Plant, schedule: Schedule) -> Changes {
-  claim if succeeds {
-    result.has(schedule.minutes)
-      and (every minute, _ in result { 0 <= minute <= schedule.minutes })
-      and are_changes_of(plant, schedule.blackouts, result)
-  }
+  claim result.has(schedule.minutes)
+    and (every minute, _ in result { 0 <= minute <= schedule.minutes })
+    and are_changes_of(plant, schedule.blackouts, result)
 
   var changes = Changes()
   changes[schedule.minutes] = []
@@ -110,7 +123,7 @@ fn changes_in(plant: Plant, schedule: Schedule) -> Changes {
     invariant are_changes_of(plant, schedule.blackouts[..at], changes)
 
     end = blackout.start_minute + blackout.minutes
-    if end > schedule.minutes { fail Problem.blackout_past_end(blackout.start_minute) }
+    if end > schedule.minutes { panic("the schedule has been checked") }
     feeds = feeds_hit(plant, blackout)
     add_changes(edit changes, blackout.start_minute, feeds, 1)
     add_changes(edit changes, end, feeds, -1)
@@ -178,17 +191,13 @@ pub fn without_blackouts(schedule: Schedule) -> List<Period> {
 }
 
 fn feeds_hit(plant: Plant, blackout: Blackout) -> List<Size> {
-  claim if succeeds {
-    result.all_distinct(feed => feed)
-      and every feed: Size { result.has(feed) == hits(plant, blackout, feed) }
-  }
+  claim result.all_distinct(feed => feed)
+    and every feed: Size { result.has(feed) == hits(plant, blackout, feed) }
 
   var feeds = List<Size>()
   if blackout.feeds is some(names) {
     for name in names {
-      feed = plant.find(name) else fail Problem.not_feed(name)
-      if plant.components[feed].kind is not :feed { fail Problem.not_feed(name) }
-      feeds.push_unique(feed)
+      if plant.find(name) is some(feed) { feeds.push_unique(feed) }
     }
   } else {
     for id, component in plant.components {

@@ -7,7 +7,9 @@ fn outline(blackouts: [Blackout]) -> List<Text> {
   site.feeds.push(Feed { name: "metro", watts: 1 })
   site.feeds.push(Feed { name: "cable", watts: 1, from: "grid" })
   plant = Plant.new(site)
-  periods(plant, Schedule { minutes: 60, blackouts }).map(period => {
+  times = Schedule { minutes: 60, blackouts }
+  check(plant, times)
+  periods(plant, times).map(period => {
     "{period.end / 60}:{period.dark.map(id => plant.components[id].name).join(",")}"
   })
 }
@@ -38,4 +40,10 @@ test "a blackout has to be on a feed, and within the schedule" {
   expect outline([Blackout { start_minute: 0, minutes: 1, feeds: [name] }]) fails Problem.not_feed(
     name
   )
+}
+
+test "a blackout of another section's feeds begins no period" {
+  blackouts = [Blackout { start_minute: 10, minutes: 20, feeds: ["elsewhere"] }]
+  expect periods(Plant.new(two_sided()), Schedule { minutes: 60, blackouts })
+    == [Period { end: 3600, dark: [] }]
 }
