@@ -68,7 +68,8 @@ pub fn split(plant: Plant) -> List<Excerpt> {
   connections = connections_in(plant)
   var is_tight = List.filled(plant.components.size, false)
   loop {
-    sections = group(plant, connections, may_be_common(plant, is_tight))
+    groups = groups_in(connections, may_be_common(plant, is_tight))
+    sections = groups.map(members => section_for(plant, connections, members))
     tight = too_small_to_share(plant, sections)
     if tight.is_empty() { return sections }
     for id in tight {
@@ -115,25 +116,35 @@ fn may_be_common(plant: Plant, is_tight: [Bool]) -> List<Bool> {
 
 fn conducts(component: Component) -> Bool { component.role is :grid | :transfer | :junction(_) }
 
-// Each section is a group that's connected without the common components, and those that it uses.
-fn group(plant: Plant, connections: Graph, is_common: [Bool]) -> List<Excerpt> {
-  claim every section in result { is_excerpt_of(section, plant) }
+// Groups what's connected without the common components.
+fn groups_in(connections: Graph, is_common: [Bool]) -> List<List<Int>> {
+  apart = connections.filter_edges((_, edge) => not is_common[edge.target])
+  var groups = List<List<Int>>()
+  for members in apart.connected_components().to_lists() {
+    if is_common.get(members[0]) == true { continue }
 
-  count = plant.components.size
-  groups = connections.filter_edges((_, edge) => not is_common[edge.target]).connected_components()
-  var sections = List<Excerpt>()
-  for members in groups.to_lists() {
-    if members[0] < count and is_common[members[0]] { continue }
-
-    // allow(slow-guard): it's one more pass over the section
-    nodes = connections.reachable(members).map(node => Size(node)).sorted()
-    first_rack = nodes.partition_point(node => node < count)
-
-    // allow(slow-guard): so is this
-    sections.push(plant.excerpt(nodes[..first_rack], nodes[first_rack..].map(node => node - count)))
+    // Each section costs a pass over the plant and the schedule, so tiny ones are put together.
+    if groups.last() is some(last) and (last.size + members.size) * 64 < connections.node_count {
+      groups[groups.size - 1].extend(members)
+    } else {
+      groups.push(members)
+    }
   }
 
-  sections
+  groups
+}
+
+// The members of a group, and the common components that they use.
+fn section_for(plant: Plant, connections: Graph, members: [Int]) -> Excerpt {
+  claim is_excerpt_of(result, plant)
+
+  // allow(slow-guard): it's one more pass over the section
+  nodes = connections.reachable(members).map(node => Size(node)).sorted()
+  count = plant.components.size
+  first_rack = nodes.partition_point(node => node < count)
+
+  // allow(slow-guard): so is this
+  plant.excerpt(nodes[..first_rack], nodes[first_rack..].map(node => node - count))
 }
 
 // The components that are in several of the sections, and that those might fill.

@@ -4,7 +4,9 @@ import ./site { Cooler, Feed, Generator, Grade, Name, Rack, Schedule, Site }
 // grid ── board ─┬─ ups-a ── rack-a and crah-a
 //                └─ ups-b ── rack-b and crah-b
 // With its charger, each hall can draw 1,800 W.
-fn two_halls() -> Site {
+fn two_halls() -> Site { halls(["a", "b"]) }
+
+fn halls(names: [Text]) -> Site {
   var site = Site {
     feeds: [
       Feed { name: "grid", watts: ample },
@@ -15,7 +17,7 @@ fn two_halls() -> Site {
     schedule: Schedule { minutes: 60 },
   }
 
-  for hall in ["a", "b"] {
+  for hall in names {
     (ups, crah): (Name, Name) = ("ups-{hall}", "crah-{hall}")
     site.batteries.push(battery(ups, "board"))
     site.coolers.push(Cooler { name: crah, watts: 200, from: [ups], removes_watts: 5000 })
@@ -85,4 +87,9 @@ test "a battery that no rack uses still counts against its supply" {
 
   site.feeds[0].watts = 4200
   expect outline(site).size == 1
+}
+
+test "tiny sections are put together" {
+  parts = split(Plant.new(halls(List.filled_by(500, number => "{number}"))))
+  expect 64 <= parts.size <= 128 and parts.sum(it => it.racks.size) == 500
 }
