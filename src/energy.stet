@@ -179,6 +179,7 @@ pub fn Loading.rates(self, plant: Plant, stores: Stores) -> Rates {
   }
 
   var net = Map<Size, NetWatts>(), leftover = Ledger.new(@spare)
+  net.reserve(stores.size)
   @recharge_all(plant, stores, edit leftover, edit net)
 
   spec charges = net
@@ -258,6 +259,7 @@ fn Loading.recharge_all(
   claim is_recharge_divided(plant, @power, leftover.promises)
   claim are_banks_even(plant, @paths, stores, leftover.promises)
 
+  var parts = List<Watts>()
   proof routing.no_loads_are_even(@paths, leftover.spare)
   for at, bank in plant.banks {
     invariant @is_booked(plant, stores, leftover, net)
@@ -268,7 +270,7 @@ fn Loading.recharge_all(
     }
 
     spec before = leftover
-    @recharge(plant, stores, bank, edit leftover, edit net)
+    @recharge(plant, stores, bank, edit parts, edit leftover, edit net)
     proof bank_is_one_load(plant, @paths, before, leftover, at)
     proof earlier_banks_stay_even(plant, @paths, stores, before.promises, leftover.promises, at)
   }
@@ -276,12 +278,14 @@ fn Loading.recharge_all(
   prove leftover.spare == left_by(@power, leftover.promises)
 }
 
-// Recharges one bank. Its batteries' promises count as one load at any sharing switch.
+// Recharges one bank. Its batteries' promises count as one load at any sharing switch. `parts` is
+// scratch space, which saves a list for each battery at each event.
 fn Loading.recharge(
   self,
   plant: Plant,
   stores: Stores,
   bank: [Size],
+  edit parts: List<Watts>,
   edit leftover: Ledger,
   edit net: Map<Size, NetWatts>,
 ) {
@@ -293,8 +297,14 @@ fn Loading.recharge(
   claim is_even(@paths, leftover.spare, leftover.promises[(old leftover.promises).size..])
   claim is_bank_even(plant, @paths, stores, leftover.promises, bank)
 
-  if bank.all(id => @limit(plant, stores, id) == 0) { return }
-  var parts = bank.map(id => @limit(plant, stores, id))
+  parts.clear()
+  for at, id in bank {
+    invariant parts == bank[..at].map(it => charge_limit(plant, @paths, stores, it))
+
+    parts.push(@limit(plant, stores, id))
+  }
+
+  if parts.all(watts => watts == 0) { return }
   if bank.size > 1 {
     parts = banks.divide(@reaching(plant, bank[0], parts.sum(), edit leftover), parts)
   }
@@ -333,7 +343,7 @@ fn Loading.limit(self, plant: Plant, stores: Stores, id: Size) -> Watts {
 }
 
 // How much of `wanted` would reach this battery's input. Nothing stays promised.
-fn Loading.reaching(self, plant: Plant, id: Size, wanted: Size, edit leftover: Ledger) -> Watts {
+fn Loading.reaching(self, plant: Plant, id: Size, wanted: Int, edit leftover: Ledger) -> Watts {
   claim leftover.capacity == old leftover.capacity and leftover.promises == old leftover.promises
 
   input = plant.components[id].inputs[0]
@@ -602,6 +612,7 @@ fn Rates.gains(
   }
 
   var gains = Map<Size, Int>()
+  gains.reserve(@net.size)
   for id, rate in @net {
     invariant every other: Size {
       (gains.get(other) else 0)

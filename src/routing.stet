@@ -97,6 +97,7 @@ inline fn Paths.find_route(self, spare: [Watts], starts: [Size]) -> Search {
   }
 
   var route = List<Size>(), dead_ends = Set<Size>(), full = List<Size>()
+  route.reserve(8)  // so that most routes never have to grow
   loop {
     invariant is_chain(self, route) and (route.is_empty() or starts.has(route[0]))
     invariant every id in dead_ends { not has_room(self, spare, id) }
