@@ -25,7 +25,7 @@ def answer_to(order, site):
 
 def main():
     site = campus(halls=10, days=7)
-    graded = check_grades(site)
+    graded = sum(check_grades(site) for _ in range(20)) / 20  # one is too quick to time well
 
     row = site["racks"][-RACKS_PER_ROW:]
     start = processor_seconds()
