@@ -1,9 +1,10 @@
 # Notes
 
 ## Open questions
-- What if an input of a sharing switch has power, but can't carry its equal share? The switch "adds its
-  inputs together", so that input carries what it can, and the others divide the rest equally. Modules
-  of 100 kW and 20 kW then carry 120 kW. If real ones would trip at 40 kW, this flatters a grade.
+- Is a site whose halls depend on each other "ordinary", so that its week has to take under a minute?
+  That's one whose halls share generators, batteries or coolers, or a feed that they could fill between
+  them. It's graded as one section, so it can still take minutes, and so can an order there. README.md
+  has figures.
 
 ## Rules that must always hold
 1. Spare capacity is never promised twice: no component carries more than its rating.
@@ -98,16 +99,16 @@
 - A site is also refused if any grade asks for blackouts and the schedule has none, even a grade that
   no rack is promised. The message names the first such grade. Any other problem is reported first.
 - Watts and watt-hours go up to 10^12, and a schedule up to 10^9 minutes, so that sums can't overflow.
-- A week with 2,000 racks is graded in seconds. With a battery in each rack it may take minutes, and
-  README.md has to say so.
+- A week with 2,000 racks, in halls that are sections, is graded in seconds. With a battery in each rack
+  it may take minutes, or over an hour if those batteries run out, and README.md has to say so.
 - A change can name only a rack of the site as it was given, and only once. A new rack can't take the
   name of a rack or of a component, but it can take a grade's.
 - An order that's refused still uses up its name, so no later order in the list can have it.
 - A changed rack is judged only by the order's promise, so it may end lower than it was. After a
   refused change, the old rack is like any other.
-- A bad site is reported before any bad order, even if a change would mend it. Of several orders that
-  don't suit the site, the first is named.
+- A bad site is reported before any order that doesn't suit it, even if a change would mend it. Of
+  several such orders, the first is named. Orders that can't be read may be reported before a bad site.
 - Orders are read as strictly as a site. If one can't be read, the message names it too, if it has a
-  name.
-- Where a 2,000-rack week is graded in a second with an order in, that order is answered in well under
-  a minute.
+  name. A repeated field may be reported by its line and place alone.
+- Where a 2,000-rack week, in halls that are sections, is graded in a second with an order in, that
+  order is answered in well under a minute.

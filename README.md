@@ -26,18 +26,25 @@ promises kept: 2 of 5
 
 With no file it reads standard input, and `--json` prints the verdicts as JSON. It exits with 0 if
 every promise is kept, 1 if one isn't, 2 if the site can't be read or graded, and 3 if the output
-can't be written. On generated sites, a week with 2,000 racks took 2 to 10 seconds, and a month with
-5,000 took from 24 seconds to about 2 minutes. Long chains of moved heat are slower: a week in which
-1,000 racks each moved heat along 250 coolers took 20 seconds. So are many changeovers: a week for
-2,000 racks in which 20 generators each ran dry and handed over to a backup took 6 to 23 seconds.
+can't be written.
 
-Many components are slower too, since each one's loss is a trial of the whole site. With a battery on
-each of a rack's two cords, a week took 1 second for 200 racks, 30 for 1,000 and 2½ minutes for 2,000.
-It's far slower if those batteries run out or compete to recharge: up to about a minute for 200 racks.
+**Speed depends on the size of a site's sections.** Parts of a site that can't affect each other, such as
+the halls of a campus, are graded apart. They may have grid feeds and switches in common, if each of
+those is rated for more than all the racks, coolers and chargers of the sections that use it. A common
+generator, battery or cooler, or a smaller feed, makes them one section.
 
-Sharing switches are slower, since each load takes a way through each input. With 20 UPSes that each
-had 4 sharing modules, a 2,000-rack week took 8 to 11 seconds, against 2 with `share` off. It took 20
-if they were overloaded, and 30 with 10 modules each. A refused order there takes minutes.
+| A generated week with 2,000 racks | As ten sections | As one |
+|-|-|-|
+| A UPS and a generator for each side of each hall | 0.1 s | 0.7 s |
+| Each UPS is 4 sharing modules | 0.4 s | 6 s |
+| The same, and five halls have no generators | 0.2 s | 2 minutes |
+| A UPS for each side of each row, and tanks that run dry | 0.1 s | 80 s |
+| Each side of each hall has its own blackout times, and each cord a power strip | 4 s | 8 minutes |
+| A battery on each of a rack's cords | 10 s | over 2 minutes |
+
+**A week with a battery in each of 2,000 racks may take over an hour if those batteries run out,** though
+it took 5 seconds as ten sections. Long chains of moved heat are slow too: a week in which 1,000 racks
+each moved heat along 250 coolers took 20 seconds.
 
 **Some rules can flatter a grade,** so a rack may be less safe than its grade says:
 - **The site can shed load.** When capacity runs short, coolers come first, then the racks that were
@@ -51,6 +58,12 @@ if they were overloaded, and 30 with 10 modules each. A refused order there take
 - **Equipment is ideal.** A transfer switch changes over with no gap, a battery has no losses, and a
   cooler's own draw isn't counted as heat. An input of a sharing switch that's too small for its share
   runs at its rating, and doesn't trip.
+- **A generator that any load needs on a normal day is already running, and idles for free.** So a 1 W
+  load that's wired straight to it hides its start time from every rack.
+- **A shed rack drains no battery.** So a rack may last through a blackout only because another on its
+  UPS was too large to fit.
+- **A short schedule lets a battery stand in for a second feed.** A rack with one feed survives the loss
+  of that feed if its battery outlasts the schedule.
 
 Cooling has no grace period, so coolers need a battery to bridge a generator's start.
 [NOTES.md](NOTES.md) has the other rules.
@@ -137,8 +150,10 @@ rack of that name, in its place.
 
 Orders are decided as listed, each on the site with those accepted so far. An order is refused if its
 own rack would be below its promise, or if another rack would be both below its promise and lower than
-just before. So a rack may lose a grade that it was never promised. A refused order changes nothing,
-and gets up to two offers, which reserve nothing:
+just before. So a rack may lose a grade that it was never promised. **A rack that already has no grade
+blocks no order, even one that takes its power.**
+
+A refused order changes nothing, and gets up to two offers, which reserve nothing:
 - **Fewer watts:** a figure that would be accepted while one watt more wouldn't. **It may not be the
   largest that would be accepted,** since loads are shed and several figures can qualify. The same one
   is given on every run. There's none if 1 W would be refused, even where a larger figure would fit.
@@ -154,9 +169,10 @@ changes a rack that the site doesn't have, or has another order's name.
 
 An accepted order takes one more grading. A refused one takes one for each lower grade that's tried,
 and about 15 to 25 to find its watts, or up to 45 for an offer of gigawatts. On a 2,000-rack week that's
-graded in 0.65 seconds, an accepted order took as long again, and a refused one 13 to 18 seconds. Those
+graded in 0.06 seconds as ten sections, a refused order took 1.6 seconds, and 22 as one section. Those
 gradings have the order in, so they're slower than the site's own if it survives trials that no other
-rack reaches: one took 11 seconds on a site that's graded in 0.07.
+rack of its section reaches. One such order took 0.2 seconds in a hall that's a section, and 100 where
+the whole campus was one.
 
 ## As a library
 Add it to your project with `stet add FOLDER dc/rackgrade`, where the scope `dc` is yours to
@@ -190,6 +206,10 @@ refused, or that grading ends without a panic. A *trial* is one run through the 
 without the blackouts, and with at most one component failed. The numbers are those of the rules in
 [NOTES.md](NOTES.md).
 
+**A trial is run on each section by itself,** with nothing failed if the failed component is elsewhere.
+What's said of a trial below is proved of those runs, and so is how little the sections have in common.
+That a single run through the whole site would give the very same interruptions is only tested.
+
 **That a rack isn't graded too low is only partly proved.** It's only tested that a load which fits
 gets its power, in its turn, and that a battery recharges when it can. A slip there could give too low
 a grade, a false weakness or a needless refusal of an order, and leave all of the proofs true (5, 6, 14).
@@ -207,6 +227,12 @@ a grade, a false weakness or a needless refusal of an order, and leave all of th
 - The trials use the site's own components, figures and connections. They run for the whole schedule,
   with just its blackouts or with none. Racks are ranked from the highest promise down, and then as
   listed.
+
+**Sections** (src/sections.stet, src/survey.stet, src/independence.stet)
+- Each rack is judged in a section that has all that it depends on, with the same figures and
+  connections. Each generator, battery and cooler is in just one section.
+- Whatever happens in each section, no component carries more than its rating for all of them together
+  (1). A feed or a switch that's in several is never even full.
 
 **Orders** (src/sales.stet)
 - With all the accepted orders in, each has its promised grade, and no other rack is both below its
@@ -266,15 +292,21 @@ second.
 - The faults that a weakness names. Overloaded coolers are checked on random halls to be just the
   first full one on each of the rack's ways out.
 
+On random campuses, every trial of each section is compared with that trial of the whole site. Identical
+modules are tested to last just as long as one battery of their total size (16).
+
 Shuffling `cooled_by` lists is tested on random sites to change no grade (9). Examples test reading
 JSON, which sites and lists of orders are bad input, which trial is named if a rack fails several, the
 printed reports and the exit codes. Answers to random orders are also compared with a model, which
 orders each offer again. test/campus.py grades 2,000 racks with the built program, with and without
 backup generators, and times a hall with batteries in its racks. test/orders.py times the largest
-order for 2,000 racks, and test/sharing.py a campus whose UPS modules share. test/library.sh calls the
-library from another project. Sites with no sharing switch keep the tests that they had before it (17),
+order for 2,000 racks, and test/sharing.py a campus whose UPS modules share. test/weeks.py times
+other 2,000-rack weeks and an order, and checks that time grows only with the number of halls.
+test/library.sh calls the library from another project. Sites with no sharing switch keep the tests that they had before it (17),
 and their speed was compared by hand.
 
 ### Checked at run time
 The numbers that are read are in range, and each component comes after its inputs once they're
-sorted. Each battery of a bank really is given the part that was worked out for it. Indexes and sums that aren't proved safe are checked too, and panic if they're wrong.
+sorted. The sections are checked on every call to be as described above, and each battery of a bank to
+be given the part that was worked out for it, and grading panics if not. Indexes and sums that
+aren't proved safe are checked too, and panic if they're wrong.
