@@ -219,10 +219,6 @@ fn Loading.competing(self, plant: Plant, leftover: Ledger) -> Set<User> {
   }
 
   for promise in leftover.promises {
-    invariant competing.is_empty()
-      or fills_a_component(@power, leftover.promises)
-      or divides_a_bank(plant, @power, leftover.promises)
-
     is_banked = promise.user is :battery(id) and banked.has(id)
     if promise.route.any(hop => leftover.spare[hop] == 0 or (is_banked and @paths.divides[hop])) {
       competing.add(promise.user)

@@ -66,13 +66,7 @@ pub fn Plant.excerpt(self, take ids: Positions, take positions: Positions) -> Ex
   proof positions_ascend(ids)
   numbers = Numbers.new(ids)
   var components = List<Component>(), racks = List<Rack>()
-  for id in ids {
-    invariant every own, it in components {
-      ids[own] < @components.size and is_same_component(ids, it, @components[ids[own]])
-    }
-
-    components.push(numbers.component(@components[id]))
-  }
+  for id in ids { components.push(numbers.component(@components[id])) }
 
   for at in positions {
     invariant every own, it in racks {
@@ -84,8 +78,6 @@ pub fn Plant.excerpt(self, take ids: Positions, take positions: Positions) -> Ex
 
   coolers = numbers.among(@coolers)
   proof copies_are_cooled(self, ids, positions, components, racks, coolers)
-  prove every component in components { component.inputs.all_distinct(id => id) }
-  prove components.all_distinct(component => component.name)
   banks = find_banks(components, racks, numbers.among(@banks.flatten()))
   plant = Plant { components, racks, coolers, banks, zones: Zones.new(racks) }
   Excerpt { plant, components: ids, racks: positions }

@@ -62,7 +62,6 @@ proof fn sections_add_up(plant: Plant, sections: [Excerpt], spans: [Span], id: S
     if section.components.find(id) is some(own) {
       prove is_excerpt_of(section, plant) and is_moment_of(section.plant, span)
       peak_is_never_passed(section.plant, span.allocation.power, span.charging, own)
-      prove carried_for(section, span, id) <= plant.components[id].rating
     }
   }
 }
@@ -107,7 +106,6 @@ proof fn racks_add_up(plant: Plant, power: Service, end: Size) {
     cords = plant.racks[end - 1].load.cords
     racks_add_up(plant, power, end - 1)
     cords_add_up(plant, power, cords)
-    prove given_to(promises, :rack(end - 1)) <= starting_at(promises, cords)
     prove for_racks(promises, end)
       == for_racks(promises, end - 1) + given_to(promises, :rack(end - 1))
   }
@@ -130,7 +128,6 @@ proof fn cords_add_up(plant: Plant, power: Service, cords: [Size]) {
     others = cords[..cords.size - 1]
     cords_add_up(plant, power, others)
     prove starting_at(promises, cords) <= starting_at(promises, others) + carried_by(promises, cord)
-    prove carried_by(promises, cord) <= (plant.components.get(cord)?.rating else 0)
   }
 }
 

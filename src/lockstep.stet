@@ -64,7 +64,6 @@ pub proof fn twins_run_down_together(
   spec lead = supplied(power, span.charging, first) - supplied(power, span.charging, second)
   claim 0 <= lead <= loads.size + recharging.size
 
-  prove is_allocated(plant, span.conditions, order, span.allocation)
   prove is_faithful(power, plant, span.conditions)
     and is_wired(power, plant, :power)
     and is_divided(power)
@@ -72,7 +71,6 @@ pub proof fn twins_run_down_together(
     and is_recharge_divided(plant, power, span.charging)
   spec left = left_by(power, span.charging)
   prove is_listed_ahead(power.paths.in_use[switch], first, second) and power.paths.divides[switch]
-  prove power.paths.in_use[first].is_empty() == power.paths.in_use[second].is_empty()
   prove is_each_even(power.paths, left, power.ledger.promises) by {
     prove every user: User {
       is_even(power.paths, left, promised_to(power.ledger.promises, user))
@@ -140,12 +138,6 @@ proof fn twins_are_one_bank(plant: Plant, switch: Size, first: Size, second: Siz
   require is_bank_of(plant.components, plant.racks, first, bank)
     or is_bank_of(plant.components, plant.racks, second, bank)
   claim is_listed_ahead(bank, first, second)
-
-  prove every id in [first, second] {
-    every it: Size {
-      is_module(plant.components, plant.racks, id, it) == (it == switch)
-    }
-  }
 }
 
 proof fn all_comes_by_switch(

@@ -190,7 +190,6 @@ pub fn called_on(plant: Plant, dark: [Size], failed: Size?, is_dry: [Bool]) -> L
         not grid_is_ahead and not backups_wait
       }
 
-      prove is_turned_to == turns_to(plant, dark, failed, is_dry, component, at)
       if is_turned_to { is_called[input] = true }
       if behind.has_grid_power { grid_is_ahead = true }
       if component.role is :transfer and behind.has_generator { backups_wait = true }

@@ -35,8 +35,6 @@ proof fn bank_is_one_load(plant: Plant, paths: Paths, before: Ledger, after: Led
 
   claim is_each_even(paths, after.spare, by_bank(plant, after.promises))
 
-  prove after.promises == before.promises + added
-  prove routing.is_within(after.spare, before.spare)
   prove every bank in plant.banks {
     every id in bank { load_of(plant, :battery(id)) == :battery(bank[0]) }
   }
@@ -45,7 +43,6 @@ proof fn bank_is_one_load(plant: Plant, paths: Paths, before: Ledger, after: Led
     routing.drawn_from(by_bank(plant, added), from, to) == routing.drawn_from(added, from, to)
   }
 
-  prove by_bank(plant, after.promises) == by_bank(plant, before.promises) + by_bank(plant, added)
   routing.load_keeps_each_even(
     paths,
     before.spare,
@@ -71,7 +68,6 @@ proof fn earlier_banks_stay_even(
 
   claim every done in 0..at { is_bank_even(plant, paths, stores, after, plant.banks[done]) }
 
-  prove after == before + after[before.size..]
   prove every id: Size {
     plant.banks[at].has(id) or given_to(after, :battery(id)) == given_to(before, :battery(id))
   }

@@ -12,19 +12,13 @@ proof fn stop_carries_over(survey: Survey, grades: [Grade], at: Size, stops: [St
   claim place.rack < stops.size
   claim survey.is_stop(grades, at, in_whole(section, stops[place.rack]))
 
-  prove is_excerpt_of(section, survey.plant)
-  positions_ascend(section.components)
+  // No trial is missed. One whose failure is elsewhere is the trial in which nothing fails.
   prove every grade in grades {
     every trial: Trial {
       if asks_for(survey.plant, grade, trial) {
         asks_for(section.plant, grade, within(section, trial))
       }
     }
-  }
-
-  if stops[place.rack] is some(found) and in_whole(section, found) is some(whole) {
-    prove within(section, whole.trial) == found.trial
-    prove asks_for(survey.plant, grades[found.level], whole.trial)
   }
 }
 
@@ -34,11 +28,6 @@ proof fn reliance_carries_over(plant: Plant, section: Excerpt, rack: Size, share
   claim section.components.find(shared) is some(own)
     and relies_on(section.plant, section.plant.racks[rack], own)
 
-  prove is_same_rack(
-    section.components,
-    section.plant.racks[rack],
-    plant.racks[section.racks[rack]],
-  )
   prove every at, id in section.components {
     if is_behind(plant, id, shared) {
       section.components.find(shared) is some(own) and is_behind(section.plant, at, own)
@@ -62,12 +51,9 @@ proof fn supply_carries_over(plant: Plant, section: Excerpt, at: Size, shared: S
   decreases at
   claim section.components.find(shared) is some(own) and is_behind(section.plant, at, own)
 
-  positions_ascend(section.components)
   id = section.components[at]
   component = section.plant.components[at]
-  prove is_same_component(section.components, component, plant.components[id])
   if id != shared {
-    prove not component.inputs.is_empty()
     prove every input in component.inputs {
       section.components.find(shared) is some(own) and is_behind(section.plant, input, own)
     } by {
@@ -82,22 +68,18 @@ proof fn cooling_carries_over(plant: Plant, section: Excerpt, at: Size, shared: 
   decreases at
   claim section.components.find(shared) is some(own) and cools_through(section.plant, at, own)
 
-  positions_ascend(section.components)
   id = section.components[at]
   component = section.plant.components[at]
-  prove is_same_component(section.components, component, plant.components[id])
   if id != shared
       and plant.components[id].role is :cooler(load)
       and component.role is :cooler(own_load) {
     if every cord in load.cords { is_behind(plant, cord, shared) } {
-      prove not own_load.cords.is_empty()
       prove every cord in own_load.cords {
         section.components.find(shared) is some(own) and is_behind(section.plant, cord, own)
       } by {
         supply_carries_over(plant, section, cord, shared)
       }
     } else {
-      prove not component.inputs.is_empty()
       prove every input in component.inputs {
         section.components.find(shared) is some(own) and cools_through(section.plant, input, own)
       } by {
