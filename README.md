@@ -28,10 +28,10 @@ With no file it reads standard input, and `--json` prints the verdicts as JSON. 
 every promise is kept, 1 if one isn't, 2 if the site can't be read or graded, and 3 if the output
 can't be written.
 
-**Speed depends on the size of a site's sections.** Parts of a site that can't affect each other, such as
-the halls of a campus, are graded apart. They may have grid feeds and switches in common, if each of
-those is rated for more than all the racks, coolers and chargers of the sections that use it. A common
-generator, battery or cooler, or a smaller feed, makes them one section.
+**Speed depends on the size of a site's sections.** Parts of a site that can't affect each other, such
+as the halls of a campus, are graded apart. They may have grid feeds and switches in common, if each
+of those is rated for more than all the racks, coolers and chargers of the sections that use it. A
+common generator, battery or cooler, or a smaller feed, makes them one section.
 
 | A generated week with 2,000 racks | As ten sections | As one |
 |-|-|-|
@@ -168,11 +168,11 @@ the orders can't be read, or any order isn't valid as a rack of this site, takes
 changes a rack that the site doesn't have, or has another order's name.
 
 An accepted order takes one more grading. A refused one takes one for each lower grade that's tried,
-and about 15 to 25 to find its watts, or up to 45 for an offer of gigawatts. On a 2,000-rack week that's
-graded in 0.06 seconds as ten sections, a refused order took 1.6 seconds, and 22 as one section. Those
-gradings have the order in, so they're slower than the site's own if it survives trials that no other
-rack of its section reaches. One such order took 0.2 seconds in a hall that's a section, and 100 where
-the whole campus was one.
+and about 15 to 25 to find its watts, or up to 45 for an offer of gigawatts. On a 2,000-rack week
+that's graded in 0.06 seconds as ten sections, a refused order took 1.6 seconds, and 22 as one
+section. Those gradings have the order in, so they're slower than the site's own if it survives trials
+that no other rack of its section reaches. One such order took 0.2 seconds in a hall that's a section,
+and 100 where the whole campus was one.
 
 ## As a library
 Add it to your project with `stet add FOLDER dc/rackgrade`, where the scope `dc` is yours to
@@ -286,27 +286,28 @@ These are compared with a separate model that works by name, second by second, o
 a few minutes and of up to a week. On the long ones, the model works out a quiet minute from its first
 second.
 - That a load which fits gets its power, the order in which coolers, racks and batteries get theirs,
-  how a load is split between its cords, and that a battery or a bank gets all the recharge that's spare.
+  how a load is split between its cords, and that a battery or a bank gets all the recharge that's
+  spare.
 - How much an input of a sharing switch carries when it has no room for its whole share, and that
   dividing a load ends. The model follows each watt by itself, on sites with small loads.
 - The faults that a weakness names. Overloaded coolers are checked on random halls to be just the
   first full one on each of the rack's ways out.
 
-On random campuses, every trial of each section is compared with that trial of the whole site. Identical
-modules are tested to last just as long as one battery of their total size (16).
+On random campuses, every trial of each section is compared with that trial of the whole site.
+Identical modules are tested to last just as long as one battery of their total size (16).
 
 Shuffling `cooled_by` lists is tested on random sites to change no grade (9). Examples test reading
 JSON, which sites and lists of orders are bad input, which trial is named if a rack fails several, the
 printed reports and the exit codes. Answers to random orders are also compared with a model, which
 orders each offer again. test/campus.py grades 2,000 racks with the built program, with and without
 backup generators, and times a hall with batteries in its racks. test/orders.py times the largest
-order for 2,000 racks, and test/sharing.py a campus whose UPS modules share. test/weeks.py times
-other 2,000-rack weeks and an order, and checks that time grows only with the number of halls.
-test/library.sh calls the library from another project. Sites with no sharing switch keep the tests that they had before it (17),
-and their speed was compared by hand.
+order for 2,000 racks, and test/sharing.py a campus whose UPS modules share. test/weeks.py times other
+2,000-rack weeks and an order, and checks that time grows only with the number of halls.
+test/library.sh calls the library from another project. Sites with no sharing switch keep the tests
+that they had before it (17), and their speed was compared by hand.
 
 ### Checked at run time
-The numbers that are read are in range, and each component comes after its inputs once they're
-sorted. The sections are checked on every call to be as described above, and each battery of a bank to
-be given the part that was worked out for it, and grading panics if not. Indexes and sums that
-aren't proved safe are checked too, and panic if they're wrong.
+The numbers that are read are in range, and each component comes after its inputs once they're sorted.
+Every call checks that the sections leave nothing out and share only what they may, and that each
+battery of a bank is given the part that was worked out for it. Indexes and sums that aren't proved
+safe are checked too, and panic if they're wrong, as those checks do.
