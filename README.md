@@ -212,7 +212,7 @@ That a single run through the whole site would give the very same interruptions 
 
 **That a rack isn't graded too low is only partly proved.** It's only tested that a load which fits
 gets its power, in its turn, and that a battery recharges when it can. A slip there could give too low
-a grade, a false weakness or a needless refusal of an order, and leave all of the proofs true (5, 6, 14).
+a grade, a false weakness or a needless refusal of an order, and leave all of the proofs true (5, 6, 13).
 
 ### Proved
 **The verdicts** (src/grading.stet)
@@ -223,7 +223,7 @@ a grade, a false weakness or a needless refusal of an order, and leave all of th
   at which second, and whether it loses power or cooling (5, 6).
 - No rack has a grade that removes a component on which all of its power, or all of its cooling,
   depends (2). A battery downstream of that component counts as a source, for as long as it lasts.
-- No rack has a grade that asks for blackouts if the schedule has none (12).
+- No rack has a grade that asks for blackouts if the schedule has none (11).
 - The trials use the site's own components, figures and connections. They run for the whole schedule,
   with just its blackouts or with none. Racks are ranked from the highest promise down, and then as
   listed.
@@ -236,10 +236,10 @@ a grade, a false weakness or a needless refusal of an order, and leave all of th
 
 **Orders** (src/sales.stet)
 - With all the accepted orders in, each has its promised grade, and no other rack is both below its
-  promise and lower than it began (13). The verdicts are those that `grade_racks` gives that site.
+  promise and lower than it began (12). The verdicts are those that `grade_racks` gives that site.
 - Each order is judged on the site with just the earlier accepted ones in. It's refused just when a
-  rack blocks it there, and `blocked_by` is just those racks' verdicts, in the site's order (14).
-- Nothing would block an offer in that order's place (15). One watt more than the watts offered would
+  rack blocks it there, and `blocked_by` is just those racks' verdicts, in the site's order (13).
+- Nothing would block an offer in that order's place (14). One watt more than the watts offered would
   be refused, and so would each grade between the one offered and the one ordered.
 - A refused order of 2 W or more is offered fewer watts just when 1 W would be accepted. A refused
   order is offered a lower grade just when one would be accepted.
@@ -250,11 +250,11 @@ a grade, a false weakness or a needless refusal of an order, and leave all of th
   it isn't given its power or its cooling.
 - A rack that isn't interrupted has all of its watts and as much cooling at every second, from
   coolers that have all of their own watts (3).
-- A generator runs only after it has been needed, with no break, for its whole start time (10), and
-  from that very second it does run, unless it has failed or is out of fuel (11). It's needed when, on
+- A generator runs only after it has been needed, with no break, for its whole start time (9), and
+  from that very second it does run, unless it has failed or is out of fuel (9). It's needed when, on
   some way from a load, no input is waiting and none that's listed ahead has grid power. So a backup
   that's only waiting is stopped. But a sharing switch that's needed always calls on each input that has
-  a grid connection behind it (18). The time before the schedule counts as a normal day.
+  a grid connection behind it (10). The time before the schedule counts as a normal day.
 - A battery or a tank loses just what its component supplies, for loads and for recharging. A battery
   gains only what reaches its input from a source, within its charger's limit and its size. No store
   is run past empty, and over a whole trial none gives more than it started with and was given (4).
@@ -262,20 +262,20 @@ a grade, a false weakness or a needless refusal of an order, and leave all of th
 - Two batteries that feed only one sharing switch, and have the same rating and the same `from`, drain
   at the same rate until one is empty or has failed. The one that the switch lists first may give one
   watt more for each load or recharge. If they also have the same size and charger, they get the
-  same recharge while neither has failed or is full, but for one watt more on the first (16). That's
+  same recharge while neither has failed or is full, but for one watt more on the first (15). That's
   about their rates: that those add up to their being empty together is only tested.
 - Each bank divides what it gets equally. A battery has less than another only by an odd watt, or if it
   can take no more.
 
 **One instant** (src/allocation.stet, src/energy.stet, src/sharing.stet, src/banks.stet)
-- No component is promised more than its rating, for loads and recharging together (1, 7). Each
+- No component is promised more than its rating, for loads and recharging together (1). Each
   promised watt starts at something that its user is connected to, and follows live components all
-  the way back to a source. So a cooler that has no power takes no heat (7).
+  the way back to a source. So a cooler that has no power takes no heat (1).
 - A sharing switch divides the watts of each rack, cooler, bank and other battery equally among its live
   inputs, with odd watts on the first. An input gets less only if it ends up with no room: it's full,
   or so is something on each of its ways back to a source.
 - If a rack is refused cooling, there's no way at all to share the working coolers that would cool it
-  and leave every earlier rack what it has (8). No rack holds more cooling than its watts, or any
+  and leave every earlier rack what it has (7). No rack holds more cooling than its watts, or any
   while it has no power.
 - A cooler is blamed for such a refusal only if it's full. Passing that on to the weakness is only
   tested.
@@ -294,17 +294,16 @@ second.
   first full one on each of the rack's ways out.
 
 On random campuses, every trial of each section is compared with that trial of the whole site.
-Identical modules are tested to last just as long as one battery of their total size (16).
+Identical modules are tested to last just as long as one battery of their total size (15).
 
-Shuffling `cooled_by` lists is tested on random sites to change no grade (9). Examples test reading
+Shuffling `cooled_by` lists is tested on random sites to change no grade (8). Examples test reading
 JSON, which sites and lists of orders are bad input, which trial is named if a rack fails several, the
 printed reports and the exit codes. Answers to random orders are also compared with a model, which
 orders each offer again. test/campus.py grades 2,000 racks with the built program, with and without
 backup generators, and times a hall with batteries in its racks. test/orders.py times the largest
 order for 2,000 racks, and test/sharing.py a campus whose UPS modules share. test/weeks.py times other
 2,000-rack weeks and an order, and checks that time grows only with the number of halls.
-test/library.sh calls the library from another project. Sites with no sharing switch keep the tests
-that they had before it (17), and their speed was compared by hand.
+test/library.sh calls the library from another project.
 
 ### Checked at run time
 The numbers that are read are in range, and each component comes after its inputs once they're sorted.

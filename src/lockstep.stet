@@ -1,4 +1,4 @@
-// Rule 16, worded as the harm that mustn't happen: one of a sharing switch's identical batteries
+// Rule 15, worded as the harm that mustn't happen: one of a sharing switch's identical batteries
 // running down or recharging ahead of another. None of this runs.
 import ./allocation { Service, is_divided, is_faithful, is_wired }
 import ./banks { feeds_only, is_bank_of, is_module }
@@ -40,7 +40,7 @@ pub spec fn has_users_of(users: [User], promises: [Promise], switch: Size) -> Bo
   }
 }
 
-// Rule 16: while both have power, the first gives what the second does, and at most one odd watt
+// Rule 15: while both have power, the first gives what the second does, and at most one odd watt
 // more for each load and each recharging bank that the switch supplies.
 pub proof fn twins_run_down_together(
   plant: Plant,
@@ -99,7 +99,7 @@ pub proof fn twins_run_down_together(
   }
 }
 
-// Rule 16: while neither has failed or is full, two that have the same charger get the same
+// Rule 15: while neither has failed or is full, two that have the same charger get the same
 // recharge, but for an odd watt on the first.
 pub proof fn twins_recharge_together(
   plant: Plant,
