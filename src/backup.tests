@@ -1,15 +1,8 @@
 // What a rack gets when one generator backs up another.
 import ./grading { grade_racks }
-import ./report
+import ./results { report_on }
 import ./samples { ample, backed_up, transfer }
 import ./site { Blackout, Feed, Grade, Site, Switch }
-
-// What the report says of the site's one rack.
-fn report_on(site: Site) -> List<Text> {
-  text = report.as_text(grade_racks(site))
-  lines = text.lines()
-  lines[..lines.size - 1].map(line => Text(line.trim()))
-}
 
 const silver: List<Text> = ["r: silver (promised silver)"]
 

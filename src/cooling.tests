@@ -3,6 +3,7 @@ import random
 import ./faults { Fault }
 import ./grading { Weakness, grade_racks }
 import ./random_sites { random_hall, random_site }
+import ./results { grades }
 import ./site { Blackout, Cooler, Feed, Grade, Name, Names, Rack, Schedule, Site, Watts }
 
 // It has plenty of power.
@@ -23,8 +24,6 @@ fn cooler(name: Name, removes_watts: Watts = 5000, cooled_by: [Name] = []) -> Co
 fn rack(name: Name, watts: Watts, cooled_by: Names) -> Rack {
   Rack { name, watts, from: ["grid"], cooled_by, promised: "basic" }
 }
-
-fn grades(site: Site) -> List<Text?> { grade_racks(site).map(verdict => verdict.grade) }
 
 fn overloaded(component: Str) -> Fault { Fault { component, trouble: :overloaded } }
 

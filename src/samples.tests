@@ -1,5 +1,4 @@
 // Small sites for tests to vary.
-import ./grading { grade_racks }
 import ./plant { Plant }
 import ./sales { Order }
 import ./site { Battery, Blackout, Cooler, Feed, Generator, Grade, Rack, Schedule, Site, Switch }
@@ -100,14 +99,3 @@ pub fn rack(name: site.Name, watts: site.Watts, from: site.Names) -> Rack {
 }
 
 pub fn id(plant: Plant, name: Str) -> Size { plant.find(name) else panic("no such component") }
-
-// Each rack's grade, and when it goes without in the blackouts.
-pub fn outcomes(site: Site) -> List<Text> {
-  grade_racks(site).map(verdict => {
-    grade = verdict.grade else "no grade"
-    weakness = verdict.weakness else return Text(grade)
-    (hour, minute, second) =
-      (weakness.second / 3600, weakness.second / 60 % 60, weakness.second % 60)
-    "{grade}, no {weakness.loses.name} at {hour.zero_pad(2)}:{minute.zero_pad(2)}:{second.zero_pad(2)}"
-  })
-}
