@@ -1,5 +1,6 @@
-// Checks the answers to random orders against the ticket's words. This works by name, and shares
-// only the grading with the library, which grading.tests compares with a model of its own.
+// Checks the answers to random orders against the rules under "Answering orders" in README.md. This
+// works by name, and shares only the grading with the library, which grading.tests compares with a
+// model of its own.
 import random
 import ./grading { Verdict, grade_racks }
 import ./random_sites { random_hall, random_site }

@@ -8,16 +8,22 @@ import ./random_sites {
 import ./samples { battery, id, two_sided }
 import ./site { Blackout, Minutes, PositiveMinutes, Site }
 
+// Each rack's first interruption during the site's blackouts. Racks are served as they're listed.
+fn run_trial(site: Site, failed: Text? = none) -> List<Interruption?> {
+  plant = Plant.new(site)
+  order = List.filled_by(site.racks.size, rack => Size(rack))
+  follow(plant, order, schedule.periods(plant, site.schedule), failed.map(name => id(plant, name)))
+}
+
 // The first interruption of the first rack, given each blackout's start and length.
 fn first_interruption(
-  site: Site,
+  take site: Site,
   blackouts: [(Minutes, PositiveMinutes)],
-  failed: Str? = none,
+  failed: Text? = none,
 ) -> Interruption? {
-  plant = Plant.new(site)
-  var times = site.schedule
-  times.blackouts = blackouts.map(((start_minute, minutes)) => Blackout { start_minute, minutes })
-  follow(plant, [0], schedule.periods(plant, times), failed.map(name => id(plant, name)))[0]
+  site.schedule.blackouts =
+    blackouts.map(((start_minute, minutes)) => Blackout { start_minute, minutes })
+  run_trial(site, failed)[0]
 }
 
 // The sample site with everything on ups-a.
@@ -134,15 +140,20 @@ fn check_trial(site: Site, failed: Text?, strides: Bool = false) {
   var equals = copy site
   for edit rack in equals.racks { rack.promised = "g0" }
   expected = first_outages(equals, failed, true, strides)
-
-  plant = Plant.new(site)
-  order = List.filled_by(site.racks.size, rack => Size(rack))
-  periods = schedule.periods(plant, site.schedule)
-  interruptions = follow(plant, order, periods, failed.map(name => id(plant, name)))
+  interruptions = run_trial(site, failed)
   for at, rack in site.racks {
     expect (interruptions[at] is not none) == expected.has(rack.name)
     if interruptions[at] is some(found) { expect_outage(site, rack, found, expected[rack.name]) }
   }
+}
+
+// Compares two trials of a drawn site with the model's: one with nothing failed, and one without a
+// component that the seed picks.
+fn check_two_trials(draw: fn(Int) -> Site, seed: Int, strides: Bool = false) {
+  site = draw(seed)
+  components = Plant.new(site).components
+  check_trial(site, none, strides)
+  check_trial(site, components[seed % components.size].name, strides)
 }
 
 // A verdict shows only the first trial that a rack fails, so this compares the others too.
@@ -157,31 +168,19 @@ test "batteries that fill at different times match the model, whether or not the
   check_trial(random_row(each(0..100)), none)
 }
 
-test "generators that back each other up match the model, with nothing failed and with one failure" {
+test "generators that back each other up match the model" {
   set_time_limit(120s)
-  seed = each(0..400)
-  site = random_backups(seed)
-  components = Plant.new(site).components
-  check_trial(site, none)
-  check_trial(site, components[seed % components.size].name)
+  check_two_trials(random_backups, each(0..400))
 }
 
-test "switches that share match the model, with nothing failed and with one failure" {
+test "switches that share match the model" {
   set_time_limit(120s)
-  seed = each(0..150)
-  site = random_sharing(seed)
-  components = Plant.new(site).components
-  check_trial(site, none, strides: true)
-  check_trial(site, components[seed % components.size].name, strides: true)
+  check_two_trials(random_sharing, each(0..150), strides: true)
 }
 
-test "modules with their own supplies match the model, with nothing failed and with one failure" {
+test "modules with their own supplies match the model" {
   set_time_limit(120s)
-  seed = each(0..100)
-  site = random_supplies(seed)
-  components = Plant.new(site).components
-  check_trial(site, none, strides: true)
-  check_trial(site, components[seed % components.size].name, strides: true)
+  check_two_trials(random_supplies, each(0..100), strides: true)
 }
 
 test "banks of modules match the model, with nothing failed and with a module failed" {
@@ -194,18 +193,12 @@ test "banks of modules match the model, with nothing failed and with a module fa
 test "sharing changes the outcome of many of the drawn sites" {
   outcomes = List.filled_by(150, seed => {
     var site = random_sharing(seed)
-    shared = seconds_lasted(site)
+    shared = run_trial(site).map(it => it?.second)
     for edit switch in site.switches { switch.share = false }
-    shared != seconds_lasted(site)
+    shared != run_trial(site).map(it => it?.second)
   })
 
   expect outcomes.count(differs => differs) >= 30
-}
-
-fn seconds_lasted(site: Site) -> List<Seconds?> {
-  plant = Plant.new(site)
-  order = List.filled_by(site.racks.size, rack => Size(rack))
-  follow(plant, order, schedule.periods(plant, site.schedule), none).map(it => it?.second)
 }
 
 test "the model's strides change none of its answers" {
@@ -214,22 +207,15 @@ test "the model's strides change none of its answers" {
   expect first_outages(site, none, true, strides: true) == first_outages(site, none, true)
 }
 
-test "days of blackouts match the model, with nothing failed and with one failure" {
+test "days of blackouts match the model" {
   set_time_limit(120s)
-  seed = each(0..60)
-  site = random_week(seed)
-  components = Plant.new(site).components
-  check_trial(site, none, strides: true)
-  check_trial(site, components[seed % components.size].name, strides: true)
+  check_two_trials(random_week, each(0..60), strides: true)
 }
 
 test "the drawn weeks have racks that last for days and then fail, and racks that never do" {
   var late = 0, unbroken = 0
   for seed in 0..60 {
-    site = random_week(seed)
-    plant = Plant.new(site)
-    order = List.filled_by(site.racks.size, rack => Size(rack))
-    interruptions = follow(plant, order, schedule.periods(plant, site.schedule), none)
+    interruptions = run_trial(random_week(seed))
     late += interruptions.count(it => it is some(found) and found.second > 86_400)
     unbroken += interruptions.count(it => it is none)
   }
