@@ -29,6 +29,16 @@ expect_text out '"grade": "platinum"'
 expect_exit 1 "$PROGRAM" --orders "$examples/orders.json" "$examples/midrand.json"
 diff "$examples/orders.out" out
 
+to_full_device() {
+  "$@" > /dev/full
+}
+
+expect_exit 3 to_full_device "$PROGRAM" "$examples/midrand.json"
+expect_text err 'the output is incomplete'
+
+expect_exit 3 to_full_device "$PROGRAM" --orders "$examples/orders.json" "$examples/midrand.json"
+expect_text err 'the output is incomplete'
+
 expect_exit 2 "$PROGRAM" missing
 expect_text err 'no such file or folder'
 
