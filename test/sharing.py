@@ -3,24 +3,8 @@
 import sys
 
 sys.dont_write_bytecode = True
-from campus import campus, check_grades
-
-MODULES = 4
-
-
-def with_modules(site, **changes):
-    """Splits each battery into modules, which are joined by a sharing switch that takes its name."""
-    batteries, site["batteries"] = site["batteries"], []
-    for battery in batteries:
-        module = {key: battery[key] // MODULES for key in ("watts", "watt_hours", "charge_watts")}
-        names = [f"{battery['name']}-{number}" for number in range(MODULES)]
-        site["batteries"] += [{**battery, **module, "name": name} for name in names]
-        site["batteries"][-MODULES].update(changes)
-        site["switches"].append({
-            "name": battery["name"], "watts": battery["watts"], "from": names,
-            "parallel": True, "share": True,
-        })
-    return site
+from program import check_grades
+from sites import campus, with_modules
 
 
 def main():
@@ -33,5 +17,4 @@ def main():
     assert uneven < 30 * plain, f"{uneven:.1f} s with small modules, and {plain:.1f} s without"
 
 
-if __name__ == "__main__":
-    main()
+main()
