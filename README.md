@@ -228,7 +228,7 @@ a grade, a false weakness or a needless refusal of an order, and leave all of th
   with just its blackouts or with none. Racks are ranked from the highest promise down, and then as
   listed.
 
-**Sections** (src/sections.stet, src/survey.stet, src/independence.stet)
+**Sections** (src/sections.stet, src/survey.stet, src/proofs/independence.stet)
 - Each rack is judged in a section that has all that it depends on, with the same figures and
   connections. Each generator, battery and cooler is in just one section.
 - Whatever happens in each section, no component carries more than its rating for all of them together
@@ -244,7 +244,7 @@ a grade, a false weakness or a needless refusal of an order, and leave all of th
 - A refused order of 2 W or more is offered fewer watts just when 1 W would be accepted. A refused
   order is offered a lower grade just when one would be accepted.
 
-**A trial** (src/history.stet, src/exposure.stet, src/lockstep.stet)
+**A trial** (src/proofs/history.stet, src/proofs/exposure.stet, src/proofs/lockstep.stet)
 - At every second, the failed component and the blacked-out feeds are out, no other feed, switch or
   battery is, and an empty store supplies nothing. A rack's interruption is the first second at which
   it isn't given its power or its cooling.

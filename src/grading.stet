@@ -1,16 +1,16 @@
 // Grades every rack of a site.
 import json { Json }
 import ./allocation { Need }
-import ./exposure { relies_on }
 import ./faults { Fault }
 import ./ladder { Stop, Study, Trial, asks_for }
 import ./plant { Excerpt, Plant, has_components_of, has_racks_of, positions_ascend }
 import ./problem { Problem }
+import ./proofs/exposure { relies_on }
 import ./schedule { are_periods_of }
+import ./sections
 import ./site { Grade, Seconds, Site }
 import ./survey { Survey, are_studies_of, is_connected, survivor_is_independent }
 import ./timeline { Interruption }
-import ./sections
 
 pub data Verdict {
   rack: Text,

@@ -1,7 +1,7 @@
 // Works out which trials each grade asks for, and how far up the grades each rack gets.
-import ./exposure { relies_on }
-import ./history { is_outcome }
 import ./plant { Plant }
+import ./proofs/exposure { relies_on }
+import ./proofs/history { is_outcome }
 import ./schedule { Period, are_periods_of }
 import ./site { Grade, Kind, Schedule }
 import ./timeline { Interruption }

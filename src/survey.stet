@@ -1,9 +1,9 @@
 // Takes each section of a site up the grades by itself, and gives the results for the whole site.
 part proofs/survey
 
-import ./exposure { cools_through, is_behind, relies_on }
 import ./ladder { Stop, Study, Trial, asks_for }
 import ./plant { Excerpt, Plant, is_excerpt_of, is_same_component, is_same_rack, positions_ascend }
+import ./proofs/exposure { cools_through, is_behind, relies_on }
 import ./sections { are_sections_of }
 import ./site { Grade }
 import ./timeline { Interruption }

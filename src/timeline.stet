@@ -10,13 +10,13 @@ import ./energy {
   is_recharging,
 }
 import ./faults { Fault, explain }
-import ./history {
+import ./ledger { Promise }
+import ./plant { Plant }
+import ./proofs/history {
   History, Span, are_conditions_of, are_left_by, are_stores_of, capacity_of, dry_in, end_of,
   has_had_time, have_started, is_allocated, is_first_lack, is_history, is_needed_in,
   is_normally_needed, is_outcome, is_span,
 }
-import ./ledger { Promise }
-import ./plant { Plant }
 import ./schedule { Period }
 import ./site { Seconds }
 import ./standby
@@ -35,7 +35,7 @@ pub fn follow(
   proved require order.all_distinct(at => at)
   claim result.size == plant.racks.size
 
-  // They're the first lacks in a history of this trial that has no gaps. See history.stet.
+  // They're the first lacks in a history of this trial that has no gaps. See proofs/history.stet.
   claim is_outcome(plant, order, periods, failed, result)
 
   var interruptions = List<Interruption?>.filled(plant.racks.size, none)

@@ -1,15 +1,15 @@
 // Rule 1 for a site that's graded in sections, worded as the harm that mustn't happen: sections
 // that each seem fine overloading what they have in common. None of this runs.
-import ./allocation { Service, is_wired, is_within_loads }
-import ./energy { is_recharging }
-import ./history { Span, is_span }
-import ./ledger { Promise, carried_by, given_to }
-import ./plant { Excerpt, Plant, is_excerpt_of }
-import ./schedule { Period }
-import ./sections {
+import ../allocation { Service, is_wired, is_within_loads }
+import ../energy { is_recharging }
+import ../ledger { Promise, carried_by, given_to }
+import ../plant { Excerpt, Plant, is_excerpt_of }
+import ../schedule { Period }
+import ../sections {
   are_sections_of, cord_ratings, count_with, most_for_component, most_for_rack, peak_of,
   peak_through,
 }
+import ./history { Span, is_span }
 
 // Whether the span could be from any trial of this plant.
 pub spec fn is_moment_of(plant: Plant, span: Span) -> Bool {

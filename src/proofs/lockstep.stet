@@ -1,19 +1,19 @@
 // Rule 15, worded as the harm that mustn't happen: one of a sharing switch's identical batteries
 // running down or recharging ahead of another. None of this runs.
-import ./allocation { Service, is_divided, is_faithful, is_wired }
-import ./banks { feeds_only, is_bank_of, is_module }
-import ./energy {
+import ../allocation { Service, is_divided, is_faithful, is_wired }
+import ../banks { feeds_only, is_bank_of, is_module }
+import ../energy {
   are_banks_even, by_bank, charge_limit, is_bank_even, is_recharge_divided, is_recharging, left_by,
   supplied,
 }
-import ./heat
-import ./history { Span, is_allocated, is_span }
-import ./ledger { Promise, User, carried_by, given_to }
-import ./plant { Plant }
-import ./routing {
+import ../heat
+import ../ledger { Promise, User, carried_by, given_to }
+import ../plant { Plant }
+import ../routing {
   Paths, drawn_from, has_room, is_chain, is_each_even, is_even, promised_to, stays_even, takes_step,
 }
-import ./schedule { Period }
+import ../schedule { Period }
+import ./history { Span, is_allocated, is_span }
 
 pub spec fn is_listed_ahead(ids: [Size], first: Size, second: Size) -> Bool {
   any at, id in ids { id == second and ids[..at].has(first) }

@@ -1,14 +1,14 @@
 // Rules 2 to 4 for a whole trial, worded as the harm that mustn't happen. None of this runs.
-import ./allocation { Allocation, coolers_have_power, is_served, needs_its_chillers }
-import ./energy { joules_given, joules_supplied }
+import ../allocation { Allocation, coolers_have_power, is_served, needs_its_chillers }
+import ../energy { joules_given, joules_supplied }
+import ../plant { Plant, Rack }
+import ../schedule { Period }
+import ../supply { Condition, is_traced, shared_failure_reaches_every_feed }
+import ../timeline { Interruption }
 import ./history {
   History, Span, are_conditions_of, capacity_of, end_of, is_allocated, is_first_lack, is_history,
   is_outcome, is_span, are_left_by,
 }
-import ./plant { Plant, Rack }
-import ./schedule { Period }
-import ./supply { Condition, is_traced, shared_failure_reaches_every_feed }
-import ./timeline { Interruption }
 
 // Whether every way from `id` back to the grid, a generator or a battery passes through `shared`.
 pub spec fn is_behind(plant: Plant, id: Size, shared: Size) -> Bool {

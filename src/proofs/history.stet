@@ -2,16 +2,16 @@
 //
 // A trial's history is a list of spans, which follow each other with no gap. Nothing changes during
 // a span but the energy in the stores, and that a battery stops recharging once it's full.
-import ./allocation { Allocation, allocate }
-import ./energy {
+import ../allocation { Allocation, allocate }
+import ../energy {
   Stores, are_banks_even, have_run, is_carried_over, is_recharge_divided, is_recharging,
 }
-import ./ledger { Promise }
-import ./plant { Component, Joules, Plant }
-import ./schedule { Period }
-import ./standby { is_needed }
-import ./supply { Condition }
-import ./timeline { Interruption }
+import ../ledger { Promise }
+import ../plant { Component, Joules, Plant }
+import ../schedule { Period }
+import ../standby { is_needed }
+import ../supply { Condition }
+import ../timeline { Interruption }
 
 pub spec data Span {
   start: Int,
