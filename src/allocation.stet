@@ -33,6 +33,12 @@ pub spec fn is_faithful(service: Service, plant: Plant, conditions: [Condition])
     and describes(service.paths, plant, conditions)
 }
 
+// Whether the service has the plant's components, with their ratings.
+pub spec fn is_rated(power: Service, plant: Plant) -> Bool {
+  power.ledger.capacity == plant.components.map(component => component.rating)
+    and power.paths.is_live.size == plant.components.size
+}
+
 // Whether each promise follows live components, from what its user is connected to, to a source.
 pub spec fn is_wired(service: Service, plant: Plant, need: Need) -> Bool {
   every promise in service.ledger.promises {

@@ -1,9 +1,8 @@
-// Finds the batteries that recharge as one load, and divides what reaches them.
+// Finds the batteries that recharge as one load. recharging.stet says how they do.
 //
 // Batteries that feed only one sharing switch, the same one, and have the same input, are a bank.
 // Any other battery is counted as a bank of one.
 import ./plant { Component, Rack }
-import ./site { Watts }
 
 pub spec fn feeds_only(components: [Component], racks: [Rack], id: Size, switch: Size) -> Bool {
   (every rack in racks { not rack.load.cords.has(id) }) and every user, it in components {
@@ -166,55 +165,3 @@ fn rule_out(edit switches: List<Size?>, cords: [Size]) {
 
   for cord in cords { switches[cord] = none }
 }
-
-// Whether the parts are equal, with odd watts on the first. One is smaller only if it's at its
-// limit.
-pub spec fn are_equal_parts(parts: [Int], limits: [Int]) -> Bool {
-  parts.size == limits.size and every at, part in parts {
-    part <= limits[at] and every ahead in 0..at {
-      (if parts[ahead] < limits[ahead] { parts[ahead] >= part })
-        and if part < limits[at] { parts[ahead] <= part + 1 }
-    }
-  }
-}
-
-// Divides the watts that reach a bank among chargers that can each take up to their limit.
-pub fn divide(watts: Watts, limits: [Watts]) -> List<Watts> {
-  claim are_equal_parts(result, limits)
-
-  // Each pass either brings a charger to its limit, or leaves only odd watts.
-  var level = 0, left = Int(watts)
-  loop {
-    with_room = limits.count(limit => limit > level)
-    if with_room == 0 or left < with_room { break }
-    level += left / with_room
-    left = watts - limits.sum(limit => min(limit, level))
-  }
-
-  var parts = List<Watts>()
-  for at, limit in limits {
-    invariant parts.size == at and every done, part in parts {
-      if limits[done] <= level {
-        part == limits[done]
-      } else {
-        part == level + 1 or (part == level and left <= 0)
-      }
-    }
-
-    invariant are_equal_parts(parts, limits[..at])
-
-    if limit > level and left > 0 {
-      parts.push(level + 1)
-      left -= 1
-    } else {
-      parts.push(min(limit, level))
-    }
-  }
-
-  parts
-}
-
-expect divide(450, [500, 500, 50]) == [200, 200, 50]
-expect divide(11, [0, 9, 9, 9]) == [0, 4, 4, 3]
-expect divide(10, [3, 9, 9]) == [3, 4, 3]
-expect divide(30, [3, 9, 9]) == [3, 9, 9]

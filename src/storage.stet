@@ -7,6 +7,9 @@ pub type NetWatts = Int where -1_000_000_000_000 <= it <= 1_000_000_000_000
 pub type Store { pub readonly holds: Joules, pub readonly stored: Joules }
   claim @stored <= @holds
 
+// For each battery, and each generator whose fuel is limited.
+pub type Stores = Map<Size, Store>
+
 pub fn Store.full(holds: Joules) -> Store { Store { holds, stored: holds } }
 
 pub fn Store.is_empty(self) -> Bool { @stored == 0 }

@@ -4,11 +4,8 @@
 // generator is ready, a store runs out, or a battery fills up and leaves more power for others.
 part proofs/timeline
 
-import ./allocation { Allocation, Need, allocate }
-import ./energy {
-  Loading, Run, Stores, are_banks_even, have_run, is_carried_over, is_rated, is_recharge_divided,
-  is_recharging,
-}
+import ./allocation { Allocation, Need, allocate, is_rated }
+import ./energy { Run, have_run, is_carried_over, run_stores }
 import ./faults { Fault, explain }
 import ./ledger { Promise }
 import ./plant { Plant }
@@ -17,10 +14,11 @@ import ./proofs/history {
   has_had_time, have_started, is_allocated, is_first_lack, is_history, is_needed_in,
   is_normally_needed, is_outcome, is_span,
 }
+import ./recharging { Loading, is_recharge_of }
 import ./schedule { Period }
 import ./site { Seconds }
 import ./standby
-import ./storage { Store }
+import ./storage { Store, Stores }
 import ./supply { Condition }
 
 pub data Interruption { second: Seconds, need: Need, faults: List<Fault> }
@@ -135,9 +133,7 @@ fn State.step(
   } else {
     is_allocated(plant, conditions, order, result.allocation)
       and adds_lacks(old interruptions, interruptions, result.allocation, old @now)
-      and is_recharging(plant, result.allocation.power, result.charging)
-      and is_recharge_divided(plant, result.allocation.power, result.charging)
-      and are_banks_even(plant, result.allocation.power.paths, old @stores, result.charging)
+      and is_recharge_of(plant, result.allocation.power, old @stores, result.charging)
       and have_run(result.allocation.power, result.charging, @now - old @now, old @stores, @stores)
   }
 
@@ -295,16 +291,14 @@ fn State.advance(edit self, plant: Plant, loading: Loading, end: Seconds) -> Run
   proved require is_rated(loading.power, plant) and @now < end
   claim identical(@ready_at, old @ready_at)
   claim @now == old @now + result.seconds <= end
-    and is_recharging(plant, loading.power, result.charging)
-    and is_recharge_divided(plant, loading.power, result.charging)
-    and are_banks_even(plant, loading.power.paths, old @stores, result.charging)
+    and is_recharge_of(plant, loading.power, old @stores, result.charging)
   claim if result.seconds == 0 {
     is_carried_over(plant, old @stores, @stores)
   } else {
     have_run(loading.power, result.charging, result.seconds, old @stores, @stores)
   }
 
-  run = loading.run(plant, edit @stores, end - @now)
+  run = run_stores(plant, loading, edit @stores, end - @now)
   @now += run.seconds
   run
 }

@@ -1,95 +1,137 @@
-// Why recharging one bank leaves each earlier one as it was.
+// The terms that running the stores is claimed in.
 part of energy
 
-// Whether the ledger recharges batteries that have room, and `net` has the watts that each gets.
-spec fn Loading.is_booked(
-  self,
-  plant: Plant,
-  stores: Stores,
-  leftover: Ledger,
-  net: Map<Size, NetWatts>,
-) -> Bool {
-  leftover.capacity == @spare
-    and is_recharging(plant, @power, leftover.promises)
-    and (every id: Size {
-      (net.get(id) else 0) == given_to(leftover.promises, :battery(id))
+// Whether a component has no live input, so that all it carries comes from itself.
+pub spec fn uses_own_supply(power: Service, id: Int) -> Bool {
+  power.paths.in_use.get(id) is some(inputs) and inputs.is_empty()
+}
+
+// The watts that come out of a store: all that its component carries while it has no live input.
+pub spec fn supplied(power: Service, charging: [Promise], id: Int) -> Int {
+  if uses_own_supply(power, id) {
+    carried_by(power.ledger.promises, id) + carried_by(charging, id)
+  } else {
+    0
+  }
+}
+
+pub spec fn net_watts(power: Service, charging: [Promise], id: Size) -> Int {
+  given_to(charging, :battery(id)) - supplied(power, charging, id)
+}
+
+// Whether these are the stores' rates, with these loads.
+spec fn are_rates_of(rates: Rates, plant: Plant, power: Service, stores: Stores) -> Bool {
+  is_recharge_of(plant, power, stores, rates.charging)
+    and (every id, _ in stores {
+      (rates.net.get(id) else 0) == net_watts(power, rates.charging, id)
     })
-    and every id, _ in net { charge_limit(plant, @paths, stores, id) > 0 }
+    and (every id, rate in rates.net {
+      stores.get(id) is some(store)
+        and (rate <= 0 or not store.is_full())
+        and id < plant.components.size
+        and -rate <= plant.components[id].rating
+    })
+    and every id, inputs in power.paths.in_use {
+      if inputs.is_empty() { given_to(rates.charging, :battery(id)) == 0 }
+    }
 }
 
-// Whether `after` only adds promises to `before`, all for these batteries.
-spec fn adds_to_bank(before: [Promise], after: [Promise], bank: [Size]) -> Bool {
-  before.size <= after.size
-    and after[..before.size] == before
-    and every i in before.size..after.size { after[i].user is :battery(id) and bank.has(id) }
-}
-
-proof fn bank_is_one_load(plant: Plant, paths: Paths, before: Ledger, after: Ledger, at: Size) {
-  require at < plant.banks.size, adds_to_bank(before.promises, after.promises, plant.banks[at])
-  require after.capacity == before.capacity, is_for_banks(before.promises, plant.banks[..at])
-
-  spec added = after.promises[before.promises.size..]
-
-  require is_each_even(paths, before.spare, by_bank(plant, before.promises))
-  require is_even(paths, after.spare, added)
-
-  claim is_each_even(paths, after.spare, by_bank(plant, after.promises))
-
-  prove every bank in plant.banks {
-    every id in bank { load_of(plant, :battery(id)) == :battery(bank[0]) }
+// Whether the stores are as they were, but for remainders of less than a second at full power.
+pub spec fn is_carried_over(plant: Plant, before: Stores, after: Stores) -> Bool {
+  (every id, _ in after { before.has(id) }) and every id, had in before {
+    after.get(id) is some(store)
+      and store.holds == had.holds
+      and (store.stored == had.stored
+        or (store.stored == 0 and had.stored < (plant.components.get(id)?.rating else 0)))
   }
-
-  prove every from: Size, to: Size {
-    routing.drawn_from(by_bank(plant, added), from, to) == routing.drawn_from(added, from, to)
-  }
-
-  routing.load_keeps_each_even(
-    paths,
-    before.spare,
-    after.spare,
-    by_bank(plant, before.promises),
-    by_bank(plant, added),
-    :battery(plant.banks[at][0]),
-  )
 }
 
-proof fn earlier_banks_stay_even(
-  plant: Plant,
-  paths: Paths,
+// For how many of the `seconds` a battery recharges: all of them, or until it's full.
+pub spec fn charging_time(charging: [Promise], stores: Stores, seconds: Int, user: User) -> Int {
+  :battery(id) = user else return 0
+  store = stores.get(id) else return 0
+  watts = given_to(charging, user)
+  if watts <= 0 { 0 } else { min(seconds, (store.holds - store.stored).ceil_div(watts)) }
+}
+
+pub spec fn joules_given(charging: [Promise], stores: Stores, seconds: Int, id: Size) -> Int {
+  given_to(charging, :battery(id)) * charging_time(charging, stores, seconds, :battery(id))
+}
+
+// The joules that the `counted` promises, of all that are `charging`, draw through a component.
+pub spec fn drawn_through(
+  counted: [Promise],
+  charging: [Promise],
   stores: Stores,
-  before: [Promise],
-  after: [Promise],
-  at: Size,
-) {
-  require at < plant.banks.size, adds_to_bank(before, after, plant.banks[at])
-  require every done in 0..at {
-    is_bank_even(plant, paths, stores, before, plant.banks[done])
-  }
+  seconds: Int,
+  id: Size,
+) -> Int {
+  counted.sum(promise => {
+    time = charging_time(charging, stores, seconds, promise.user)
+    if promise.route.has(id) { promise.watts * time } else { 0 }
+  })
+}
 
-  claim every done in 0..at { is_bank_even(plant, paths, stores, after, plant.banks[done]) }
+// The joules that come out of a store. Each battery draws on it only until it's full.
+pub spec fn joules_supplied(
+  power: Service,
+  charging: [Promise],
+  stores: Stores,
+  seconds: Int,
+  id: Size,
+) -> Int {
+  if not uses_own_supply(power, id) { return 0 }
+  carried_by(power.ledger.promises, id) * seconds
+    + drawn_through(charging, charging, stores, seconds, id)
+}
 
-  prove every id: Size {
-    plant.banks[at].has(id) or given_to(after, :battery(id)) == given_to(before, :battery(id))
+// Whether each store has lost just what it supplied, and gained what it was given and had room for.
+pub spec fn have_run(
+  power: Service,
+  charging: [Promise],
+  seconds: Int,
+  before: Stores,
+  after: Stores,
+) -> Bool {
+  (every id, _ in after { before.has(id) }) and every id, had in before {
+    gain = joules_given(charging, before, seconds, id)
+      - joules_supplied(power, charging, before, seconds, id)
+    after.get(id) is some(store)
+      and store.holds == had.holds
+      and store.stored == min(had.stored + gain, had.holds)
   }
 }
 
-// What a user is given over one input is just what that input gains, and nobody else's changes.
-proof fn all_comes_through_input(
-  before: [Promise],
-  after: [Promise],
-  paths: Paths,
-  user: User,
-  input: Size,
-) {
-  require routing.adds_routes(before, after, paths, user, [input])
-  decreases after.size
-  claim carried_by(after, input) - carried_by(before, input)
-    == given_to(after, user) - given_to(before, user)
-  claim every other: User {
-    other == user or given_to(after, other) == given_to(before, other)
-  }
+// Whether the flow of power may have to change within a second of this time: a store may run out,
+// or a battery that fills up may free a full component for the others, or change how its bank's
+// load is divided.
+pub spec fn may_change(
+  plant: Plant,
+  power: Service,
+  charging: [Promise],
+  stores: Stores,
+  seconds: Int,
+) -> Bool {
+  (any id, store in stores { store.stored < supplied(power, charging, id) * (seconds + 1) })
+    or fills_a_component(power, charging)
+    or divides_a_bank(plant, power, charging)
+}
 
-  if after.size > before.size {
-    all_comes_through_input(before, after[..after.size - 1], paths, user, input)
+spec fn can_last(stores: Stores, net: Map<Size, NetWatts>, seconds: Int) -> Bool {
+  every id, rate in net {
+    stores.get(id) is some(store) and -rate * seconds <= store.stored
   }
+}
+
+// Whether some store can't keep its rate up for one second more than this.
+spec fn runs_out(stores: Stores, net: Map<Size, NetWatts>, seconds: Int) -> Bool {
+  any id, rate in net {
+    rate < 0 and stores.get(id) is some(store) and store.stored < -rate * (seconds + 1)
+  }
+}
+
+// What a store would gain if the batteries that it recharges drew on it for all of the time.
+spec fn Rates.full_rate_gain(self, stores: Stores, seconds: Int, id: Size) -> Int {
+  rate = @net.get(id) else 0
+  if rate > 0 { joules_given(@charging, stores, seconds, id) } else { rate * seconds }
 }

@@ -3,13 +3,13 @@
 // A trial's history is a list of spans, which follow each other with no gap. Nothing changes during
 // a span but the energy in the stores, and that a battery stops recharging once it's full.
 import ../allocation { Allocation, allocate }
-import ../energy {
-  Stores, are_banks_even, have_run, is_carried_over, is_recharge_divided, is_recharging,
-}
+import ../energy { have_run, is_carried_over }
 import ../ledger { Promise }
 import ../plant { Component, Joules, Plant }
+import ../recharging { is_recharge_of }
 import ../schedule { Period }
 import ../standby { is_needed }
+import ../storage { Stores }
 import ../supply { Condition }
 import ../timeline { Interruption }
 
@@ -163,9 +163,7 @@ pub spec fn is_span(
     and are_stores_of(plant, span.stores)
     and are_conditions_of(plant, failed, periods[span.period].dark, span.stores, span.conditions)
     and is_allocated(plant, span.conditions, order, span.allocation)
-    and is_recharging(plant, span.allocation.power, span.charging)
-    and is_recharge_divided(plant, span.allocation.power, span.charging)
-    and are_banks_even(plant, span.allocation.power.paths, span.stores, span.charging)
+    and is_recharge_of(plant, span.allocation.power, span.stores, span.charging)
     and have_run(
       span.allocation.power,
       span.charging,

@@ -1,9 +1,9 @@
 // Rule 1 for a site that's graded in sections, worded as the harm that mustn't happen: sections
 // that each seem fine overloading what they have in common. None of this runs.
-import ../allocation { Service, is_wired, is_within_loads }
-import ../energy { is_recharging }
+import ../allocation { Service, is_rated, is_wired, is_within_loads }
 import ../ledger { Promise, carried_by, given_to }
 import ../plant { Excerpt, Plant, is_excerpt_of }
+import ../recharging { is_recharge_possible }
 import ../schedule { Period }
 import ../sections {
   are_sections_of, cord_ratings, count_with, most_for_component, most_for_rack, peak_of,
@@ -67,7 +67,7 @@ proof fn sections_add_up(plant: Plant, sections: [Excerpt], spans: [Span], id: S
 }
 
 proof fn peak_is_never_passed(plant: Plant, power: Service, charging: [Promise], id: Size) {
-  require is_supplying(plant, power), is_recharging(plant, power, charging)
+  require is_supplying(plant, power), is_recharge_possible(plant, power, charging)
   claim carried_by(power.ledger.promises, id) + carried_by(charging, id) <= peak_of(plant)
 
   promises = power.ledger.promises
@@ -79,7 +79,7 @@ proof fn peak_is_never_passed(plant: Plant, power: Service, charging: [Promise],
 }
 
 spec fn is_supplying(plant: Plant, power: Service) -> Bool {
-  energy.is_rated(power, plant) and is_wired(power, plant, :power) and is_within_loads(plant, power)
+  is_rated(power, plant) and is_wired(power, plant, :power) and is_within_loads(plant, power)
 }
 
 // These three count only the users below `end`, for the induction.
@@ -132,7 +132,7 @@ proof fn cords_add_up(plant: Plant, power: Service, cords: [Size]) {
 }
 
 proof fn components_add_up(plant: Plant, power: Service, charging: [Promise], end: Size) {
-  require is_supplying(plant, power), is_recharging(plant, power, charging)
+  require is_supplying(plant, power), is_recharge_possible(plant, power, charging)
   require end <= plant.components.size
   decreases end
 

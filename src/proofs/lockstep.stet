@@ -2,13 +2,14 @@
 // running down or recharging ahead of another. None of this runs.
 import ../allocation { Service, is_divided, is_faithful, is_wired }
 import ../banks { feeds_only, is_bank_of, is_module }
-import ../energy {
-  are_banks_even, by_bank, charge_limit, is_bank_even, is_recharge_divided, is_recharging, left_by,
-  supplied,
-}
+import ../energy { supplied }
 import ../heat
 import ../ledger { Promise, User, carried_by, given_to }
 import ../plant { Plant }
+import ../recharging {
+  are_banks_even, by_bank, charge_limit, is_bank_even, is_recharge_divided, is_recharge_possible,
+  left_by,
+}
 import ../routing {
   Paths, drawn_from, has_room, is_chain, is_each_even, is_even, promised_to, stays_even, takes_step,
 }
@@ -67,7 +68,7 @@ pub proof fn twins_run_down_together(
   prove is_faithful(power, plant, span.conditions)
     and is_wired(power, plant, :power)
     and is_divided(power)
-  prove is_recharging(plant, power, span.charging)
+  prove is_recharge_possible(plant, power, span.charging)
     and is_recharge_divided(plant, power, span.charging)
   spec left = left_by(power, span.charging)
   prove is_listed_ahead(power.paths.in_use[switch], first, second) and power.paths.divides[switch]
@@ -147,7 +148,7 @@ proof fn all_comes_by_switch(
   switch: Size,
   id: Size,
 ) {
-  require is_recharging(plant, power, charging), is_wired(power, plant, :power)
+  require is_recharge_possible(plant, power, charging), is_wired(power, plant, :power)
   require heat.is_laid_on(power.paths, plant), feeds_only(plant.components, plant.racks, id, switch)
   require plant.components.get(switch)?.role is some(:junction(_))
   claim carried_by(power.ledger.promises, id) == drawn_from(power.ledger.promises, switch, id)
