@@ -14,7 +14,7 @@ pub spec fn feeds_only(components: [Component], racks: [Rack], id: Size, switch:
 spec fn is_battery_on(components: [Component], id: Size, switch: Size) -> Bool {
   components.get(id)?.role is some(:battery(_, _))
     and components.get(switch) is some(bus)
-    and bus.role is :junction(true)
+    and bus.role is :switch(:sharing)
     and bus.inputs.has(id)
 }
 
@@ -111,7 +111,7 @@ fn switches_of_modules(components: [Component], racks: [Rack]) -> List<Size?> {
       }
     }
 
-    if component.role is not :junction(true) { continue }
+    if component.role is not :switch(:sharing) { continue }
     for id in component.inputs {
       if components[id].role is :battery(_, _) { switches[id] = user }
     }

@@ -14,10 +14,16 @@ pub type Joules = Int where 0 <= it <= 3_600_000_000_000_000
 
 pub data Load { watts: Watts, cords: List<Size> }
 
+// How a switch uses its live inputs.
+pub type Mode =
+  | transfer  // only the first
+  | parallel  // all of them, filling each before the next
+  | sharing   // all of them, dividing each load equally
+
 pub type Role =
   | grid
-  | transfer                // uses one input at a time
-  | junction(shares: Bool)  // uses all of its inputs
+  | cable  // any feed that isn't a grid connection
+  | switch(Mode)
   | generator(start_seconds: Seconds, fuel: Joules?)
   | battery(holds: Joules, charge_watts: Watts)
   | cooler(Load)
@@ -101,14 +107,19 @@ pub spec fn is_listed(site: Site, names: [Text], part: Component) -> Bool {
     :feed => any it in site.feeds {
       part.name == it.name and part.rating == it.watts and match it.from {
         none => part.role is :grid and part.inputs.is_empty()
-        some(from) => part.role is :junction(false) and stand_for(names, part.inputs, [from])
+        some(from) => part.role is :cable and stand_for(names, part.inputs, [from])
       }
     }
     :switch => any it in site.switches {
       part.name == it.name
         and part.rating == it.watts
         and stand_for(names, part.inputs, it.from)
-        and if it.parallel { part.role == :junction(it.share) } else { part.role is :transfer }
+        and part.role is :switch(mode)
+        and match mode {
+          :transfer => not it.parallel
+          :parallel => it.parallel and not it.share
+          :sharing => it.parallel and it.share
+        }
     }
     :generator => any it in site.generators {
       part.name == it.name
@@ -274,7 +285,7 @@ fn link_components(site: Site, directory: Directory) -> List<Component> {
     name: feed.name,
     kind: :feed,
     rating: feed.watts,
-    role: if feed.from is none { :grid } else { :junction(false) },
+    role: if feed.from is none { :grid } else { :cable },
     inputs: if feed.from is some(from) { directory.power(feed.name, [from]) } else { [] },
   })
 
@@ -282,7 +293,7 @@ fn link_components(site: Site, directory: Directory) -> List<Component> {
     name: switch.name,
     kind: :switch,
     rating: switch.watts,
-    role: role_of(switch),
+    role: :switch(mode_of(switch)),
     inputs: directory.power(switch.name, switch.from),
   })
 
@@ -318,8 +329,11 @@ fn link_components(site: Site, directory: Directory) -> List<Component> {
   feeds + switches + generators + batteries + coolers
 }
 
-fn role_of(switch: site.Switch) -> Role {
-  if switch.parallel { return :junction(switch.share) }
+fn mode_of(switch: site.Switch) -> Mode {
+  if switch.parallel {
+    return if switch.share { :sharing } else { :parallel }
+  }
+
   if switch.share { fail Problem.not_parallel(switch.name) }
   :transfer
 }

@@ -50,7 +50,7 @@ test "only a parallel switch can share its load" {
 
   site.switches[0].parallel = true
   plant = Plant.new(site)
-  expect plant.components[id(plant, "ats-a")].role == :junction(true)
+  expect plant.components[id(plant, "ats-a")].role == :switch(:sharing)
 }
 
 test "an excerpt is the plant of a site that has only those components and racks" {

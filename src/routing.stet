@@ -28,7 +28,7 @@ pub fn Paths.new(plant: Plant, conditions: [Condition]) -> Paths {
   var in_use = List<List<Size>>()
   for component in plant.components { in_use.push(supply.inputs_in_use(component, is_live)) }
   divides = List.filled_by(in_use.size, id => {
-    plant.components[id].role is :junction(true) and in_use[id].size > 1
+    plant.components[id].role is :switch(:sharing) and in_use[id].size > 1
   })
 
   Paths { is_live, in_use, has_sharing: divides.has(true), divides }
@@ -38,8 +38,8 @@ pub spec fn describes(paths: Paths, plant: Plant, conditions: [Condition]) -> Bo
   supply.is_traced(plant, conditions, paths.is_live) and every id, component in plant.components {
     (every input in paths.in_use[id] { component.inputs.has(input) })
       and (if paths.in_use[id].is_empty() and paths.is_live[id] { conditions[id] is :source })
-      and (if component.role is :transfer { paths.in_use[id].size <= 1 })
-      and paths.divides[id] == (component.role is :junction(true) and paths.in_use[id].size > 1)
+      and (if component.role is :switch(:transfer) { paths.in_use[id].size <= 1 })
+      and paths.divides[id] == (component.role is :switch(:sharing) and paths.in_use[id].size > 1)
       and supply.uses_live_inputs(component, paths.is_live, paths.in_use[id])
   }
 }

@@ -11,7 +11,7 @@ import ./plant { Component, Excerpt, Load, Plant, Positions, is_excerpt_of, posi
 
 // Whether a component only passes on the grid's power, or that of its inputs.
 pub spec fn only_conducts(component: Component) -> Bool {
-  component.role is :grid | :transfer | :junction(_)
+  component.role is :grid | :cable | :switch(_)
 }
 
 pub spec fn cord_ratings(plant: Plant, cords: [Size]) -> Int {
@@ -26,7 +26,7 @@ pub spec fn most_for_component(component: Component) -> Int {
   match component.role {
     :cooler(load) => load.watts
     :battery(_, charge_watts) => charge_watts
-    :grid | :transfer | :junction(_) | :generator(_, _) => 0
+    :grid | :cable | :switch(_) | :generator(_, _) => 0
   }
 }
 
@@ -114,7 +114,7 @@ fn may_be_common(plant: Plant, is_tight: [Bool]) -> List<Bool> {
   is_common
 }
 
-fn conducts(component: Component) -> Bool { component.role is :grid | :transfer | :junction(_) }
+fn conducts(component: Component) -> Bool { component.role is :grid | :cable | :switch(_) }
 
 // Groups what's connected without the common components.
 fn groups_in(connections: Graph, is_common: [Bool]) -> List<List<Int>> {
@@ -198,6 +198,6 @@ fn peak(plant: Plant) -> Int {
   for_racks + plant.components.sum(component => match component.role {
     :cooler(load) => load.watts
     :battery(_, charge_watts) => charge_watts
-    :grid | :transfer | :junction(_) | :generator(_, _) => 0
+    :grid | :cable | :switch(_) | :generator(_, _) => 0
   })
 }

@@ -9,7 +9,7 @@ pub spec fn has_grid_power(plant: Plant, dark: [Size], failed: Size?, id: Size) 
   component = plant.components.get(id) else return false
   failed != id and not dark.has(id) and match component.role {
     :grid => true
-    :transfer | :junction(_) | :battery(_, _) => any input in component.inputs {
+    :cable | :switch(_) | :battery(_, _) => any input in component.inputs {
       has_grid_power(plant, dark, failed, input)
     }
     :generator(_, _) | :cooler(_) => false
@@ -37,7 +37,7 @@ pub spec fn has_generator(
   component = plant.components.get(id) else return false
   failed != id and not dark.has(id) and match component.role {
     :generator(_, _) => is_dry.get(id) == false
-    :transfer | :junction(_) | :battery(_, _) => any input in component.inputs {
+    :cable | :switch(_) | :battery(_, _) => any input in component.inputs {
       has_generator(plant, dark, failed, is_dry, input)
     }
     :grid | :cooler(_) => false
@@ -58,8 +58,8 @@ pub spec fn turns_to(
 ) -> Bool {
   input = user.inputs.get(at) else return false
   is_wired_to_grid = has_grid_power(plant, [], none, input)
-  if user.role is :junction(true) and is_wired_to_grid { return true }
-  may_wait = user.role is :transfer and not is_wired_to_grid
+  if user.role is :switch(:sharing) and is_wired_to_grid { return true }
+  may_wait = user.role is :switch(:transfer) and not is_wired_to_grid
   every ahead in 0..at {
     not has_grid_power(plant, dark, failed, user.inputs[ahead])
       and not (may_wait and has_generator(plant, dark, failed, is_dry, user.inputs[ahead]))
@@ -99,7 +99,7 @@ pub fn on_grid_alone(plant: Plant, dark: [Size], failed: Size?) -> List<Conditio
     _ if failed == id => Condition.failed
     _ if dark.has(id) => Condition.blacked_out
     :grid => Condition.source
-    :transfer | :junction(_) | :battery(_, _) => Condition.relay
+    :cable | :switch(_) | :battery(_, _) => Condition.relay
     :generator(_, _) => Condition.stopped
     :cooler(_) => Condition.unpowered
   })
@@ -128,7 +128,7 @@ fn trace_sources(plant: Plant, dark: [Size], failed: Size?, is_dry: [Bool]) -> L
       :grid => Sources { is_wired_to_grid: true, has_grid_power: is_up }
       :generator(_, _) => Sources { has_generator: is_up and not is_dry[id] }
       :cooler(_) => Sources {}
-      :transfer | :junction(_) | :battery(_, _) => Sources {
+      :cable | :switch(_) | :battery(_, _) => Sources {
         is_wired_to_grid: component.inputs.any(input => sources[input].is_wired_to_grid),
         has_grid_power: is_up and component.inputs.any(input => sources[input].has_grid_power),
         has_generator: is_up and component.inputs.any(input => sources[input].has_generator),
@@ -148,7 +148,7 @@ pub fn called_on(plant: Plant, dark: [Size], failed: Size?, is_dry: [Bool]) -> L
 
   // A sharing switch never holds back an input that has a grid connection behind it.
   claim every id, switch in plant.components {
-    if switch.role is :junction(true) and result[id] and failed != id and not dark.has(id) {
+    if switch.role is :switch(:sharing) and result[id] and failed != id and not dark.has(id) {
       every input in switch.inputs {
         if has_grid_power(plant, [], none, input) { result[input] }
       }
@@ -180,19 +180,19 @@ pub fn called_on(plant: Plant, dark: [Size], failed: Size?, is_dry: [Bool]) -> L
       invariant grid_is_ahead
         == any ahead in 0..at { sources[component.inputs[ahead]].has_grid_power }
       invariant backups_wait
-        == (component.role is :transfer
+        == (component.role is :switch(:transfer)
           and any ahead in 0..at { sources[component.inputs[ahead]].has_generator })
 
       behind = sources[input]
       is_turned_to = if behind.is_wired_to_grid {
-        component.role is :junction(true) or not grid_is_ahead
+        component.role is :switch(:sharing) or not grid_is_ahead
       } else {
         not grid_is_ahead and not backups_wait
       }
 
       if is_turned_to { is_called[input] = true }
       if behind.has_grid_power { grid_is_ahead = true }
-      if component.role is :transfer and behind.has_generator { backups_wait = true }
+      if component.role is :switch(:transfer) and behind.has_generator { backups_wait = true }
     }
   }
 

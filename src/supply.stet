@@ -74,17 +74,17 @@ pub spec fn uses_live_inputs(component: plant.Component, is_live: [Bool], in_use
   opaque
 
   live = component.inputs.filter(input => is_live.get(input) == true)
-  in_use == if component.role is :transfer { live[..min(live.size, 1)] } else { live }
+  in_use == if component.role is :switch(:transfer) { live[..min(live.size, 1)] } else { live }
 }
 
 // The inputs that a component draws from. A battery that has none of these uses its store.
 pub fn inputs_in_use(component: plant.Component, is_live: [Bool]) -> List<Size> {
   claim every input in result { component.inputs.has(input) and is_live[input] }
   claim result.is_empty() == every input in component.inputs { not is_live[input] }
-  claim if component.role is :transfer { result.size <= 1 }
+  claim if component.role is :switch(:transfer) { result.size <= 1 }
   claim uses_live_inputs(component, is_live, result)
 
   var inputs = component.inputs.filter(input => is_live[input])
-  if component.role is :transfer { inputs.truncate(1) }
+  if component.role is :switch(:transfer) { inputs.truncate(1) }
   inputs
 }

@@ -129,7 +129,7 @@ pub spec fn is_connected(plant: Plant) -> Bool {
     not rack.load.cords.is_empty() and not rack.coolers.is_empty()
   })
     and every it in plant.components {
-      (if it.role is :transfer | :junction(_) { not it.inputs.is_empty() })
+      (if it.role is :cable | :switch(_) { not it.inputs.is_empty() })
         and if it.role is :cooler(load) { not load.cords.is_empty() }
     }
 }

@@ -274,7 +274,7 @@ fn State.conditions(
     _ if grid_conditions[id] is :failed => Condition.failed
     :battery(_, _) => if @is_empty(id) { Condition.relay } else { Condition.source }
     :generator(_, _) => @generator_condition(id, ready_at.get(id))
-    :grid | :transfer | :junction(_) | :cooler(_) => grid_conditions[id]
+    :grid | :cable | :switch(_) | :cooler(_) => grid_conditions[id]
   })
 }
 

@@ -16,7 +16,7 @@ pub spec fn is_behind(plant: Plant, id: Size, shared: Size) -> Bool {
 
   component = plant.components.get(id) else return false
   id == shared
-    or (component.role is :transfer | :junction(_)
+    or (component.role is :cable | :switch(_)
       and every input in component.inputs { is_behind(plant, input, shared) })
 }
 

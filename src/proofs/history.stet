@@ -30,7 +30,7 @@ pub spec fn capacity_of(component: Component) -> Joules? {
   match component.role {
     :battery(holds, _) => holds
     :generator(_, fuel) => fuel
-    :grid | :transfer | :junction(_) | :cooler(_) => none
+    :grid | :cable | :switch(_) | :cooler(_) => none
   }
 }
 
@@ -60,7 +60,7 @@ pub spec fn are_conditions_of(
       }
       _ if dark.has(id) => condition is :blacked_out
       :grid => condition is :source
-      :transfer | :junction(_) => condition is :relay
+      :cable | :switch(_) => condition is :relay
       :cooler(_) => condition is :unpowered
     }
   }

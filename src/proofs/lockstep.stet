@@ -24,7 +24,7 @@ pub spec fn is_listed_ahead(ids: [Size], first: Size, second: Size) -> Bool {
 // and are listed there in this order.
 pub spec fn are_twins(plant: Plant, switch: Size, first: Size, second: Size) -> Bool {
   plant.components.get(switch) is some(bus)
-    and bus.role is :junction(true)
+    and bus.role is :switch(:sharing)
     and is_listed_ahead(bus.inputs, first, second)
     and plant.components[first].role is :battery(_, _)
     and plant.components[second].role is :battery(_, _)
@@ -150,7 +150,7 @@ proof fn all_comes_by_switch(
 ) {
   require is_recharge_possible(plant, power, charging), is_wired(power, plant, :power)
   require heat.is_laid_on(power.paths, plant), feeds_only(plant.components, plant.racks, id, switch)
-  require plant.components.get(switch)?.role is some(:junction(_))
+  require plant.components.get(switch)?.role is some(:switch(_))
   claim carried_by(power.ledger.promises, id) == drawn_from(power.ledger.promises, switch, id)
   claim carried_by(charging, id) == drawn_from(charging, switch, id)
 
