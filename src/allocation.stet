@@ -1,7 +1,7 @@
-// Shares out a site's power and cooling at one instant.
+// Allocates a site's power and cooling at one instant.
 part proofs/allocation
 
-import ./heat { Plan, is_fair, is_laid_on, is_most_possible, is_sharing, watts_of }
+import ./heat { Plan, is_fair, is_laid_on, is_most_possible, is_way_to_cool, watts_of }
 import ./ledger { Ledger, Promise, User, given_to }
 import ./plant { Load, Plant }
 import ./routing {
@@ -113,7 +113,7 @@ pub spec fn blames_only_full_coolers(lacks: [Lack?], cooling: Service) -> Bool {
   }
 }
 
-// Whether some other sharing of the working coolers would cool the rack, and leave each of the
+// Whether some other use of the working coolers would cool the rack, and leave each of the
 // `earlier` racks all that it has.
 pub spec fn could_be_cooled(plant: Plant, cooling: Service, earlier: [Size], at: Size) -> Bool {
   opaque
@@ -121,7 +121,7 @@ pub spec fn could_be_cooled(plant: Plant, cooling: Service, earlier: [Size], at:
   at < plant.racks.size
     and has_live(cooling.paths, plant.racks[at].coolers)
     and any other: List<Promise> {
-      is_sharing(plant, cooling.paths, other)
+      is_way_to_cool(plant, cooling.paths, other)
         and given_to(other, :rack(at)) >= plant.racks[at].load.watts
         and every rack in earlier {
           given_to(other, :rack(rack)) >= given_to(cooling.ledger.promises, :rack(rack))
@@ -229,7 +229,7 @@ pub fn allocate(plant: Plant, conditions: [Condition], order: [Size]) -> Allocat
   Allocation { conditions: running, power, cooling, cooler_shortfalls, lacks }
 }
 
-// Shares out the cooling among the `powered` racks, and sets what each of those lacks.
+// Allocates the cooling to the `powered` racks, and sets what each of those lacks.
 fn cool(plant: Plant, running: [Condition], powered: [Size], edit lacks: List<Lack?>) -> Service {
   proved require lacks.size == plant.racks.size and running.size == plant.components.size
   proved require powered.all_distinct(at => at) and every at in powered { at < plant.racks.size }
@@ -248,7 +248,7 @@ fn cool(plant: Plant, running: [Condition], powered: [Size], edit lacks: List<La
   }
 
   var cooling = Service.new(plant, running), plan = Plan.new(plant, cooling.paths, powered)
-  spec shares = plan.shares
+  spec quotas = plan.quotas
   for place, at in powered {
     invariant every other, rack in plant.racks {
       if powered[..place].has(other) {
@@ -260,7 +260,7 @@ fn cool(plant: Plant, running: [Condition], powered: [Size], edit lacks: List<La
     }
 
     invariant every later in place..powered.size {
-      plan.shares[powered[later]] == shares[powered[later]]
+      plan.quotas[powered[later]] == quotas[powered[later]]
     }
 
     lacks[at] = if cooling.give_cooling(plant, edit plan, at) is some(shortfall) {
@@ -269,13 +269,13 @@ fn cool(plant: Plant, running: [Condition], powered: [Size], edit lacks: List<La
       none
     }
 
-    proof no_rack_exceeds_its_share(plant, running, cooling, shares, powered, place)
+    proof no_rack_exceeds_its_quota(plant, running, cooling, quotas, powered, place)
   }
 
   prove every place, at in powered {
     if lacks[at] is not none { not could_be_cooled(plant, cooling, powered[..place], at) }
   } by {
-    short_share_is_all_there_is(plant, cooling, shares, powered, place)
+    short_quota_is_all_there_is(plant, cooling, quotas, powered, place)
   }
 
   cooling
@@ -322,16 +322,16 @@ fn Service.give_cooling(edit self, plant: Plant, edit plan: Plan, at: Size) -> S
     and is_for_racks(self)
     and is_laid_on(@paths, plant)
   proved require plan.fits(plant, @paths, @ledger.spare)
-    and at < plan.shares.size
-    and plan.shares[at] is not none
+    and at < plan.quotas.size
+    and plan.quotas[at] is not none
   claim extends(old self, self) and is_wired(self, plant, :cooling)
   claim if result is none {
     is_served(self, :rack(at), plant.racks[at].coolers, plant.racks[at].load.watts)
   }
 
   claim if result is some(shortfall) { blames_only_full(shortfall, @ledger.spare) }
-  claim is_for_racks(self) and plan.shares == (old plan.shares).with_item_at(at, none)
-  claim result is none or is_short(plant, @paths, old plan.shares, at)
+  claim is_for_racks(self) and plan.quotas == (old plan.quotas).with_item_at(at, none)
+  claim result is none or is_short(plant, @paths, old plan.quotas, at)
 
   claim every user: User {
     given_to(@ledger.promises, user)
@@ -339,11 +339,11 @@ fn Service.give_cooling(edit self, plant: Plant, edit plan: Plan, at: Size) -> S
         + if user == :rack(at) { plant.racks[at].load.watts } else { 0 }
   }
 
-  // The rest of the plan still fits, unless the rack found more than its share.
-  spec share = watts_of(old plan.shares, at)
-  claim given_to(@ledger.promises, :rack(at)) >= share
+  // The rest of the plan still fits, unless the rack found more than its quota.
+  spec quota = watts_of(old plan.quotas, at)
+  claim given_to(@ledger.promises, :rack(at)) >= quota
   claim plan.fits(plant, @paths, @ledger.spare)
-    or (share < plant.racks[at].load.watts and given_to(@ledger.promises, :rack(at)) > share)
+    or (quota < plant.racks[at].load.watts and given_to(@ledger.promises, :rack(at)) > quota)
   claim every id, had in old @ledger.spare { @ledger.spare[id] <= had }
 
   rack = plant.racks[at]

@@ -1,4 +1,4 @@
-// How racks share their coolers.
+// How racks compete for their coolers.
 import random
 import ./faults { Fault }
 import ./grading { Weakness, grade_racks }

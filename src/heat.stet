@@ -1,4 +1,4 @@
-// Shares out the racks' heat among the working coolers.
+// Plans which of the working coolers take each rack's heat.
 //
 // A later rack may move an earlier one's heat, so all of it is planned before any is promised.
 part proofs/heat, proofs/booking
@@ -12,11 +12,11 @@ import ./plant { Plant }
 import ./routing { Paths, adds_routes, is_chain, is_complete }
 import ./site { Watts }
 
-// The watts that a rack gets, and the node of the network where they start.
-pub data Share { node: Size, watts: Watts }
+// The watts of cooling that a rack gets, and the node of the network where they start.
+pub data Quota { node: Size, watts: Watts }
 
 pub type Plan {
-  pub readonly shares: List<Share?>,  // none for a rack that has no power, or has been booked
+  pub readonly quotas: List<Quota?>,  // none for a rack that has no power, or has been booked
   unbooked: Traffic,                  // the heat on each link that isn't in the ledger yet
 }
 
@@ -32,13 +32,13 @@ pub spec fn is_laid_on(paths: Paths, plant: Plant) -> Bool {
   }
 }
 
-pub spec fn watts_of(shares: [Share?], at: Int) -> Int {
-  if shares.get(at) is some(some(share)) { share.watts } else { 0 }
+pub spec fn watts_of(quotas: [Quota?], at: Int) -> Int {
+  if quotas.get(at) is some(some(quota)) { quota.watts } else { 0 }
 }
 
-// Whether the promises are a way to share out the cooling. Each takes a rack's heat outside through
+// Whether the promises are a way to cool the racks. Each takes a rack's heat outside through
 // live coolers, and no cooler is over its rating.
-pub spec fn is_sharing(plant: Plant, paths: Paths, promises: [Promise]) -> Bool {
+pub spec fn is_way_to_cool(plant: Plant, paths: Paths, promises: [Promise]) -> Bool {
   (every promise in promises {
     promise.user is :rack(at)
       and at < plant.racks.size
@@ -46,31 +46,31 @@ pub spec fn is_sharing(plant: Plant, paths: Paths, promises: [Promise]) -> Bool 
   }) and every id, component in plant.components { carried_by(promises, id) <= component.rating }
 }
 
-// Whether no way of sharing gives a rack more than its share, while the `earlier` racks keep
+// Whether no way to cool gives a rack more than its quota, while the `earlier` racks keep
 // theirs.
 pub spec fn is_most_possible(
   plant: Plant,
   paths: Paths,
-  shares: [Share?],
+  quotas: [Quota?],
   earlier: [Size],
   at: Size,
 ) -> Bool {
   opaque
 
   every other: List<Promise> {
-    if is_sharing(plant, paths, other)
-        and every rack in earlier { given_to(other, :rack(rack)) >= watts_of(shares, rack) } {
-      given_to(other, :rack(at)) <= watts_of(shares, at)
+    if is_way_to_cool(plant, paths, other)
+        and every rack in earlier { given_to(other, :rack(rack)) >= watts_of(quotas, rack) } {
+      given_to(other, :rack(at)) <= watts_of(quotas, at)
     }
   }
 }
 
 // Whether each rack in turn has all of its watts, or else the most that it could have.
-pub spec fn is_fair(plant: Plant, paths: Paths, shares: [Share?], order: [Size]) -> Bool {
+pub spec fn is_fair(plant: Plant, paths: Paths, quotas: [Quota?], order: [Size]) -> Bool {
   every place, at in order {
     at < plant.racks.size
-      and (watts_of(shares, at) == plant.racks[at].load.watts
-        or is_most_possible(plant, paths, shares, order[..place], at))
+      and (watts_of(quotas, at) == plant.racks[at].load.watts
+        or is_most_possible(plant, paths, quotas, order[..place], at))
   }
 }
 
@@ -79,38 +79,38 @@ pub spec fn is_fair(plant: Plant, paths: Paths, shares: [Share?], order: [Size])
 pub fn Plan.new(plant: Plant, paths: Paths, powered: [Size]) -> Plan {
   proved require is_laid_on(paths, plant)
   proved require powered.all_distinct(at => at) and every at in powered { at < plant.racks.size }
-  claim is_fair(plant, paths, result.shares, powered)
-  claim result.shares.size == plant.racks.size
-    and every at in powered { result.shares[at] is not none }
+  claim is_fair(plant, paths, result.quotas, powered)
+  claim result.quotas.size == plant.racks.size
+    and every at in powered { result.quotas[at] is not none }
   claim result.fits(plant, paths, plant.components.map(component => component.rating))
 
   var network = cooling_network(plant, paths)
-  var shares = List<Share?>.filled(plant.racks.size, none), done = 0
+  var quotas = List<Quota?>.filled(plant.racks.size, none), done = 0
 
   // Racks of one zone that come one after another need only one search between them.
   while done < powered.size {
-    invariant are_shares_of(plant, shares, powered[..done])
-      and is_sent(plant, network.links, shares)
+    invariant are_quotas_of(plant, quotas, powered[..done])
+      and is_sent(plant, network.links, quotas)
 
     zone = plant.zones.of_rack[powered[done]]
     rest = powered[done..]
     run = rest[..rest.find_where(at => plant.zones.of_rack[at] != zone) else rest.size]
     spec links_before = network.links
-    spec shares_before = shares
+    spec quotas_before = quotas
     sent = network.send(zone_node(plant, zone), run.sum(at => plant.racks[at].load.watts))
-    divide(edit shares, plant, run, zone_node(plant, zone), sent)
+    fill_quotas(edit quotas, plant, run, zone_node(plant, zone), sent)
 
     proof same_links_same_network(plant, paths, links_before, network.links)
-    prove is_sent(plant, network.links, shares)
-    prove are_shares_of(plant, shares, powered[..done + run.size])
-    proof stays_fair(plant, paths, shares_before, shares, powered[..done])
+    prove is_sent(plant, network.links, quotas)
+    prove are_quotas_of(plant, quotas, powered[..done + run.size])
+    proof stays_fair(plant, paths, quotas_before, quotas, powered[..done])
     prove every place, at in run {
-      watts_of(shares, at) == plant.racks[at].load.watts
-        or is_most_possible(plant, paths, shares, powered[..done + place], at)
+      watts_of(quotas, at) == plant.racks[at].load.watts
+        or is_most_possible(plant, paths, quotas, powered[..done + place], at)
     } by {
-      if watts_of(shares, at) != plant.racks[at].load.watts {
-        prove every rack in 0..shares.size {
-          rack == at or powered[..done + place].has(rack) or watts_of(shares, rack) == 0
+      if watts_of(quotas, at) != plant.racks[at].load.watts {
+        prove every rack in 0..quotas.size {
+          rack == at or powered[..done + place].has(rack) or watts_of(quotas, rack) == 0
         }
 
         bottleneck_gives_most(
@@ -118,7 +118,7 @@ pub fn Plan.new(plant: Plant, paths: Paths, powered: [Size]) -> Plan {
           paths,
           network.links,
           network.is_reached,
-          shares,
+          quotas,
           powered[..done + place],
           at,
         )
@@ -129,59 +129,59 @@ pub fn Plan.new(plant: Plant, paths: Paths, powered: [Size]) -> Plan {
   }
 
   unbooked = network.carried()
-  proof sent_heat_gets_outside(plant, paths, network.links, shares, unbooked)
-  Plan { shares, unbooked }
+  proof sent_heat_gets_outside(plant, paths, network.links, quotas, unbooked)
+  Plan { quotas, unbooked }
 }
 
-// Fills the share of each rack of a `run` before the next.
-fn divide(edit shares: List<Share?>, plant: Plant, run: [Size], node: Size, watts: Int) {
-  proved require shares.size == plant.racks.size and run.all_distinct(at => at)
-  proved require every at in run { at < shares.size and shares[at] is none }
+// Fills the quota of each rack of a `run` before the next.
+fn fill_quotas(edit quotas: List<Quota?>, plant: Plant, run: [Size], node: Size, watts: Int) {
+  proved require quotas.size == plant.racks.size and run.all_distinct(at => at)
+  proved require every at in run { at < quotas.size and quotas[at] is none }
   proved require 0 <= watts <= run.sum(at => needs(plant, at))
-  claim shares.size == (old shares).size
-  claim every at, share in shares {
+  claim quotas.size == (old quotas).size
+  claim every at, quota in quotas {
     if run.has(at) {
-      share is some(it) and it.node == node and it.watts <= needs(plant, at)
+      quota is some(it) and it.node == node and it.watts <= needs(plant, at)
     } else {
-      share == (old shares)[at]
+      quota == (old quotas)[at]
     }
   }
 
   claim every other: Int {
-    shared_at(shares, other) == shared_at(old shares, other) + if other == node { watts } else { 0 }
+    quotas_at(quotas, other) == quotas_at(old quotas, other) + if other == node { watts } else { 0 }
   }
 
   claim every place, at in run {
-    watts_of(shares, at) == needs(plant, at)
+    watts_of(quotas, at) == needs(plant, at)
       or (watts < run.sum(each => needs(plant, each))
-        and every later in place + 1..run.size { watts_of(shares, run[later]) == 0 })
+        and every later in place + 1..run.size { watts_of(quotas, run[later]) == 0 })
   }
 
   var left = watts
   for place, at in run {
     invariant left == max(watts - run[..place].sum(each => needs(plant, each)), 0)
-    invariant every rack, share in shares {
+    invariant every rack, quota in quotas {
       if run[..place].has(rack) {
-        share is some(it) and it.node == node and it.watts <= needs(plant, rack)
+        quota is some(it) and it.node == node and it.watts <= needs(plant, rack)
       } else {
-        share == (old shares)[rack]
+        quota == (old quotas)[rack]
       }
     }
 
     invariant every other: Int {
-      shared_at(shares, other)
-        == shared_at(old shares, other) + if other == node { watts - left } else { 0 }
+      quotas_at(quotas, other)
+        == quotas_at(old quotas, other) + if other == node { watts - left } else { 0 }
     }
 
     invariant every short in 0..place {
-      watts_of(shares, run[short]) == needs(plant, run[short])
+      watts_of(quotas, run[short]) == needs(plant, run[short])
         or (watts < run[..place].sum(each => needs(plant, each))
-          and every later in short + 1..place { watts_of(shares, run[later]) == 0 })
+          and every later in short + 1..place { watts_of(quotas, run[later]) == 0 })
     }
 
-    share = min(left, plant.racks[at].load.watts)
-    shares[at] = Share { node, watts: share }
-    left -= share
+    quota = min(left, plant.racks[at].load.watts)
+    quotas[at] = Quota { node, watts: quota }
+    left -= quota
   }
 }
 
@@ -244,43 +244,44 @@ fn link_to_coolers(edit network: Network, plant: Plant, paths: Paths, from: Size
   }
 }
 
-// Whether each share that's still to be booked has a way outside, which `spare` has room for.
+// Whether each quota that's still to be booked has a way outside, which `spare` has room for.
 pub spec fn Plan.fits(self, plant: Plant, paths: Paths, spare: [Watts]) -> Bool {
   opaque
 
   has_ways_out(plant, paths, @unbooked)
-    and has_room(plant, @unbooked, spare)
-    and starts_at_zones(plant, @shares)
+    and fits_in_spare(plant, @unbooked, spare)
+    and starts_at_zones(plant, @quotas)
     and every zone in 0..plant.zones.coolers.size {
-      shared_at(@shares, zone_of(plant, zone)) <= out_of(@unbooked, zone_of(plant, zone))
+      quotas_at(@quotas, zone_of(plant, zone)) <= out_of(@unbooked, zone_of(plant, zone))
     }
 }
 
-// Promises a rack its share, and returns how many watts that is.
+// Promises a rack its quota, and returns how many watts that is.
 pub fn Plan.book(edit self, plant: Plant, paths: Paths, edit ledger: Ledger, at: Size) -> Watts {
   proved require is_laid_on(paths, plant) and @fits(plant, paths, ledger.spare)
-  proved require at < @shares.size and @shares[at] is not none
+  proved require at < @quotas.size and @quotas[at] is not none
   claim never panics
   claim terminates
   claim @fits(plant, paths, ledger.spare)
-  claim @shares == (old @shares).with_item_at(at, none) and result == watts_of(old @shares, at)
+  claim @quotas == (old @quotas).with_item_at(at, none) and result == watts_of(old @quotas, at)
   claim ledger.capacity == old ledger.capacity
   claim adds_routes(old ledger.promises, ledger.promises, paths, :rack(at), plant.racks[at].coolers)
   claim given_to(ledger.promises, :rack(at)) == given_to(old ledger.promises, :rack(at)) + result
 
-  share = @shares[at].take() else panic("only a powered rack is cooled")
+  quota = @quotas[at].take() else panic("only a powered rack is cooled")
   coolers = plant.racks[at].coolers
-  var missing = share.watts
+  var missing = quota.watts
   while missing > 0 {
     invariant given_to(ledger.promises, :rack(at)) + missing
-      == given_to(old ledger.promises, :rack(at)) + share.watts
+      == given_to(old ledger.promises, :rack(at)) + quota.watts
     invariant ledger.capacity == old ledger.capacity
     invariant adds_routes(old ledger.promises, ledger.promises, paths, :rack(at), coolers)
-    invariant @shares == (old @shares).with_item_at(at, none)
-    invariant has_ways_out(plant, paths, @unbooked) and has_room(plant, @unbooked, ledger.spare)
+    invariant @quotas == (old @quotas).with_item_at(at, none)
+    invariant has_ways_out(plant, paths, @unbooked)
+      and fits_in_spare(plant, @unbooked, ledger.spare)
     invariant every zone in 0..plant.zones.coolers.size {
       node = zone_of(plant, zone)
-      shared_at(@shares, node) + (if node == share.node { missing } else { 0 })
+      quotas_at(@quotas, node) + (if node == quota.node { missing } else { 0 })
         <= out_of(@unbooked, node)
     }
 
@@ -289,11 +290,11 @@ pub fn Plan.book(edit self, plant: Plant, paths: Paths, edit ledger: Ledger, at:
     spec before = @unbooked
     spec spare = ledger.spare
     proof zone_is_linked(plant, paths, before, at)
-    route = planned_route(@unbooked, proof_only(plant), paths, share.node, coolers)
-    watts = take_from_links(edit @unbooked, share.node, route, missing)
-    proof taking_keeps_ways_out(plant, paths, before, @unbooked, share.node, route, watts)
+    route = planned_route(@unbooked, proof_only(plant), paths, quota.node, coolers)
+    watts = take_from_links(edit @unbooked, quota.node, route, missing)
+    proof taking_keeps_ways_out(plant, paths, before, @unbooked, quota.node, route, watts)
     prove every id in route {
-      watts <= spare[id] and is_taken(before, @unbooked, share.node, route, watts)
+      watts <= spare[id] and is_taken(before, @unbooked, quota.node, route, watts)
     }
 
     booked = ledger.promise(:rack(at), watts, route)
@@ -301,7 +302,7 @@ pub fn Plan.book(edit self, plant: Plant, paths: Paths, edit ledger: Ledger, at:
     missing -= booked
   }
 
-  share.watts
+  quota.watts
 }
 
 // Follows the heat that isn't booked yet, from `node` until it's outside.

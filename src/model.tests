@@ -4,7 +4,7 @@ import ./faults { Fault, Trouble }
 import ./site { Battery, Name, Site }
 import ./timeline { Interruption }
 
-// Which coolers are full depends on how the heat is shared, and the model doesn't choose a way. So
+// Which coolers are full depends on where the heat is sent, and the model doesn't choose a way. So
 // `faults` leaves out overloaded coolers, and `working_coolers` is there to judge those by.
 pub data Outage { second: Int, is_cooling: Bool, faults: List<Fault>, working_coolers: Set<Text> }
 
@@ -294,9 +294,9 @@ fn Model.leads_outside(self, name: Str, closed: [Name]) -> Bool {
   @inputs[name].is_empty() or @inputs[name].any(input => @leads_outside(input, closed))
 }
 
-// The most of the racks' `heat` that any way of sharing removes. No sharing is tried. Any set of
+// The most of the racks' `heat` that any way to cool removes. No way is tried. Any set of
 // coolers gives a limit: their ratings, plus the heat of the racks that can avoid them all. By the
-// max-flow min-cut theorem, some sharing reaches the lowest of those limits.
+// max-flow min-cut theorem, some way reaches the lowest of those limits.
 fn Model.most_removed(self, heat: Map<Text, Int>) -> Int {
   var sets: List<List<Name>> = [[]]
   for it in @site.coolers { sets.append(sets.map(set => set + [it.name])) }

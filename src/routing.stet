@@ -172,7 +172,7 @@ pub fn Paths.draw(
 }
 
 // Powers a load in full or not at all. As redundant power supplies do, it draws equally on its live
-// cords. A cord that can't carry its share is dropped, and the others take over.
+// cords. A cord that can't carry its part is dropped, and the others take over.
 pub fn Paths.power(self, edit ledger: Ledger, user: User, load: Load) -> Shortfall? {
   claim ledger.capacity == old ledger.capacity
   claim adds_routes(old ledger.promises, ledger.promises, self, user, load.cords)
@@ -189,7 +189,7 @@ pub fn Paths.power(self, edit ledger: Ledger, user: User, load: Load) -> Shortfa
   while not cords.is_empty() {
     invariant every cord in cords { load.cords.has(cord) and @is_live[cord] }
 
-    (at, shortfall) = @share_equally(edit ledger, user, cords, load.watts) else return none
+    (at, shortfall) = @draw_on_cords(edit ledger, user, cords, load.watts) else return none
     ledger.withdraw_after(count_before)
     _ = cords.remove(at)
     full.extend(shortfall.full)
@@ -198,9 +198,9 @@ pub fn Paths.power(self, edit ledger: Ledger, user: User, load: Load) -> Shortfa
   Shortfall { full }
 }
 
-// Stops at the first cord that falls short, and returns its position. Odd watts go to the first
-// cords.
-fn Paths.share_equally(
+// Draws equally on the cords, with odd watts on the first. It stops at the first cord that falls
+// short, and returns its position.
+fn Paths.draw_on_cords(
   self,
   edit ledger: Ledger,
   user: User,
@@ -221,9 +221,9 @@ fn Paths.share_equally(
     invariant given_to(ledger.promises, user) + missing
       == given_to(old ledger.promises, user) + watts
 
-    share = missing.ceil_div(cords.size - at)
-    if @draw(edit ledger, since, user, [cord], share) is some(shortfall) { return (at, shortfall) }
-    missing -= share
+    part = missing.ceil_div(cords.size - at)
+    if @draw(edit ledger, since, user, [cord], part) is some(shortfall) { return (at, shortfall) }
+    missing -= part
   }
 
   none

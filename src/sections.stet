@@ -70,7 +70,7 @@ pub fn split(plant: Plant) -> List<Excerpt> {
   loop {
     groups = groups_in(connections, may_be_common(plant, is_tight))
     sections = groups.map(members => section_for(plant, connections, members))
-    tight = too_small_to_share(plant, sections)
+    tight = tight_components(plant, sections)
     if tight.is_empty() { return sections }
     for id in tight {
       if is_tight[id] {
@@ -148,7 +148,7 @@ fn section_for(plant: Plant, connections: Graph, members: [Int]) -> Excerpt {
 }
 
 // The components that are in several of the sections, and that those might fill.
-fn too_small_to_share(plant: Plant, sections: [Excerpt]) -> List<Size> {
+fn tight_components(plant: Plant, sections: [Excerpt]) -> List<Size> {
   proved require every section in sections { is_excerpt_of(section, plant) }
   claim if result.is_empty() { are_sections_of(sections, plant) }
 

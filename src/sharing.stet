@@ -154,7 +154,7 @@ fn Paths.divide(self, spare: [Watts], earlier: [Promise], take whole: Promise) -
   spec start = whole.route[0]
   proof leg_keeps_even(self, spare, earlier, whole)
   var parts: List<Promise> = [whole]
-  while parts.map(part => end_of(part.route)).filter(id => @divides[id]).max() is some(switch) {
+  while parts.map(part => last_hop(part.route)).filter(id => @divides[id]).max() is some(switch) {
     invariant are_begun(self, user, start, parts) and total_of(parts) == old whole.watts
 
     @divide_at(switch, spare, earlier, edit parts)
@@ -182,7 +182,7 @@ fn Paths.divide_at(
 
   legs = @legs_with_room(switch, spare)
   had = legs.map(leg => drawn(earlier, switch, leg[0]) + drawn(parts, switch, leg[0]))
-  total = had.sum() + parts.sum(part => if end_of(part.route) == switch { part.watts } else { 0 })
+  total = had.sum() + parts.sum(part => if last_hop(part.route) == switch { part.watts } else { 0 })
   for at, leg in legs {
     invariant every done in 0..at {
       drawn_from(earlier, switch, legs[done][0]) + drawn_from(parts, switch, legs[done][0])
@@ -246,7 +246,7 @@ fn Paths.send_on(self, edit parts: List<Promise>, switch: Size, leg: Route, watt
       }
     }
 
-    at = parts.find_where(part => end_of(part.route) == switch)
+    at = parts.find_where(part => last_hop(part.route) == switch)
       else panic("the shares add up to what came to the switch")
     prove every from: Size, to: Size {
       if @divides.get(from) == true {
@@ -278,4 +278,4 @@ fn has_step(route: Route, from: Size, to: Size) -> Bool {
   route.find(from) is some(at) and route.get(at + 1) == to
 }
 
-fn end_of(route: [Size]) -> Size { route[route.size - 1] }
+fn last_hop(route: [Size]) -> Size { route[route.size - 1] }

@@ -1,4 +1,11 @@
 // Takes each section of a site up the grades by itself, and gives the results for the whole site.
+//
+// - A Plant is the site's equipment, linked by number.
+// - A section is a part of the plant that can't affect the rest. sections.stet finds them.
+// - An Excerpt holds one section, as a smaller plant with its own numbers. It also has the number
+//   that each of those components and racks has in the whole plant.
+// - A Study runs trials on one plant. Here that's an excerpt's, with the site's schedule.
+// - A Survey is the whole plant, with an excerpt and a study for each section.
 part proofs/survey
 
 import ./ladder { Stop, Study, Trial, asks_for }

@@ -109,7 +109,7 @@ pub fn follow(
 // What's kept of an allocation.
 data Known { loading: Loading, allocation: ProofOnly<Allocation> }
 
-// How power was shared out during a step.
+// Where power went during a step.
 data Step { allocation: ProofOnly<Allocation>, charging: ProofOnly<List<Promise>> }
 
 // Runs in these conditions until `end` or a store's next event, and records what they interrupt.

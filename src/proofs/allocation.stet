@@ -23,9 +23,9 @@ spec fn is_part_of(part: [Size], order: [Size]) -> Bool {
   }
 }
 
-spec fn is_short(plant: Plant, paths: Paths, shares: [heat.Share?], at: Size) -> Bool {
+spec fn is_short(plant: Plant, paths: Paths, quotas: [heat.Quota?], at: Size) -> Bool {
   at < plant.racks.size
-    and (watts_of(shares, at) < plant.racks[at].load.watts
+    and (watts_of(quotas, at) < plant.racks[at].load.watts
       or not has_live(paths, plant.racks[at].coolers))
 }
 
@@ -33,41 +33,41 @@ spec fn is_for_racks(service: Service) -> Bool {
   every promise in service.ledger.promises { promise.user is :rack(_) }
 }
 
-proof fn no_rack_exceeds_its_share(
+proof fn no_rack_exceeds_its_quota(
   plant: Plant,
   running: [Condition],
   cooling: Service,
-  shares: [heat.Share?],
+  quotas: [heat.Quota?],
   powered: [Size],
   place: Size,
 ) {
   require is_faithful(cooling, plant, running),
     is_wired(cooling, plant, :cooling),
     is_for_racks(cooling)
-  require is_fair(plant, cooling.paths, shares, powered), place < powered.size
+  require is_fair(plant, cooling.paths, quotas, powered), place < powered.size
   require every at in powered[..place] {
-    given_to(cooling.ledger.promises, :rack(at)) >= watts_of(shares, at)
+    given_to(cooling.ledger.promises, :rack(at)) >= watts_of(quotas, at)
   }
 
-  claim watts_of(shares, powered[place]) == plant.racks[powered[place]].load.watts
-    or given_to(cooling.ledger.promises, :rack(powered[place])) <= watts_of(shares, powered[place])
+  claim watts_of(quotas, powered[place]) == plant.racks[powered[place]].load.watts
+    or given_to(cooling.ledger.promises, :rack(powered[place])) <= watts_of(quotas, powered[place])
 
-  prove is_sharing(plant, cooling.paths, cooling.ledger.promises)
+  prove is_way_to_cool(plant, cooling.paths, cooling.ledger.promises)
 }
 
-proof fn short_share_is_all_there_is(
+proof fn short_quota_is_all_there_is(
   plant: Plant,
   cooling: Service,
-  shares: [heat.Share?],
+  quotas: [heat.Quota?],
   powered: [Size],
   place: Size,
 ) {
-  require is_fair(plant, cooling.paths, shares, powered)
+  require is_fair(plant, cooling.paths, quotas, powered)
   require every at in powered {
-    given_to(cooling.ledger.promises, :rack(at)) >= watts_of(shares, at)
+    given_to(cooling.ledger.promises, :rack(at)) >= watts_of(quotas, at)
   }
 
-  require place < powered.size, is_short(plant, cooling.paths, shares, powered[place])
+  require place < powered.size, is_short(plant, cooling.paths, quotas, powered[place])
   claim not could_be_cooled(plant, cooling, powered[..place], powered[place])
 }
 

@@ -30,14 +30,14 @@ spec fn has_ways_out(plant: Plant, paths: Paths, traffic: Traffic) -> Bool {
     }
 }
 
-spec fn has_room(plant: Plant, traffic: Traffic, spare: [Watts]) -> Bool {
+spec fn fits_in_spare(plant: Plant, traffic: Traffic, spare: [Watts]) -> Bool {
   spare.size == plant.components.size
     and every id, watts in spare { into(traffic, inlet_of(id)) <= watts }
 }
 
-spec fn starts_at_zones(plant: Plant, shares: [Share?]) -> Bool {
-  shares.size == plant.racks.size and every at, share in shares {
-    if share is some(it) { it.node == node_of(plant, at) }
+spec fn starts_at_zones(plant: Plant, quotas: [Quota?]) -> Bool {
+  quotas.size == plant.racks.size and every at, quota in quotas {
+    if quota is some(it) { it.node == node_of(plant, at) }
   }
 }
 
@@ -121,12 +121,12 @@ proof fn heat_passes_through(
   plant: Plant,
   paths: Paths,
   links: [Link],
-  shares: [Share?],
+  quotas: [Quota?],
   id: Size,
 ) {
   require is_network_of(plant, paths, links),
-    is_sent(plant, links, shares),
-    starts_at_zones(plant, shares)
+    is_sent(plant, links, quotas),
+    starts_at_zones(plant, quotas)
   require id < plant.components.size, every link in links { link.carried <= link.limit }
   claim carried_to(links, inlet_of(id)) <= carried_from(links, outlet_of(id))
   claim carried_to(links, inlet_of(id)) <= plant.components[id].rating
@@ -144,24 +144,24 @@ proof fn sent_heat_gets_outside(
   plant: Plant,
   paths: Paths,
   links: [Link],
-  shares: [Share?],
+  quotas: [Quota?],
   traffic: Traffic,
 ) {
   require is_laid_on(paths, plant),
     is_network_of(plant, paths, links),
     is_traffic_on(traffic, links)
-  require is_sent(plant, links, shares), starts_at_zones(plant, shares)
+  require is_sent(plant, links, quotas), starts_at_zones(plant, quotas)
   require every link in links { link.carried <= link.limit }
   claim has_ways_out(plant, paths, traffic)
-  claim has_room(plant, traffic, plant.components.map(component => component.rating))
+  claim fits_in_spare(plant, traffic, plant.components.map(component => component.rating))
   claim every zone in 0..plant.zones.coolers.size {
-    shared_at(shares, zone_of(plant, zone)) <= out_of(traffic, zone_of(plant, zone))
+    quotas_at(quotas, zone_of(plant, zone)) <= out_of(traffic, zone_of(plant, zone))
   }
 
   prove every id, component in plant.components {
     into(traffic, inlet_of(id)) <= min(out_of(traffic, outlet_of(id)), component.rating)
   } by {
-    heat_passes_through(plant, paths, links, shares, id)
+    heat_passes_through(plant, paths, links, quotas, id)
   }
 
   prove every id in plant.coolers {

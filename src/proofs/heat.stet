@@ -1,8 +1,8 @@
 // Why a rack that the network turns away couldn't have had more cooling in any other way.
 //
-// Its node is inside a bottleneck, whose links out are all full. The racks inside have shares that
-// add up to those links' limits. Any other sharing also has to take their heat through the coolers
-// of those links, so it can't give them more between them.
+// Its node is inside a bottleneck, whose links out are all full. The racks inside have quotas that
+// add up to those links' limits. Any other way to cool also has to take their heat through the
+// coolers of those links, so it can't give them more between them.
 part of heat
 
 spec fn inlet_of(cooler: Int) -> Int { 2 * cooler + 1 }
@@ -17,7 +17,7 @@ spec fn cooler_of(link: Link) -> Int {
   ((if link.to == sink { link.from } else { link.to }) - 1) / 2
 }
 
-spec fn is_rated(plant: Plant, link: Link) -> Bool {
+spec fn has_cooler_rating(plant: Plant, link: Link) -> Bool {
   0 <= cooler_of(link) < plant.components.size
     and link.limit == plant.components[cooler_of(link)].rating
 }
@@ -64,7 +64,9 @@ spec fn is_unused(plant: Plant, paths: Paths, network: Network) -> Bool {
   network.is_reached.size == node_count(plant)
     and not network.is_reached.has(true)
     and every link in network.links {
-      link.carried == 0 and is_rated(plant, link) and is_step(plant, paths, link.from, link.to)
+      link.carried == 0
+        and has_cooler_rating(plant, link)
+        and is_step(plant, paths, link.from, link.to)
     }
 }
 
@@ -73,7 +75,7 @@ spec fn is_network_of(plant: Plant, paths: Paths, links: [Link]) -> Bool {
   opaque
 
   (every link in links {
-    is_rated(plant, link) and is_step(plant, paths, link.from, link.to)
+    has_cooler_rating(plant, link) and is_step(plant, paths, link.from, link.to)
   })
     and (every id, component in plant.components {
       limit_from(links, inlet_of(id)) <= component.rating
@@ -84,23 +86,23 @@ spec fn is_network_of(plant: Plant, paths: Paths, links: [Link]) -> Bool {
     and every id in plant.coolers { links_cooler(links, paths, id) }
 }
 
-spec fn shared_at(shares: [Share?], node: Int) -> Int {
-  shares.sum(share => if share is some(it) and it.node == node { it.watts } else { 0 })
+spec fn quotas_at(quotas: [Quota?], node: Int) -> Int {
+  quotas.sum(quota => if quota is some(it) and it.node == node { it.watts } else { 0 })
 }
 
-// Whether just these racks have shares, and each starts at its zone.
-spec fn are_shares_of(plant: Plant, shares: [Share?], racks: [Size]) -> Bool {
-  shares.size == plant.racks.size and every at, share in shares {
-    (share is not none) == racks.has(at)
-      and if share is some(it) {
+// Whether just these racks have quotas, and each starts at its zone.
+spec fn are_quotas_of(plant: Plant, quotas: [Quota?], racks: [Size]) -> Bool {
+  quotas.size == plant.racks.size and every at, quota in quotas {
+    (quota is not none) == racks.has(at)
+      and if quota is some(it) {
         it.node == node_of(plant, at) and it.watts <= needs(plant, at)
       }
   }
 }
 
-// Whether the links carry the shares to the sink, and nothing else.
-spec fn is_sent(plant: Plant, links: [Link], shares: [Share?]) -> Bool {
-  every node in 1..node_count(plant) { sent_by(links, node) == shared_at(shares, node) }
+// Whether the links carry the quotas to the sink, and nothing else.
+spec fn is_sent(plant: Plant, links: [Link], quotas: [Quota?]) -> Bool {
+  every node in 1..node_count(plant) { sent_by(links, node) == quotas_at(quotas, node) }
 }
 
 proof fn same_links_same_network(plant: Plant, paths: Paths, before: [Link], after: [Link]) {
@@ -108,7 +110,7 @@ proof fn same_links_same_network(plant: Plant, paths: Paths, before: [Link], aft
   claim is_network_of(plant, paths, after)
 }
 
-proof fn stays_fair(plant: Plant, paths: Paths, before: [Share?], after: [Share?], order: [Size]) {
+proof fn stays_fair(plant: Plant, paths: Paths, before: [Quota?], after: [Quota?], order: [Size]) {
   require is_fair(plant, paths, before, order)
   require every at in order { watts_of(after, at) == watts_of(before, at) }
   claim is_fair(plant, paths, after, order)
@@ -136,24 +138,24 @@ spec fn carried_out(links: [Link], inside: [Bool], end: Int) -> Int {
   })
 }
 
-spec fn shared_in(shares: [Share?], inside: [Bool], end: Int) -> Int {
-  shares.sum(share => if share is some(it) and it.node < end and is_in(inside, it.node) {
+spec fn quotas_in(quotas: [Quota?], inside: [Bool], end: Int) -> Int {
+  quotas.sum(quota => if quota is some(it) and it.node < end and is_in(inside, it.node) {
     it.watts
   } else {
     0
   })
 }
 
-proof fn shares_are_carried_out(links: [Link], shares: [Share?], inside: [Bool], end: Int) {
+proof fn quotas_are_carried_out(links: [Link], quotas: [Quota?], inside: [Bool], end: Int) {
   require every node in 0..end {
-    if is_in(inside, node) { sent_by(links, node) == shared_at(shares, node) }
+    if is_in(inside, node) { sent_by(links, node) == quotas_at(quotas, node) }
   }
 
   decreases max(end, 0)
-  claim carried_out(links, inside, end) == shared_in(shares, inside, end)
+  claim carried_out(links, inside, end) == quotas_in(quotas, inside, end)
 
   if end > 0 {
-    shares_are_carried_out(links, shares, inside, end - 1)
+    quotas_are_carried_out(links, quotas, inside, end - 1)
     if is_in(inside, end - 1) {
       prove carried_out(links, inside, end)
         == carried_out(links, inside, end - 1) + sent_by(links, end - 1)
@@ -221,7 +223,7 @@ spec fn given_in(plant: Plant, promises: [Promise], inside: [Bool], end: Int) ->
   )
 }
 
-proof fn no_sharing_passes_the_limit(
+proof fn no_way_passes_the_limit(
   plant: Plant,
   paths: Paths,
   links: [Link],
@@ -229,7 +231,7 @@ proof fn no_sharing_passes_the_limit(
   other: [Promise],
 ) {
   require is_laid_on(paths, plant), is_network_of(plant, paths, links), not is_in(inside, sink)
-  require is_sharing(plant, paths, other)
+  require is_way_to_cool(plant, paths, other)
   claim given_in(plant, other, inside, plant.racks.size) <= limit_out(links, inside)
 
   prove every promise in other {
@@ -259,27 +261,27 @@ proof fn no_sharing_passes_the_limit(
   }
 }
 
-// If every other rack keeps its share, whatever one rack gains is gained by those inside as a
+// If every other rack keeps its quota, whatever one rack gains is gained by those inside as a
 // whole.
 proof fn gain_adds_up(
   plant: Plant,
-  shares: [Share?],
+  quotas: [Quota?],
   inside: [Bool],
   other: [Promise],
   at: Size,
   end: Size,
 ) {
-  require end <= shares.size, is_in(inside, node_of(plant, at))
-  require every rack, share in shares {
-    (if share is some(it) { it.node == node_of(plant, rack) })
-      and (rack == at or given_to(other, :rack(rack)) >= watts_of(shares, rack))
+  require end <= quotas.size, is_in(inside, node_of(plant, at))
+  require every rack, quota in quotas {
+    (if quota is some(it) { it.node == node_of(plant, rack) })
+      and (rack == at or given_to(other, :rack(rack)) >= watts_of(quotas, rack))
   }
 
   decreases end
-  claim given_in(plant, other, inside, end) - shared_in(shares[..end], inside, inside.size)
-    >= if at < end { given_to(other, :rack(at)) - watts_of(shares, at) } else { 0 }
+  claim given_in(plant, other, inside, end) - quotas_in(quotas[..end], inside, inside.size)
+    >= if at < end { given_to(other, :rack(at)) - watts_of(quotas, at) } else { 0 }
 
-  if end > 0 { gain_adds_up(plant, shares, inside, other, at, end - 1) }
+  if end > 0 { gain_adds_up(plant, quotas, inside, other, at, end - 1) }
 }
 
 proof fn bottleneck_gives_most(
@@ -287,35 +289,35 @@ proof fn bottleneck_gives_most(
   paths: Paths,
   links: [Link],
   inside: [Bool],
-  shares: [Share?],
+  quotas: [Quota?],
   earlier: [Size],
   at: Size,
 ) {
   require is_laid_on(paths, plant),
     is_network_of(plant, paths, links),
-    is_sent(plant, links, shares)
+    is_sent(plant, links, quotas)
   require is_bottleneck(links, inside),
     inside.size == node_count(plant),
     is_in(inside, node_of(plant, at))
-  require at < shares.size == plant.racks.size
-  require every rack, share in shares {
-    (if share is some(it) { it.node == node_of(plant, rack) })
-      and (rack == at or earlier.has(rack) or watts_of(shares, rack) == 0)
+  require at < quotas.size == plant.racks.size
+  require every rack, quota in quotas {
+    (if quota is some(it) { it.node == node_of(plant, rack) })
+      and (rack == at or earlier.has(rack) or watts_of(quotas, rack) == 0)
   }
 
-  claim is_most_possible(plant, paths, shares, earlier, at)
+  claim is_most_possible(plant, paths, quotas, earlier, at)
 
-  shares_are_carried_out(links, shares, inside, inside.size)
+  quotas_are_carried_out(links, quotas, inside, inside.size)
 
-  // The links out are full and nothing comes in, so the shares inside use up the whole limit.
+  // The links out are full and nothing comes in, so the quotas inside use up the whole limit.
   prove limit_out(links, inside) <= carried_out(links, inside, inside.size)
   prove every other: List<Promise> {
-    if is_sharing(plant, paths, other)
-        and every rack in earlier { given_to(other, :rack(rack)) >= watts_of(shares, rack) } {
-      given_to(other, :rack(at)) <= watts_of(shares, at)
+    if is_way_to_cool(plant, paths, other)
+        and every rack in earlier { given_to(other, :rack(rack)) >= watts_of(quotas, rack) } {
+      given_to(other, :rack(at)) <= watts_of(quotas, at)
     }
   } by {
-    no_sharing_passes_the_limit(plant, paths, links, inside, other)
-    gain_adds_up(plant, shares, inside, other, at, shares.size)
+    no_way_passes_the_limit(plant, paths, links, inside, other)
+    gain_adds_up(plant, quotas, inside, other, at, quotas.size)
   }
 }
