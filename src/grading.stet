@@ -1,15 +1,13 @@
 // Grades every rack of a site.
 import json { Json }
 import ./allocation { Need }
+import ./checking { have_distinct_names, level_of }
 import ./faults { Fault }
-import ./ladder { Stop, Study, Trial, asks_for }
-import ./plant { Excerpt, Plant, has_components_of, has_racks_of, positions_ascend }
-import ./problem { Problem }
+import ./ladder { Stop, Trial, asks_for }
+import ./plant { Plant }
 import ./proofs/exposure { relies_on }
-import ./schedule { are_periods_of }
-import ./sections
 import ./site { Grade, Seconds, Site }
-import ./survey { Survey, are_studies_of, is_connected, survivor_is_independent }
+import ./survey { survey_of, survivor_is_independent }
 import ./timeline { Interruption }
 
 pub data Verdict {
@@ -32,11 +30,6 @@ pub data Weakness {
 
 pub Verdict is Json { writes_null = true }
 pub Weakness is Json { writes_null = true }
-
-// The position of the grade that has this name.
-pub spec fn level_of(grades: [Grade], name: Text) -> Int {
-  grades.find_where(grade => grade.name == name) else grades.size
-}
 
 // How many grades the verdict gives, counting from the lowest.
 pub spec fn grades_given(grades: [Grade], verdict: Verdict) -> Int {
@@ -116,12 +109,6 @@ pub fn grade_racks(site: Site) -> List<Verdict> {
   }
 
   survey = survey_of(site)
-  promised = promised_levels(site)
-  if site.schedule.blackouts.is_empty()
-      and site.grades.first_where(it => it.blackouts) is some(grade) {
-    fail Problem.no_blackouts(grade.name)
-  }
-
   stops = survey.climb(site.grades)
   prove every at, _ in stops {
     every id: Size {
@@ -137,10 +124,12 @@ pub fn grade_racks(site: Site) -> List<Verdict> {
   for at, stop in stops {
     invariant verdicts.size == at and every rack, done in verdicts {
       done.rack == site.racks[rack].name
-        and is_verdict(done, survey.plant, site.grades, promised[rack], stops[rack])
+        and is_verdict(done, survey.plant, site.grades, survey.promised[rack], stops[rack])
     }
 
-    verdicts.push(verdict(survey.plant, site.grades, site.racks[at].name, promised[at], stop))
+    verdicts.push(
+      verdict(survey.plant, site.grades, site.racks[at].name, survey.promised[at], stop)
+    )
   }
 
   verdicts
@@ -166,124 +155,11 @@ spec fn is_verdict(
     }
 }
 
-// Whether the first rack was promised more than the second, or as much and is listed before it.
-pub spec fn comes_before(site: Site, first: Size, second: Size) -> Bool {
-  if max(first, second) >= site.racks.size { return false }
-  lead = level_of(site.grades, site.racks[first].promised)
-    - level_of(site.grades, site.racks[second].promised)
-  lead > 0 or (lead == 0 and first < second)
-}
-
-// Whether the study has the site's schedule, and serves the section's racks in the site's order.
-pub spec fn is_study_of(site: Site, section: Excerpt, study: Study) -> Bool {
-  opaque
-
-  // Each trial runs for the whole schedule, with just its blackouts or with none.
-  are_periods_of(study.plant, site.schedule.minutes, [], study.calm)
-    and are_periods_of(study.plant, site.schedule.minutes, site.schedule.blackouts, study.dark)
-    // Every rack is served once, from the highest promise down.
-    and study.order.size == section.racks.size
-    and (every rack in 0..section.racks.size { study.order.has(rack) })
-    and every later, rack in study.order {
-      rack < section.racks.size and every earlier in 0..later {
-        comes_before(site, section.racks[study.order[earlier]], section.racks[rack])
-      }
-    }
-}
-
-pub fn survey_of(site: Site) -> Survey {
-  claim if succeeds {
-    has_racks_of(result.plant, site)
-      and has_components_of(result.plant, site)
-      and is_connected(result.plant)
-  }
-
-  claim if succeeds {
-    every at, study in result.studies { is_study_of(site, result.sections[at], study) }
-  }
-
-  plant = Plant.new(site)
-  promised = promised_levels(site)
-  schedule.check(plant, site.schedule)
-  parts = sections.split(plant)
-  var studies = List<Study>()
-  for at, section in parts {
-    invariant are_studies_of(studies, parts[..at])
-    invariant every done, study in studies { is_study_of(site, parts[done], study) }
-
-    studies.push(study_of(site, promised, section))
-  }
-
-  prove is_connected(plant)
-  Survey.new(plant, parts, studies)
-}
-
-fn study_of(site: Site, promised: [Size], section: Excerpt) -> Study {
-  proved require promised.size == site.racks.size
-    and every at, level in promised { level == level_of(site.grades, site.racks[at].promised) }
-  claim result.plant == section.plant and is_study_of(site, section, result)
-
-  proof positions_ascend(section.racks)
-  Study.new(section.plant, highest_first(section.racks.map(at => promised[at])), site.schedule)
-}
-
-fn highest_first(levels: [Size]) -> List<Size> {
-  claim result.size == levels.size and every rack in 0..levels.size { result.has(rack) }
-  claim every later, rack in result {
-    rack < levels.size and every earlier in 0..later {
-      levels[result[earlier]] > levels[rack]
-        or (levels[result[earlier]] == levels[rack] and result[earlier] < rack)
-    }
-  }
-
-  List.filled_by(levels.size, rack => Size(rack)).sorted_by(rack => -levels[rack])
-}
-
-// The position of each rack's promised grade.
-fn promised_levels(site: Site) -> List<Size> {
-  claim if succeeds {
-    (every level, grade in site.grades { level_of(site.grades, grade.name) == level })
-      and result.size == site.racks.size
-      and every at, level in result {
-        level < site.grades.size and site.grades[level].name == site.racks[at].promised
-      }
-  }
-
-  var levels = Map<Text, Size>()
-  for level, grade in site.grades {
-    invariant every name, lower in levels { lower < level and site.grades[lower].name == name }
-    invariant every lower in 0..level { levels.get(site.grades[lower].name) == lower }
-
-    if levels.has(grade.name) { fail Problem.duplicate_name(grade.name) }
-    levels[grade.name] = level
-  }
-
-  site.racks.map(rack => {
-    levels.get(rack.promised) else fail Problem.not_grade(rack.name, rack.promised)
-  })
-}
-
 fn verdict(plant: Plant, grades: [Grade], rack: Str, promised: Size, stop: Stop?) -> Verdict {
   require promised < grades.size
   require if stop is some(found) { found.level < grades.size }
-
-  // A promise is never reported as kept if the rack stopped at that grade or below it.
-  claim result.promise_kept == (stop is none or (stop is some(found) and promised < found.level))
-  claim match stop {
-    none => result.weakness is none and result.grade == grades[grades.size - 1].name
-    some(found) => result.weakness is some(weakness)
-      and weakness.prevents == grades[found.level].name
-      and if found.level == 0 {
-        result.grade is none
-      } else {
-        result.grade == grades[found.level - 1].name
-      }
-  }
-
-  claim result.rack == rack
-  claim if every level, grade in grades { level_of(grades, grade.name) == level } {
-    is_verdict(result, plant, grades, promised, stop)
-  }
+  proved require have_distinct_names(grades)
+  claim result.rack == rack and is_verdict(result, plant, grades, promised, stop)
 
   earned = stop?.level else grades.size
   Verdict {

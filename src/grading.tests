@@ -1,4 +1,5 @@
 import ./model { Outage, expect_outage, first_outages }
+import ./problem { Problem }
 import ./random_sites { random_hall, random_site }
 import ./samples { rack, two_sided }
 import ./site { Battery, Blackout, Feed, Kind }

@@ -1,4 +1,4 @@
-// A site's equipment, checked and linked by number.
+// A site's equipment, linked by number.
 //
 // Power and cooling form one network. A component's inputs are where it gets what it passes on:
 // power for most, and for a cooler, the removal of heat.
@@ -160,13 +160,31 @@ pub spec fn has_components_of(plant: Plant, site: Site) -> Bool {
     and every component in plant.components { is_listed(site, names, component) }
 }
 
+// Whether every load, switch and cable is connected to something.
+pub spec fn is_connected(plant: Plant) -> Bool {
+  opaque
+
+  (every rack in plant.racks {
+    not rack.load.cords.is_empty() and not rack.coolers.is_empty()
+  })
+    and every it in plant.components {
+      (if it.role is :cable | :switch(_) { not it.inputs.is_empty() })
+        and if it.role is :cooler(load) { not load.cords.is_empty() }
+    }
+}
+
+// Links the site's equipment, or fails with the first problem in this order: a name that's used
+// twice, a bad component, a circle of supply, and a bad rack.
 pub fn Plant.new(site: Site) -> Plant {
   claim if succeeds {
     has_racks_of(result, site) and has_components_of(result, site)
   }
 
+  // Each component has to be numbered after its inputs, and only the links can give that order. So
+  // they're linked twice: first as they're listed, to sort them, and then with their final numbers.
   names = listed_names(site)
-  order = upstream_first(link_components(site, Directory.new(site, names)))
+  as_listed = link_components(site, Directory.new(site, names))
+  order = upstream_first(as_listed)
   directory = Directory.new(site, order.map(at => names[at]))
   racks = link_racks(site, directory)
   linked = link_components(site, directory)

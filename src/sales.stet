@@ -1,6 +1,7 @@
 // Answers orders for racks, by grading the site with each one in.
 import json { Json }
-import ./grading { Verdict, grade_racks, grades_given, level_of, survey_of }
+import ./checking { check_site, level_of }
+import ./grading { Verdict, grade_racks, grades_given }
 import ./problem { BadOrder, Problem }
 import ./site { Grade, Name, Names, Rack, Site, Watts }
 
@@ -282,7 +283,7 @@ fn check_orders(site: Site, orders: [Order]) {
 
     if names.has(order.name) { fail BadOrder.repeated(order.name) }
     names.add(order.name)
-    _ = survey_of(place(copy site, order)) catch Problem(problem) {
+    _ = check_site(place(copy site, order)) catch Problem(problem) {
       fail BadOrder.invalid(order.name, problem)
     }
   }

@@ -2,7 +2,6 @@
 part proofs/schedule
 
 import ./plant { Plant }
-import ./problem { Problem }
 import ./site { Blackout, Schedule, Seconds }
 
 // The same feeds are dark from the end of the period before, or from 0, until `end`.
@@ -49,22 +48,7 @@ pub spec fn are_periods_of(
 // How the number of blackouts on each feed changes, at each minute when one does.
 type Changes = Map<Int, List<(Size, Int)>>
 
-// Refuses a schedule that doesn't suit the whole site's plant.
-pub fn check(plant: Plant, schedule: Schedule) {
-  for blackout in schedule.blackouts {
-    if blackout.start_minute + blackout.minutes > schedule.minutes {
-      fail Problem.blackout_past_end(blackout.start_minute)
-    }
-
-    names = blackout.feeds else continue
-    for name in names {
-      feed = plant.find(name) else fail Problem.not_feed(name)
-      if plant.components[feed].kind is not :feed { fail Problem.not_feed(name) }
-    }
-  }
-}
-
-// The schedule has to have been checked. The plant may be a section of the site, and then a
+// The site has to have been checked. The plant may be a section of the site, and then a
 // blackout of other feeds begins no period.
 pub fn periods(plant: Plant, schedule: Schedule) -> List<Period> {
   claim are_periods_of(plant, schedule.minutes, schedule.blackouts, result)
@@ -123,7 +107,7 @@ fn changes_in(plant: Plant, schedule: Schedule) -> Changes {
     invariant are_changes_of(plant, schedule.blackouts[..at], changes)
 
     end = blackout.start_minute + blackout.minutes
-    if end > schedule.minutes { panic("the schedule has been checked") }
+    if end > schedule.minutes { panic("the site has been checked") }
     feeds = feeds_hit(plant, blackout)
     add_changes(edit changes, blackout.start_minute, feeds, 1)
     add_changes(edit changes, end, feeds, -1)

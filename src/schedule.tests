@@ -7,9 +7,7 @@ fn outline(blackouts: [Blackout]) -> List<Text> {
   site.feeds.push(Feed { name: "metro", watts: 1 })
   site.feeds.push(Feed { name: "cable", watts: 1, from: "grid" })
   plant = Plant.new(site)
-  times = Schedule { minutes: 60, blackouts }
-  check(plant, times)
-  periods(plant, times).map(period => {
+  periods(plant, Schedule { minutes: 60, blackouts }).map(period => {
     "{period.end / 60}:{period.dark.map(id => plant.components[id].name).join(",")}"
   })
 }
@@ -31,15 +29,6 @@ test "blackouts may overlap, and come in any order" {
 test "a feed that a blackout names twice is dark for just that blackout" {
   expect outline([Blackout { start_minute: 10, minutes: 20, feeds: ["grid", "grid"] }])
     == ["10:", "30:grid", "60:"]
-}
-
-test "a blackout has to be on a feed, and within the schedule" {
-  expect outline([Blackout { start_minute: 59, minutes: 2 }]) fails :blackout_past_end(59)
-
-  name: site.Name = each("gen", "nothing")
-  expect outline([Blackout { start_minute: 0, minutes: 1, feeds: [name] }]) fails Problem.not_feed(
-    name
-  )
 }
 
 test "a blackout of another section's feeds begins no period" {

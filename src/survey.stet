@@ -8,11 +8,16 @@
 // - A Survey is the whole plant, with an excerpt and a study for each section.
 part proofs/survey
 
+import ./checking { CheckedSite, are_promises_of, can_try_blackouts, check_site, level_of }
 import ./ladder { Stop, Study, Trial, asks_for }
-import ./plant { Excerpt, Plant, is_excerpt_of, is_same_component, is_same_rack, positions_ascend }
+import ./plant {
+  Excerpt, Plant, has_components_of, has_racks_of, is_connected, is_excerpt_of, is_same_component,
+  is_same_rack, positions_ascend,
+}
 import ./proofs/exposure { cools_through, is_behind, relies_on }
+import ./schedule { are_periods_of }
 import ./sections { are_sections_of }
-import ./site { Grade }
+import ./site { Grade, Site }
 import ./timeline { Interruption }
 
 // A rack's section, and its position there.
@@ -23,6 +28,7 @@ pub type Survey {
   pub readonly sections: List<Excerpt>,
   pub readonly studies: List<Study>,  // for each section
   pub readonly places: List<Place>,   // for each rack
+  pub readonly promised: List<Size>,  // the position of each rack's promised grade
 }
   claim are_sections_of(@sections, @plant) and are_studies_of(@studies, @sections)
   claim @places.size == @plant.racks.size
@@ -36,15 +42,84 @@ pub spec fn is_place(place: Place, sections: [Excerpt], rack: Int) -> Bool {
   sections.get(place.section) is some(section) and section.racks.get(place.rack) == rack
 }
 
-pub fn Survey.new(
-  take plant: Plant,
-  take sections: List<Excerpt>,
-  take studies: List<Study>,
-) -> Survey {
-  proved require are_sections_of(sections, plant) and are_studies_of(studies, sections)
-  claim result.plant == old plant
-    and result.sections == old sections
-    and result.studies == old studies
+// Whether the first rack was promised more than the second, or as much and is listed before it.
+pub spec fn comes_before(site: Site, first: Size, second: Size) -> Bool {
+  if max(first, second) >= site.racks.size { return false }
+  lead = level_of(site.grades, site.racks[first].promised)
+    - level_of(site.grades, site.racks[second].promised)
+  lead > 0 or (lead == 0 and first < second)
+}
+
+// Whether the study has the site's schedule, and serves the section's racks in the site's order.
+pub spec fn is_study_of(site: Site, section: Excerpt, study: Study) -> Bool {
+  opaque
+
+  // Each trial runs for the whole schedule, with just its blackouts or with none.
+  are_periods_of(study.plant, site.schedule.minutes, [], study.calm)
+    and are_periods_of(study.plant, site.schedule.minutes, site.schedule.blackouts, study.dark)
+    // Every rack is served once, from the highest promise down.
+    and study.order.size == section.racks.size
+    and (every rack in 0..section.racks.size { study.order.has(rack) })
+    and every later, rack in study.order {
+      rack < section.racks.size and every earlier in 0..later {
+        comes_before(site, section.racks[study.order[earlier]], section.racks[rack])
+      }
+    }
+}
+
+// Checks the site, and gets each of its sections ready for trials.
+pub fn survey_of(site: Site) -> Survey {
+  claim if succeeds {
+    has_racks_of(result.plant, site)
+      and has_components_of(result.plant, site)
+      and is_connected(result.plant)
+  }
+
+  claim if succeeds {
+    are_promises_of(site, result.promised) and can_try_blackouts(site)
+  }
+
+  claim if succeeds {
+    every at, study in result.studies { is_study_of(site, result.sections[at], study) }
+  }
+
+  CheckedSite { plant, promised } = take check_site(site)
+  parts = sections.split(plant)
+  var studies = List<Study>()
+  for at, section in parts {
+    invariant are_studies_of(studies, parts[..at])
+    invariant every done, study in studies { is_study_of(site, parts[done], study) }
+
+    studies.push(study_of(site, promised, section))
+  }
+
+  places = places_in(parts, plant.racks.size)
+  Survey { plant, sections: parts, studies, places, promised }
+}
+
+fn study_of(site: Site, promised: [Size], section: Excerpt) -> Study {
+  proved require promised.size == site.racks.size
+    and every at, level in promised { level == level_of(site.grades, site.racks[at].promised) }
+  claim result.plant == section.plant and is_study_of(site, section, result)
+
+  proof positions_ascend(section.racks)
+  Study.new(section.plant, highest_first(section.racks.map(at => promised[at])), site.schedule)
+}
+
+fn highest_first(levels: [Size]) -> List<Size> {
+  claim result.size == levels.size and every rack in 0..levels.size { result.has(rack) }
+  claim every later, rack in result {
+    rack < levels.size and every earlier in 0..later {
+      levels[result[earlier]] > levels[rack]
+        or (levels[result[earlier]] == levels[rack] and result[earlier] < rack)
+    }
+  }
+
+  List.filled_by(levels.size, rack => Size(rack)).sorted_by(rack => -levels[rack])
+}
+
+fn places_in(sections: [Excerpt], rack_count: Size) -> List<Place> {
+  claim result.size == rack_count and every at, place in result { is_place(place, sections, at) }
 
   var found = Map<Size, Place>()
   for section, it in sections {
@@ -53,9 +128,7 @@ pub fn Survey.new(
     for rack, at in it.racks { found[at] = Place { section, rack } }
   }
 
-  places =
-    List.filled_by(plant.racks.size, at => found.get(at) else panic("each rack has a section"))
-  Survey { plant, sections, studies, places }
+  List.filled_by(rack_count, at => found.get(at) else panic("each rack has a section"))
 }
 
 // What a trial of the whole site is to one section. If the failed component is elsewhere, nothing
@@ -126,19 +199,6 @@ fn in_whole(section: Excerpt, stop: Stop?) -> Stop? {
   found = try stop
   failed = found.trial.failed.map(own => section.components[own])
   Stop { ..found, trial: Trial { ..found.trial, failed } }
-}
-
-// Whether every load, switch and cable is connected to something.
-pub spec fn is_connected(plant: Plant) -> Bool {
-  opaque
-
-  (every rack in plant.racks {
-    not rack.load.cords.is_empty() and not rack.coolers.is_empty()
-  })
-    and every it in plant.components {
-      (if it.role is :cable | :switch(_) { not it.inputs.is_empty() })
-        and if it.role is :cooler(load) { not load.cords.is_empty() }
-    }
 }
 
 // Rule 2: a rack doesn't come through the loss of anything on which all its power or cooling

@@ -1,6 +1,5 @@
-import ./grading { survey_of }
 import ./random_sites { random_campus }
-import ./site { Kind, Site }
+import ./site { Kind }
 
 // The site as one study, in which every trial runs through all of it.
 fn whole_study(site: Site) -> Study {
