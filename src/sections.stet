@@ -5,7 +5,8 @@
 //
 // Sections may have grid feeds and switches in common, if those are rated for more than all of them
 // could draw. Such a component holds no energy, needs no starting and is never full, so nothing
-// that happens in one section shows in another. See proofs/independence.stet.
+// that happens in one section shows in another. proofs/independence.stet and
+// proofs/agreement.stet prove part of that.
 import graph { Graph }
 import ./plant { Component, Excerpt, Load, Plant, Positions, is_excerpt_of, positions_ascend }
 
