@@ -68,13 +68,7 @@ pub fn Plant.excerpt(self, take ids: Positions, take positions: Positions) -> Ex
   var components = List<Component>(), racks = List<Rack>()
   for id in ids { components.push(numbers.component(@components[id])) }
 
-  for at in positions {
-    invariant every own, it in racks {
-      positions[own] < @racks.size and is_same_rack(ids, it, @racks[positions[own]])
-    }
-
-    racks.push(numbers.rack(@racks[at]))
-  }
+  for at in positions { racks.push(numbers.rack(@racks[at])) }
 
   coolers = numbers.among(@coolers)
   proof copies_are_cooled(self, ids, positions, components, racks, coolers)

@@ -193,6 +193,8 @@ pub fn answer_orders(site: Site, orders: [Order]) -> Decisions {
   check_orders(site, orders)
   for at, order in orders {
     invariant answers.size == at and current.site == site_after(site, orders, answers)
+
+    // Each earlier answer stays true of the site that it was given for.
     invariant every done, it in answers {
       is_answer(site_after(site, orders, answers[..done]), orders[done], it)
     }
@@ -202,6 +204,7 @@ pub fn answer_orders(site: Site, orders: [Order]) -> Decisions {
       if it.accepted { is_honored(site.grades, orders[done], current.verdicts) }
     }
 
+    // No accepted order harms a rack, so neither do all of them together.
     invariant every rack, had in first {
       answers.any(it => it.accepted and it.order == had.rack)
         or is_unharmed(site.grades, rack, had, current.verdicts)

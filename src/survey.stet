@@ -86,8 +86,7 @@ pub fn survey_of(site: Site) -> Survey {
   CheckedSite { plant, promised } = take check_site(site)
   parts = sections.split(plant)
   var studies = List<Study>()
-  for at, section in parts {
-    invariant are_studies_of(studies, parts[..at])
+  for section in parts {
     invariant every done, study in studies { is_study_of(site, parts[done], study) }
 
     studies.push(study_of(site, promised, section))

@@ -97,13 +97,11 @@ pub proof fn section_has_the_same_supply(
   claim are_same_paths(section, first.allocation.power.paths, other.allocation.power.paths)
 
   plant = survey.plant
-  prove is_excerpt_of(section, plant)
   spans_are_in_order(whole, whole.spans.size)
   prove own.has_span(first)
     and have_started(section.plant, own.periods(), own.trial.failed, own.spans)
   prove whole.has_span(other)
     and have_started(plant, whole.periods(), whole.trial.failed, whole.spans)
-  prove are_same_empty(section, first, other)
   outages_agree(section, blackouts, own, whole, first, other, second)
   prove every at, id in section.components {
     first.conditions.get(at) == other.conditions.get(id)

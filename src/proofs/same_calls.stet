@@ -93,7 +93,6 @@ proof fn need_reaches_whole(plant: Plant, section: Excerpt, own: Outage, whole: 
   decreases section.components.size - at
   claim is_needed_during(plant, whole, section.components[at])
 
-  positions_ascend(section.components)
   prove every user in at + 1..section.components.size {
     if is_needed_during(section.plant, own, user)
         and calls_on(section.plant, own.dark, own.failed, own.is_dry, user, at) {
@@ -176,12 +175,8 @@ proof fn need_reaches_section(survey: Survey, part: Size, own: Outage, whole: Ou
 
   claim is_needed_during(section.plant, own, at)
 
-  positions_ascend(section.components)
   id = section.components[at]
-  if is_cord(survey.plant, whole.failed, id) {
-    cord_is_in_a_section(survey, whole.failed, id)
-    prove is_cord(section.plant, own.failed, at)
-  }
+  if is_cord(survey.plant, whole.failed, id) { cord_is_in_a_section(survey, whole.failed, id) }
 
   prove every user in id + 1..survey.plant.components.size {
     if is_needed_during(survey.plant, whole, user)
@@ -210,8 +205,8 @@ proof fn needs_agree(survey: Survey, part: Size, own: Outage, whole: Outage, at:
     and is_needed_during(section.plant, own, at)
       == is_needed_during(survey.plant, whole, section.components[at])
 
+  // A generator is in just one section, so only that section's loads can call on it.
   id = section.components[at]
-  prove count_with(survey.sections, id) == 1
   prove is_only_in(survey, part, id)
   if is_needed_during(section.plant, own, at) {
     need_reaches_whole(survey.plant, section, own, whole, at)

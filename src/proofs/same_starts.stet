@@ -44,20 +44,9 @@ proof fn outages_agree(
   claim is_same_outage(section, own.outage_in(first), whole.outage_in(other))
 
   positions_ascend(section.components)
-  prove every at, id in section.components {
-    every blackout in blackouts {
-      hits(section.plant, blackout, at) == hits(plant, blackout, id)
-    }
-  }
 
   prove every at, id in section.components {
     is_dark(section.plant, blackouts, at, second) == is_dark(plant, blackouts, id, second)
-  }
-
-  prove start_of(own.periods(), first.period) <= second < own.periods()[first.period].end
-  prove start_of(whole.periods(), other.period) <= second < whole.periods()[other.period].end
-  prove every at, id in section.components {
-    own.periods()[first.period].dark.has(at) == whole.periods()[other.period].dark.has(id)
   }
 }
 
@@ -151,7 +140,6 @@ proof fn starts_agree(
   }
 
   needs_agree(survey, part, normal_day(section.plant), normal_day(survey.plant), at)
-  prove is_normally_needed(section.plant, at) == is_normally_needed(survey.plant, id)
   if is_called and own.is_ready(at, second) {
     readiness_carries_over(own, at, whole, id, blackouts, second)
   }
