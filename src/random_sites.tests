@@ -88,6 +88,11 @@ pub fn random_week(seed: Int) -> Site {
     it.charge_watts = rng.below(150)
   }
 
+  set_days_of_blackouts(edit rng, edit site)
+  site
+}
+
+fn set_days_of_blackouts(edit rng: Rng, edit site: Site) {
   feeds = site.feeds.map(feed => feed.name)
   days = rng.between(1, 7)
   site.schedule = Schedule { minutes: days * 1440 }
@@ -99,8 +104,6 @@ pub fn random_week(seed: Int) -> Site {
       feeds: if rng.chance(0.2) { some_of(edit rng, feeds) } else { none },
     })
   }
-
-  site
 }
 
 // A row of racks that each have a battery. In a blackout those all recharge from one generator,
@@ -480,6 +483,87 @@ pub fn random_campus(seed: Int) -> Site {
   rng.shuffle(edit site.feeds)
   rng.shuffle(edit site.batteries)
   rng.shuffle(edit site.coolers)
+  rng.shuffle(edit site.racks)
+  site
+}
+
+// A campus that runs for up to a week of blackouts. Its stores are made to last for hours, and its
+// chargers are slowed, so that they often run down over several days.
+pub fn random_campus_week(seed: Int) -> Site {
+  var site = random_campus(seed), rng = random.new(-seed)
+  for edit it in site.generators {
+    if it.fuel_watt_hours is some(fuel) { it.fuel_watt_hours = fuel * rng.between(100, 1000) }
+  }
+
+  for edit it in site.batteries {
+    it.watt_hours *= rng.between(50, 400)
+    it.charge_watts /= rng.between(1, 4)
+  }
+
+  set_days_of_blackouts(edit rng, edit site)
+  site
+}
+
+// So many halls of one rack each that several are put together in each section. A few have a
+// generator, and their stores last for about as long as the blackouts.
+pub fn random_tiny_halls(seed: Int) -> Site {
+  var rng = random.new(seed)
+  var site = Site {
+    feeds: [
+      Feed { name: "east", watts: 1_000_000 },
+      Feed { name: "west", watts: 1_000_000 },
+      Feed { name: "cable", watts: 1_000_000, from: "east" },
+    ],
+    racks: [],
+    grades: [
+      Grade { name: "g0" },
+      Grade { name: "g1", blackouts: true },
+      Grade { name: "g2", blackouts: true, failures: [:generator] },
+    ],
+    schedule: Schedule {
+      minutes: 6,
+      blackouts: [
+        Blackout { start_minute: 0, minutes: rng.between(1, 2) },
+        Blackout { start_minute: 3, minutes: rng.between(1, 3), feeds: ["east"] },
+      ],
+    },
+  }
+
+  for number in 0..200 {
+    var from: Name = some_of(edit rng, ["east", "west", "cable"])[0]
+    if rng.chance(0.1) {
+      generator: Name = "gen{number}"
+      site.generators.push(Generator {
+        name: generator,
+        watts: 500,
+        start_seconds: rng.below(3) * 20,
+        fuel_watt_hours: rng.below(10),
+      })
+
+      site.switches.push(Switch { name: "ats{number}", watts: 500, from: [from, generator] })
+      from = "ats{number}"
+    }
+
+    (battery, cooler): (Name, Name) = ("ups{number}", "crac{number}")
+    site.batteries.push(Battery {
+      name: battery,
+      watts: 500,
+      from,
+      watt_hours: rng.between(1, 4) * 2,
+      charge_watts: rng.below(3) * 60,
+    })
+
+    site.coolers.push(Cooler { name: cooler, watts: 0, from: [battery], removes_watts: 150 })
+    site.racks.push(Rack {
+      name: "r{number}",
+      watts: if rng.chance(0.05) { 180 } else { rng.between(1, 2) * 60 },
+      from: [battery],
+      cooled_by: [cooler],
+      promised: "g{rng.below(3)}",
+    })
+  }
+
+  rng.shuffle(edit site.batteries)
   rng.shuffle(edit site.racks)
   site
 }
