@@ -23,6 +23,22 @@ examples=$(dirname "$0")/../examples
 expect_exit 1 "$PROGRAM" "$examples/midrand.json"
 diff "$examples/midrand.out" out
 
+# Prints the README's code block of this language and number.
+readme_block() {
+  awk -v fence="\`\`\`$1" -v wanted="$2" '
+    $0 == "```" { is_inside = 0 }
+    is_inside { print }
+    $0 == fence && ++count == wanted { is_inside = 1 }
+  ' "$examples/../README.md"
+}
+
+readme_block text 1 | diff "$examples/midrand.out" -
+readme_block text 3 | diff "$examples/orders.out" -
+
+readme_block json 1 > site.json
+expect_exit 1 "$PROGRAM" site.json
+readme_block text 2 | diff - out
+
 expect_exit 1 "$PROGRAM" --json < "$examples/midrand.json"
 expect_text out '"grade": "platinum"'
 
