@@ -75,7 +75,8 @@ pub spec fn are_in_step(plant: Plant, section: Excerpt, own: Progress, whole: Pr
     }
 }
 
-// Whatever the other sections do, they can't change what's out, running or live in this one.
+// While the two trials are in step, the other sections can't change what's out, running or live in
+// this one.
 pub proof fn section_has_the_same_supply(
   survey: Survey,
   part: Size,
